@@ -1,0 +1,63 @@
+// The stamps that number a case's pages, such as ABC000012, or ABC000012.001 for a page that was
+// slotted in after it.
+
+// Where a stamp falls in stamped order. Two stamps name the same page if their places are equal,
+// so letter case and leading zeros don't matter. A stamp with no suffix has the suffix 0.
+pub data Place { prefix: Text, number: Int, suffix: Int }
+
+Place is Ordered
+
+// `text` is the stamp as it was written.
+pub type Stamp { pub readonly text: Text, pub readonly place: Place }
+
+pub Stamp is Shown {
+  fn text(self) -> Text { @text }
+}
+
+pub Stamp is FromText {
+  misfit = "must be a stamp, such as ABC000012 or ABC000012.001"
+
+  fn read(text: Str) -> Stamp? {
+    // An Opticon file has no way to quote a comma.
+    if text.has(',') or not text.char_list().all(fits_load_file) { return none }
+
+    (stem, suffix) = cut_suffix(text)
+    (prefix, digits) = cut_number(stem)
+    place = Place {
+      prefix: prefix.upper_ascii(),
+      number: try digits.parse_digits(10),
+      suffix: try suffix.parse_digits(10),
+    }
+
+    Stamp { text, place }
+  }
+}
+
+// Control characters and the thorn are a load file's delimiters, and can't be escaped.
+pub fn fits_load_file(character: Char) -> Bool {
+  not character.is_unsafe_to_print() and character != 'þ'
+}
+
+// A dot only starts a suffix if it follows a digit, since a prefix may end in one, as in ABC.0012.
+fn cut_suffix(text: Str) -> (Str, Str) {
+  (stem, after) = text.cut_last('.')
+  if after is some(suffix)
+      and stem.bytes.last() is some(last)
+      and last.is_digit()
+      and suffix.bytes.all(byte => byte.is_digit()) {
+    return (stem, suffix)
+  }
+
+  (text, "0")
+}
+
+// Splits off the digits at the end.
+fn cut_number(stem: Str) -> (Str, Str) {
+  start = if stem.bytes.find_last_where(byte => not byte.is_digit()) is some(at) {
+    at + 1
+  } else {
+    0
+  }
+
+  (stem[..start], stem[start..])
+}
