@@ -1,0 +1,29 @@
+import ./helpers { scan }
+
+fn read_scans(text: Str) -> List<Scan> { read_list("pages.csv", _ => copy text) }
+
+fn refusal_of(text: Str) -> Text {
+  _ = read_scans(text) catch e { return e.message }
+  "accepted"
+}
+
+test "columns are found by name, in a file as a spreadsheet saves it" {
+  text = "\u{feff}Height,Box, Stamp ,width,image\r\n200,7, A1 ,100,\"IMG\\1.tif\"\r\n\r\n"
+  expect read_scans(text) == [scan("A1", "IMG\\1.tif", 100, 200)]
+}
+
+test "a list needs its header, even if it has no rows" {
+  expect read_scans("stamp,image,width,height\n").is_empty()
+  expect refusal_of(each("", "A1,1.tif,100,200\n")) == "pages.csv: the header has no column stamp"
+}
+
+test "a bad cell is refused with its line and column" {
+  header = "stamp,image,width,height\n"
+  expect refusal_of("{header}cover,1.tif,100,200")
+    == "pages.csv: stamp: must be a stamp, such as ABC000012 or ABC000012.001, on line 2"
+  expect refusal_of("{header}A1,\"1,2.tif\",100,200")
+    == "pages.csv: image: must be a path with no comma, thorn or control character, on line 2"
+  expect refusal_of("{header}A1,1.tif,0,200") == "pages.csv: width: must be at least 1, on line 2"
+  expect refusal_of("{header}A1,1.tif,100")
+    == "pages.csv: a row has a different number of cells than the header, on line 2"
+}

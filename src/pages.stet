@@ -1,0 +1,60 @@
+// Works out a case's current pages, with the inserts and rescans slotted in.
+import ./lists { Case, Refusal, Scan }
+import ./stamps { Place, Stamp }
+
+pub data Page {
+  first_scan: Scan,
+  rescans: List<Scan>,  // oldest first
+  is_inserted: Bool,
+}
+
+// A page keeps the spelling of its stamp, however a rescan spells it.
+pub fn Page.stamp(self) -> read Stamp { @first_scan.stamp }
+
+pub fn Page.place(self) -> read Place { @first_scan.stamp.place }
+
+pub fn Page.current_scan(self) -> read Scan {
+  if @rescans.is_empty() { @first_scan } else { @rescans[@rescans.size - 1] }
+}
+
+// Returns the pages in stamped order.
+pub fn current_pages(case: Case) -> List<Page> {
+  scans = first_scans(case)
+  rescans = case.rescans.group_by(scan => scan.stamp.place)
+  inserted = Set.of(case.inserts.map(scan => scan.stamp.place))
+
+  pages = scans.map(scan => Page {
+    first_scan: scan,
+    rescans: rescans.get(scan.stamp.place) else [],
+    is_inserted: inserted.has(scan.stamp.place),
+  })
+
+  for rescan in case.rescans {
+    at = pages.partition_point(page => page.place() < rescan.stamp.place)
+    if pages.get(at)?.place() != rescan.stamp.place {
+      fail Refusal {
+        message: "rescans.csv: {rescan.stamp} replaces no page. A new page goes in inserts.csv",
+      }
+    }
+  }
+
+  pages
+}
+
+// Returns the original and the inserted scans together, in stamped order.
+fn first_scans(case: Case) -> List<Scan> {
+  var scans = case.originals + case.inserts
+  scans.sort_by(scan => scan.stamp.place)
+  for at in 1..scans.size {
+    earlier = scans[at - 1]
+    later = scans[at]
+    if earlier.stamp.place == later.stamp.place {
+      fail Refusal {
+        message: "two pages are stamped {earlier.stamp}: {earlier.image} and {later.image}. "
+          + "A replacement goes in rescans.csv",
+      }
+    }
+  }
+
+  scans
+}
