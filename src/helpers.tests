@@ -1,5 +1,6 @@
 // Builds cases for tests from a few words each.
-import ./lists { Scan }
+import ./documents { remodel }
+import ./lists { Case, Scan }
 import ./stamps { Stamp }
 
 pub fn stamp(text: Str) -> Stamp { Stamp.read(text) else panic("that's not a stamp") }
@@ -9,4 +10,18 @@ pub fn scan(text: Str, image: Str = "page.tif", width: Int = 100, height: Int = 
 }
 
 // Takes stamps with spaces between them.
+pub fn stamps(texts: Str) -> List<Stamp> { texts.words().map(text => stamp(text)) }
+
 pub fn scans(texts: Str) -> List<Scan> { texts.words().map(text => scan(text)) }
+
+// Shows the case's documents, as in "A1 A2 | A3".
+pub fn outline(case: Case) -> Text {
+  remodel(case).map(document => document.pages.map(page => page.stamp().text).join(" ")).join(" | ")
+}
+
+// Shows each concern after its document, as in "A1: no_break A1".
+pub fn holds(case: Case) -> List<Text> {
+  remodel(case).flat_map(document => document.concerns.map(concern => {
+    "{document.first_stamp()}: {concern.reason.name} {concern.stamp}"
+  }))
+}

@@ -14,10 +14,15 @@ pub data Scan { stamp: Stamp, image: ImagePath, width: Length, height: Length }
 
 Scan is csv.Csv
 
+data Break { stamp: Stamp }
+
+Break is csv.Csv
+
 pub data Case {
   originals: List<Scan> = [],
   inserts: List<Scan> = [],
   rescans: List<Scan> = [],  // oldest first
+  breaks: List<Stamp> = [],  // the first page of each document
 }
 
 // A mistake in the lists that can't be settled, so nothing is exported.
@@ -33,6 +38,7 @@ pub fn read_case<E>(read_file: fn(Str) -> Text fails E) -> Case {
     originals: read_list<Scan, E>("pages.csv", read_file),
     inserts: read_list<Scan, E>("inserts.csv", read_file),
     rescans: read_list<Scan, E>("rescans.csv", read_file),
+    breaks: read_list<Break, E>("breaks.csv", read_file).map(row => row.stamp),
   }
 }
 

@@ -1,8 +1,8 @@
 import cli
 import io
 import system
+import ./documents
 import ./lists
-import ./pages
 
 // Remodels a case of stamped pages as documents in families.
 data Options {
@@ -18,13 +18,13 @@ fn report_error(exit_code: u8, message: Str) -> u8 {
 fn main() -> u8 {
   options = cli.read<Options>("families") catch e { return cli.report(e) }
   folder = options.case.path()
-  current = pages.current_pages(lists.read_case(name => io.read_text("{folder}/{name}"))) catch e {
+  current = documents.remodel(lists.read_case(name => io.read_text("{folder}/{name}"))) catch e {
     return match e {
       lists.Refusal(refusal) => report_error(1, refusal.message)
       io.Error(reason) => report_error(2, "{reason}")
     }
   }
 
-  Console.print(current.size.with_noun("page", "pages"))
+  Console.print(current.size.with_noun("document", "documents"))
   0
 }

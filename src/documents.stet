@@ -1,0 +1,32 @@
+// Remodels a case as the documents that the new platform stores.
+import ./drafts { Draft }
+import ./lists { Case }
+import ./pages { Page, current_pages }
+import ./review { Concern }
+import ./stamps { Stamp }
+
+pub type Document { pub readonly pages: List<Page>, pub readonly concerns: List<Concern> }
+  where pages.size > 0
+
+pub fn Document.first_stamp(self) -> read Stamp { @pages[0].stamp() }
+
+pub fn Document.last_stamp(self) -> read Stamp { @pages[@pages.size - 1].stamp() }
+
+pub fn Document.is_held(self) -> Bool { not @concerns.is_empty() }
+
+fn Document.new(take draft: Draft, concerns: [Concern]) -> Document {
+  Document { pages: draft.pages, concerns: review.in_order(concerns) }
+}
+
+// Returns the case's documents in stamped order.
+pub fn remodel(case: Case) -> List<Document> {
+  cut = drafts.split(current_pages(case), case.breaks)
+  findings = drafts.break_findings(cut, case.breaks)
+
+  var concerns = List.filled(cut.size, List<Concern>())
+  for finding in take findings { concerns[finding.document].push(finding.concern) }
+
+  var documents = List<Document>()
+  for at, draft in take cut { documents.push(Document(draft, concerns[at])) }
+  documents
+}

@@ -1,0 +1,125 @@
+// Cuts a case's pages into documents at its breaks.
+import ./lists { Refusal }
+import ./pages { Page }
+import ./review { Concern, Finding }
+import ./stamps { Place, Stamp }
+
+// A document's pages, before its family and its markings are worked out.
+pub data Draft { pages: List<Page> } where pages.size > 0
+
+pub fn Draft.first(self) -> read Page { @pages[0] }
+
+pub fn Draft.last(self) -> read Page { @pages[@pages.size - 1] }
+
+// `pages` are in stamped order.
+pub fn split(take pages: List<Page>, breaks: [Stamp]) -> List<Draft> {
+  starts = document_starts(pages, breaks)
+  var drafts = List<Draft>()
+  for at, page in take pages {
+    if starts[at] or drafts.is_empty() {
+      drafts.push(Draft { pages: [page] })
+    } else {
+      drafts[drafts.size - 1].pages.push(page)
+    }
+  }
+
+  drafts
+}
+
+// Says of each page whether it starts a document.
+fn document_starts(pages: [Page], breaks: [Stamp]) -> List<Bool> {
+  var starts = List.filled_by(
+    pages.size,
+    at => at == 0 or pages[at - 1].place().prefix != pages[at].place().prefix,
+  )
+
+  // If a break's page is missing, the next page is what's left of that document.
+  for stamp in breaks {
+    at = pages.partition_point(page => page.place() < stamp.place)
+    if at < pages.size { starts[at] = true }
+  }
+
+  starts
+}
+
+// Finds the boundaries that `split` had to guess.
+pub fn break_findings(drafts: [Draft], breaks: [Stamp]) -> List<Finding> {
+  var findings = List<Finding>()
+  listed = Set.of(breaks.map(stamp => stamp.place))
+  for at, draft in drafts {
+    first = draft.first()
+    if at > 0 and drafts[at - 1].last().place().prefix == first.place().prefix {
+      if has_loose_insert(drafts[at - 1]) {
+        concern = Concern {
+          stamp: drafts[at - 1].last().stamp(),
+          reason: :insert_at_break,
+          message: "inserted just before the break at {first.stamp()}, and kept with the page before",
+        }
+
+        findings.push(Finding { document: at - 1, concern })
+        findings.push(Finding { document: at, concern })
+      }
+    } else if not listed.has(first.place()) {
+      concern = Concern {
+        stamp: first.stamp(),
+        reason: :no_break,
+        message: "the first page with its prefix, but not in breaks.csv",
+      }
+
+      findings.push(Finding { document: at, concern })
+    }
+  }
+
+  for stamp in breaks {
+    findings.append(unknown_page_findings(drafts, stamp, "breaks.csv", "a break"))
+  }
+
+  findings
+}
+
+// True if inserted pages end a document that isn't itself an insert.
+fn has_loose_insert(draft: Draft) -> Bool {
+  draft.last().is_inserted and not draft.pages.all(page => page.is_inserted)
+}
+
+// Checks a row of a list, which puts `what` on the page with this stamp. If there's no such page,
+// every document that the row could have been meant for is held.
+pub fn unknown_page_findings(drafts: [Draft], stamp: Stamp, list: Str, what: Str) -> List<Finding> {
+  if has_page(drafts, stamp.place) { return [] }
+  concern = Concern {
+    stamp,
+    reason: :unknown_page,
+    message: "no such page, but {list} gives it {what}",
+  }
+
+  documents_around(drafts, stamp, list).map(document => Finding { document, concern })
+}
+
+fn has_page(drafts: [Draft], place: Place) -> Bool {
+  draft = drafts.get(first_reaching(drafts, place)) else return false
+  draft.pages[draft.pages.partition_point(page => page.place() < place)].place() == place
+}
+
+// Returns the position of the first document that ends at or after this place.
+pub fn first_reaching(drafts: [Draft], place: Place) -> Size {
+  drafts.partition_point(draft => draft.last().place() < place)
+}
+
+// Returns the document that a missing page falls inside, or else those on each side of it that have
+// its prefix. If there are none, nothing could be held, so the list is refused.
+pub fn documents_around(drafts: [Draft], stamp: Stamp, list: Str) -> List<Size> {
+  at = first_reaching(drafts, stamp.place)
+  if drafts.get(at) is some(draft) and draft.first().place() <= stamp.place { return [at] }
+
+  var around = List<Size>()
+  if at > 0 and drafts[at - 1].last().place().prefix == stamp.place.prefix { around.push(at - 1) }
+  if at < drafts.size and drafts[at].first().place().prefix == stamp.place.prefix {
+    around.push(at)
+  }
+
+  if around.is_empty() {
+    fail Refusal { message: "{list}: no page has the prefix of {stamp}" }
+  }
+
+  around
+}

@@ -1,0 +1,49 @@
+import ./helpers { holds, outline, scans, stamps }
+import ./lists { Case }
+
+fn case_of(pages: Str, breaks: Str, inserts: Str = "") -> Case {
+  Case { originals: scans(pages), breaks: stamps(breaks), inserts: scans(inserts) }
+}
+
+test "breaks start documents, in any order and however often they're listed" {
+  case = case_of("A1 A2 A3 A4 A5", breaks: "A4 A1 a03 A4")
+  expect outline(case) == "A1 A2 | A3 | A4 A5"
+  expect holds(case).is_empty()
+}
+
+test "a case with no pages has no documents" { expect outline(Case {}) == "" }
+
+test "each prefix starts a document, which is held if it has no break" {
+  case = case_of("A1 A2 B1 B2 C1", breaks: "A2 C1")
+  expect outline(case) == "A1 | A2 | B1 B2 | C1"
+  expect holds(case) == ["A1: no_break A1", "B1: no_break B1"]
+}
+
+test "a break on a missing page moves to the next page, and holds both sides" {
+  case = case_of("A1 A2 A4 A5", breaks: "A1 A3 A3 A5")
+  expect outline(case) == "A1 A2 | A4 | A5"
+  expect holds(case) == ["A1: unknown_page A3", "A4: unknown_page A3"]
+}
+
+test "a break past the end of its prefix holds only that prefix's last document" {
+  expect holds(case_of("A1 A2 B1", breaks: "A1 A2 A9 B1 B9"))
+    == ["A2: unknown_page A9", "B1: unknown_page B9"]
+}
+
+test "a break with a prefix that no page has is refused" {
+  expect outline(case_of(each("", "A1 C1"), breaks: "B1")) fails Refusal {
+    message: "breaks.csv: no page has the prefix of B1",
+  }
+}
+
+test "an insert joins the document around it, or starts its own at a break" {
+  case = case_of("A1 A2 A3", breaks: "A1 A2.1 A3", inserts: "A1.1 A2.1 A2.2 A3.1")
+  expect outline(case) == "A1 A1.1 A2 | A2.1 A2.2 | A3 A3.1"
+  expect holds(case).is_empty()
+}
+
+test "an insert just before a break holds the documents on both sides" {
+  case = case_of("A1 A2 A3", breaks: "A1 A2 A3", inserts: "A1.1")
+  expect outline(case) == "A1 A1.1 | A2 | A3"
+  expect holds(case) == ["A1: insert_at_break A1.1", "A2: insert_at_break A1.1"]
+}

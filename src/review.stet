@@ -1,0 +1,20 @@
+// Why a document needs another look.
+import ./stamps { Stamp }
+
+pub type Reason =
+  | no_break         // It had to start, but no break says so.
+  | unknown_page     // A list names a page in it or beside it, and there's no such page.
+  | insert_at_break  // An inserted page could belong on either side of its edge.
+
+// `stamp` is where to look, and needn't be a page that exists.
+pub data Concern { stamp: Stamp, reason: Reason, message: Text }
+
+// A concern about the document at this position in the case.
+pub data Finding { document: Size, concern: Concern }
+
+// Returns the concerns in stamped order, without repeats.
+pub fn in_order(concerns: [Concern]) -> List<Concern> {
+  var sorted = concerns.sorted_by(each => (each.stamp.place, each.reason.name, each.message[..]))
+  sorted.dedup()
+  sorted
+}
