@@ -1,15 +1,37 @@
+// families CASE OUT
+//
+// Reads the lists in the folder CASE, and writes the export to the new folder OUT.
 import cli
+import file_trees
 import io
 import system
-import ./documents
-import ./lists
+import ./documents { remodel }
+import ./export
+import ./lists { Refusal, read_case }
 
-// Remodels a case of stamped pages as documents in families.
+// Remodels a case of stamped pages as documents in families, and writes their load files.
 data Options {
   case: cli.File,  // the folder that holds the case's lists
+  out: cli.File,   // the folder to create for the export
 }
 
-Options is cli.Cli { case as "CASE" }
+Options is cli.Cli { case as "CASE", out as "OUT" }
+
+data NotSaved { reason: Text }
+
+fn run(folder: Path, out: Path) {
+  documents = remodel(read_case(name => io.read_text("{folder}/{name}")))
+  save(out, export.files(documents)) catch e { fail NotSaved { reason: "{e}" } }
+  Console.print(export.summary(documents))
+}
+
+// The folder appears whole or not at all, so load files are never seen without their review list.
+fn save(out: Path, files: [export.File]) {
+  options = system.TreeOptions { max_total_bytes: Size.largest(), mode: 0o666 }
+  file_trees.save_tree_with(out, options, (edit tree) => {
+    for file in files { tree.add_file(file.name, fill: add => add(file.text)) }
+  })
+}
 
 fn report_error(exit_code: u8, message: Str) -> u8 {
   io.report(exit_code, "families: {system.unquoted_line(message)}")
@@ -17,14 +39,13 @@ fn report_error(exit_code: u8, message: Str) -> u8 {
 
 fn main() -> u8 {
   options = cli.read<Options>("families") catch e { return cli.report(e) }
-  folder = options.case.path()
-  current = documents.remodel(lists.read_case(name => io.read_text("{folder}/{name}"))) catch e {
+  run(options.case.path(), options.out.path()) catch e {
     return match e {
-      lists.Refusal(refusal) => report_error(1, refusal.message)
-      io.Error(reason) => report_error(2, "{reason}")
+      Refusal(refusal) => report_error(1, refusal.message)
+      io.Error(failure) => report_error(2, "{failure}")
+      NotSaved(failure) => report_error(3, "can't create {options.out}: {failure.reason}")
     }
   }
 
-  Console.print(current.size.with_noun("document", "documents"))
   0
 }

@@ -1,0 +1,98 @@
+// These tests run the real main on a simulated machine.
+import server/scenarios {
+  CommandResult, check_all_or_nothing, check_concurrent, read_file, remove_file, run_command,
+  write_file,
+}
+
+const scan_header = "stamp,image,width,height\n"
+
+// Runs a test's commands on a machine that has a small case in the folder `case`.
+fn with_case(scene: fn()) {
+  scenarios.run(main, autostart: false, files: [], () => {
+    write_file("case/pages.csv", "{scan_header}A3,3.tif,10,20\nA1,1.tif,10,20\nA2,2.tif,10,20\n")
+    write_file("case/inserts.csv", "{scan_header}A1.1,new.tif,10,20\n")
+    write_file("case/rescans.csv", "{scan_header}A2,again.tif,20,40\n")
+    write_file("case/breaks.csv", "stamp\nA3\n")
+    scene()
+  })
+}
+
+// Returns a file of the export, with | between a load file's cells and LF between its rows.
+fn exported(name: Str) -> Text {
+  text = read_file("out/{name}") else panic("the export lacks that file")
+  text.trim_prefix("\u{feff}").replace("þ", "").replace("\u{14}", "|").replace("\r\n", "\n")
+}
+
+test "a case is exported as load files and a review list" with scenarios {
+  with_case(() => {
+    expect run_command("case out")
+      == CommandResult { stdout: "4 pages, 2 documents, 1 held for review\n" }
+    expect exported("documents.dat") == """
+      BEGDOC|ENDDOC|PGCOUNT|HELD
+      A1|A2|3|Y
+      A3|A3|1|N
+
+      """
+    expect exported("images.opt") == """
+      A1,,1.tif,Y,,,3
+      A1.1,,new.tif,,,,
+      A2,,again.tif,,,,
+      A3,,3.tif,Y,,,1
+
+      """
+    expect exported("review.csv") == """
+      document,stamp,reason,detail
+      A1,A1,no_break,"the first page with its prefix, but not in breaks.csv"
+
+      """
+  })
+}
+
+test "the document file has Concordance's delimiters" with scenarios {
+  with_case(() => {
+    _ = run_command("case out")
+    text = read_file("out/documents.dat") else panic("it wasn't written")
+    expect text.starts_with("\u{feff}þBEGDOCþ\u{14}þENDDOCþ\u{14}þ")
+    expect text.contains("þ\r\nþA3þ\u{14}þA3þ\u{14}þ") and text.ends_with("þ\r\n")
+  })
+}
+
+test "a refused case exits with 1, and nothing is written" with scenarios {
+  with_case(() => {
+    write_file("case/breaks.csv", "stamp\nB1\n")
+    expect run_command("case out") == CommandResult {
+      exit_code: 1,
+      stderr: "families: breaks.csv: no page has the prefix of B1\n",
+    }
+
+    expect read_file("out/documents.dat") is none
+  })
+}
+
+test "a missing list exits with 2" with scenarios {
+  with_case(() => {
+    remove_file("case/rescans.csv")
+    expect run_command("case out") == CommandResult {
+      exit_code: 2,
+      stderr: "families: \"case/rescans.csv\": no such file or folder\n",
+    }
+  })
+}
+
+test "an earlier export is never overwritten" with scenarios {
+  with_case(() => {
+    write_file("out/review.csv", "the team's notes")
+    expect run_command("case out")
+      == CommandResult { exit_code: 3, stderr: "families: can't create out: it already exists\n" }
+    expect read_file("out/review.csv") == "the team's notes"
+    expect read_file("out/documents.dat") is none
+  })
+}
+
+test "whatever fails, the export is whole or absent" with scenarios {
+  with_case(() => check_all_or_nothing("case out"))
+}
+
+test "of two runs at once, one makes the export" with scenarios {
+  with_case(() => check_concurrent("case out", "case out"))
+}
