@@ -1,5 +1,6 @@
 // Remodels a case as the documents that the new platform stores.
 import ./drafts { Draft }
+import ./gaps { Gap, find_gaps, gap_findings }
 import ./lists { Case }
 import ./pages { Page, current_pages }
 import ./review { Concern }
@@ -18,15 +19,18 @@ fn Document.new(take draft: Draft, concerns: [Concern]) -> Document {
   Document { pages: draft.pages, concerns: review.in_order(concerns) }
 }
 
-// Returns the case's documents in stamped order.
-pub fn remodel(case: Case) -> List<Document> {
+// Both lists are in stamped order.
+pub data Remodeled { documents: List<Document>, gaps: List<Gap> }
+
+pub fn remodel(case: Case) -> Remodeled {
   cut = drafts.split(current_pages(case), case.breaks)
-  findings = drafts.break_findings(cut, case.breaks)
+  gaps = find_gaps(cut)
+  findings = drafts.break_findings(cut, case.breaks) + gap_findings(gaps)
 
   var concerns = List.filled(cut.size, List<Concern>())
   for finding in take findings { concerns[finding.document].push(finding.concern) }
 
   var documents = List<Document>()
   for at, draft in take cut { documents.push(Document(draft, concerns[at])) }
-  documents
+  Remodeled { documents, gaps }
 }

@@ -1,21 +1,29 @@
 // The files that the new platform loads, and the lists for the review team.
 import csv
-import ./documents { Document }
+import ./documents { Document, Remodeled }
 
 pub data File { name: Str, text: Text }
 
-pub fn files(documents: [Document]) -> List<File> {
+pub fn files(remodeled: Remodeled) -> List<File> {
+  documents = remodeled.documents
   [
     File { name: "documents.dat", text: document_file(documents) },
     File { name: "images.opt", text: image_file(documents) },
+    File { name: "gaps.csv", text: gap_list(remodeled) },
     File { name: "review.csv", text: review_list(documents) },
   ]
 }
 
-pub fn summary(documents: [Document]) -> Text {
-  pages = documents.sum(document => document.pages.size).with_noun("page", "pages")
-  held = documents.count(document => document.is_held())
-  "{pages}, {documents.size.with_noun("document", "documents")}, {held} held for review"
+pub fn summary(remodeled: Remodeled) -> Text {
+  documents = remodeled.documents
+  counts = [
+    documents.sum(document => document.pages.size).with_noun("page", "pages"),
+    documents.size.with_noun("document", "documents"),
+    remodeled.gaps.size.with_noun("gap", "gaps"),
+    "{documents.count(document => document.is_held())} held for review",
+  ]
+
+  counts.join(", ")
 }
 
 table Column | title: Str {
@@ -64,6 +72,17 @@ fn image_file(documents: [Document]) -> Text {
   }
 
   text
+}
+
+fn gap_list(remodeled: Remodeled) -> Text {
+  var writer = csv.Writer.for_people(',')
+  writer.write_row(["first", "last", "count", "inside_document"])
+  for gap in remodeled.gaps {
+    document = gap.inside.map(position => remodeled.documents[position].first_stamp().text) else ""
+    writer.write_row([gap.first.text, gap.last.text, "{gap.count()}", document])
+  }
+
+  writer.take_text()
 }
 
 fn review_list(documents: [Document]) -> Text {

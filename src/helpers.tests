@@ -16,12 +16,14 @@ pub fn scans(texts: Str) -> List<Scan> { texts.words().map(text => scan(text)) }
 
 // Shows the case's documents, as in "A1 A2 | A3".
 pub fn outline(case: Case) -> Text {
-  remodel(case).map(document => document.pages.map(page => page.stamp().text).join(" ")).join(" | ")
+  remodel(case).documents
+    .map(document => document.pages.map(page => page.stamp().text).join(" "))
+    .join(" | ")
 }
 
 // Shows each concern after its document, as in "A1: no_break A1".
 pub fn holds(case: Case) -> List<Text> {
-  remodel(case).flat_map(document => document.concerns.map(concern => {
+  remodel(case).documents.flat_map(document => document.concerns.map(concern => {
     "{document.first_stamp()}: {concern.reason.name} {concern.stamp}"
   }))
 }

@@ -20,9 +20,9 @@ Options is cli.Cli { case as "CASE", out as "OUT" }
 data NotSaved { reason: Text }
 
 fn run(folder: Path, out: Path) {
-  documents = remodel(read_case(name => io.read_text("{folder}/{name}")))
-  save(out, export.files(documents)) catch e { fail NotSaved { reason: "{e}" } }
-  Console.print(export.summary(documents))
+  remodeled = remodel(read_case(name => io.read_text("{folder}/{name}")))
+  save(out, export.files(remodeled)) catch e { fail NotSaved { reason: "{e}" } }
+  Console.print(export.summary(remodeled))
 }
 
 // The folder appears whole or not at all, so load files are never seen without their review list.

@@ -26,7 +26,7 @@ fn exported(name: Str) -> Text {
 test "a case is exported as load files and a review list" with scenarios {
   with_case(() => {
     expect run_command("case out")
-      == CommandResult { stdout: "4 pages, 2 documents, 1 held for review\n" }
+      == CommandResult { stdout: "4 pages, 2 documents, 0 gaps, 1 held for review\n" }
     expect exported("documents.dat") == """
       BEGDOC|ENDDOC|PGCOUNT|HELD
       A1|A2|3|Y
@@ -45,6 +45,16 @@ test "a case is exported as load files and a review list" with scenarios {
       A1,A1,no_break,"the first page with its prefix, but not in breaks.csv"
 
       """
+  })
+}
+
+test "gaps are listed, with the document that each falls inside" with scenarios {
+  with_case(() => {
+    write_file("case/inserts.csv", "{scan_header}A6,6.tif,10,20\nA8,8.tif,10,20\n")
+    write_file("case/breaks.csv", "stamp\nA1\nA8\n")
+    expect run_command("case out").stdout.contains(" 2 gaps,")
+    expect exported("gaps.csv") == "first,last,count,inside_document\nA4,A5,2,A1\nA7,A7,1,\n"
+    expect exported("review.csv").contains("\nA1,A4,gap,2 pages are missing from the document\n")
   })
 }
 

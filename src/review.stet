@@ -5,6 +5,7 @@ pub type Reason =
   | no_break         // It had to start, but no break says so.
   | unknown_page     // A list names a page in it or beside it, and there's no such page.
   | insert_at_break  // An inserted page could belong on either side of its edge.
+  | gap              // Its numbering skips pages.
 
 // `stamp` is where to look, and needn't be a page that exists.
 pub data Concern { stamp: Stamp, reason: Reason, message: Text }

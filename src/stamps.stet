@@ -33,6 +33,17 @@ pub Stamp is FromText {
   }
 }
 
+// Returns the stamp for another number, with this one's prefix and padding, and no suffix.
+pub fn Stamp.with_number(self, number: Int) -> Stamp {
+  require number >= 0
+
+  (prefix, digits) = cut_number(cut_suffix(@text).0)
+  Stamp {
+    text: "{prefix}{number.zero_pad(digits.size)}",
+    place: Place { prefix: @place.prefix, number, suffix: 0 },
+  }
+}
+
 // Control characters and the thorn are a load file's delimiters, and can't be escaped.
 pub fn fits_load_file(character: Char) -> Bool {
   not character.is_unsafe_to_print() and character != 'þ'
