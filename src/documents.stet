@@ -1,5 +1,6 @@
 // Remodels a case as the documents that the new platform stores.
 import ./drafts { Draft }
+import ./families { Span, family_findings, find_families }
 import ./gaps { Gap, find_gaps, gap_findings }
 import ./lists { Case }
 import ./pages { Page, current_pages }
@@ -19,18 +20,21 @@ fn Document.new(take draft: Draft, concerns: [Concern]) -> Document {
   Document { pages: draft.pages, concerns: review.in_order(concerns) }
 }
 
-// Both lists are in stamped order.
-pub data Remodeled { documents: List<Document>, gaps: List<Gap> }
+// Each list is in stamped order.
+pub data Remodeled { documents: List<Document>, families: List<Span>, gaps: List<Gap> }
 
 pub fn remodel(case: Case) -> Remodeled {
   cut = drafts.split(current_pages(case), case.breaks)
+  families = find_families(cut, case.ranges)
   gaps = find_gaps(cut)
-  findings = drafts.break_findings(cut, case.breaks) + gap_findings(gaps)
+  findings = drafts.break_findings(cut, case.breaks)
+    + family_findings(cut, case.ranges, families)
+    + gap_findings(gaps)
 
   var concerns = List.filled(cut.size, List<Concern>())
   for finding in take findings { concerns[finding.document].push(finding.concern) }
 
   var documents = List<Document>()
   for at, draft in take cut { documents.push(Document(draft, concerns[at])) }
-  Remodeled { documents, gaps }
+  Remodeled { documents, families, gaps }
 }

@@ -7,7 +7,7 @@ pub data File { name: Str, text: Text }
 pub fn files(remodeled: Remodeled) -> List<File> {
   documents = remodeled.documents
   [
-    File { name: "documents.dat", text: document_file(documents) },
+    File { name: "documents.dat", text: document_file(remodeled) },
     File { name: "images.opt", text: image_file(documents) },
     File { name: "gaps.csv", text: gap_list(remodeled) },
     File { name: "review.csv", text: review_list(documents) },
@@ -19,6 +19,7 @@ pub fn summary(remodeled: Remodeled) -> Text {
   counts = [
     documents.sum(document => document.pages.size).with_noun("page", "pages"),
     documents.size.with_noun("document", "documents"),
+    remodeled.families.size.with_noun("family", "families"),
     remodeled.gaps.size.with_noun("gap", "gaps"),
     "{documents.count(document => document.is_held())} held for review",
   ]
@@ -26,17 +27,29 @@ pub fn summary(remodeled: Remodeled) -> Text {
   counts.join(", ")
 }
 
-table Column | title: Str {
-  first_page | "BEGDOC"
-  last_page  | "ENDDOC"
-  page_count | "PGCOUNT"
-  held       | "HELD"
+table Column        | title: Str {
+  first_page        | "BEGDOC"
+  last_page         | "ENDDOC"
+  family_first_page | "BEGATTACH"
+  family_last_page  | "ENDATTACH"
+  parent            | "PARENTID"
+  attachments       | "ATTACHIDS"
+  page_count        | "PGCOUNT"
+  held              | "HELD"
 }
 
-fn cell(document: Document, column: Column) -> Text {
+// Returns a cell for the document at this position in its family.
+fn cell(family: [Document], position: Size, column: Column) -> Text {
+  document = family[position]
+  is_parent = position == 0
   match column {
     :first_page => document.first_stamp().text
     :last_page => document.last_stamp().text
+    :family_first_page => family[0].first_stamp().text
+    :family_last_page => family[family.size - 1].last_stamp().text
+    :parent => if is_parent { "" } else { family[0].first_stamp().text }
+    :attachments if is_parent => family[1..].map(each => each.first_stamp().text).join(";")
+    :attachments => ""
     :page_count => "{document.pages.size}"
     :held => yes_or_no(document.is_held())
   }
@@ -48,11 +61,14 @@ fn yes_or_no(answer: Bool) -> Str {
 
 // A Concordance load file, with a row for each document. Without the byte-order mark, importers
 // take it for Windows-1252 and misread its thorns.
-fn document_file(documents: [Document]) -> Text {
+fn document_file(remodeled: Remodeled) -> Text {
   var text = "\u{feff}"
   text.add(concordance_row(Column.all.map(column => copy column.title)))
-  for document in documents {
-    text.add(concordance_row(Column.all.map(column => cell(document, column))))
+  for span in remodeled.families {
+    family = remodeled.documents[span.start..span.end]
+    for position in 0..family.size {
+      text.add(concordance_row(Column.all.map(column => cell(family, position, column))))
+    }
   }
 
   text

@@ -18,11 +18,19 @@ data Break { stamp: Stamp }
 
 Break is csv.Csv
 
+// The pages of a parent and its attachments.
+pub data Range { first: Stamp, last: Stamp }
+  where first.place.prefix == last.place.prefix and first.place <= last.place,
+    "a range has to run forward within one prefix"
+
+Range is csv.Csv
+
 pub data Case {
   originals: List<Scan> = [],
   inserts: List<Scan> = [],
   rescans: List<Scan> = [],  // oldest first
   breaks: List<Stamp> = [],  // the first page of each document
+  ranges: List<Range> = [],
 }
 
 // A mistake in the lists that can't be settled, so nothing is exported.
@@ -39,6 +47,7 @@ pub fn read_case<E>(read_file: fn(Str) -> Text fails E) -> Case {
     inserts: read_list<Scan, E>("inserts.csv", read_file),
     rescans: read_list<Scan, E>("rescans.csv", read_file),
     breaks: read_list<Break, E>("breaks.csv", read_file).map(row => row.stamp),
+    ranges: read_list<Range, E>("attachments.csv", read_file),
   }
 }
 

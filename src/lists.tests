@@ -2,6 +2,8 @@ import ./helpers { scan }
 
 fn read_scans(text: Str) -> List<Scan> { read_list("pages.csv", _ => copy text) }
 
+fn read_ranges(text: Str) -> List<Range> { read_list("attachments.csv", _ => copy text) }
+
 fn refusal_of(text: Str) -> Text {
   _ = read_scans(text) catch e { return e.message }
   "accepted"
@@ -26,4 +28,10 @@ test "a bad cell is refused with its line and column" {
   expect refusal_of("{header}A1,1.tif,0,200") == "pages.csv: width: must be at least 1, on line 2"
   expect refusal_of("{header}A1,1.tif,100")
     == "pages.csv: a row has a different number of cells than the header, on line 2"
+}
+
+test "a range can't run backward, or from one prefix to another" {
+  text = "first,last\n{each("A2,A1", "A1,B2")}\n"
+  message = "attachments.csv: a range has to run forward within one prefix, on line 2"
+  expect read_ranges(text) fails Refusal { message }
 }

@@ -13,6 +13,7 @@ fn with_case(scene: fn()) {
     write_file("case/inserts.csv", "{scan_header}A1.1,new.tif,10,20\n")
     write_file("case/rescans.csv", "{scan_header}A2,again.tif,20,40\n")
     write_file("case/breaks.csv", "stamp\nA3\n")
+    write_file("case/attachments.csv", "first,last\nA1,A3\n")
     scene()
   })
 }
@@ -26,11 +27,11 @@ fn exported(name: Str) -> Text {
 test "a case is exported as load files and a review list" with scenarios {
   with_case(() => {
     expect run_command("case out")
-      == CommandResult { stdout: "4 pages, 2 documents, 0 gaps, 1 held for review\n" }
+      == CommandResult { stdout: "4 pages, 2 documents, 1 family, 0 gaps, 1 held for review\n" }
     expect exported("documents.dat") == """
-      BEGDOC|ENDDOC|PGCOUNT|HELD
-      A1|A2|3|Y
-      A3|A3|1|N
+      BEGDOC|ENDDOC|BEGATTACH|ENDATTACH|PARENTID|ATTACHIDS|PGCOUNT|HELD
+      A1|A2|A1|A3||A3|3|Y
+      A3|A3|A1|A3|A1||1|N
 
       """
     expect exported("images.opt") == """

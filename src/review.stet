@@ -2,10 +2,13 @@
 import ./stamps { Stamp }
 
 pub type Reason =
-  | no_break         // It had to start, but no break says so.
-  | unknown_page     // A list names a page in it or beside it, and there's no such page.
-  | insert_at_break  // An inserted page could belong on either side of its edge.
-  | gap              // Its numbering skips pages.
+  | no_break          // It had to start, but no break says so.
+  | unknown_page      // A list names a page in it or beside it, and there's no such page.
+  | insert_at_break   // An inserted page could belong on either side of its edge.
+  | gap               // Its numbering skips pages.
+  | range_misfit      // An attachment range doesn't start or end where a document does.
+  | ranges_overlap    // It's in two different attachment ranges.
+  | unsettled_family  // Another document in its family has one of those two reasons.
 
 // `stamp` is where to look, and needn't be a page that exists.
 pub data Concern { stamp: Stamp, reason: Reason, message: Text }

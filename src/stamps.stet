@@ -18,8 +18,8 @@ pub Stamp is FromText {
   misfit = "must be a stamp, such as ABC000012 or ABC000012.001"
 
   fn read(text: Str) -> Stamp? {
-    // An Opticon file has no way to quote a comma.
-    if text.has(',') or not text.char_list().all(fits_load_file) { return none }
+    // An Opticon file has no way to quote a comma, and semicolons separate a parent's attachments.
+    if text.has(',') or text.has(';') or not text.char_list().all(fits_load_file) { return none }
 
     (stem, suffix) = cut_suffix(text)
     (prefix, digits) = cut_number(stem)

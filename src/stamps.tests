@@ -26,7 +26,7 @@ test "stamps are ordered by their numbers, and not by their spelling" {
 }
 
 test "other text isn't a stamp" {
-  expect place_of(each("", "ABC", "A1B", "A1.", "A,1", "Aþ1", "A\n1", "A\u{14}1")) is none
+  expect place_of(each("", "ABC", "A1B", "A1.", "A,1", "A;1", "Aþ1", "A\n1", "A\u{14}1")) is none
   expect place_of(each("A99999999999999999999", "A1.99999999999999999999")) is none
 }
 

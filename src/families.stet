@@ -1,0 +1,112 @@
+// Groups documents into families by the attachment ranges. Where the ranges and the breaks
+// disagree, the breaks win: a family grows to take in whole documents, and no document is cut.
+import ./drafts { Draft, documents_around, first_reaching }
+import ./lists { Range }
+import ./review { Concern, Finding, Reason }
+import ./stamps { Stamp }
+
+// The documents at the positions start..end. In a family, the first is the parent.
+pub data Span { start: Size, end: Size }
+
+pub fn find_families(drafts: [Draft], ranges: [Range]) -> List<Span> {
+  merge(ranges.map(range => span_of(drafts, range)), drafts.size)
+}
+
+// Returns the documents that a range reaches into.
+fn span_of(drafts: [Draft], range: Range) -> Span {
+  Span {
+    start: first_reaching(drafts, range.first.place),
+    end: drafts.partition_point(draft => draft.first().place() <= range.last.place),
+  }
+}
+
+// Joins the spans that share a document. A document that's in none is a family by itself.
+fn merge(spans: [Span], document_count: Size) -> List<Span> {
+  var furthest_end = List.filled(document_count, 0)
+  for span in spans {
+    if span.start < span.end {
+      furthest_end[span.start] = max(furthest_end[span.start], span.end)
+    }
+  }
+
+  var families = List<Span>(), start = 0, reach = 0
+  for at in 0..document_count {
+    reach = max(reach, furthest_end[at])
+    if reach <= at + 1 {
+      families.push(Span { start, end: at + 1 })
+      start = at + 1
+    }
+  }
+
+  families
+}
+
+// Finds the ranges that disagree with the breaks or with each other, and holds their whole
+// families.
+pub fn family_findings(drafts: [Draft], ranges: [Range], families: [Span]) -> List<Finding> {
+  var findings = range_findings(drafts, ranges)
+  disputed = Set.of(findings.map(finding => finding.document))
+  for family in families {
+    members = List.filled_by(family.end - family.start, offset => family.start + offset)
+    cause = members.first_where(document => disputed.has(document)) else continue
+    concern = Concern {
+      stamp: drafts[cause].first().stamp(),
+      reason: :unsettled_family,
+      message: "in one family with this document, whose attachment range needs another look",
+    }
+
+    for document in members {
+      if not disputed.has(document) { findings.push(Finding { document, concern }) }
+    }
+  }
+
+  findings
+}
+
+fn range_findings(drafts: [Draft], ranges: [Range]) -> List<Finding> {
+  // Many platforms repeat a family's range for each of its members.
+  var distinct = ranges.sorted_by(range => (range.first.place, range.last.place))
+  distinct.dedup_by(range => (range.first.place, range.last.place))
+
+  var findings = List<Finding>(), reach = 0
+  for range in distinct {
+    span = span_of(drafts, range)
+    if span.start >= span.end {
+      for document in documents_around(drafts, range.first, "attachments.csv") {
+        findings.push(finding(document, range.first, :range_misfit, range, "has no pages"))
+      }
+
+      continue
+    }
+
+    if drafts[span.start].first().place() != range.first.place {
+      problem = "doesn't start where a document does"
+      findings.push(finding(span.start, range.first, :range_misfit, range, problem))
+    }
+
+    if not ends_at(drafts[span.end - 1], range.last) {
+      problem = "doesn't end where a document does"
+      findings.push(finding(span.end - 1, range.last, :range_misfit, range, problem))
+    }
+
+    if span.start < reach {
+      problem = "shares this document with another range, so they make one family"
+      findings.push(finding(span.start, range.first, :ranges_overlap, range, problem))
+    }
+
+    reach = max(reach, span.end)
+  }
+
+  findings
+}
+
+// A range that ends at A12 was drawn before A12.1 was slotted in, so it still fits that document.
+fn ends_at(draft: Draft, stamp: Stamp) -> Bool {
+  last = draft.last().place()
+  last.number == stamp.place.number and last.suffix >= stamp.place.suffix
+}
+
+fn finding(document: Size, stamp: Stamp, reason: Reason, range: Range, problem: Str) -> Finding {
+  message = "the attachment range {range.first} to {range.last} {problem}"
+  Finding { document, concern: Concern { stamp, reason, message } }
+}
