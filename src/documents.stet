@@ -1,14 +1,19 @@
 // Remodels a case as the documents that the new platform stores.
-import ./drafts { Draft }
+import ./drafts { Draft, break_findings, split, unknown_page_findings }
 import ./families { Span, family_findings, find_families }
 import ./gaps { Gap, find_gaps, gap_findings }
-import ./lists { Case }
+import ./lists { Case, Marking }
+import ./markings { Status, lift, marking_concerns, status_of }
 import ./pages { Page, current_pages }
-import ./review { Concern }
+import ./review { Concern, Finding }
 import ./stamps { Stamp }
 
-pub type Document { pub readonly pages: List<Page>, pub readonly concerns: List<Concern> }
-  where pages.size > 0
+pub type Document {
+  pub readonly pages: List<Page>,
+  pub readonly concerns: List<Concern>,
+  pub readonly status: Status,
+  pub readonly markings: List<Marking>,
+} where pages.size > 0
 
 pub fn Document.first_stamp(self) -> read Stamp { @pages[0].stamp() }
 
@@ -16,20 +21,25 @@ pub fn Document.last_stamp(self) -> read Stamp { @pages[@pages.size - 1].stamp()
 
 pub fn Document.is_held(self) -> Bool { not @concerns.is_empty() }
 
-fn Document.new(take draft: Draft, concerns: [Concern]) -> Document {
-  Document { pages: draft.pages, concerns: review.in_order(concerns) }
+fn Document.new(take draft: Draft, found: [Concern]) -> Document {
+  pages = take draft.pages
+  concerns = review.in_order(found + marking_concerns(pages))
+  status = status_of(pages, is_held: not concerns.is_empty())
+  markings = lift(pages, status)
+  Document { pages, concerns, status, markings }
 }
 
 // Each list is in stamped order.
 pub data Remodeled { documents: List<Document>, families: List<Span>, gaps: List<Gap> }
 
 pub fn remodel(case: Case) -> Remodeled {
-  cut = drafts.split(current_pages(case), case.breaks)
+  cut = split(current_pages(case), case.breaks)
   families = find_families(cut, case.ranges)
   gaps = find_gaps(cut)
-  findings = drafts.break_findings(cut, case.breaks)
+  findings = break_findings(cut, case.breaks)
     + family_findings(cut, case.ranges, families)
     + gap_findings(gaps)
+    + stray_findings(cut, case)
 
   var concerns = List.filled(cut.size, List<Concern>())
   for finding in take findings { concerns[finding.document].push(finding.concern) }
@@ -37,4 +47,15 @@ pub fn remodel(case: Case) -> Remodeled {
   var documents = List<Document>()
   for at, draft in take cut { documents.push(Document(draft, concerns[at])) }
   Remodeled { documents, families, gaps }
+}
+
+// Finds the markings that have no page to go on.
+fn stray_findings(drafts: [Draft], case: Case) -> List<Finding> {
+  var findings = List<Finding>()
+  for mark in case.marks {
+    what = "{mark.marking.field} \"{mark.marking.name}\""
+    findings.append(unknown_page_findings(drafts, mark.stamp, "markings.csv", what))
+  }
+
+  findings
 }

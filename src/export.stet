@@ -1,13 +1,14 @@
 // The files that the new platform loads, and the lists for the review team.
 import csv
 import ./documents { Document, Remodeled }
+import ./lists { Marking, Refusal }
 
 pub data File { name: Str, text: Text }
 
-pub fn files(remodeled: Remodeled) -> List<File> {
+pub fn files(remodeled: Remodeled, precedence: [Marking]) -> List<File> {
   documents = remodeled.documents
   [
-    File { name: "documents.dat", text: document_file(remodeled) },
+    File { name: "documents.dat", text: document_file(remodeled, field_names(precedence)) },
     File { name: "images.opt", text: image_file(documents) },
     File { name: "gaps.csv", text: gap_list(remodeled) },
     File { name: "review.csv", text: review_list(documents) },
@@ -27,32 +28,57 @@ pub fn summary(remodeled: Remodeled) -> Text {
   counts.join(", ")
 }
 
-table Column        | title: Str {
-  first_page        | "BEGDOC"
-  last_page         | "ENDDOC"
-  family_first_page | "BEGATTACH"
-  family_last_page  | "ENDATTACH"
-  parent            | "PARENTID"
-  attachments       | "ATTACHIDS"
-  page_count        | "PGCOUNT"
-  held              | "HELD"
+table Column          | title: Str {
+  first_page          | "BEGDOC"
+  last_page           | "ENDDOC"
+  family_first_page   | "BEGATTACH"
+  family_last_page    | "ENDATTACH"
+  parent              | "PARENTID"
+  attachments         | "ATTACHIDS"
+  page_count          | "PGCOUNT"
+  held                | "HELD"
+  status              | "STATUS"
+  family_confidential | "FAMILYCONFIDENTIAL"
 }
 
+// Each field in the precedence gets a column, after the fixed ones.
+fn field_names(precedence: [Marking]) -> List<Text> {
+  var names = List<Text>()
+  for marking in precedence {
+    if Column.all.any(column => column.title.equals_no_case_ascii(marking.field)) {
+      fail Refusal { message: "precedence.csv: the load file already has a column {marking.field}" }
+    }
+
+    names.push_unique(marking.field)
+  }
+
+  names
+}
+
+data Family { members: [Document], has_confidential: Bool }
+
 // Returns a cell for the document at this position in its family.
-fn cell(family: [Document], position: Size, column: Column) -> Text {
-  document = family[position]
+fn cell(family: Family, position: Size, column: Column) -> Text {
+  members = family.members
+  document = members[position]
   is_parent = position == 0
   match column {
     :first_page => document.first_stamp().text
     :last_page => document.last_stamp().text
-    :family_first_page => family[0].first_stamp().text
-    :family_last_page => family[family.size - 1].last_stamp().text
-    :parent => if is_parent { "" } else { family[0].first_stamp().text }
-    :attachments if is_parent => family[1..].map(each => each.first_stamp().text).join(";")
+    :family_first_page => members[0].first_stamp().text
+    :family_last_page => members[members.size - 1].last_stamp().text
+    :parent => if is_parent { "" } else { members[0].first_stamp().text }
+    :attachments if is_parent => members[1..].map(each => each.first_stamp().text).join(";")
     :attachments => ""
     :page_count => "{document.pages.size}"
     :held => yes_or_no(document.is_held())
+    :status => document.status.name
+    :family_confidential => yes_or_no(family.has_confidential)
   }
+}
+
+fn marking_cell(document: Document, field: Str) -> Text {
+  document.markings.first_where(marking => marking.field == field)?.name else ""
 }
 
 fn yes_or_no(answer: Bool) -> Str {
@@ -61,13 +87,15 @@ fn yes_or_no(answer: Bool) -> Str {
 
 // A Concordance load file, with a row for each document. Without the byte-order mark, importers
 // take it for Windows-1252 and misread its thorns.
-fn document_file(remodeled: Remodeled) -> Text {
+fn document_file(remodeled: Remodeled, fields: [Text]) -> Text {
   var text = "\u{feff}"
-  text.add(concordance_row(Column.all.map(column => copy column.title)))
+  text.add(concordance_row(Column.all.map(column => copy column.title) + fields))
   for span in remodeled.families {
-    family = remodeled.documents[span.start..span.end]
-    for position in 0..family.size {
-      text.add(concordance_row(Column.all.map(column => cell(family, position, column))))
+    members = remodeled.documents[span.start..span.end]
+    family = Family { members, has_confidential: members.any(each => each.status == :confidential) }
+    for position, document in members {
+      cells = Column.all.map(column => cell(family, position, column))
+      text.add(concordance_row(cells + fields.map(field => marking_cell(document, field))))
     }
   }
 

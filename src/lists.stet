@@ -25,12 +25,36 @@ pub data Range { first: Stamp, last: Stamp }
 
 Range is csv.Csv
 
+pub type Label = Text
+  where not it.is_empty() and it.char_list().all(fits_load_file),
+    "must be a name with no thorn or control character"
+
+pub type Meaning = confidential | cleared | other
+
+// A value that a field can take. `rank` is its position in the precedence, so lower is stronger.
+pub data Marking { field: Label, name: Label, meaning: Meaning, rank: Size }
+
+// A marking that a reviewer put on a page.
+pub data Mark { stamp: Stamp, marking: Marking }
+
+// `means` has no default, since a confidential marking mustn't pass for another by being left
+// blank.
+data PrecedenceRow { field: Label, marking: Label, means: Meaning }
+
+PrecedenceRow is csv.Csv
+
+data MarkRow { stamp: Stamp, field: Label, marking: Label }
+
+MarkRow is csv.Csv
+
 pub data Case {
   originals: List<Scan> = [],
   inserts: List<Scan> = [],
   rescans: List<Scan> = [],  // oldest first
   breaks: List<Stamp> = [],  // the first page of each document
   ranges: List<Range> = [],
+  precedence: List<Marking> = [],
+  marks: List<Mark> = [],
 }
 
 // A mistake in the lists that can't be settled, so nothing is exported.
@@ -42,13 +66,43 @@ pub Refusal is Shown {
 
 // Every list has to be there. If one could be left out, a misnamed file would go unnoticed.
 pub fn read_case<E>(read_file: fn(Str) -> Text fails E) -> Case {
+  precedence = ranked(read_list<PrecedenceRow, E>("precedence.csv", read_file))
   Case {
     originals: read_list<Scan, E>("pages.csv", read_file),
     inserts: read_list<Scan, E>("inserts.csv", read_file),
     rescans: read_list<Scan, E>("rescans.csv", read_file),
     breaks: read_list<Break, E>("breaks.csv", read_file).map(row => row.stamp),
     ranges: read_list<Range, E>("attachments.csv", read_file),
+    precedence: precedence.values(),
+    marks: looked_up(read_list<MarkRow, E>("markings.csv", read_file), precedence),
   }
+}
+
+// Returns the markings by field and name, strongest first.
+fn ranked(rows: [PrecedenceRow]) -> Map<(Text, Text), Marking> {
+  var markings = Map<(Text, Text), Marking>()
+  for rank, row in rows {
+    key: (Text, Text) = (row.field, row.marking)
+    if markings.has(key) {
+      fail Refusal { message: "precedence.csv: {row.field} has \"{row.marking}\" twice" }
+    }
+
+    markings[key] = Marking { field: row.field, name: row.marking, meaning: row.means, rank }
+  }
+
+  markings
+}
+
+// A marking that the precedence lacks is refused, since it could be a misspelled confidential one.
+fn looked_up(rows: [MarkRow], precedence: Map<(Text, Text), Marking>) -> List<Mark> {
+  rows.map(row => {
+    marking = precedence.get((row.field, row.marking)) else fail Refusal {
+      message: "markings.csv: {row.stamp} has {row.field} \"{row.marking}\", "
+        + "which isn't in precedence.csv",
+    }
+
+    Mark { stamp: row.stamp, marking }
+  })
 }
 
 fn read_list<T: csv.Csv + Owned, E>(name: Str, read_file: fn(Str) -> Text fails E) -> List<T> {

@@ -1,4 +1,4 @@
-import ./helpers { scan }
+import ./helpers { scan, stamp }
 
 fn read_scans(text: Str) -> List<Scan> { read_list("pages.csv", _ => copy text) }
 
@@ -34,4 +34,33 @@ test "a range can't run backward, or from one prefix to another" {
   text = "first,last\n{each("A2,A1", "A1,B2")}\n"
   message = "attachments.csv: a range has to run forward within one prefix, on line 2"
   expect read_ranges(text) fails Refusal { message }
+}
+
+test "a marking is looked up by its field and its name" {
+  precedence = ranked([
+    PrecedenceRow { field: "Secret", marking: "Yes", means: :confidential },
+    PrecedenceRow { field: "Hot", marking: "Yes", means: :other },
+  ])
+
+  marks = looked_up([MarkRow { stamp: stamp("A1"), field: "Hot", marking: "Yes" }], precedence)
+  expect marks[0].marking == Marking { field: "Hot", name: "Yes", meaning: :other, rank: 1 }
+  expect looked_up(
+    [MarkRow { stamp: stamp("A1"), field: "Secret", marking: "Yse" }],
+    precedence,
+  ) fails Refusal { message: `markings.csv: A1 has Secret "Yse", which isn't in precedence.csv` }
+}
+
+test "a marking can't be ranked twice" {
+  row = PrecedenceRow { field: "Access", marking: "Open", means: :cleared }
+  expect ranked([row, PrecedenceRow { ..row, means: :confidential }]) fails Refusal {
+    message: `precedence.csv: Access has "Open" twice`,
+  }
+}
+
+test "a marking's meaning can't be left blank" {
+  expect parse_rows<PrecedenceRow>("field,marking,means\nAccess,Secret,\n") fails csv.RecordError {
+    column: "means",
+    line: 2,
+    ..,
+  }
 }

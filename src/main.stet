@@ -20,8 +20,10 @@ Options is cli.Cli { case as "CASE", out as "OUT" }
 data NotSaved { reason: Text }
 
 fn run(folder: Path, out: Path) {
-  remodeled = remodel(read_case(name => io.read_text("{folder}/{name}")))
-  save(out, export.files(remodeled)) catch e { fail NotSaved { reason: "{e}" } }
+  case = read_case(name => io.read_text("{folder}/{name}"))
+  remodeled = remodel(case)
+  files = export.files(remodeled, case.precedence)
+  save(out, files) catch e { fail NotSaved { reason: "{e}" } }
   Console.print(export.summary(remodeled))
 }
 

@@ -6,6 +6,13 @@ import server/scenarios {
 
 const scan_header = "stamp,image,width,height\n"
 
+const precedence = """
+  field,marking,means
+  Access,Secret,confidential
+  Issue,Hot,other
+  Access,Open,cleared
+  """
+
 // Runs a test's commands on a machine that has a small case in the folder `case`.
 fn with_case(scene: fn()) {
   scenarios.run(main, autostart: false, files: [], () => {
@@ -14,6 +21,8 @@ fn with_case(scene: fn()) {
     write_file("case/rescans.csv", "{scan_header}A2,again.tif,20,40\n")
     write_file("case/breaks.csv", "stamp\nA3\n")
     write_file("case/attachments.csv", "first,last\nA1,A3\n")
+    write_file("case/precedence.csv", precedence)
+    write_file("case/markings.csv", "stamp,field,marking\nA2,Access,Secret\nA3,Access,Open\n")
     scene()
   })
 }
@@ -29,9 +38,9 @@ test "a case is exported as load files and a review list" with scenarios {
     expect run_command("case out")
       == CommandResult { stdout: "4 pages, 2 documents, 1 family, 0 gaps, 1 held for review\n" }
     expect exported("documents.dat") == """
-      BEGDOC|ENDDOC|BEGATTACH|ENDATTACH|PARENTID|ATTACHIDS|PGCOUNT|HELD
-      A1|A2|A1|A3||A3|3|Y
-      A3|A3|A1|A3|A1||1|N
+      BEGDOC|ENDDOC|BEGATTACH|ENDATTACH|PARENTID|ATTACHIDS|PGCOUNT|HELD|STATUS|FAMILYCONFIDENTIAL|Access|Issue
+      A1|A2|A1|A3||A3|3|Y|confidential|Y|Secret|
+      A3|A3|A1|A3|A1||1|N|cleared|Y|Open|
 
       """
     expect exported("images.opt") == """
@@ -77,6 +86,16 @@ test "a refused case exits with 1, and nothing is written" with scenarios {
     }
 
     expect read_file("out/documents.dat") is none
+  })
+}
+
+test "a field can't pass for one of the load file's own columns" with scenarios {
+  with_case(() => {
+    write_file("case/precedence.csv", "{precedence}\nStatus,cleared,other")
+    expect run_command("case out") == CommandResult {
+      exit_code: 1,
+      stderr: "families: precedence.csv: the load file already has a column Status\n",
+    }
   })
 }
 

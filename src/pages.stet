@@ -1,11 +1,12 @@
 // Works out a case's current pages, with the inserts and rescans slotted in.
-import ./lists { Case, Refusal, Scan }
+import ./lists { Case, Marking, Refusal, Scan }
 import ./stamps { Place, Stamp }
 
 pub data Page {
   first_scan: Scan,
   rescans: List<Scan>,  // oldest first
   is_inserted: Bool,
+  markings: List<Marking>,
 }
 
 // A page keeps the spelling of its stamp, however a rescan spells it.
@@ -21,12 +22,14 @@ pub fn Page.current_scan(self) -> read Scan {
 pub fn current_pages(case: Case) -> List<Page> {
   scans = first_scans(case)
   rescans = case.rescans.group_by(scan => scan.stamp.place)
+  marks = case.marks.group_by(mark => mark.stamp.place)
   inserted = Set.of(case.inserts.map(scan => scan.stamp.place))
 
   pages = scans.map(scan => Page {
     first_scan: scan,
     rescans: rescans.get(scan.stamp.place) else [],
     is_inserted: inserted.has(scan.stamp.place),
+    markings: (marks.get(scan.stamp.place) else []).map(mark => mark.marking),
   })
 
   for rescan in case.rescans {

@@ -9,6 +9,8 @@ pub type Reason =
   | range_misfit      // An attachment range doesn't start or end where a document does.
   | ranges_overlap    // It's in two different attachment ranges.
   | unsettled_family  // Another document in its family has one of those two reasons.
+  | disputed_page     // One page is marked both confidential and cleared.
+  | partly_cleared    // Some of its pages are marked cleared, and nothing settles the rest.
 
 // `stamp` is where to look, and needn't be a page that exists.
 pub data Concern { stamp: Stamp, reason: Reason, message: Text }
