@@ -1,4 +1,5 @@
 // Remodels a case as the documents that the new platform stores.
+import ./blackouts { blackout_concerns }
 import ./drafts { Draft, break_findings, split, unknown_page_findings }
 import ./families { Span, family_findings, find_families }
 import ./gaps { Gap, find_gaps, gap_findings }
@@ -23,7 +24,8 @@ pub fn Document.is_held(self) -> Bool { not @concerns.is_empty() }
 
 fn Document.new(take draft: Draft, found: [Concern]) -> Document {
   pages = take draft.pages
-  concerns = review.in_order(found + marking_concerns(pages))
+  box_concerns = pages.flat_map(page => blackout_concerns(page))
+  concerns = review.in_order(found + marking_concerns(pages) + box_concerns)
   status = status_of(pages, is_held: not concerns.is_empty())
   markings = lift(pages, status)
   Document { pages, concerns, status, markings }
@@ -49,12 +51,16 @@ pub fn remodel(case: Case) -> Remodeled {
   Remodeled { documents, families, gaps }
 }
 
-// Finds the markings that have no page to go on.
+// Finds the markings and blackout boxes that have no page to go on.
 fn stray_findings(drafts: [Draft], case: Case) -> List<Finding> {
   var findings = List<Finding>()
   for mark in case.marks {
     what = "{mark.marking.field} \"{mark.marking.name}\""
     findings.append(unknown_page_findings(drafts, mark.stamp, "markings.csv", what))
+  }
+
+  for box in case.blackouts {
+    findings.append(unknown_page_findings(drafts, box.stamp, "blackouts.csv", "a blackout box"))
   }
 
   findings

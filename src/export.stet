@@ -10,6 +10,7 @@ pub fn files(remodeled: Remodeled, precedence: [Marking]) -> List<File> {
   [
     File { name: "documents.dat", text: document_file(remodeled, field_names(precedence)) },
     File { name: "images.opt", text: image_file(documents) },
+    File { name: "blackouts.csv", text: blackout_file(documents) },
     File { name: "gaps.csv", text: gap_list(remodeled) },
     File { name: "review.csv", text: review_list(documents) },
   ]
@@ -116,6 +117,27 @@ fn image_file(documents: [Document]) -> Text {
   }
 
   text
+}
+
+// Each row repeats whether its document is held, for a loader that reads this file alone.
+fn blackout_file(documents: [Document]) -> Text {
+  var writer = csv.Writer.for_programs(',')
+  writer.write_row(["document", "page", "stamp", "x", "y", "width", "height", "label", "held"])
+  for document in documents {
+    for at, page in document.pages {
+      for box in page.blackouts {
+        writer.write_cell(document.first_stamp().text)
+        writer.write_cell("{at + 1}")
+        writer.write_cell(page.stamp().text)
+        for pixels in [box.x, box.y, box.width, box.height] { writer.write_cell("{pixels}") }
+        writer.write_cell(box.label else "")
+        writer.write_cell(yes_or_no(document.is_held()))
+        writer.end_row()
+      }
+    }
+  }
+
+  writer.take_text()
 }
 
 fn gap_list(remodeled: Remodeled) -> Text {

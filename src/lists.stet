@@ -47,6 +47,20 @@ data MarkRow { stamp: Stamp, field: Label, marking: Label }
 
 MarkRow is csv.Csv
 
+pub type Offset = Int where it >= 0
+
+// A box that hides part of a page, in pixels from the top left corner.
+pub data Blackout {
+  stamp: Stamp,
+  x: Offset,
+  y: Offset,
+  width: Length,
+  height: Length,
+  label: Text?,
+}
+
+Blackout is csv.Csv
+
 pub data Case {
   originals: List<Scan> = [],
   inserts: List<Scan> = [],
@@ -55,6 +69,7 @@ pub data Case {
   ranges: List<Range> = [],
   precedence: List<Marking> = [],
   marks: List<Mark> = [],
+  blackouts: List<Blackout> = [],
 }
 
 // A mistake in the lists that can't be settled, so nothing is exported.
@@ -75,6 +90,7 @@ pub fn read_case<E>(read_file: fn(Str) -> Text fails E) -> Case {
     ranges: read_list<Range, E>("attachments.csv", read_file),
     precedence: precedence.values(),
     marks: looked_up(read_list<MarkRow, E>("markings.csv", read_file), precedence),
+    blackouts: read_list<Blackout, E>("blackouts.csv", read_file),
   }
 }
 

@@ -5,6 +5,7 @@ import server/scenarios {
 }
 
 const scan_header = "stamp,image,width,height\n"
+const box_header = "stamp,x,y,width,height,label\n"
 
 const precedence = """
   field,marking,means
@@ -23,6 +24,7 @@ fn with_case(scene: fn()) {
     write_file("case/attachments.csv", "first,last\nA1,A3\n")
     write_file("case/precedence.csv", precedence)
     write_file("case/markings.csv", "stamp,field,marking\nA2,Access,Secret\nA3,Access,Open\n")
+    write_file("case/blackouts.csv", box_header)
     scene()
   })
 }
@@ -53,6 +55,25 @@ test "a case is exported as load files and a review list" with scenarios {
     expect exported("review.csv") == """
       document,stamp,reason,detail
       A1,A1,no_break,"the first page with its prefix, but not in breaks.csv"
+
+      """
+  })
+}
+
+test "boxes are exported by document and page, and a resized page is held" with scenarios {
+  with_case(() => {
+    write_file("case/breaks.csv", "stamp\nA1\nA3\n")
+    write_file("case/blackouts.csv", "{box_header}a03,0,0,5,6,\nA2,1,2,3,4,\"Name, address\"\n")
+    _ = run_command("case out")
+    expect exported("blackouts.csv") == """
+      document,page,stamp,x,y,width,height,label,held
+      A1,3,A2,1,2,3,4,"Name, address",Y
+      A3,1,A3,0,0,5,6,,N
+
+      """
+    expect exported("review.csv") == """
+      document,stamp,reason,detail
+      A1,A2,resized,"has blackout boxes, and was rescanned from 10x20 to 20x40"
 
       """
   })

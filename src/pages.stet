@@ -1,5 +1,5 @@
 // Works out a case's current pages, with the inserts and rescans slotted in.
-import ./lists { Case, Marking, Refusal, Scan }
+import ./lists { Blackout, Case, Marking, Refusal, Scan }
 import ./stamps { Place, Stamp }
 
 pub data Page {
@@ -7,6 +7,7 @@ pub data Page {
   rescans: List<Scan>,  // oldest first
   is_inserted: Bool,
   markings: List<Marking>,
+  blackouts: List<Blackout>,
 }
 
 // A page keeps the spelling of its stamp, however a rescan spells it.
@@ -23,6 +24,7 @@ pub fn current_pages(case: Case) -> List<Page> {
   scans = first_scans(case)
   rescans = case.rescans.group_by(scan => scan.stamp.place)
   marks = case.marks.group_by(mark => mark.stamp.place)
+  blackouts = case.blackouts.group_by(box => box.stamp.place)
   inserted = Set.of(case.inserts.map(scan => scan.stamp.place))
 
   pages = scans.map(scan => Page {
@@ -30,6 +32,7 @@ pub fn current_pages(case: Case) -> List<Page> {
     rescans: rescans.get(scan.stamp.place) else [],
     is_inserted: inserted.has(scan.stamp.place),
     markings: (marks.get(scan.stamp.place) else []).map(mark => mark.marking),
+    blackouts: blackouts.get(scan.stamp.place) else [],
   })
 
   for rescan in case.rescans {

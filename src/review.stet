@@ -11,6 +11,8 @@ pub type Reason =
   | unsettled_family  // Another document in its family has one of those two reasons.
   | disputed_page     // One page is marked both confidential and cleared.
   | partly_cleared    // Some of its pages are marked cleared, and nothing settles the rest.
+  | resized           // A page with blackout boxes was replaced by one of another size.
+  | box_off_page      // A blackout box doesn't fit on its page.
 
 // `stamp` is where to look, and needn't be a page that exists.
 pub data Concern { stamp: Stamp, reason: Reason, message: Text }

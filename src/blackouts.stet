@@ -1,0 +1,33 @@
+// Decides whether a page's blackout boxes can be trusted on its current image. Boxes are never
+// moved or scaled, since a rescan may have been cropped or turned as well as resized.
+import ./lists { Blackout, Scan }
+import ./pages { Page }
+import ./review { Concern }
+
+pub fn blackout_concerns(page: Page) -> List<Concern> {
+  var concerns = List<Concern>()
+  if page.blackouts.is_empty() { return concerns }
+  current = page.current_scan()
+
+  // Nothing says which scan a box was drawn on, so any of another size counts.
+  scans = [page.first_scan] + page.rescans
+  if scans.first_where(scan => not is_same_size(scan, current)) is some(earlier) {
+    message = "has blackout boxes, and was rescanned from {size_of(earlier)} to {size_of(current)}"
+    concerns.push(Concern { stamp: page.stamp(), reason: :resized, message })
+  }
+
+  if not page.blackouts.all(box => fits(box, current)) {
+    message = "a blackout box runs off the page, which is {size_of(current)}"
+    concerns.push(Concern { stamp: page.stamp(), reason: :box_off_page, message })
+  }
+
+  concerns
+}
+
+fn is_same_size(a: Scan, b: Scan) -> Bool { a.width == b.width and a.height == b.height }
+
+fn size_of(scan: Scan) -> Text { "{scan.width}x{scan.height}" }
+
+fn fits(box: Blackout, scan: Scan) -> Bool {
+  box.x <= scan.width - box.width and box.y <= scan.height - box.height
+}
