@@ -23,7 +23,7 @@ pub fn summary(remodeled: Remodeled) -> Text {
     documents.size.with_noun("document", "documents"),
     remodeled.families.size.with_noun("family", "families"),
     remodeled.gaps.size.with_noun("gap", "gaps"),
-    "{documents.count(document => document.is_held())} held for review",
+    "{documents.count(document => document.is_held()).with_commas()} held for review",
   ]
 
   counts.join(", ")
