@@ -1,0 +1,244 @@
+// Compares the export of random small cases with a slow, plain model of README.md's rules. The
+// model works on numbered slots, and shares no code with the program.
+import ./documents { remodel }
+import ./helpers { scan, stamp }
+import ./lists { Blackout, Case, Mark, Range }
+
+// In stamped order, the slots are A0, A0.1, A1, A1.1 and so on to A5.1, and then B6 to B7.1.
+type Slot = Int where 0 <= it < 16
+
+fn prefix_of(slot: Int) -> Str {
+  if slot < 12 { "A" } else { "B" }
+}
+
+fn name_of(slot: Int) -> Text {
+  "{prefix_of(slot)}{slot / 2}{if slot % 2 == 1 { ".1" } else { "" }}"
+}
+
+// Strongest first, so Open outranks Secret.
+table Tag    | field: Str | meaning: lists.Meaning {
+  privileged | "Access"   | :other
+  open       | "Access"   | :cleared
+  secret     | "Access"   | :confidential
+  unsure     | "Access"   | :other
+  released   | "Release"  | :cleared
+}
+
+type Step =
+  | lose(Slot)
+  | insert(Slot)
+  | rescan(Slot, is_resized: Bool)
+  | start(Slot)
+  | attach(Slot, Slot)
+  | mark(Slot, Tag)
+  | black_out(Slot)
+
+data World {
+  pages: List<Int> = [0, 2, 4, 6, 8, 10, 12, 14],
+  inserts: List<Int> = [],
+  rescans: List<(Int, Int)> = [],  // a slot and a width
+  breaks: List<Int> = [],
+  ranges: List<(Int, Int)> = [],
+  marks: List<(Int, Tag)> = [],
+  boxes: List<Int> = [],
+}
+
+// Makes only cases that the program accepts. Each refusal has a test of its own.
+fn World.apply(edit self, step: Step) {
+  match step {
+    :lose(slot) => if slot != 4 and slot != 12 {
+      @pages.retain(page => page != slot)
+      @inserts.retain(page => page != slot)
+      @rescans.retain(rescan => rescan.0 != slot)
+    }
+    :insert(slot) => if not @pages.has(slot) {
+      @pages = (@pages + [slot]).sorted()
+      @inserts.push(slot)
+    }
+    :rescan(slot, is_resized) => if @pages.has(slot) {
+      @rescans.push((slot, if is_resized { 150 } else { 100 }))
+    }
+    :start(slot) => @breaks.push(slot)
+    :attach(a, b) => if prefix_of(a) == prefix_of(b) { @ranges.push((min(a, b), max(a, b))) }
+    :mark(slot, tag) => @marks.push((slot, tag))
+    :black_out(slot) => @boxes.push(slot)
+  }
+}
+
+fn marking_of(tag: Tag) -> Marking {
+  Marking { field: tag.field, name: tag.name, meaning: tag.meaning, rank: Int(tag) }
+}
+
+fn World.case(self) -> Case {
+  Case {
+    originals: @pages.reversed()
+      .filter(slot => not @inserts.has(slot))
+      .map(slot => scan(name_of(slot))),
+    inserts: @inserts.map(slot => scan(name_of(slot))),
+    rescans: @rescans.map(((slot, width)) => scan(name_of(slot), "{width}.tif", width)),
+    breaks: @breaks.map(slot => stamp(name_of(slot))),
+    ranges: @ranges.map(((a, b)) => Range { first: stamp(name_of(a)), last: stamp(name_of(b)) }),
+    precedence: Tag.all.map(tag => marking_of(tag)),
+    marks: @marks.map(((slot, tag)) => Mark {
+      stamp: stamp(name_of(slot)),
+      marking: marking_of(tag),
+    }),
+    blackouts: @boxes.map(slot => {
+      Blackout { stamp: stamp(name_of(slot)), x: 0, y: 0, width: 1, height: 1, label: none }
+    }),
+  }
+}
+
+// Returns the page before or after a slot, if there's one with the same prefix.
+fn World.previous(self, slot: Int) -> Int? {
+  @pages.filter(page => page < slot and prefix_of(page) == prefix_of(slot)).max()
+}
+
+fn World.following(self, slot: Int) -> Int? {
+  @pages.filter(page => page > slot and prefix_of(page) == prefix_of(slot)).min()
+}
+
+fn World.document_of(self, page: Int) -> List<Int> {
+  @pages.filter(other => {
+    prefix_of(other) == prefix_of(page)
+      and not @breaks.any(slot => min(page, other) < slot <= max(page, other))
+  })
+}
+
+// Returns the pages of the documents that a range reaches into.
+fn World.reach_of(self, range: (Int, Int)) -> List<Int> {
+  @pages.filter(page => {
+    document = @document_of(page)
+    document.any(each => each >= range.0) and document.any(each => each <= range.1)
+  })
+}
+
+fn World.family_of(self, page: Int) -> List<Int> {
+  var family = Set.of(@document_of(page))
+  reaches = @ranges.map(range => @reach_of(range))
+  for _ in reaches {
+    for reach in reaches {
+      if reach.any(each => family.has(each)) { family.extend(reach) }
+    }
+  }
+
+  family.keys().sorted()
+}
+
+fn World.is_beside(self, slot: Int, pages: [Int]) -> Bool {
+  pages.any(page => @previous(slot) == page or @following(slot) == page)
+}
+
+fn World.is_unsettled(self, family: [Int]) -> Bool {
+  @ranges.any(range => {
+    reach = @reach_of(range)
+    [first, ..] = reach else return @is_beside(range.0, family)
+    last = reach[reach.size - 1]
+    fits = first == range.0 and (last == range.1 or (last == range.1 + 1 and last % 2 == 1))
+    overlaps =
+      @ranges.any(other => other != range and @reach_of(other).any(page => reach.has(page)))
+    family.has(first) and (overlaps or not fits)
+  })
+}
+
+fn World.has_doubtful_pages(self, document: [Int]) -> Bool {
+  first = document[0]
+  last = document[document.size - 1]
+  named = @breaks + @marks.map(mark => mark.0) + @boxes
+  has_gap = List
+    .filled_by(8, number => number * 2)
+    .any(slot => first < slot < last and not @pages.has(slot))
+  has_loose_insert = @inserts.any(slot => {
+    @following(slot) is some(next)
+      and (document.has(slot) != document.has(next))
+      and not @document_of(slot).has(next)
+      and @document_of(slot).any(page => not @inserts.has(page))
+  })
+
+  has_gap
+    or has_loose_insert
+    or (@previous(first) is none and not @breaks.has(first))
+    or named.any(slot => not @pages.has(slot) and @is_beside(slot, document))
+    or @rescans.any(((slot, width)) => document.has(slot) and @boxes.has(slot) and width != 100)
+}
+
+fn World.tags_on(self, pages: [Int]) -> List<Tag> {
+  Tag.all.filter(tag => pages.any(page => @marks.has((page, tag))))
+}
+
+fn World.is_cleared(self, page: Int) -> Bool {
+  @tags_on([page]).any(tag => tag.meaning == :cleared)
+}
+
+fn World.document_row(self, document: [Int]) -> Text {
+  family = @family_of(document[0])
+  starts = family.filter(page => @document_of(page)[0] == page).map(page => name_of(page))
+  tags = @tags_on(document)
+  is_secret = tags.has(:secret)
+  is_open_to_clear = not is_secret and not (tags.has(:open) and tags.has(:privileged))
+  cleared_count = document.count(page => @is_cleared(page))
+  is_held = @has_doubtful_pages(document)
+    or @is_unsettled(family)
+    or document.any(page => @is_cleared(page) and @marks.has((page, Tag.secret)))
+    or (is_open_to_clear and 0 < cleared_count < document.size)
+  is_cleared = is_open_to_clear and cleared_count == document.size and not is_held
+  shown = tags.filter(tag => is_cleared or tag.meaning != :cleared)
+
+  is_parent = family[0] == document[0]
+  cells: List<Text> = [
+    name_of(document[0]),
+    name_of(document[document.size - 1]),
+    starts[0],
+    name_of(family[family.size - 1]),
+    if is_parent { "" } else { starts[0] },
+    if is_parent { starts[1..].join(";") } else { "" },
+    "{document.size}",
+    if is_held { "Y" } else { "N" },
+    if is_secret { "confidential" } else if is_cleared { "cleared" } else { "uncleared" },
+    if @tags_on(family).has(:secret) { "Y" } else { "N" },
+    shown.first_where(tag => tag.field == "Access")?.name else "",
+    shown.first_where(tag => tag.field == "Release")?.name else "",
+  ]
+
+  "þ{cells.join("þ\u{14}þ")}þ"
+}
+
+fn World.image_row(self, page: Int) -> Text {
+  document = @document_of(page)
+  image =
+    @rescans.last_where(rescan => rescan.0 == page).map(rescan => "{rescan.1}.tif") else "page.tif"
+  "{name_of(page)},,{image},{if document[0] == page { "Y,,,{document.size}" } else { ",,," }}"
+}
+
+// With `is_tidy`, the case starts with breaks and clearances, so that one step can spoil them.
+test "the export matches the model" (is_tidy: Bool, steps: List<Step>) {
+  var world = World {}
+  if is_tidy {
+    world.breaks = [0, 4, 6, 10, 12]
+    world.marks = world.pages.map(page => (page, Tag.open))
+  }
+
+  for step in steps { world.apply(step) }
+  case = world.case()
+  rows = Map.of(
+    files(remodel(case), case.precedence),
+    file => (file.name, file.text.lines().map(line => copy line)),
+  )
+  documents = world.pages.filter(page => world.document_of(page)[0] == page)
+
+  expect rows["documents.dat"][1..]
+    == documents.map(page => world.document_row(world.document_of(page)))
+  expect rows["images.opt"] == world.pages.map(page => world.image_row(page))
+  expect rows["blackouts.csv"].size - 1 == world.boxes.count(slot => world.pages.has(slot))
+
+  // The review list names exactly the held documents, and every row that found no page.
+  for row in rows["documents.dat"][1..] {
+    cells = row.replace("þ", "").split('\u{14}').map(cell => copy cell)
+    expect rows["review.csv"].any(line => line.starts_with("{cells[0]},")) == (cells[7] == "Y")
+  }
+
+  for slot in world.breaks + world.boxes + world.marks.map(mark => mark.0) {
+    is_listed = rows["review.csv"].any(line => line.contains(",{name_of(slot)},unknown_page,"))
+    expect is_listed == not world.pages.has(slot)
+  }
+}
