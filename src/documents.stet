@@ -5,7 +5,7 @@ import ./families { Span, family_findings, find_families }
 import ./gaps { Gap, find_gaps, gap_findings }
 import ./lists { Case, Marking }
 import ./markings { Status, lift, marking_concerns, status_of }
-import ./pages { Page, current_pages }
+import ./pages { Page, are_current, current_pages }
 import ./review { Concern, Finding }
 import ./stamps { Stamp }
 
@@ -23,6 +23,8 @@ pub fn Document.last_stamp(self) -> read Stamp { @pages[@pages.size - 1].stamp()
 pub fn Document.is_held(self) -> Bool { not @concerns.is_empty() }
 
 fn Document.new(take draft: Draft, found: [Concern]) -> Document {
+  claim result.pages == (old draft).pages
+
   pages = take draft.pages
   box_concerns = pages.flat_map(page => blackout_concerns(page))
   concerns = review.in_order(found + marking_concerns(pages) + box_concerns)
@@ -35,6 +37,11 @@ fn Document.new(take draft: Draft, found: [Concern]) -> Document {
 pub data Remodeled { documents: List<Document>, families: List<Span>, gaps: List<Gap> }
 
 pub fn remodel(case: Case) -> Remodeled {
+  // Every current page belongs to exactly one document, in stamped order.
+  claim if succeeds {
+    are_current(result.documents.flat_map(document => document.pages), case)
+  }
+
   cut = split(current_pages(case), case.breaks)
   families = find_families(cut, case.ranges)
   gaps = find_gaps(cut)
@@ -43,12 +50,24 @@ pub fn remodel(case: Case) -> Remodeled {
     + gap_findings(gaps)
     + stray_findings(cut, case)
 
-  var concerns = List.filled(cut.size, List<Concern>())
-  for finding in take findings { concerns[finding.document].push(finding.concern) }
+  Remodeled { documents: finish(cut, findings), families, gaps }
+}
+
+fn finish(take drafts: List<Draft>, findings: [Finding]) -> List<Document> {
+  claim result.flat_map(document => document.pages) == (old drafts).flat_map(draft => draft.pages)
+
+  var concerns = List.filled(drafts.size, List<Concern>())
+  for finding in findings { concerns[finding.document].push(finding.concern) }
 
   var documents = List<Document>()
-  for at, draft in take cut { documents.push(Document(draft, concerns[at])) }
-  Remodeled { documents, families, gaps }
+  for at, draft in take drafts {
+    invariant documents.flat_map(document => document.pages)
+      == (old drafts)[..at].flat_map(each => each.pages)
+
+    documents.push(Document(draft, concerns[at]))
+  }
+
+  documents
 }
 
 // Finds the markings and blackout boxes that have no page to go on.

@@ -13,9 +13,13 @@ pub fn Draft.last(self) -> read Page { @pages[@pages.size - 1] }
 
 // `pages` are in stamped order.
 pub fn split(take pages: List<Page>, breaks: [Stamp]) -> List<Draft> {
+  claim result.flat_map(draft => draft.pages) == old pages
+
   starts = document_starts(pages, breaks)
   var drafts = List<Draft>()
   for at, page in take pages {
+    invariant drafts.flat_map(draft => draft.pages) == (old pages)[..at]
+
     if starts[at] or drafts.is_empty() {
       drafts.push(Draft { pages: [page] })
     } else {

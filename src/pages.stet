@@ -19,8 +19,27 @@ pub fn Page.current_scan(self) -> read Scan {
   if @rescans.is_empty() { @first_scan } else { @rescans[@rescans.size - 1] }
 }
 
-// Returns the pages in stamped order.
+// True if these are the case's original and inserted pages, each once, in stamped order.
+pub spec fn are_current(pages: [Page], case: Case) -> Bool {
+  is_permutation(pages.map(page => page.first_scan), case.originals + case.inserts)
+    and every at in 1..pages.size { pages[at - 1].place() < pages[at].place() }
+}
+
+// True if the page has the rescans, markings and boxes that the lists give its stamp, and no
+// others.
+pub spec fn has_its_rows(page: Page, case: Case) -> Bool {
+  page.rescans == case.rescans.filter(scan => scan.stamp.place == page.place())
+    and page.blackouts == case.blackouts.filter(box => box.stamp.place == page.place())
+    and page.markings
+      == case.marks.filter(mark => mark.stamp.place == page.place()).map(mark => mark.marking)
+}
+
 pub fn current_pages(case: Case) -> List<Page> {
+  claim if succeeds { are_current(result, case) }
+  claim if succeeds {
+    every page in result { has_its_rows(page, case) }
+  }
+
   scans = first_scans(case)
   rescans = case.rescans.group_by(scan => scan.stamp.place)
   marks = case.marks.group_by(mark => mark.stamp.place)
@@ -49,6 +68,11 @@ pub fn current_pages(case: Case) -> List<Page> {
 
 // Returns the original and the inserted scans together, in stamped order.
 fn first_scans(case: Case) -> List<Scan> {
+  claim if succeeds { is_permutation(result, case.originals + case.inserts) }
+  claim if succeeds {
+    every at in 1..result.size { result[at - 1].stamp.place < result[at].stamp.place }
+  }
+
   var scans = case.originals + case.inserts
   scans.sort_by(scan => scan.stamp.place)
   for at in 1..scans.size {
