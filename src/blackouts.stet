@@ -4,7 +4,17 @@ import ./lists { Blackout, Scan }
 import ./pages { Page }
 import ./review { Concern }
 
+// True if any two of the page's scans differ in width or height.
+pub spec fn was_resized(page: Page) -> Bool {
+  any rescan in page.rescans {
+    rescan.width != page.first_scan.width or rescan.height != page.first_scan.height
+  }
+}
+
 pub fn blackout_concerns(page: Page) -> List<Concern> {
+  claim result.any(concern => concern.reason == :resized)
+    == (page.blackouts.size > 0 and was_resized(page))
+
   var concerns = List<Concern>()
   if page.blackouts.is_empty() { return concerns }
   current = page.current_scan()

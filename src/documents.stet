@@ -1,11 +1,11 @@
 // Remodels a case as the documents that the new platform stores.
-import ./blackouts { blackout_concerns }
+import ./blackouts { blackout_concerns, was_resized }
 import ./drafts { Draft, break_findings, split, unknown_page_findings }
 import ./families { Span, family_findings, find_families }
 import ./gaps { Gap, find_gaps, gap_findings }
 import ./lists { Case, Marking }
-import ./markings { Status, lift, marking_concerns, status_of }
-import ./pages { Page, are_current, current_pages }
+import ./markings { Status, has_meaning, lift, marking_concerns, status_of }
+import ./pages { Page, are_current, current_pages, has_its_rows }
 import ./review { Concern, Finding }
 import ./stamps { Stamp }
 
@@ -15,6 +15,19 @@ pub type Document {
   pub readonly status: Status,
   pub readonly markings: List<Marking>,
 } where pages.size > 0
+  // A document is confidential exactly when one of its pages is.
+  claim (@status == :confidential)
+    == any page in @pages { has_meaning(page.markings, :confidential) }
+  // A held document isn't cleared, and nor is one with a page that nobody cleared.
+  claim if @status == :cleared {
+    @concerns.is_empty() and every page in @pages { has_meaning(page.markings, :cleared) }
+  }
+  // No field calls a document cleared unless its status does.
+  claim @status == :cleared or not has_meaning(@markings, :cleared)
+  // A replacement page of another size never inherits boxes without a hold.
+  claim every page in @pages {
+    if page.blackouts.size > 0 and was_resized(page) { @concerns.size > 0 }
+  }
 
 pub fn Document.first_stamp(self) -> read Stamp { @pages[0].stamp() }
 
@@ -40,6 +53,13 @@ pub fn remodel(case: Case) -> Remodeled {
   // Every current page belongs to exactly one document, in stamped order.
   claim if succeeds {
     are_current(result.documents.flat_map(document => document.pages), case)
+  }
+
+  // Document's claims are about what its pages carry, and this ties that to the case's lists.
+  claim if succeeds {
+    every document in result.documents {
+      every page in document.pages { has_its_rows(page, case) }
+    }
   }
 
   cut = split(current_pages(case), case.breaks)

@@ -5,6 +5,10 @@ import ./review { Concern }
 
 pub type Status = confidential | cleared | uncleared
 
+pub spec fn has_meaning(markings: [Marking], meaning: Meaning) -> Bool {
+  any marking in markings { marking.meaning == meaning }
+}
+
 fn is_marked(page: Page, meaning: Meaning) -> Bool {
   page.markings.any(marking => marking.meaning == meaning)
 }
@@ -25,6 +29,17 @@ pub fn lift(pages: [Page], status: Status) -> List<Marking> {
 
 // Returns the marking that comes first in the precedence, for each field.
 fn strongest(markings: [Marking]) -> List<Marking> {
+  claim every winner in result { markings.has(winner) }
+  claim every marking in markings {
+    any winner in result {
+      winner.field == marking.field and winner.rank <= marking.rank
+    }
+  }
+
+  claim every j in 0..result.size {
+    every i in 0..j { result[i].field != result[j].field }
+  }
+
   var winners = List<Marking>()
   for marking in markings {
     at = winners.find_where(winner => winner.field == marking.field) else {

@@ -22,6 +22,8 @@ pub data Finding { document: Size, concern: Concern }
 
 // Returns the concerns in stamped order, without repeats.
 pub fn in_order(concerns: [Concern]) -> List<Concern> {
+  claim every concern in concerns { result.has(concern) }
+
   var sorted = concerns.sorted_by(each => (each.stamp.place, each.reason.name, each.message[..]))
   sorted.dedup()
   sorted
