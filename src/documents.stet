@@ -1,7 +1,7 @@
 // Remodels a case as the documents that the new platform stores.
 import ./blackouts { blackout_concerns, was_resized }
 import ./drafts { Draft, break_findings, split, unknown_page_findings }
-import ./families { Span, family_findings, find_families }
+import ./families { Span, are_tied, family_findings, find_families, is_family_end, is_partition }
 import ./gaps { Gap, find_gaps, gap_findings }
 import ./lists { Case, Marking }
 import ./markings { Status, has_meaning, lift, marking_concerns, status_of }
@@ -62,6 +62,17 @@ pub fn remodel(case: Case) -> Remodeled {
     }
   }
 
+  // Each document is in one family, and neighbors share one exactly when a range ties them.
+  claim if succeeds { is_partition(result.families, result.documents.size) }
+  claim if succeeds {
+    every at in 1..result.documents.size {
+      earlier = result.documents[at - 1].pages
+      later = result.documents[at].pages
+      is_family_end(result.families, at)
+        == not are_tied(earlier[earlier.size - 1], later[0], case.ranges)
+    }
+  }
+
   cut = split(current_pages(case), case.breaks)
   families = find_families(cut, case.ranges)
   gaps = find_gaps(cut)
@@ -74,6 +85,7 @@ pub fn remodel(case: Case) -> Remodeled {
 }
 
 fn finish(take drafts: List<Draft>, findings: [Finding]) -> List<Document> {
+  claim result.map(document => document.pages) == (old drafts).map(draft => draft.pages)
   claim result.flat_map(document => document.pages) == (old drafts).flat_map(draft => draft.pages)
 
   var concerns = List.filled(drafts.size, List<Concern>())

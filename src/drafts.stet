@@ -11,14 +11,24 @@ pub fn Draft.first(self) -> read Page { @pages[0] }
 
 pub fn Draft.last(self) -> read Page { @pages[@pages.size - 1] }
 
-// `pages` are in stamped order.
+pub spec fn are_in_order(drafts: [Draft]) -> Bool {
+  (every draft in drafts { draft.first().place() <= draft.last().place() })
+    and every j in 0..drafts.size {
+      every i in 0..j { drafts[i].last().place() < drafts[j].first().place() }
+    }
+}
+
 pub fn split(take pages: List<Page>, breaks: [Stamp]) -> List<Draft> {
+  proved require every at in 1..pages.size { pages[at - 1].place() < pages[at].place() }
   claim result.flat_map(draft => draft.pages) == old pages
+  claim are_in_order(result)
 
   starts = document_starts(pages, breaks)
   var drafts = List<Draft>()
   for at, page in take pages {
     invariant drafts.flat_map(draft => draft.pages) == (old pages)[..at]
+    invariant are_in_order(drafts)
+    invariant drafts.size == 0 or (at > 0 and drafts[drafts.size - 1].last() == (old pages)[at - 1])
 
     if starts[at] or drafts.is_empty() {
       drafts.push(Draft { pages: [page] })
