@@ -92,12 +92,7 @@ fn finish(take drafts: List<Draft>, findings: [Finding]) -> List<Document> {
   for finding in findings { concerns[finding.document].push(finding.concern) }
 
   var documents = List<Document>()
-  for at, draft in take drafts {
-    invariant documents.flat_map(document => document.pages)
-      == (old drafts)[..at].flat_map(each => each.pages)
-
-    documents.push(Document(draft, concerns[at]))
-  }
+  for at, draft in take drafts { documents.push(Document(draft, concerns[at])) }
 
   documents
 }

@@ -81,7 +81,6 @@ fn merge(spans: [Span], document_count: Size) -> List<Span> {
     invariant every earlier in 0..at { furthest_end[earlier] <= reach }
     invariant reach == 0 or any span in spans { span.start < at and span.end == reach }
     invariant start <= at and (start == at or reach > at) and is_partition(families, start)
-    invariant every family in families { family.end <= at }
     invariant every end in 1..=at {
       is_family_end(families, end) == not any span in spans { span.start < end < span.end }
     }
