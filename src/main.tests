@@ -147,3 +147,33 @@ test "whatever fails, the export is whole or absent" with scenarios {
 test "of two runs at once, one makes the export" with scenarios {
   with_case(() => check_concurrent("case out", "case out"))
 }
+
+table ListFile | path: Str {
+  pages        | "case/pages.csv"
+  inserts      | "case/inserts.csv"
+  rescans      | "case/rescans.csv"
+  breaks       | "case/breaks.csv"
+  attachments  | "case/attachments.csv"
+  precedence   | "case/precedence.csv"
+  markings     | "case/markings.csv"
+  blackouts    | "case/blackouts.csv"
+}
+
+// Changes one byte of a list, or cuts the list off there.
+test "a damaged list is exported or refused, and never crashes the program" (
+  list: ListFile,
+  position: u16,
+  new_byte: u8?,
+) with scenarios {
+  with_case(() => {
+    write_file("case/blackouts.csv", "{box_header}A2,1,2,3,4,Name\n")
+    var contents = scenarios.read_file_bytes(list.path) else panic("the case has every list")
+    at = Int(position) % contents.size
+    if new_byte is some(byte) { contents[at] = byte } else { contents.truncate(at) }
+    write_file(list.path, contents)
+
+    exit_code = run_command("case out").exit_code
+    expect if contents.utf8() is none { exit_code == 2 } else { exit_code is 0 | 1 }
+    expect (read_file("out/documents.dat") is not none) == (exit_code == 0)
+  })
+}
