@@ -25,3 +25,24 @@ SPEC.md is a brief, so these were decided without the owner.
 6. No marking or blackout box is dropped without a word. It reaches its page, or is on the review
    list, or the case is refused.
 7. The export appears whole or not at all, and never overwrites anything.
+
+## Other rules
+- A case is refused, at its first mistake, for a malformed row, two pages with one stamp, a rescan
+  of no page, a range that runs backward or changes prefix, or a row whose prefix no page has.
+- It's also refused for a marking that the precedence lacks or ranks twice, and for a field that's
+  named like one of the load file's own columns.
+- Fields and markings have to be spelled exactly as in the precedence. Column names may be in any
+  case, and spaces around a cell are dropped.
+- Load files can't escape their delimiters. So stamps, image paths, fields and markings can't hold a
+  thorn or a control character, stamps and paths can't hold a comma, and stamps can't hold a semicolon.
+- A suffix is digits after a dot, and .0 is the same as none. A stamp such as ABC0012A is refused.
+- The export spells a stamp as pages.csv or inserts.csv does.
+- A field holds one marking. Tags that can apply together each need a field of their own.
+- A rescan keeps its page's markings. An inserted page has only the markings that name it.
+- An inserted page with no break joins the page before it. A range that ends at ABC0012 still fits a
+  document that ends at ABC0012.001.
+- Families are flat, so a range inside another counts as an overlap. A repeated range doesn't.
+- Only whole numbers between two pages of one prefix are gaps. A skipped suffix isn't one, and a gap
+  between two documents holds neither.
+- A marking or a box on a missing page is on the review list, and in no load file.
+- In gaps.csv and review.csv, a cell that a spreadsheet could run as a formula starts with a `'`.

@@ -1,0 +1,3 @@
+first,last
+ABC0001,ABC0004
+ABC0009,ABC0010
