@@ -1,5 +1,6 @@
 // Compares the export of random small cases with a slow, plain model of README.md's rules. The
 // model works on numbered slots, and shares no code with the program.
+import csv
 import ./documents { remodel }
 import ./helpers { scan, stamp }
 import ./lists { Blackout, Case, Mark, Range }
@@ -24,23 +25,38 @@ table Tag    | field: Str | meaning: lists.Meaning {
   released   | "Release"  | :cleared
 }
 
+// Every first scan is 100 by 200.
+table Paper | width: Int | height: Int {
+  same      | 100        | 200
+  wider     | 101        | 200
+  shorter   | 100        | 199
+  turned    | 200        | 100
+}
+
+table Patch | x: Int | y: Int | width: Int | height: Int | label: Str {
+  small     | 1      | 2      | 3          | 4           | ""
+  to_corner | 90     | 180    | 10         | 20          | "Name, \"nickname\""
+  too_wide  | 91     | 0      | 10         | 20          | "=Account"
+  too_tall  | 0      | 181    | 10         | 20          | "Address"
+}
+
 type Step =
   | lose(Slot)
   | insert(Slot)
-  | rescan(Slot, is_resized: Bool)
+  | rescan(Slot, Paper)
   | start(Slot)
   | attach(Slot, Slot)
   | mark(Slot, Tag)
-  | black_out(Slot)
+  | black_out(Slot, Patch)
 
 data World {
   pages: List<Int> = [0, 2, 4, 6, 8, 10, 12, 14],
   inserts: List<Int> = [],
-  rescans: List<(Int, Int)> = [],  // a slot and a width
+  rescans: List<(Int, Paper)> = [],
   breaks: List<Int> = [],
   ranges: List<(Int, Int)> = [],
   marks: List<(Int, Tag)> = [],
-  boxes: List<Int> = [],
+  boxes: List<(Int, Patch)> = [],
 }
 
 // Makes only cases that the program accepts. Each refusal has a test of its own.
@@ -55,13 +71,11 @@ fn World.apply(edit self, step: Step) {
       @pages = (@pages + [slot]).sorted()
       @inserts.push(slot)
     }
-    :rescan(slot, is_resized) => if @pages.has(slot) {
-      @rescans.push((slot, if is_resized { 150 } else { 100 }))
-    }
+    :rescan(slot, paper) => if @pages.has(slot) { @rescans.push((slot, paper)) }
     :start(slot) => @breaks.push(slot)
     :attach(a, b) => if prefix_of(a) == prefix_of(b) { @ranges.push((min(a, b), max(a, b))) }
     :mark(slot, tag) => @marks.push((slot, tag))
-    :black_out(slot) => @boxes.push(slot)
+    :black_out(slot, patch) => @boxes.push((slot, patch))
   }
 }
 
@@ -73,9 +87,11 @@ fn World.case(self) -> Case {
   Case {
     originals: @pages.reversed()
       .filter(slot => not @inserts.has(slot))
-      .map(slot => scan(name_of(slot))),
-    inserts: @inserts.map(slot => scan(name_of(slot))),
-    rescans: @rescans.map(((slot, width)) => scan(name_of(slot), "{width}.tif", width)),
+      .map(slot => scan(name_of(slot), "{slot}.tif")),
+    inserts: @inserts.map(slot => scan(name_of(slot), "{slot}.tif")),
+    rescans: @rescans.map(((slot, paper)) => {
+      scan(name_of(slot), "{slot}-{paper.name}.tif", paper.width, paper.height)
+    }),
     breaks: @breaks.map(slot => stamp(name_of(slot))),
     ranges: @ranges.map(((a, b)) => Range { first: stamp(name_of(a)), last: stamp(name_of(b)) }),
     precedence: Tag.all.map(tag => marking_of(tag)),
@@ -83,8 +99,13 @@ fn World.case(self) -> Case {
       stamp: stamp(name_of(slot)),
       marking: marking_of(tag),
     }),
-    blackouts: @boxes.map(slot => {
-      Blackout { stamp: stamp(name_of(slot)), x: 0, y: 0, width: 1, height: 1, label: none }
+    blackouts: @boxes.map(((slot, patch)) => Blackout {
+      stamp: stamp(name_of(slot)),
+      x: patch.x,
+      y: patch.y,
+      width: patch.width,
+      height: patch.height,
+      label: if patch.label.is_empty() { none } else { patch.label },
     }),
   }
 }
@@ -141,10 +162,29 @@ fn World.is_unsettled(self, family: [Int]) -> Bool {
   })
 }
 
+fn World.papers_of(self, page: Int) -> List<Paper> {
+  @rescans.filter(rescan => rescan.0 == page).map(rescan => rescan.1)
+}
+
+fn World.patches_on(self, page: Int) -> List<Patch> {
+  @boxes.filter(box => box.0 == page).map(box => box.1)
+}
+
+fn World.is_resized(self, page: Int) -> Bool {
+  not @patches_on(page).is_empty() and @papers_of(page).any(paper => paper != :same)
+}
+
+fn World.has_box_off_page(self, page: Int) -> Bool {
+  paper = @papers_of(page).last() else Paper.same
+  @patches_on(page).any(patch => {
+    patch.x + patch.width > paper.width or patch.y + patch.height > paper.height
+  })
+}
+
 fn World.has_doubtful_pages(self, document: [Int]) -> Bool {
   first = document[0]
   last = document[document.size - 1]
-  named = @breaks + @marks.map(mark => mark.0) + @boxes
+  named = @breaks + @marks.map(mark => mark.0) + @boxes.map(box => box.0)
   has_gap = List
     .filled_by(8, number => number * 2)
     .any(slot => first < slot < last and not @pages.has(slot))
@@ -159,7 +199,7 @@ fn World.has_doubtful_pages(self, document: [Int]) -> Bool {
     or has_loose_insert
     or (@previous(first) is none and not @breaks.has(first))
     or named.any(slot => not @pages.has(slot) and @is_beside(slot, document))
-    or @rescans.any(((slot, width)) => document.has(slot) and @boxes.has(slot) and width != 100)
+    or document.any(page => @is_resized(page) or @has_box_off_page(page))
 }
 
 fn World.tags_on(self, pages: [Int]) -> List<Tag> {
@@ -170,18 +210,28 @@ fn World.is_cleared(self, page: Int) -> Bool {
   @tags_on([page]).any(tag => tag.meaning == :cleared)
 }
 
+// True unless a confidential or a stronger marking rules out a clearance.
+fn World.is_open_to_clear(self, document: [Int]) -> Bool {
+  tags = @tags_on(document)
+  not tags.has(:secret) and not (tags.has(:open) and tags.has(:privileged))
+}
+
+fn World.is_held(self, document: [Int]) -> Bool {
+  @has_doubtful_pages(document)
+    or @is_unsettled(@family_of(document[0]))
+    or document.any(page => @is_cleared(page) and @marks.has((page, Tag.secret)))
+    or (@is_open_to_clear(document)
+      and 0 < document.count(page => @is_cleared(page)) < document.size)
+}
+
 fn World.document_row(self, document: [Int]) -> Text {
   family = @family_of(document[0])
   starts = family.filter(page => @document_of(page)[0] == page).map(page => name_of(page))
   tags = @tags_on(document)
   is_secret = tags.has(:secret)
-  is_open_to_clear = not is_secret and not (tags.has(:open) and tags.has(:privileged))
-  cleared_count = document.count(page => @is_cleared(page))
-  is_held = @has_doubtful_pages(document)
-    or @is_unsettled(family)
-    or document.any(page => @is_cleared(page) and @marks.has((page, Tag.secret)))
-    or (is_open_to_clear and 0 < cleared_count < document.size)
-  is_cleared = is_open_to_clear and cleared_count == document.size and not is_held
+  is_held = @is_held(document)
+  is_cleared =
+    @is_open_to_clear(document) and document.all(page => @is_cleared(page)) and not is_held
   shown = tags.filter(tag => is_cleared or tag.meaning != :cleared)
 
   is_parent = family[0] == document[0]
@@ -205,9 +255,40 @@ fn World.document_row(self, document: [Int]) -> Text {
 
 fn World.image_row(self, page: Int) -> Text {
   document = @document_of(page)
-  image =
-    @rescans.last_where(rescan => rescan.0 == page).map(rescan => "{rescan.1}.tif") else "page.tif"
+  image = @papers_of(page).last().map(paper => "{page}-{paper.name}.tif") else "{page}.tif"
   "{name_of(page)},,{image},{if document[0] == page { "Y,,,{document.size}" } else { ",,," }}"
+}
+
+fn World.blackout_rows(self, page: Int) -> List<List<Text>> {
+  document = @document_of(page)
+  @patches_on(page).map(patch => [
+    name_of(document[0]),
+    "{document.count(other => other <= page)}",
+    name_of(page),
+    "{patch.x}",
+    "{patch.y}",
+    "{patch.width}",
+    "{patch.height}",
+    copy patch.label,
+    if @is_held(document) { "Y" } else { "N" },
+  ])
+}
+
+// Returns the whole numbers that are missing between a page and the next.
+fn World.skipped_after(self, page: Int) -> List<Int> {
+  next = @following(page) else return []
+  List.filled_by(8, number => number * 2).filter(slot => page < slot < next)
+}
+
+fn World.gap_row(self, page: Int) -> List<Text>? {
+  skipped = @skipped_after(page)
+  document = @document_of(page)
+  [
+    name_of(try skipped.first()),
+    name_of(try skipped.last()),
+    "{skipped.size}",
+    if document.last() == page { "" } else { name_of(document[0]) },
+  ]
 }
 
 // With `is_tidy`, the case starts with breaks and clearances, so that one step can spoil them.
@@ -220,16 +301,17 @@ test "the export matches the model" (is_tidy: Bool, steps: List<Step>) {
 
   for step in steps { world.apply(step) }
   case = world.case()
-  rows = Map.of(
-    files(remodel(case), case.precedence),
-    file => (file.name, file.text.lines().map(line => copy line)),
-  )
+  texts = Map.of(files(remodel(case), case.precedence), file => (file.name, file.text))
+  rows = Map.of(texts.keys(), name => (name, texts[name].lines().map(line => copy line)))
   documents = world.pages.filter(page => world.document_of(page)[0] == page)
 
   expect rows["documents.dat"][1..]
     == documents.map(page => world.document_row(world.document_of(page)))
   expect rows["images.opt"] == world.pages.map(page => world.image_row(page))
-  expect rows["blackouts.csv"].size - 1 == world.boxes.count(slot => world.pages.has(slot))
+  expect csv.rows(texts["blackouts.csv"], ',')[1..]
+    == world.pages.flat_map(page => world.blackout_rows(page))
+  expect csv.rows(texts["gaps.csv"], ',')[1..]
+    == world.pages.filter_map(page => world.gap_row(page))
 
   // The review list names exactly the held documents, and every row that found no page.
   for row in rows["documents.dat"][1..] {
@@ -237,7 +319,7 @@ test "the export matches the model" (is_tidy: Bool, steps: List<Step>) {
     expect rows["review.csv"].any(line => line.starts_with("{cells[0]},")) == (cells[7] == "Y")
   }
 
-  for slot in world.breaks + world.boxes + world.marks.map(mark => mark.0) {
+  for slot in world.breaks + world.boxes.map(box => box.0) + world.marks.map(mark => mark.0) {
     is_listed = rows["review.csv"].any(line => line.contains(",{name_of(slot)},unknown_page,"))
     expect is_listed == not world.pages.has(slot)
   }
