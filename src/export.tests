@@ -150,16 +150,27 @@ fn World.is_beside(self, slot: Int, pages: [Int]) -> Bool {
   pages.any(page => @previous(slot) == page or @following(slot) == page)
 }
 
-fn World.is_unsettled(self, family: [Int]) -> Bool {
-  @ranges.any(range => {
-    reach = @reach_of(range)
-    [first, ..] = reach else return @is_beside(range.0, family)
-    last = reach[reach.size - 1]
-    fits = first == range.0 and (last == range.1 or (last == range.1 + 1 and last % 2 == 1))
-    overlaps =
-      @ranges.any(other => other != range and @reach_of(other).any(page => reach.has(page)))
-    family.has(first) and (overlaps or not fits)
-  })
+// Returns the reasons that the ranges give to hold this document itself, each with its slot.
+fn World.range_concerns(self, document: [Int]) -> List<(Int, Str)> {
+  first = document[0]
+  last = document[document.size - 1]
+  var concerns = List<(Int, Str)>(), range_count = 0
+  for (from, to) in Set.of(@ranges).keys().sorted() {
+    reach = @reach_of((from, to))
+    if reach.is_empty() and @is_beside(from, document) { concerns.push((from, "range_misfit")) }
+    if not reach.has(first) { continue }
+
+    is_start = reach[0] == first
+    ends_well = last == to or (last == to + 1 and last % 2 == 1)
+    if is_start and from != first { concerns.push((from, "range_misfit")) }
+    if reach.last() == last and not ends_well { concerns.push((to, "range_misfit")) }
+
+    range_count += 1
+    if range_count > 1 and is_start { concerns.push((from, "ranges_overlap")) }
+    if range_count == 2 and not is_start { concerns.push((first, "ranges_overlap")) }
+  }
+
+  concerns
 }
 
 fn World.papers_of(self, page: Int) -> List<Paper> {
@@ -181,25 +192,13 @@ fn World.has_box_off_page(self, page: Int) -> Bool {
   })
 }
 
-fn World.has_doubtful_pages(self, document: [Int]) -> Bool {
-  first = document[0]
-  last = document[document.size - 1]
-  named = @breaks + @marks.map(mark => mark.0) + @boxes.map(box => box.0)
-  has_gap = List
-    .filled_by(8, number => number * 2)
-    .any(slot => first < slot < last and not @pages.has(slot))
-  has_loose_insert = @inserts.any(slot => {
-    @following(slot) is some(next)
-      and (document.has(slot) != document.has(next))
-      and not @document_of(slot).has(next)
-      and @document_of(slot).any(page => not @inserts.has(page))
-  })
-
-  has_gap
-    or has_loose_insert
-    or (@previous(first) is none and not @breaks.has(first))
-    or named.any(slot => not @pages.has(slot) and @is_beside(slot, document))
-    or document.any(page => @is_resized(page) or @has_box_off_page(page))
+// True of an inserted page that's last before a break, in a document that has an original page.
+fn World.is_loose_insert(self, page: Int) -> Bool {
+  document = @document_of(page)
+  @inserts.has(page)
+    and document.last() == page
+    and @following(page) is not none
+    and document.any(other => not @inserts.has(other))
 }
 
 fn World.tags_on(self, pages: [Int]) -> List<Tag> {
@@ -216,13 +215,44 @@ fn World.is_open_to_clear(self, document: [Int]) -> Bool {
   not tags.has(:secret) and not (tags.has(:open) and tags.has(:privileged))
 }
 
-fn World.is_held(self, document: [Int]) -> Bool {
-  @has_doubtful_pages(document)
-    or @is_unsettled(@family_of(document[0]))
-    or document.any(page => @is_cleared(page) and @marks.has((page, Tag.secret)))
-    or (@is_open_to_clear(document)
-      and 0 < document.count(page => @is_cleared(page)) < document.size)
+// Returns every reason to hold a document, each with the slot to look at, in order.
+fn World.concerns(self, document: [Int]) -> List<(Int, Str)> {
+  first = document[0]
+  var concerns = @range_concerns(document)
+  disputed = @family_of(first).first_where(page => @range_concerns(@document_of(page)).size > 0)
+  if concerns.is_empty() and disputed is some(page) { concerns.push((page, "unsettled_family")) }
+
+  if @previous(first) is none and not @breaks.has(first) { concerns.push((first, "no_break")) }
+  if @previous(first) is some(page) and @is_loose_insert(page) {
+    concerns.push((page, "insert_at_break"))
+  }
+
+  for slot in @breaks + @marks.map(mark => mark.0) + @boxes.map(box => box.0) {
+    if not @pages.has(slot) and @is_beside(slot, document) { concerns.push((slot, "unknown_page")) }
+  }
+
+  has_clearance = @is_open_to_clear(document) and document.any(page => @is_cleared(page))
+  for page in document {
+    if @is_loose_insert(page) { concerns.push((page, "insert_at_break")) }
+    if document.last() != page and @skipped_after(page).first() is some(slot) {
+      concerns.push((slot, "gap"))
+    }
+
+    if @is_cleared(page) and @tags_on([page]).has(:secret) {
+      concerns.push((page, "disputed_page"))
+    }
+
+    if has_clearance and not @is_cleared(page) { concerns.push((page, "partly_cleared")) }
+    if @is_resized(page) { concerns.push((page, "resized")) }
+    if @has_box_off_page(page) { concerns.push((page, "box_off_page")) }
+  }
+
+  concerns.sort()
+  concerns.dedup()
+  concerns
 }
+
+fn World.is_held(self, document: [Int]) -> Bool { not @concerns(document).is_empty() }
 
 fn World.document_row(self, document: [Int]) -> Text {
   family = @family_of(document[0])
@@ -313,14 +343,19 @@ test "the export matches the model" (is_tidy: Bool, steps: List<Step>) {
   expect csv.rows(texts["gaps.csv"], ',')[1..]
     == world.pages.filter_map(page => world.gap_row(page))
 
-  // The review list names exactly the held documents, and every row that found no page.
-  for row in rows["documents.dat"][1..] {
-    cells = row.replace("þ", "").split('\u{14}').map(cell => copy cell)
-    expect rows["review.csv"].any(line => line.starts_with("{cells[0]},")) == (cells[7] == "Y")
-  }
+  // Several rows may give one reason, each with a detail of its own.
+  review = csv.rows(texts["review.csv"], ',')
+  var reasons = review[1..].map(row => row[..3].join(" "))
+  reasons.dedup()
+  expect Set.of(review).size == review.size
+  expect reasons == documents.flat_map(page => {
+    world.concerns(world.document_of(page))
+      .map(((slot, reason)) => "{name_of(page)} {name_of(slot)} {reason}")
+  })
 
-  for slot in world.breaks + world.boxes.map(box => box.0) + world.marks.map(mark => mark.0) {
-    is_listed = rows["review.csv"].any(line => line.contains(",{name_of(slot)},unknown_page,"))
-    expect is_listed == not world.pages.has(slot)
+  // Each marking that found no page is named.
+  for (slot, tag) in world.marks {
+    detail = "no such page, but markings.csv gives it {tag.field} \"{tag.name}\""
+    expect review.any(row => row[1] == name_of(slot) and row[3] == detail) != world.pages.has(slot)
   }
 }

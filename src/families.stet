@@ -122,7 +122,7 @@ fn range_findings(drafts: [Draft], ranges: [Range]) -> List<Finding> {
   var distinct = ranges.sorted_by(range => (range.first.place, range.last.place))
   distinct.dedup_by(range => (range.first.place, range.last.place))
 
-  var findings = List<Finding>(), reach = 0
+  var findings = List<Finding>(), reach = 0, overlap_end = 0
   for range in distinct {
     span = span_of(drafts, range)
     if span.start >= span.end {
@@ -146,6 +146,13 @@ fn range_findings(drafts: [Draft], ranges: [Range]) -> List<Finding> {
     if span.start < reach {
       problem = "shares this document with another range, so they make one family"
       findings.push(finding(span.start, range.first, :ranges_overlap, range, problem))
+
+      // Going on from the last overlap keeps the work linear, however many ranges overlap.
+      for document in max(span.start + 1, overlap_end)..min(span.end, reach) {
+        stamp = drafts[document].first().stamp()
+        findings.push(finding(document, stamp, :ranges_overlap, range, problem))
+        overlap_end = document + 1
+      }
     }
 
     reach = max(reach, span.end)

@@ -40,6 +40,16 @@ test "ranges that share a document make one family" {
     == ["A1: unsettled_family A3", "A3: ranges_overlap A3", "A4: unsettled_family A3"]
 }
 
+test "each document that two ranges share is held for that" {
+  expect holds(case_with("A1-A6 A3-A9")) == [
+    "A1: unsettled_family A3",
+    "A3: ranges_overlap A3",
+    "A4: ranges_overlap A4",
+    "A6: ranges_overlap A6",
+    "A9: unsettled_family A3",
+  ]
+}
+
 test "a range inside another doesn't end the family early" {
   expect family_outline(case_with("A1-A6 A3")) == "A1 A3 A4 A6 | A9"
 }
