@@ -36,7 +36,9 @@ SPEC.md is a brief, so these were decided without the owner.
 - Load files can't escape their delimiters. So stamps, image paths, fields and markings can't hold a
   thorn or a control character, stamps and paths can't hold a comma, and stamps can't hold a semicolon.
 - A suffix is digits after a dot, and .0 is the same as none. A stamp such as ABC0012A is refused.
-- The export spells a stamp as pages.csv or inserts.csv does.
+- The export spells a page's stamp as pages.csv or inserts.csv does. A gap is spelled like the page
+  before it. In review.csv, any other missing page is spelled as in the row that names it, and so is
+  a range that the detail quotes.
 - A field holds one marking. Tags that can apply together each need a field of their own.
 - A rescan keeps its page's markings. An inserted page has only the markings that name it.
 - An inserted page with no break joins the page before it. A range that ends at ABC0012 still fits a

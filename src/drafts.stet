@@ -99,7 +99,7 @@ fn has_loose_insert(draft: Draft) -> Bool {
 // Checks a row of a list, which puts `what` on the page with this stamp. If there's no such page,
 // every document that the row could have been meant for is held.
 pub fn unknown_page_findings(drafts: [Draft], stamp: Stamp, list: Str, what: Str) -> List<Finding> {
-  if has_page(drafts, stamp.place) { return [] }
+  if find_page(drafts, stamp.place) is not none { return [] }
   concern = Concern {
     stamp,
     reason: :unknown_page,
@@ -109,9 +109,10 @@ pub fn unknown_page_findings(drafts: [Draft], stamp: Stamp, list: Str, what: Str
   documents_around(drafts, stamp, list).map(document => Finding { document, concern })
 }
 
-fn has_page(drafts: [Draft], place: Place) -> Bool {
-  draft = drafts.get(first_reaching(drafts, place)) else return false
-  draft.pages[draft.pages.partition_point(page => page.place() < place)].place() == place
+pub fn find_page(drafts: [Draft], place: Place) -> read Page? {
+  draft = try drafts.get(first_reaching(drafts, place))
+  page = draft.pages[draft.pages.partition_point(each => each.place() < place)]
+  if page.place() == place { page } else { none }
 }
 
 // Returns the position of the first document that ends at or after this place.

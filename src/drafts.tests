@@ -25,6 +25,11 @@ test "a break on a missing page moves to the next page, and holds both sides" {
   expect holds(case) == ["A1: unknown_page A3", "A4: unknown_page A3"]
 }
 
+test "a repeated row is listed once, even with another spelling in between" {
+  expect holds(case_of("A1", breaks: "A1 A3 a03 A3"))
+    == ["A1: unknown_page A3", "A1: unknown_page a03"]
+}
+
 test "a break past the end of its prefix holds only that prefix's last document" {
   expect holds(case_of("A1 A2 B1", breaks: "A1 A2 A9 B1 B9"))
     == ["A2: unknown_page A9", "B1: unknown_page B9"]

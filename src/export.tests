@@ -1,9 +1,9 @@
 // Compares the export of random small cases with a slow, plain model of README.md's rules. The
 // model works on numbered slots, and shares no code with the program.
 import csv
+import sim
 import ./documents { remodel }
-import ./helpers { scan, stamp }
-import ./lists { Blackout, Case, Mark, Range }
+import ./lists { read_case }
 
 // In stamped order, the slots are A0, A0.1, A1, A1.1 and so on to A5.1, and then B6 to B7.1.
 type Slot = Int where 0 <= it < 16
@@ -12,8 +12,27 @@ fn prefix_of(slot: Int) -> Str {
   if slot < 12 { "A" } else { "B" }
 }
 
-fn name_of(slot: Int) -> Text {
-  "{prefix_of(slot)}{slot / 2}{if slot % 2 == 1 { ".1" } else { "" }}"
+// Returns three stamps for one slot, such as A1, a001 and A01.0.
+fn spellings(slot: Int) -> List<Text> {
+  (prefix, number, suffix) = (prefix_of(slot), slot / 2, slot % 2)
+  [
+    "{prefix}{number}{if suffix == 1 { ".1" } else { "" }}",
+    "{prefix.lower_ascii()}00{number}{if suffix == 1 { ".001" } else { "" }}",
+    "{prefix}0{number}.{suffix}",
+  ]
+}
+
+// pages.csv and inserts.csv spell a stamp this way, and the other lists in any way.
+fn name_of(slot: Int) -> Text { spellings(slot)[slot % 3] }
+
+fn any_name_of(slot: Int) -> Text { sim.one_of(spellings(slot)) }
+
+// A gap's stamp leaves off the .0.
+fn slot_of(name: Text) -> Int {
+  List
+      .filled_by(16, slot => spellings(slot))
+      .find_where(names => { names.has(name) or names.has("{name}.0") })
+    else panic("no slot has that stamp")
 }
 
 // Strongest first, so Open outranks Secret.
@@ -79,36 +98,42 @@ fn World.apply(edit self, step: Step) {
   }
 }
 
-fn marking_of(tag: Tag) -> Marking {
-  Marking { field: tag.field, name: tag.name, meaning: tag.meaning, rank: Int(tag) }
+// Returns the text of one of the case's files.
+fn World.list(self, name: Str) -> Text {
+  scan_header = "stamp,image,width,height"
+  (header, rows) = match name {
+    "pages.csv" =>
+      (scan_header, scan_rows(@pages.reversed().filter(slot => not @inserts.has(slot))))
+    "inserts.csv" => (scan_header, scan_rows(@inserts))
+    "rescans.csv" => (
+      scan_header,
+      @rescans.map(((slot, paper)) => {
+        "{any_name_of(slot)},{slot}-{paper.name}.tif,{paper.width},{paper.height}"
+      }),
+    )
+    "breaks.csv" => ("stamp", @breaks.map(slot => any_name_of(slot)))
+    "attachments.csv" =>
+      ("first,last", @ranges.map(((a, b)) => "{any_name_of(a)},{any_name_of(b)}"))
+    "precedence.csv" =>
+      ("field,marking,means", Tag.all.map(tag => { "{tag.field},{tag.name},{tag.meaning.name}" }))
+    "markings.csv" => (
+      "stamp,field,marking",
+      @marks.map(((slot, tag)) => { "{any_name_of(slot)},{tag.field},{tag.name}" }),
+    )
+    "blackouts.csv" => (
+      "stamp,x,y,width,height,label",
+      @boxes.map(((slot, patch)) => {
+        label = patch.label.replace("\"", "\"\"")
+        "{any_name_of(slot)},{patch.x},{patch.y},{patch.width},{patch.height},\"{label}\""
+      }),
+    )
+    else => panic("a case has no such list")
+  }
+
+  "{header}\n{rows.join("\n")}"
 }
 
-fn World.case(self) -> Case {
-  Case {
-    originals: @pages.reversed()
-      .filter(slot => not @inserts.has(slot))
-      .map(slot => scan(name_of(slot), "{slot}.tif")),
-    inserts: @inserts.map(slot => scan(name_of(slot), "{slot}.tif")),
-    rescans: @rescans.map(((slot, paper)) => {
-      scan(name_of(slot), "{slot}-{paper.name}.tif", paper.width, paper.height)
-    }),
-    breaks: @breaks.map(slot => stamp(name_of(slot))),
-    ranges: @ranges.map(((a, b)) => Range { first: stamp(name_of(a)), last: stamp(name_of(b)) }),
-    precedence: Tag.all.map(tag => marking_of(tag)),
-    marks: @marks.map(((slot, tag)) => Mark {
-      stamp: stamp(name_of(slot)),
-      marking: marking_of(tag),
-    }),
-    blackouts: @boxes.map(((slot, patch)) => Blackout {
-      stamp: stamp(name_of(slot)),
-      x: patch.x,
-      y: patch.y,
-      width: patch.width,
-      height: patch.height,
-      label: if patch.label.is_empty() { none } else { patch.label },
-    }),
-  }
-}
+fn scan_rows(slots: [Int]) -> List<Text> { slots.map(slot => "{name_of(slot)},{slot}.tif,100,200") }
 
 // Returns the page before or after a slot, if there's one with the same prefix.
 fn World.previous(self, slot: Int) -> Int? {
@@ -313,9 +338,10 @@ fn World.skipped_after(self, page: Int) -> List<Int> {
 fn World.gap_row(self, page: Int) -> List<Text>? {
   skipped = @skipped_after(page)
   document = @document_of(page)
+  like_page = page % 3
   [
-    name_of(try skipped.first()),
-    name_of(try skipped.last()),
+    spellings(try skipped.first())[like_page].trim_suffix(".0"),
+    spellings(try skipped.last())[like_page].trim_suffix(".0"),
     "{skipped.size}",
     if document.last() == page { "" } else { name_of(document[0]) },
   ]
@@ -330,7 +356,7 @@ test "the export matches the model" (is_tidy: Bool, steps: List<Step>) {
   }
 
   for step in steps { world.apply(step) }
-  case = world.case()
+  case = read_case(name => world.list(name))
   texts = Map.of(files(remodel(case), case.precedence), file => (file.name, file.text))
   rows = Map.of(texts.keys(), name => (name, texts[name].lines().map(line => copy line)))
   documents = world.pages.filter(page => world.document_of(page)[0] == page)
@@ -345,7 +371,7 @@ test "the export matches the model" (is_tidy: Bool, steps: List<Step>) {
 
   // Several rows may give one reason, each with a detail of its own.
   review = csv.rows(texts["review.csv"], ',')
-  var reasons = review[1..].map(row => row[..3].join(" "))
+  var reasons = review[1..].map(row => "{row[0]} {name_of(slot_of(row[1]))} {row[2]}")
   reasons.dedup()
   expect Set.of(review).size == review.size
   expect reasons == documents.flat_map(page => {
@@ -353,9 +379,14 @@ test "the export matches the model" (is_tidy: Bool, steps: List<Step>) {
       .map(((slot, reason)) => "{name_of(page)} {name_of(slot)} {reason}")
   })
 
+  // A page is spelled as its own list spells it.
+  for row in review[1..] {
+    if world.pages.has(slot_of(row[1])) { expect row[1] == name_of(slot_of(row[1])) }
+  }
+
   // Each marking that found no page is named.
   for (slot, tag) in world.marks {
     detail = "no such page, but markings.csv gives it {tag.field} \"{tag.name}\""
-    expect review.any(row => row[1] == name_of(slot) and row[3] == detail) != world.pages.has(slot)
+    expect review.any(row => row[3] == detail and slot_of(row[1]) == slot) != world.pages.has(slot)
   }
 }

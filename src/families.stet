@@ -1,6 +1,6 @@
 // Groups documents into families by the attachment ranges. Where the ranges and the breaks
 // disagree, the breaks win: a family grows to take in whole documents, and no document is cut.
-import ./drafts { Draft, are_in_order, documents_around, first_reaching }
+import ./drafts { Draft, are_in_order, documents_around, find_page, first_reaching }
 import ./lists { Range }
 import ./pages { Page }
 import ./review { Concern, Finding, Reason }
@@ -133,19 +133,20 @@ fn range_findings(drafts: [Draft], ranges: [Range]) -> List<Finding> {
       continue
     }
 
+    (first, last) = (respelled(drafts, range.first), respelled(drafts, range.last))
     if drafts[span.start].first().place() != range.first.place {
       problem = "doesn't start where a document does"
-      findings.push(finding(span.start, range.first, :range_misfit, range, problem))
+      findings.push(finding(span.start, first, :range_misfit, range, problem))
     }
 
     if not ends_at(drafts[span.end - 1], range.last) {
       problem = "doesn't end where a document does"
-      findings.push(finding(span.end - 1, range.last, :range_misfit, range, problem))
+      findings.push(finding(span.end - 1, last, :range_misfit, range, problem))
     }
 
     if span.start < reach {
       problem = "shares this document with another range, so they make one family"
-      findings.push(finding(span.start, range.first, :ranges_overlap, range, problem))
+      findings.push(finding(span.start, first, :ranges_overlap, range, problem))
 
       // Going on from the last overlap keeps the work linear, however many ranges overlap.
       for document in max(span.start + 1, overlap_end)..min(span.end, reach) {
@@ -159,6 +160,11 @@ fn range_findings(drafts: [Draft], ranges: [Range]) -> List<Finding> {
   }
 
   findings
+}
+
+// Returns the stamp as its page spells it, if there's such a page.
+fn respelled(drafts: [Draft], stamp: Stamp) -> Stamp {
+  find_page(drafts, stamp.place)?.stamp() else stamp
 }
 
 // A range that ends at A12 was drawn before A12.1 was slotted in, so it still fits that document.

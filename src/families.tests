@@ -33,6 +33,11 @@ test "a range that starts or ends inside a document takes in all of it, and hold
   expect holds(case) == ["A1: range_misfit A2", "A3: unsettled_family A1", "A4: range_misfit A4"]
 }
 
+test "the page to look at is spelled as pages.csv has it" {
+  expect holds(case_with("a02-a003 a3.0-a04"))
+    == ["A1: range_misfit A2", "A3: ranges_overlap A3", "A4: range_misfit A4"]
+}
+
 test "ranges that share a document make one family" {
   case = case_with("A1-A3 A3-A5")
   expect family_outline(case) == "A1 A3 A4 | A6 | A9"

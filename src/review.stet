@@ -24,7 +24,11 @@ pub data Finding { document: Size, concern: Concern }
 pub fn in_order(concerns: [Concern]) -> List<Concern> {
   claim every concern in concerns { result.has(concern) }
 
-  var sorted = concerns.sorted_by(each => (each.stamp.place, each.reason.name, each.message[..]))
+  // The key has every part of a concern, so that repeats end up side by side.
+  var sorted = concerns.sorted_by(each => {
+    (each.stamp.place, each.reason.name, each.message[..], each.stamp.text[..])
+  })
+
   sorted.dedup()
   sorted
 }
