@@ -1,6 +1,6 @@
 // Remodels a case as the documents that the new platform stores.
 import ./blackouts { blackout_concerns, was_resized }
-import ./drafts { Draft, break_findings, split, unknown_page_findings }
+import ./drafts { Draft, break_findings, follow_breaks, split, unknown_page_findings }
 import ./families { Span, are_tied, family_findings, find_families, is_family_end, is_partition }
 import ./gaps { Gap, find_gaps, gap_findings }
 import ./lists { Case, Marking }
@@ -49,11 +49,19 @@ fn Document.new(take draft: Draft, found: [Concern]) -> Document {
 // Each list is in stamped order.
 pub data Remodeled { documents: List<Document>, families: List<Span>, gaps: List<Gap> }
 
+// The documents as they were cut, for the claims that only look at their pages.
+pub spec fn drafts_of(documents: [Document]) -> [Draft] {
+  documents.map(document => Draft { pages: document.pages })
+}
+
 pub fn remodel(case: Case) -> Remodeled {
   // Every current page belongs to exactly one document, in stamped order.
   claim if succeeds {
     are_current(result.documents.flat_map(document => document.pages), case)
   }
+
+  // A document starts at each break and each new prefix, and nowhere else.
+  claim if succeeds { follow_breaks(drafts_of(result.documents), case.breaks) }
 
   // Document's claims are about what its pages carry, and this ties that to the case's lists.
   claim if succeeds {
@@ -85,7 +93,7 @@ pub fn remodel(case: Case) -> Remodeled {
 }
 
 fn finish(take drafts: List<Draft>, findings: [Finding]) -> List<Document> {
-  claim result.map(document => document.pages) == (old drafts).map(draft => draft.pages)
+  claim drafts_of(result) == old drafts
   claim result.flat_map(document => document.pages) == (old drafts).flat_map(draft => draft.pages)
 
   var concerns = List.filled(drafts.size, List<Concern>())

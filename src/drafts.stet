@@ -18,16 +18,36 @@ pub spec fn are_in_order(drafts: [Draft]) -> Bool {
     }
 }
 
+// True if a new prefix or a listed break comes between these two pages.
+pub spec fn are_parted(earlier: Page, later: Page, breaks: [Stamp]) -> Bool {
+  earlier.place().prefix != later.place().prefix
+    or any stamp in breaks { earlier.place() < stamp.place <= later.place() }
+}
+
+// True if nothing parts any two neighbors among these pages.
+pub spec fn is_unbroken(pages: [Page], breaks: [Stamp]) -> Bool {
+  every at in 1..pages.size { not are_parted(pages[at - 1], pages[at], breaks) }
+}
+
+// True if the documents are cut wherever two pages are parted, and nowhere else.
+pub spec fn follow_breaks(drafts: [Draft], breaks: [Stamp]) -> Bool {
+  (every draft in drafts { is_unbroken(draft.pages, breaks) }) and every at in 1..drafts.size {
+    are_parted(drafts[at - 1].last(), drafts[at].first(), breaks)
+  }
+}
+
 pub fn split(take pages: List<Page>, breaks: [Stamp]) -> List<Draft> {
   proved require every at in 1..pages.size { pages[at - 1].place() < pages[at].place() }
   claim result.flat_map(draft => draft.pages) == old pages
   claim are_in_order(result)
+  claim follow_breaks(result, breaks)
 
   starts = document_starts(pages, breaks)
   var drafts = List<Draft>()
   for at, page in take pages {
     invariant drafts.flat_map(draft => draft.pages) == (old pages)[..at]
     invariant are_in_order(drafts)
+    invariant follow_breaks(drafts, breaks)
     invariant drafts.size == 0 or (at > 0 and drafts[drafts.size - 1].last() == (old pages)[at - 1])
 
     if starts[at] or drafts.is_empty() {
@@ -42,13 +62,22 @@ pub fn split(take pages: List<Page>, breaks: [Stamp]) -> List<Draft> {
 
 // Says of each page whether it starts a document.
 fn document_starts(pages: [Page], breaks: [Stamp]) -> List<Bool> {
+  proved require every at in 1..pages.size { pages[at - 1].place() < pages[at].place() }
+  claim result.size == pages.size
+  claim every at in 1..pages.size { result[at] == are_parted(pages[at - 1], pages[at], breaks) }
+
   var starts = List.filled_by(
     pages.size,
     at => at == 0 or pages[at - 1].place().prefix != pages[at].place().prefix,
   )
 
   // If a break's page is missing, the next page is what's left of that document.
-  for stamp in breaks {
+  for done, stamp in breaks {
+    invariant starts.size == pages.size
+    invariant every at in 1..pages.size {
+      starts[at] == are_parted(pages[at - 1], pages[at], breaks[..done])
+    }
+
     at = pages.partition_point(page => page.place() < stamp.place)
     if at < pages.size { starts[at] = true }
   }
