@@ -40,6 +40,8 @@ SPEC.md is a brief, so these were decided without the owner.
   before it. In review.csv, any other missing page is spelled as in the row that names it, and so is
   a range that the detail quotes.
 - A field holds one marking. Tags that can apply together each need a field of their own.
+- A clearance is overruled only by a marking that's stronger than every clearance that the document
+  has in that field.
 - A rescan keeps its page's markings. An inserted page has only the markings that name it.
 - An inserted page with no break joins the page before it. A range that ends at ABC0012 still fits a
   document that ends at ABC0012.001.

@@ -4,7 +4,9 @@ import ./drafts { Draft, break_findings, follow_breaks, split, unknown_page_find
 import ./families { Span, are_tied, family_findings, find_families, is_family_end, is_partition }
 import ./gaps { Gap, find_gaps, gap_findings }
 import ./lists { Case, Marking }
-import ./markings { Status, has_meaning, lift, marking_concerns, status_of }
+import ./markings {
+  Status, are_strongest, has_meaning, is_overruled, lift, marking_concerns, markings_on, status_of,
+}
 import ./pages { Page, are_current, current_pages, has_its_rows }
 import ./review { Concern, Finding }
 import ./stamps { Stamp }
@@ -22,6 +24,17 @@ pub type Document {
   claim if @status == :cleared {
     @concerns.is_empty() and every page in @pages { has_meaning(page.markings, :cleared) }
   }
+  // Any other document whose pages are all marked cleared is cleared, unless that's overruled.
+  claim (@status == :cleared)
+    == (@status != :confidential
+      and @concerns.is_empty()
+      and (every page in @pages { has_meaning(page.markings, :cleared) })
+      and not is_overruled(markings_on(@pages)))
+  // Each field takes its strongest marking, but a clearance only counts in a cleared document.
+  claim are_strongest(
+    @markings,
+    markings_on(@pages).filter(marking => @status == :cleared or marking.meaning != :cleared),
+  )
   // No field calls a document cleared unless its status does.
   claim @status == :cleared or not has_meaning(@markings, :cleared)
   // A replacement page of another size never inherits boxes without a hold.

@@ -9,6 +9,32 @@ pub spec fn has_meaning(markings: [Marking], meaning: Meaning) -> Bool {
   any marking in markings { marking.meaning == meaning }
 }
 
+pub spec fn markings_on(pages: [Page]) -> [Marking] { pages.flat_map(page => page.markings) }
+
+// True if a field has a clearance, but also some other marking that none of its clearances beats.
+pub spec fn is_overruled(markings: [Marking]) -> Bool {
+  any clearance in markings {
+    clearance.meaning == :cleared and any other in markings {
+      other.field == clearance.field and other.meaning != :cleared and every each in markings {
+        if each.field == other.field and each.meaning == :cleared { other.rank <= each.rank }
+      }
+    }
+  }
+}
+
+// True if `winners` has the strongest of the markings for each of their fields, and no more.
+pub spec fn are_strongest(winners: [Marking], markings: [Marking]) -> Bool {
+  (every winner in winners { markings.has(winner) })
+    and (every marking in markings {
+      any winner in winners {
+        winner.field == marking.field and winner.rank <= marking.rank
+      }
+    })
+    and every j in 0..winners.size {
+      every i in 0..j { winners[i].field != winners[j].field }
+    }
+}
+
 fn is_marked(page: Page, meaning: Meaning) -> Bool {
   page.markings.any(marking => marking.meaning == meaning)
 }
@@ -29,16 +55,7 @@ pub fn lift(pages: [Page], status: Status) -> List<Marking> {
 
 // Returns the marking that comes first in the precedence, for each field.
 fn strongest(markings: [Marking]) -> List<Marking> {
-  claim every winner in result { markings.has(winner) }
-  claim every marking in markings {
-    any winner in result {
-      winner.field == marking.field and winner.rank <= marking.rank
-    }
-  }
-
-  claim every j in 0..result.size {
-    every i in 0..j { result[i].field != result[j].field }
-  }
+  claim are_strongest(result, markings)
 
   var winners = List<Marking>()
   for marking in markings {
@@ -55,10 +72,13 @@ fn strongest(markings: [Marking]) -> List<Marking> {
 
 // True if a field that has a clearance is won by something else, such as Privileged.
 fn is_clearance_outranked(pages: [Page]) -> Bool {
+  claim result == is_overruled(markings_on(pages))
+
   markings = pages.flat_map(page => page.markings)
-  strongest(markings).any(winner => {
-    winner.meaning != :cleared
-      and markings.any(marking => marking.field == winner.field and marking.meaning == :cleared)
+  strongest(markings.filter(marking => marking.meaning == :cleared)).any(clearance => {
+    markings.any(other => {
+      other.field == clearance.field and other.meaning != :cleared and other.rank <= clearance.rank
+    })
   })
 }
 

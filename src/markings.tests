@@ -72,6 +72,16 @@ test "a stronger marking in its field settles a clearance" {
   expect holds(case).is_empty()
 }
 
+test "a field's strongest clearance is the one that has to be overruled" {
+  weak = Marking { field: "Access", name: "Glanced", meaning: :cleared, rank: 8 }
+  var case = case_with("A1=Released A2=Unsure")
+  case.marks.push(Mark { stamp: stamp("A2"), marking: weak })
+  expect verdict(case) == "uncleared: Unsure"
+
+  case.marks.append(case_with("A1=Open").marks)
+  expect verdict(case) == "cleared: Open Released"
+}
+
 test "a rescan keeps its page's markings, and an insert borrows none" {
   expect verdict(Case { ..case_with("A2=Secret"), rescans: scans("A2") }) == "confidential: Secret"
   case = Case { ..case_with("A1=Open A2=Open"), inserts: scans("A1.1") }
