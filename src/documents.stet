@@ -1,6 +1,8 @@
 // Remodels a case as the documents that the new platform stores.
+part proofs/documents
+
 import ./blackouts { blackout_concerns, was_resized }
-import ./drafts { Draft, break_findings, follow_breaks, split, unknown_page_findings }
+import ./drafts { Draft, are_in_order, has_page, is_around, break_findings, follow_breaks, split }
 import ./families { Span, are_tied, family_findings, find_families, is_family_end, is_partition }
 import ./gaps { Gap, find_gaps, gap_findings }
 import ./lists { Case, Marking }
@@ -10,6 +12,7 @@ import ./markings {
 import ./pages { Page, are_current, current_pages, has_its_rows }
 import ./review { Concern, Finding }
 import ./stamps { Stamp }
+import ./strays { cover, has_stray, named_stamps, stray_findings }
 
 pub type Document {
   pub readonly pages: List<Page>,
@@ -50,6 +53,7 @@ pub fn Document.is_held(self) -> Bool { not @concerns.is_empty() }
 
 fn Document.new(take draft: Draft, found: [Concern]) -> Document {
   claim result.pages == (old draft).pages
+  claim every concern in found { result.concerns.has(concern) }
 
   pages = take draft.pages
   box_concerns = pages.flat_map(page => blackout_concerns(page))
@@ -65,6 +69,38 @@ pub data Remodeled { documents: List<Document>, families: List<Span>, gaps: List
 // The documents as they were cut, for the claims that only look at their pages.
 pub spec fn drafts_of(documents: [Document]) -> [Draft] {
   documents.map(document => Draft { pages: document.pages })
+}
+
+// True if a document is held because a list names this stamp, and no page has it.
+pub spec fn is_up_for_review(documents: [Document], stamp: Stamp) -> Bool {
+  any document in documents {
+    any concern in document.concerns { concern.reason == :unknown_page and concern.stamp == stamp }
+  }
+}
+
+// True if each marking and each box is on its page, or else a document is held over it.
+pub spec fn keeps_every_row(documents: [Document], case: Case) -> Bool {
+  (every mark in case.marks {
+    is_up_for_review(documents, mark.stamp) or any document in documents {
+      any page in document.pages {
+        page.place() == mark.stamp.place and page.markings.has(mark.marking)
+      }
+    }
+  })
+    and every box in case.blackouts {
+      is_up_for_review(documents, box.stamp) or any document in documents {
+        any page in document.pages { page.place() == box.stamp.place and page.blackouts.has(box) }
+      }
+    }
+}
+
+// False if the document is cleared, with a confidential marking anywhere from its first stamp to
+// its last.
+pub spec fn heeds_confidential_marks(document: Document, case: Case) -> Bool {
+  document.status != :cleared or not any mark in case.marks {
+    mark.marking.meaning == :confidential
+      and document.first_stamp().place <= mark.stamp.place <= document.last_stamp().place
+  }
 }
 
 pub fn remodel(case: Case) -> Remodeled {
@@ -83,6 +119,14 @@ pub fn remodel(case: Case) -> Remodeled {
     }
   }
 
+  // No marking or box is dropped without a word.
+  claim if succeeds { keeps_every_row(result.documents, case) }
+
+  // A confidential marking keeps a document from being cleared, even if its page has gone missing.
+  claim if succeeds {
+    every document in result.documents { heeds_confidential_marks(document, case) }
+  }
+
   // Each document is in one family, and neighbors share one exactly when a range ties them.
   claim if succeeds { is_partition(result.families, result.documents.size) }
   claim if succeeds {
@@ -97,38 +141,37 @@ pub fn remodel(case: Case) -> Remodeled {
   cut = split(current_pages(case), case.breaks)
   families = find_families(cut, case.ranges)
   gaps = find_gaps(cut)
+  strays = stray_findings(cut, case)
+  spec reported = strays
   findings = break_findings(cut, case.breaks)
     + family_findings(cut, case.ranges, families)
     + gap_findings(gaps)
-    + stray_findings(cut, case)
+    + strays
 
-  Remodeled { documents: finish(cut, findings), families, gaps }
+  documents = finish(cut, findings)
+  proof rows_are_kept(documents, reported, case)
+  Remodeled { documents, families, gaps }
 }
 
 fn finish(take drafts: List<Draft>, findings: [Finding]) -> List<Document> {
   claim drafts_of(result) == old drafts
   claim result.flat_map(document => document.pages) == (old drafts).flat_map(draft => draft.pages)
+  claim every finding in findings {
+    finding.document < result.size and result[finding.document].concerns.has(finding.concern)
+  }
 
   var concerns = List.filled(drafts.size, List<Concern>())
-  for finding in findings { concerns[finding.document].push(finding.concern) }
+  for done, finding in findings {
+    invariant concerns.size == drafts.size
+    invariant every earlier in findings[..done] {
+      earlier.document < concerns.size and concerns[earlier.document].has(earlier.concern)
+    }
+
+    concerns[finding.document].push(finding.concern)
+  }
 
   var documents = List<Document>()
   for at, draft in take drafts { documents.push(Document(draft, concerns[at])) }
 
   documents
-}
-
-// Finds the markings and blackout boxes that have no page to go on.
-fn stray_findings(drafts: [Draft], case: Case) -> List<Finding> {
-  var findings = List<Finding>()
-  for mark in case.marks {
-    what = "{mark.marking.field} \"{mark.marking.name}\""
-    findings.append(unknown_page_findings(drafts, mark.stamp, "markings.csv", what))
-  }
-
-  for box in case.blackouts {
-    findings.append(unknown_page_findings(drafts, box.stamp, "blackouts.csv", "a blackout box"))
-  }
-
-  findings
 }

@@ -11,11 +11,16 @@ pub fn Draft.first(self) -> read Page { @pages[0] }
 
 pub fn Draft.last(self) -> read Page { @pages[@pages.size - 1] }
 
+pub spec fn is_ascending(pages: [Page]) -> Bool {
+  every j in 0..pages.size {
+    every i in 0..j { pages[i].place() < pages[j].place() }
+  }
+}
+
 pub spec fn are_in_order(drafts: [Draft]) -> Bool {
-  (every draft in drafts { draft.first().place() <= draft.last().place() })
-    and every j in 0..drafts.size {
-      every i in 0..j { drafts[i].last().place() < drafts[j].first().place() }
-    }
+  (every draft in drafts { is_ascending(draft.pages) }) and every j in 0..drafts.size {
+    every i in 0..j { drafts[i].last().place() < drafts[j].first().place() }
+  }
 }
 
 // True if a new prefix or a listed break comes between these two pages.
@@ -113,10 +118,6 @@ pub fn break_findings(drafts: [Draft], breaks: [Stamp]) -> List<Finding> {
     }
   }
 
-  for stamp in breaks {
-    findings.append(unknown_page_findings(drafts, stamp, "breaks.csv", "a break"))
-  }
-
   findings
 }
 
@@ -125,20 +126,15 @@ fn has_loose_insert(draft: Draft) -> Bool {
   draft.last().is_inserted and not draft.pages.all(page => page.is_inserted)
 }
 
-// Checks a row of a list, which puts `what` on the page with this stamp. If there's no such page,
-// every document that the row could have been meant for is held.
-pub fn unknown_page_findings(drafts: [Draft], stamp: Stamp, list: Str, what: Str) -> List<Finding> {
-  if find_page(drafts, stamp.place) is not none { return [] }
-  concern = Concern {
-    stamp,
-    reason: :unknown_page,
-    message: "no such page, but {list} gives it {what}",
+pub spec fn has_page(drafts: [Draft], place: Place) -> Bool {
+  any draft in drafts {
+    any page in draft.pages { page.place() == place }
   }
-
-  documents_around(drafts, stamp, list).map(document => Finding { document, concern })
 }
 
 pub fn find_page(drafts: [Draft], place: Place) -> read Page? {
+  claim if are_in_order(drafts) { (result is not none) == has_page(drafts, place) }
+
   draft = try drafts.get(first_reaching(drafts, place))
   page = draft.pages[draft.pages.partition_point(each => each.place() < place)]
   if page.place() == place { page } else { none }
@@ -149,9 +145,31 @@ pub fn first_reaching(drafts: [Draft], place: Place) -> Size {
   drafts.partition_point(draft => draft.last().place() < place)
 }
 
+// True if the place is inside this document, or has its prefix and no other document is in between.
+pub spec fn is_around(drafts: [Draft], at: Int, place: Place) -> Bool {
+  if not (0 <= at < drafts.size) { return false }
+  (first, last) = (drafts[at].first().place(), drafts[at].last().place())
+  if place < first {
+    place.prefix == first.prefix and (at == 0 or drafts[at - 1].last().place() < place)
+  } else if last < place {
+    place.prefix == last.prefix
+      and (at + 1 == drafts.size or place < drafts[at + 1].first().place())
+  } else {
+    true
+  }
+}
+
 // Returns the document that a missing page falls inside, or else those on each side of it that have
 // its prefix. If there are none, nothing could be held, so the list is refused.
 pub fn documents_around(drafts: [Draft], stamp: Stamp, list: Str) -> List<Size> {
+  claim if succeeds {
+    result.size > 0 and every at in result { at < drafts.size }
+  }
+
+  claim if succeeds and are_in_order(drafts) {
+    every at in 0..drafts.size { result.has(at) == is_around(drafts, at, stamp.place) }
+  }
+
   at = first_reaching(drafts, stamp.place)
   if drafts.get(at) is some(draft) and draft.first().place() <= stamp.place { return [at] }
 

@@ -20,9 +20,20 @@ pub data Concern { stamp: Stamp, reason: Reason, message: Text }
 // A concern about the document at this position in the case.
 pub data Finding { document: Size, concern: Concern }
 
+pub spec fn has_reason(concerns: [Concern], reason: Reason) -> Bool {
+  any concern in concerns { concern.reason == reason }
+}
+
+pub spec fn is_found(findings: [Finding], document: Int, reason: Reason) -> Bool {
+  any finding in findings {
+    finding.document == document and finding.concern.reason == reason
+  }
+}
+
 // Returns the concerns in stamped order, without repeats.
 pub fn in_order(concerns: [Concern]) -> List<Concern> {
   claim every concern in concerns { result.has(concern) }
+  claim every concern in result { concerns.has(concern) }
 
   // The key has every part of a concern, so that repeats end up side by side.
   var sorted = concerns.sorted_by(each => {

@@ -1,0 +1,83 @@
+// Finds the breaks, markings and blackout boxes that have no page to go on.
+import ./drafts { Draft, are_in_order, documents_around, find_page, has_page, is_around }
+import ./lists { Case }
+import ./review { Concern, Finding, Reason, is_found }
+import ./stamps { Stamp }
+
+// The stamps that the case's breaks, markings and boxes name.
+pub spec fn named_stamps(case: Case) -> [Stamp] {
+  case.breaks + case.marks.map(mark => mark.stamp) + case.blackouts.map(box => box.stamp)
+}
+
+// True if one of the stamps has no page, and could have been meant for this document.
+pub spec fn has_stray(drafts: [Draft], at: Int, stamps: [Stamp]) -> Bool {
+  any stamp in stamps {
+    not has_page(drafts, stamp.place) and is_around(drafts, at, stamp.place)
+  }
+}
+
+// True if a finding reports this stamp as having no page.
+pub spec fn is_reported(findings: [Finding], stamp: Stamp) -> Bool {
+  any finding in findings {
+    finding.concern.reason == :unknown_page and finding.concern.stamp == stamp
+  }
+}
+
+// True if the findings report each stamp that has no page, hold the documents around it, and do no
+// more.
+pub spec fn cover(findings: [Finding], drafts: [Draft], stamps: [Stamp]) -> Bool {
+  (every stamp in stamps {
+    has_page(drafts, stamp.place) or is_reported(findings, stamp)
+  })
+    and (every finding in findings { finding.concern.reason == :unknown_page })
+    and every at in 0..drafts.size {
+      is_found(findings, at, :unknown_page) == has_stray(drafts, at, stamps)
+    }
+}
+
+pub fn stray_findings(drafts: [Draft], case: Case) -> List<Finding> {
+  proved require are_in_order(drafts)
+  claim if succeeds { cover(result, drafts, named_stamps(case)) }
+
+  var findings = List<Finding>()
+  for done, stamp in case.breaks {
+    invariant cover(findings, drafts, case.breaks[..done])
+
+    findings.append(unknown_page_findings(drafts, stamp, "breaks.csv", "a break"))
+  }
+
+  for done, mark in case.marks {
+    invariant cover(findings, drafts, named_stamps(case)[..case.breaks.size + done])
+
+    what = "{mark.marking.field} \"{mark.marking.name}\""
+    findings.append(unknown_page_findings(drafts, mark.stamp, "markings.csv", what))
+  }
+
+  for done, box in case.blackouts {
+    invariant cover(
+      findings,
+      drafts,
+      named_stamps(case)[..case.breaks.size + case.marks.size + done],
+    )
+
+    findings.append(unknown_page_findings(drafts, box.stamp, "blackouts.csv", "a blackout box"))
+  }
+
+  findings
+}
+
+// Checks a row of a list, which puts `what` on the page with this stamp. If there's no such page,
+// every document that the row could have been meant for is held.
+fn unknown_page_findings(drafts: [Draft], stamp: Stamp, list: Str, what: Str) -> List<Finding> {
+  proved require are_in_order(drafts)
+  claim if succeeds { cover(result, drafts, [stamp]) }
+
+  if find_page(drafts, stamp.place) is not none { return [] }
+  concern = Concern {
+    stamp,
+    reason: :unknown_page,
+    message: "no such page, but {list} gives it {what}",
+  }
+
+  documents_around(drafts, stamp, list).map(document => Finding { document, concern })
+}
