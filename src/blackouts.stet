@@ -2,7 +2,7 @@
 // moved or scaled, since a rescan may have been cropped or turned as well as resized.
 import ./lists { Blackout, Scan }
 import ./pages { Page }
-import ./review { Concern }
+import ./review { Concern, has_reason }
 
 // True if any two of the page's scans differ in width or height.
 pub spec fn was_resized(page: Page) -> Bool {
@@ -11,9 +11,18 @@ pub spec fn was_resized(page: Page) -> Bool {
   }
 }
 
+pub spec fn has_box_off_page(page: Page) -> Bool {
+  scan = page.rescans.last() else page.first_scan
+  any box in page.blackouts {
+    box.x + box.width > scan.width or box.y + box.height > scan.height
+  }
+}
+
 pub fn blackout_concerns(page: Page) -> List<Concern> {
   claim result.any(concern => concern.reason == :resized)
     == (page.blackouts.size > 0 and was_resized(page))
+  claim has_reason(result, :box_off_page) == has_box_off_page(page)
+  claim every concern in result { concern.reason is :resized | :box_off_page }
 
   var concerns = List<Concern>()
   if page.blackouts.is_empty() { return concerns }

@@ -2,6 +2,7 @@
 part proofs/documents
 
 import ./blackouts { blackout_concerns, was_resized }
+import ./causes { has_cause, has_own_cause }
 import ./drafts { Draft, are_in_order, has_page, is_around, break_findings, follow_breaks, split }
 import ./families { Span, are_tied, family_findings, find_families, is_family_end, is_partition }
 import ./gaps { Gap, find_gaps, gap_findings }
@@ -10,7 +11,7 @@ import ./markings {
   Status, are_strongest, has_meaning, is_overruled, lift, marking_concerns, markings_on, status_of,
 }
 import ./pages { Page, are_current, current_pages, has_its_rows }
-import ./review { Concern, Finding }
+import ./review { Concern, Finding, Reason, has_reason, is_found }
 import ./stamps { Stamp }
 import ./strays { cover, has_stray, named_stamps, stray_findings }
 
@@ -54,6 +55,10 @@ pub fn Document.is_held(self) -> Bool { not @concerns.is_empty() }
 fn Document.new(take draft: Draft, found: [Concern]) -> Document {
   claim result.pages == (old draft).pages
   claim every concern in found { result.concerns.has(concern) }
+  claim every reason: Reason {
+    has_reason(result.concerns, reason)
+      == (has_reason(found, reason) or has_own_cause(result.pages, reason))
+  }
 
   pages = take draft.pages
   box_concerns = pages.flat_map(page => blackout_concerns(page))
@@ -119,6 +124,17 @@ pub fn remodel(case: Case) -> Remodeled {
     }
   }
 
+  // A document is held for each reason that applies to it, and for no other.
+  claim if succeeds {
+    every at, document in result.documents {
+      every reason: Reason {
+        reason is :range_misfit | :ranges_overlap | :unsettled_family
+          or has_reason(document.concerns, reason)
+            == has_cause(drafts_of(result.documents), at, reason, case)
+      }
+    }
+  }
+
   // No marking or box is dropped without a word.
   claim if succeeds { keeps_every_row(result.documents, case) }
 
@@ -160,11 +176,24 @@ fn finish(take drafts: List<Draft>, findings: [Finding]) -> List<Document> {
     finding.document < result.size and result[finding.document].concerns.has(finding.concern)
   }
 
+  claim every at, document in result {
+    every reason: Reason {
+      has_reason(document.concerns, reason)
+        == (is_found(findings, at, reason) or has_own_cause(document.pages, reason))
+    }
+  }
+
   var concerns = List.filled(drafts.size, List<Concern>())
   for done, finding in findings {
     invariant concerns.size == drafts.size
     invariant every earlier in findings[..done] {
       earlier.document < concerns.size and concerns[earlier.document].has(earlier.concern)
+    }
+
+    invariant every at, list in concerns {
+      every concern in list {
+        any earlier in findings { earlier.document == at and earlier.concern == concern }
+      }
     }
 
     concerns[finding.document].push(finding.concern)

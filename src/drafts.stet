@@ -1,7 +1,7 @@
 // Cuts a case's pages into documents at its breaks.
 import ./lists { Refusal }
 import ./pages { Page }
-import ./review { Concern, Finding }
+import ./review { Concern, Finding, is_found }
 import ./stamps { Place, Stamp }
 
 // A document's pages, before its family and its markings are worked out.
@@ -90,11 +90,48 @@ fn document_starts(pages: [Page], breaks: [Stamp]) -> List<Bool> {
   starts
 }
 
+// True if this document has the same prefix as the one before it.
+pub spec fn continues_prefix(drafts: [Draft], at: Int) -> Bool {
+  0 < at < drafts.size and drafts[at - 1].last().place().prefix == drafts[at].first().place().prefix
+}
+
+pub spec fn lacks_break(drafts: [Draft], at: Int, breaks: [Stamp]) -> Bool {
+  0 <= at < drafts.size
+    and not continues_prefix(drafts, at)
+    and not any stamp in breaks { stamp.place == drafts[at].first().place() }
+}
+
+// True if the page just before this document was inserted after an original page, and could as well
+// belong here.
+pub spec fn follows_insert(drafts: [Draft], at: Int) -> Bool {
+  continues_prefix(drafts, at)
+    and drafts[at - 1].last().is_inserted
+    and any page in drafts[at - 1].pages { not page.is_inserted }
+}
+
 // Finds the boundaries that `split` had to guess.
 pub fn break_findings(drafts: [Draft], breaks: [Stamp]) -> List<Finding> {
+  claim every finding in result { finding.concern.reason is :no_break | :insert_at_break }
+  claim every at in 0..drafts.size {
+    is_found(result, at, :no_break) == lacks_break(drafts, at, breaks)
+      and is_found(result, at, :insert_at_break)
+        == (follows_insert(drafts, at) or follows_insert(drafts, at + 1))
+  }
+
   var findings = List<Finding>()
   listed = Set.of(breaks.map(stamp => stamp.place))
   for at, draft in drafts {
+    invariant every finding in findings { finding.concern.reason is :no_break | :insert_at_break }
+    invariant every each in 0..drafts.size {
+      is_found(findings, each, :no_break) == (each < at and lacks_break(drafts, each, breaks))
+    }
+
+    invariant every each in 0..drafts.size {
+      is_found(findings, each, :insert_at_break)
+        == ((each < at and follows_insert(drafts, each))
+          or (each + 1 < at and follows_insert(drafts, each + 1)))
+    }
+
     first = draft.first()
     if at > 0 and drafts[at - 1].last().place().prefix == first.place().prefix {
       if has_loose_insert(drafts[at - 1]) {

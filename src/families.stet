@@ -98,6 +98,12 @@ fn merge(spans: [Span], document_count: Size) -> List<Span> {
 // Finds the ranges that disagree with the breaks or with each other, and holds their whole
 // families.
 pub fn family_findings(drafts: [Draft], ranges: [Range], families: [Span]) -> List<Finding> {
+  claim if succeeds {
+    every finding in result {
+      finding.concern.reason is :range_misfit | :ranges_overlap | :unsettled_family
+    }
+  }
+
   var findings = range_findings(drafts, ranges)
   disputed = Set.of(findings.map(finding => finding.document))
   for family in families {

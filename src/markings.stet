@@ -1,7 +1,7 @@
 // Lifts the markings on a document's pages to the document.
 import ./lists { Marking, Meaning }
 import ./pages { Page }
-import ./review { Concern }
+import ./review { Concern, has_reason }
 
 pub type Status = confidential | cleared | uncleared
 
@@ -82,13 +82,36 @@ fn is_clearance_outranked(pages: [Page]) -> Bool {
   })
 }
 
+pub spec fn is_disputed(page: Page) -> Bool {
+  has_meaning(page.markings, :cleared) and has_meaning(page.markings, :confidential)
+}
+
+// True if only some pages are marked cleared, and no other marking settles the document.
+pub spec fn is_cleared_in_part(pages: [Page]) -> Bool {
+  (any page in pages { has_meaning(page.markings, :cleared) })
+    and (any page in pages { not has_meaning(page.markings, :cleared) })
+    and not (any page in pages { has_meaning(page.markings, :confidential) })
+    and not is_overruled(markings_on(pages))
+}
+
 pub fn marking_concerns(pages: [Page]) -> List<Concern> {
+  claim has_reason(result, :disputed_page) == any page in pages { is_disputed(page) }
+  claim has_reason(result, :partly_cleared) == is_cleared_in_part(pages)
+  claim every concern in result { concern.reason is :disputed_page | :partly_cleared }
+
   var concerns = List<Concern>()
   is_partly_cleared = pages.any(page => is_marked(page, :cleared))
     and not pages.any(page => is_marked(page, :confidential))
     and not is_clearance_outranked(pages)
 
-  for page in pages {
+  for done, page in pages {
+    invariant every concern in concerns { concern.reason is :disputed_page | :partly_cleared }
+    invariant has_reason(concerns, :disputed_page)
+      == any earlier in pages[..done] { is_disputed(earlier) }
+    invariant has_reason(concerns, :partly_cleared)
+      == (is_partly_cleared
+        and any earlier in pages[..done] { not has_meaning(earlier.markings, :cleared) })
+
     if is_marked(page, :cleared) and is_marked(page, :confidential) {
       message = "marked both confidential and cleared, and exported as confidential"
       concerns.push(Concern { stamp: page.stamp(), reason: :disputed_page, message })

@@ -1,0 +1,33 @@
+// What each reason for a hold means, as README.md gives it. Only claims use this.
+import ./blackouts { has_box_off_page, was_resized }
+import ./drafts { Draft, follows_insert, lacks_break }
+import ./gaps { has_gap }
+import ./lists { Case }
+import ./markings { is_cleared_in_part, is_disputed }
+import ./pages { Page }
+import ./review { Reason }
+import ./strays { has_stray, named_stamps }
+
+// True if the reason applies, and the document's own pages are enough to tell.
+pub spec fn has_own_cause(pages: [Page], reason: Reason) -> Bool {
+  match reason {
+    :disputed_page => any page in pages { is_disputed(page) }
+    :partly_cleared => is_cleared_in_part(pages)
+    :resized => any page in pages { page.blackouts.size > 0 and was_resized(page) }
+    :box_off_page => any page in pages { has_box_off_page(page) }
+    else => false
+  }
+}
+
+// True if the reason applies to the document at this position.
+pub spec fn has_cause(drafts: [Draft], at: Int, reason: Reason, case: Case) -> Bool {
+  0 <= at < drafts.size and match reason {
+    :no_break => lacks_break(drafts, at, case.breaks)
+    :unknown_page => has_stray(drafts, at, named_stamps(case))
+    :insert_at_break => follows_insert(drafts, at) or follows_insert(drafts, at + 1)
+    :gap => has_gap(drafts[at].pages)
+    :range_misfit | :ranges_overlap | :unsettled_family => false
+    :disputed_page | :partly_cleared | :resized | :box_off_page =>
+      has_own_cause(drafts[at].pages, reason)
+  }
+}
