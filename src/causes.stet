@@ -1,10 +1,12 @@
 // What each reason for a hold means, as README.md gives it. Only claims use this.
 import ./blackouts { has_box_off_page, was_resized }
 import ./drafts { Draft, follows_insert, lacks_break }
+import ./families { Span }
 import ./gaps { has_gap }
 import ./lists { Case }
 import ./markings { is_cleared_in_part, is_disputed }
 import ./pages { Page }
+import ./ranges { has_misfit, is_in_two_ranges, is_unsettled }
 import ./review { Reason }
 import ./strays { has_stray, named_stamps }
 
@@ -20,13 +22,21 @@ pub spec fn has_own_cause(pages: [Page], reason: Reason) -> Bool {
 }
 
 // True if the reason applies to the document at this position.
-pub spec fn has_cause(drafts: [Draft], at: Int, reason: Reason, case: Case) -> Bool {
+pub spec fn has_cause(
+  drafts: [Draft],
+  at: Int,
+  reason: Reason,
+  case: Case,
+  families: [Span],
+) -> Bool {
   0 <= at < drafts.size and match reason {
     :no_break => lacks_break(drafts, at, case.breaks)
     :unknown_page => has_stray(drafts, at, named_stamps(case))
     :insert_at_break => follows_insert(drafts, at) or follows_insert(drafts, at + 1)
     :gap => has_gap(drafts[at].pages)
-    :range_misfit | :ranges_overlap | :unsettled_family => false
+    :range_misfit => has_misfit(drafts, at, case.ranges)
+    :ranges_overlap => is_in_two_ranges(drafts, at, case.ranges)
+    :unsettled_family => is_unsettled(drafts, at, case.ranges, families)
     :disputed_page | :partly_cleared | :resized | :box_off_page =>
       has_own_cause(drafts[at].pages, reason)
   }

@@ -4,13 +4,14 @@ part proofs/documents
 import ./blackouts { blackout_concerns, was_resized }
 import ./causes { has_cause, has_own_cause }
 import ./drafts { Draft, are_in_order, has_page, is_around, break_findings, follow_breaks, split }
-import ./families { Span, are_tied, family_findings, find_families, is_family_end, is_partition }
+import ./families { Span, are_tied, find_families, is_family_end, is_partition }
 import ./gaps { Gap, find_gaps, gap_findings }
 import ./lists { Case, Marking }
 import ./markings {
   Status, are_strongest, has_meaning, is_overruled, lift, marking_concerns, markings_on, status_of,
 }
 import ./pages { Page, are_current, current_pages, has_its_rows }
+import ./ranges { family_findings }
 import ./review { Concern, Finding, Reason, has_reason, is_found }
 import ./stamps { Stamp }
 import ./strays { cover, has_stray, named_stamps, stray_findings }
@@ -128,9 +129,8 @@ pub fn remodel(case: Case) -> Remodeled {
   claim if succeeds {
     every at, document in result.documents {
       every reason: Reason {
-        reason is :range_misfit | :ranges_overlap | :unsettled_family
-          or has_reason(document.concerns, reason)
-            == has_cause(drafts_of(result.documents), at, reason, case)
+        has_reason(document.concerns, reason)
+          == has_cause(drafts_of(result.documents), at, reason, case, result.families)
       }
     }
   }
