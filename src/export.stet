@@ -1,11 +1,29 @@
 // The files that the new platform loads, and the lists for the review team.
 import csv
 import ./documents { Document, Remodeled }
+import ./families { is_partition }
+import ./layout
 import ./lists { Marking, Refusal }
 
 pub data File { name: Str, text: Text }
 
 pub fn files(remodeled: Remodeled, precedence: [Marking]) -> List<File> {
+  proved require is_partition(remodeled.families, remodeled.documents.size)
+  claim if succeeds {
+    result.size == 5
+      and result[0].name == "documents.dat"
+      and result[0].text == layout.concordance_file(
+        remodeled.documents,
+        remodeled.families,
+        field_names(precedence),
+        remodeled.documents.size,
+      )
+  }
+
+  claim if succeeds {
+    result[1].name == "images.opt" and result[1].text == layout.opticon_file(remodeled.documents)
+  }
+
   documents = remodeled.documents
   [
     File { name: "documents.dat", text: document_file(remodeled, field_names(precedence)) },
@@ -44,6 +62,17 @@ table Column          | title: Str {
 
 // Each field in the precedence gets a column, after the fixed ones.
 fn field_names(precedence: [Marking]) -> List<Text> {
+  claim if succeeds { result.all_distinct(name => name) }
+  claim if succeeds {
+    every marking in precedence { result.has(marking.field) }
+  }
+
+  claim if succeeds {
+    every name in result {
+      any marking in precedence { marking.field == name }
+    }
+  }
+
   var names = List<Text>()
   for marking in precedence {
     if Column.all.any(column => column.title.equals_no_case_ascii(marking.field)) {
@@ -60,6 +89,10 @@ data Family { members: [Document], has_confidential: Bool }
 
 // Returns a cell for the document at this position in its family.
 fn cell(family: Family, position: Size, column: Column) -> Text {
+  claim if family.has_confidential == any each in family.members { each.status == :confidential } {
+    result == layout.fixed_cells(family.members, position)[Int(column)]
+  }
+
   members = family.members
   document = members[position]
   is_parent = position == 0
@@ -89,28 +122,79 @@ fn yes_or_no(answer: Bool) -> Str {
 // A Concordance load file, with a row for each document. Without the byte-order mark, importers
 // take it for Windows-1252 and misread its thorns.
 fn document_file(remodeled: Remodeled, fields: [Text]) -> Text {
+  proved require is_partition(remodeled.families, remodeled.documents.size)
+  claim result == layout.concordance_file(
+    remodeled.documents, remodeled.families, fields, remodeled.documents.size,
+  )
+
   var text = "\u{feff}"
-  text.add(concordance_row(Column.all.map(column => copy column.title) + fields))
-  for span in remodeled.families {
+  text.add(header_row(fields))
+  for done, span in remodeled.families {
+    invariant text == layout.concordance_file(
+      remodeled.documents,
+      remodeled.families,
+      fields,
+      if done == 0 { 0 } else { remodeled.families[done - 1].end },
+    )
+
     members = remodeled.documents[span.start..span.end]
     family = Family { members, has_confidential: members.any(each => each.status == :confidential) }
-    for position, document in members {
-      cells = Column.all.map(column => cell(family, position, column))
-      text.add(concordance_row(cells + fields.map(field => marking_cell(document, field))))
+    for position in 0..members.size {
+      invariant text == layout.concordance_file(
+        remodeled.documents,
+        remodeled.families,
+        fields,
+        span.start + position,
+      )
+
+      prove every earlier in remodeled.families[..done] { earlier.end <= span.start }
+      prove remodeled.families.first_where(each => each.start <= span.start + position < each.end)
+        == span
+      text.add(document_row(family, position, fields))
     }
   }
 
   text
 }
 
-fn concordance_row(cells: [Text]) -> Text { "þ{cells.join("þ\u{14}þ")}þ\r\n" }
+fn header_row(fields: [Text]) -> Text {
+  claim result == layout.concordance_line(layout.titles() + fields.map(field => field.bytes))
+
+  concordance_row(Column.all.map(column => copy column.title) + fields)
+}
+
+fn document_row(family: Family, position: Size, fields: [Text]) -> Text {
+  proved require position < family.members.size
+  proved require family.has_confidential
+    == any each in family.members { each.status == :confidential }
+  claim result == layout.concordance_line(
+    layout.fixed_cells(family.members, position)
+      + fields.map(field => layout.field_cell(family.members[position], field))
+  )
+
+  cells = Column.all.map(column => cell(family, position, column))
+  concordance_row(cells + fields.map(field => marking_cell(family.members[position], field)))
+}
+
+fn concordance_row(cells: [Text]) -> Text {
+  claim result == layout.concordance_line(cells.map(each => each.bytes))
+
+  "þ{cells.join("þ\u{14}þ")}þ\r\n"
+}
 
 // An Opticon load file, with a row for each page. Its columns are the stamp, volume, image,
 // document break, folder break, box break and page count.
 fn image_file(documents: [Document]) -> Text {
+  claim result == layout.opticon_file(documents)
+
   var text = ""
-  for document in documents {
+  for done, document in documents {
+    invariant text == layout.opticon_file(documents[..done])
+
     for at, page in document.pages {
+      invariant text
+        == layout.opticon_file(documents[..done]) + layout.opticon_rows(document.pages, at)
+
       text.add("{page.stamp()},,{page.current_scan().image},")
       text.add(if at == 0 { "Y,,,{document.pages.size}\r\n" } else { ",,,\r\n" })
     }
