@@ -24,13 +24,24 @@ pub fn files(remodeled: Remodeled, precedence: [Marking]) -> List<File> {
     result[1].name == "images.opt" and result[1].text == layout.opticon_file(remodeled.documents)
   }
 
+  // Putting these rows into CSV is only tested.
+  claim if succeeds {
+    result[2].name == "blackouts.csv"
+      and result[2].text == blackout_file(blackout_rows(remodeled.documents))
+  }
+
+  claim if succeeds {
+    result[4].name == "review.csv"
+      and result[4].text == review_list(review_rows(remodeled.documents))
+  }
+
   documents = remodeled.documents
   [
     File { name: "documents.dat", text: document_file(remodeled, field_names(precedence)) },
     File { name: "images.opt", text: image_file(documents) },
-    File { name: "blackouts.csv", text: blackout_file(documents) },
+    File { name: "blackouts.csv", text: blackout_file(blackout_rows(documents)) },
     File { name: "gaps.csv", text: gap_list(remodeled) },
-    File { name: "review.csv", text: review_list(documents) },
+    File { name: "review.csv", text: review_list(review_rows(documents)) },
   ]
 }
 
@@ -204,23 +215,43 @@ fn image_file(documents: [Document]) -> Text {
 }
 
 // Each row repeats whether its document is held, for a loader that reads this file alone.
-fn blackout_file(documents: [Document]) -> Text {
-  var writer = csv.Writer.for_programs(',')
-  writer.write_row(["document", "page", "stamp", "x", "y", "width", "height", "label", "held"])
-  for document in documents {
+fn blackout_rows(documents: [Document]) -> List<List<Text>> {
+  claim layout.as_bytes(result) == documents.flat_map(document => {
+    range_list(0, document.pages.size).flat_map(at => layout.box_rows(document, at))
+  })
+
+  var rows = List<List<Text>>()
+  for done, document in documents {
+    invariant layout.as_bytes(rows) == documents[..done].flat_map(each => {
+      range_list(0, each.pages.size).flat_map(at => layout.box_rows(each, at))
+    })
+
+    spec before = layout.as_bytes(rows)
     for at, page in document.pages {
-      for box in page.blackouts {
-        writer.write_cell(document.first_stamp().text)
-        writer.write_cell("{at + 1}")
-        writer.write_cell(page.stamp().text)
-        for pixels in [box.x, box.y, box.width, box.height] { writer.write_cell("{pixels}") }
-        writer.write_cell(box.label else "")
-        writer.write_cell(yes_or_no(document.is_held()))
-        writer.end_row()
-      }
+      invariant layout.as_bytes(rows)
+        == before + range_list(0, at).flat_map(each => layout.box_rows(document, each))
+
+      rows.append(page.blackouts.map(box => [
+        document.first_stamp().text,
+        "{at + 1}",
+        page.stamp().text,
+        "{box.x}",
+        "{box.y}",
+        "{box.width}",
+        "{box.height}",
+        box.label else "",
+        yes_or_no(document.is_held()),
+      ]))
     }
   }
 
+  rows
+}
+
+fn blackout_file(rows: [List<Text>]) -> Text {
+  var writer = csv.Writer.for_programs(',')
+  writer.write_row(["document", "page", "stamp", "x", "y", "width", "height", "label", "held"])
+  for row in rows { writer.write_row(row) }
   writer.take_text()
 }
 
@@ -235,19 +266,22 @@ fn gap_list(remodeled: Remodeled) -> Text {
   writer.take_text()
 }
 
-fn review_list(documents: [Document]) -> Text {
+fn review_rows(documents: [Document]) -> List<List<Text>> {
+  claim layout.as_bytes(result) == documents.flat_map(document => {
+    document.concerns.map(concern => layout.review_cells(document, concern))
+  })
+
+  documents.flat_map(document => document.concerns.map(concern => [
+    document.first_stamp().text,
+    concern.stamp.text,
+    concern.reason.name,
+    concern.message,
+  ]))
+}
+
+fn review_list(rows: [List<Text>]) -> Text {
   var writer = csv.Writer.for_people(',')
   writer.write_row(["document", "stamp", "reason", "detail"])
-  for document in documents {
-    for concern in document.concerns {
-      writer.write_row([
-        document.first_stamp().text,
-        concern.stamp.text,
-        concern.reason.name,
-        concern.message,
-      ])
-    }
-  }
-
+  for row in rows { writer.write_row(row) }
   writer.take_text()
 }

@@ -2,7 +2,9 @@
 // export.stet.
 import ./documents { Document }
 import ./families { Span }
+import ./lists { Blackout }
 import ./pages { Page }
+import ./review { Concern }
 
 // images.opt has a row for each page of each document, in order.
 pub spec fn opticon_file(documents: [Document]) -> [u8] {
@@ -90,4 +92,33 @@ spec fn last_name(document: Document) -> [u8] {
 
 spec fn flag(is_set: Bool) -> [u8] {
   if is_set { "Y" } else { "N" }
+}
+
+// blackouts.csv has a row for each box on each page, unchanged.
+pub spec fn box_rows(document: Document, at: Int) -> [[[u8]]] {
+  page = document.pages.get(at) else return []
+  page.blackouts.map(box => box_cells(document, at, page, box))
+}
+
+spec fn box_cells(document: Document, at: Int, page: Page, box: Blackout) -> [[u8]] {
+  [
+    first_name(document),
+    signed_decimal(at + 1),
+    page.first_scan.stamp.text.bytes,
+    signed_decimal(box.x),
+    signed_decimal(box.y),
+    signed_decimal(box.width),
+    signed_decimal(box.height),
+    if box.label is some(label) { label.bytes } else { "" },
+    flag(document.concerns.size > 0),
+  ]
+}
+
+// review.csv has a row for each of a document's concerns.
+pub spec fn review_cells(document: Document, concern: Concern) -> [[u8]] {
+  [first_name(document), concern.stamp.text.bytes, concern.reason.name.bytes, concern.message.bytes]
+}
+
+pub spec fn as_bytes(rows: [List<Text>]) -> [[[u8]]] {
+  rows.map(row => row.map(cell => cell.bytes))
 }
