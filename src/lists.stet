@@ -79,8 +79,73 @@ pub Refusal is Shown {
   fn text(self) -> Text { @message }
 }
 
+// True if the marking is what the precedence's row at its rank says.
+spec fn is_ranked(marking: Marking, rows: [PrecedenceRow]) -> Bool {
+  rows.get(marking.rank) is some(row)
+    and marking.field == row.field
+    and marking.name == row.marking
+    and marking.meaning == row.means
+}
+
+// True if there's a marking for each row, in order, and no two rows name the same one.
+spec fn is_precedence(markings: [Marking], rows: [PrecedenceRow]) -> Bool {
+  markings.size == rows.size
+    and (every rank, marking in markings { marking.rank == rank and is_ranked(marking, rows) })
+    and every j in 0..rows.size {
+      every i in 0..j {
+        rows[i].field != rows[j].field or rows[i].marking != rows[j].marking
+      }
+    }
+}
+
+// True if there's a mark for each row, with the precedence's marking of that field and name.
+spec fn are_marks(marks: [Mark], rows: [MarkRow], precedence: [Marking]) -> Bool {
+  marks.size == rows.size and every at, mark in marks {
+    mark.stamp == rows[at].stamp
+      and mark.marking.field == rows[at].field
+      and mark.marking.name == rows[at].marking
+      and precedence.has(mark.marking)
+  }
+}
+
 // Every list has to be there. If one could be left out, a misnamed file would go unnoticed.
 pub fn read_case<E>(read_file: fn(Str) -> Text fails E) -> Case {
+  // Each row of markings.csv becomes a marking, with the meaning and rank that precedence.csv
+  // gives.
+  claim if succeeds {
+    any read_list<PrecedenceRow>(name, _) returned rows {
+      name == "precedence.csv" and is_precedence(result.precedence, rows)
+    }
+  }
+
+  claim if succeeds {
+    any read_list<MarkRow>(name, _) returned rows {
+      name == "markings.csv" and are_marks(result.marks, rows, result.precedence)
+    }
+  }
+
+  // Each other list is its own file's rows, all of them and in order.
+  claim if succeeds {
+    (any read_list<Scan>(name, _) returned rows {
+      name == "pages.csv" and rows == result.originals
+    })
+      and (any read_list<Scan>(name, _) returned rows {
+        name == "inserts.csv" and rows == result.inserts
+      })
+      and (any read_list<Scan>(name, _) returned rows {
+        name == "rescans.csv" and rows == result.rescans
+      })
+      and (any read_list<Break>(name, _) returned rows {
+        name == "breaks.csv" and rows.map(row => row.stamp) == result.breaks
+      })
+      and (any read_list<Range>(name, _) returned rows {
+        name == "attachments.csv" and rows == result.ranges
+      })
+      and (any read_list<Blackout>(name, _) returned rows {
+        name == "blackouts.csv" and rows == result.blackouts
+      })
+  }
+
   precedence = ranked(read_list<PrecedenceRow, E>("precedence.csv", read_file))
   Case {
     originals: read_list<Scan, E>("pages.csv", read_file),
@@ -96,8 +161,16 @@ pub fn read_case<E>(read_file: fn(Str) -> Text fails E) -> Case {
 
 // Returns the markings by field and name, strongest first.
 fn ranked(rows: [PrecedenceRow]) -> Map<(Text, Text), Marking> {
+  claim if succeeds { is_precedence(result.values(), rows) }
+  claim if succeeds {
+    every key, marking in result { key.0 == marking.field and key.1 == marking.name }
+  }
+
   var markings = Map<(Text, Text), Marking>()
   for rank, row in rows {
+    invariant is_precedence(markings.entry_list().map(entry => entry.value), rows[..rank])
+    invariant every key, marking in markings { key.0 == marking.field and key.1 == marking.name }
+
     key: (Text, Text) = (row.field, row.marking)
     if markings.has(key) {
       fail Refusal { message: "precedence.csv: {row.field} has \"{row.marking}\" twice" }
@@ -111,6 +184,12 @@ fn ranked(rows: [PrecedenceRow]) -> Map<(Text, Text), Marking> {
 
 // A marking that the precedence lacks is refused, since it could be a misspelled confidential one.
 fn looked_up(rows: [MarkRow], precedence: Map<(Text, Text), Marking>) -> List<Mark> {
+  proved require every key, marking in precedence {
+    key.0 == marking.field and key.1 == marking.name
+  }
+
+  claim if succeeds { are_marks(result, rows, precedence.values()) }
+
   rows.map(row => {
     marking = precedence.get((row.field, row.marking)) else fail Refusal {
       message: "markings.csv: {row.stamp} has {row.field} \"{row.marking}\", "
@@ -127,6 +206,11 @@ fn read_list<T: csv.Csv + Owned, E>(name: Str, read_file: fn(Str) -> Text fails 
 }
 
 fn parse_rows<T: csv.Csv + Owned>(text: Str) -> List<T> {
+  // No row is skipped: there's a record for each one that the reader finds, to the end of the text.
+  claim if succeeds {
+    last has_next_row returned false and result.size == has_next_row.calls.size - 1
+  }
+
   var reader = csv.named_reader(text, ',')
   reader.rename_columns(name => name.trim().lower_ascii())
 
@@ -138,9 +222,14 @@ fn parse_rows<T: csv.Csv + Owned>(text: Str) -> List<T> {
   }
 
   var rows = List<T>()
-  while reader.next() {
+  while has_next_row(edit reader) {
+    invariant rows.size == has_next_row.calls.size
+
     rows.push(reader.decode<T>(csv.RecordOptions { trim_cells: true }))
   }
 
   rows
 }
+
+// A claim can count these calls, which leave out any that the library makes for the header.
+fn has_next_row(edit reader: csv.Reader) -> Bool { reader.next() }
