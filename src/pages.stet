@@ -26,10 +26,11 @@ pub spec fn are_current(pages: [Page], case: Case) -> Bool {
 }
 
 // True if the page has the rescans, markings and boxes that the lists give its stamp, and no
-// others.
+// others, and knows whether it was inserted.
 pub spec fn has_its_rows(page: Page, case: Case) -> Bool {
   page.rescans == case.rescans.filter(scan => scan.stamp.place == page.place())
     and page.blackouts == case.blackouts.filter(box => box.stamp.place == page.place())
+    and page.is_inserted == (any scan in case.inserts { scan.stamp.place == page.place() })
     and page.markings
       == case.marks.filter(mark => mark.stamp.place == page.place()).map(mark => mark.marking)
 }
@@ -53,6 +54,24 @@ pub fn current_pages(case: Case) -> List<Page> {
     markings: (marks.get(scan.stamp.place) else []).map(mark => mark.marking),
     blackouts: blackouts.get(scan.stamp.place) else [],
   })
+
+  // Taking one part of has_its_rows at a time keeps the proof quick.
+  prove every page in pages {
+    page.markings
+      == case.marks.filter(mark => mark.stamp.place == page.place()).map(mark => mark.marking)
+  }
+
+  prove every page in pages {
+    page.rescans == case.rescans.filter(scan => scan.stamp.place == page.place())
+  }
+
+  prove every page in pages {
+    page.blackouts == case.blackouts.filter(box => box.stamp.place == page.place())
+  }
+
+  prove every page in pages {
+    page.is_inserted == (any scan in case.inserts { scan.stamp.place == page.place() })
+  }
 
   for rescan in case.rescans {
     at = pages.partition_point(page => page.place() < rescan.stamp.place)
