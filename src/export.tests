@@ -390,3 +390,50 @@ test "the export matches the model" (is_tidy: Bool, steps: List<Step>) {
     expect review.any(row => row[3] == detail and slot_of(row[1]) == slot) != world.pages.has(slot)
   }
 }
+
+type Spot = stamp | image | field | marking
+
+// Returns a list of a one-page case, with this character in one spot. The page is confidential.
+fn list_with(name: Str, spot: Spot, character: Char) -> Text {
+  odd = "{character}".replace("\"", "\"\"")
+  [stamp, image, field, marking] = Spot.all.map(
+    each => "\"A{if each == spot { odd } else { "" }}B1\""
+  ) else panic("there are four spots")
+  match name {
+    "pages.csv" => "stamp,image,width,height\n{stamp},{image},1,1"
+    "precedence.csv" => "field,marking,means\n{field},{marking},confidential"
+    "markings.csv" => "stamp,field,marking\n{stamp},{field},{marking}"
+    else => "stamp,image,width,height,first,last,x,y,label"
+  }
+}
+
+// Load files can't escape anything, so one stray delimiter would move STATUS to another column.
+fn expect_shape_or_refusal(spot: Spot, character: Char) {
+  is_refused = character.is_unsafe_to_print()
+    or character == 'þ'
+    or (character == ',' and spot is :stamp | :image)
+    or (character == ';' and spot == :stamp)
+  if is_refused {
+    expect read_case(name => list_with(name, spot, character)) fails Refusal { .. }
+    return
+  }
+
+  case = read_case(name => list_with(name, spot, character))
+  [dat, opt, ..] = files(remodel(case), case.precedence) else panic("there are five files")
+  expect dat.text.lines().map(line => (line.count("\u{14}"), line.count("þ")))
+    == [(10, 22), (10, 22)]
+  expect dat.text.lines()[1].split('\u{14}').get(8) == "þconfidentialþ"
+  expect opt.text.lines().map(line => line.count(",")) == [6]
+}
+
+test "no character in a list can shift a load file's rows or columns" (
+  spot: Spot,
+  character: Char,
+) {
+  expect_shape_or_refusal(spot, character)
+}
+
+test "nor can any of the first 256, which include every delimiter" {
+  spot = each(Spot.all)
+  for code in 0..256 { expect_shape_or_refusal(spot, Char(u8(code))) }
+}

@@ -13,6 +13,18 @@ test "a stamp has a prefix, a number and perhaps a suffix" {
   expect place_of("0012") == Place { prefix: "", number: 12, suffix: 0 }
 }
 
+test "any number and suffix are read back, however they're padded" (
+  number: u32,
+  suffix: u16,
+  width: u8,
+) {
+  prefix = each("", "ABC", "ABC.", "V2-")
+  padded = "{prefix}{Int(number).zero_pad(Int(width))}"
+  expect place_of(padded) == Place { prefix, number: Int(number), suffix: 0 }
+  expect place_of("{padded.lower_ascii()}.{Int(suffix).zero_pad(Int(width))}")
+    == Place { prefix, number: Int(number), suffix: Int(suffix) }
+}
+
 test "letter case and leading zeros don't change which page is meant" {
   expect place_of("abc12.1") == place_of("ABC000012.001")
 }
