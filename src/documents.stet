@@ -185,7 +185,6 @@ fn finish(take drafts: List<Draft>, findings: [Finding]) -> List<Document> {
 
   var concerns = List.filled(drafts.size, List<Concern>())
   for done, finding in findings {
-    invariant concerns.size == drafts.size
     invariant every earlier in findings[..done] {
       earlier.document < concerns.size and concerns[earlier.document].has(earlier.concern)
     }

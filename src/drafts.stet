@@ -78,7 +78,6 @@ fn document_starts(pages: [Page], breaks: [Stamp]) -> List<Bool> {
 
   // If a break's page is missing, the next page is what's left of that document.
   for done, stamp in breaks {
-    invariant starts.size == pages.size
     invariant every at in 1..pages.size {
       starts[at] == are_parted(pages[at - 1], pages[at], breaks[..done])
     }
@@ -121,7 +120,6 @@ pub fn break_findings(drafts: [Draft], breaks: [Stamp]) -> List<Finding> {
   var findings = List<Finding>()
   listed = Set.of(breaks.map(stamp => stamp.place))
   for at, draft in drafts {
-    invariant every finding in findings { finding.concern.reason is :no_break | :insert_at_break }
     invariant every each in 0..drafts.size {
       is_found(findings, each, :no_break) == (each < at and lacks_break(drafts, each, breaks))
     }

@@ -79,6 +79,8 @@ fn merge(spans: [Span], document_count: Size) -> List<Span> {
     invariant every earlier in 0..at { furthest_end[earlier] <= reach }
     invariant reach == 0 or any span in spans { span.start < at and span.end == reach }
     invariant start <= at and (start == at or reach > at) and is_partition(families, start)
+
+    // So far, a family ends wherever no span runs across.
     invariant every end in 1..=at {
       is_family_end(families, end) == not any span in spans { span.start < end < span.end }
     }

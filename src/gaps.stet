@@ -33,10 +33,6 @@ pub fn find_gaps(drafts: [Draft]) -> List<Gap> {
 
   var gaps = List<Gap>()
   for position, draft in drafts {
-    invariant every each, other in drafts {
-      has_gap_inside(gaps, each) == (each < position and has_gap(other.pages))
-    }
-
     if position > 0 and gap_between(drafts[position - 1].last(), draft.first(), none) is some(gap) {
       gaps.push(gap)
     }

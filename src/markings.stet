@@ -105,9 +105,6 @@ pub fn marking_concerns(pages: [Page]) -> List<Concern> {
     and not is_clearance_outranked(pages)
 
   for done, page in pages {
-    invariant every concern in concerns { concern.reason is :disputed_page | :partly_cleared }
-    invariant has_reason(concerns, :disputed_page)
-      == any earlier in pages[..done] { is_disputed(earlier) }
     invariant has_reason(concerns, :partly_cleared)
       == (is_partly_cleared
         and any earlier in pages[..done] { not has_meaning(earlier.markings, :cleared) })

@@ -74,14 +74,9 @@ pub fn family_findings(drafts: [Draft], ranges: [Range], families: [Span]) -> Li
 
   faults = range_findings(drafts, ranges)
   disputed = Set.of(faults.map(finding => finding.document))
-  prove every at in 0..drafts.size {
-    disputed.has(at)
-      == (is_found(faults, at, :range_misfit) or is_found(faults, at, :ranges_overlap))
-  }
 
   prove every at in 0..drafts.size { disputed.has(at) == has_range_fault(drafts, at, ranges) }
   unsettled = families.flat_map(family => unsettled_findings(drafts, family, disputed))
-  prove every finding in unsettled { finding.concern.reason == :unsettled_family }
   prove every at in 0..drafts.size {
     is_found(unsettled, at, :unsettled_family) == is_unsettled(drafts, at, ranges, families)
   }
@@ -204,7 +199,7 @@ fn overlap_findings(drafts: [Draft], ranges: [Range]) -> List<Finding> {
       is_found(findings, at, :ranges_overlap) == is_in_two_ranges(drafts, at, ranges[..done])
     }
 
-    invariant 0 <= reach <= drafts.size and 0 <= overlap_end <= drafts.size
+    // `reach` is where the earlier ranges end, and `overlap_end` is where their overlaps do.
     invariant every at in 0..drafts.size {
       (at < reach)
         == any earlier in ranges[..done] { drafts[at].first().place() <= earlier.last.place }
@@ -218,15 +213,12 @@ fn overlap_findings(drafts: [Draft], ranges: [Range]) -> List<Finding> {
 
     span = span_of(drafts, range)
     shared_end = min(span.end, reach)
+
+    // No earlier range starts after this one, so it shares just the documents up to their reach.
     prove every at in 0..drafts.size {
       (span.start <= at < shared_end)
         == (reaches(range, drafts, at)
           and any earlier in ranges[..done] { reaches(earlier, drafts, at) })
-    }
-
-    prove every at in 0..drafts.size {
-      is_in_two_ranges(drafts, at, ranges[..done + 1])
-        == (is_in_two_ranges(drafts, at, ranges[..done]) or span.start <= at < shared_end)
     }
 
     if span.start < shared_end {

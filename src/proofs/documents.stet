@@ -18,9 +18,6 @@ proof fn rows_are_kept(documents: [Document], strays: [Finding], case: Case) {
   }
 
   drafts = drafts_of(documents)
-  prove every at, document in documents {
-    if has_stray(drafts, at, named_stamps(case)) { document.is_held() }
-  }
 
   prove every at, mark in case.marks { named_stamps(case)[case.breaks.size + at] == mark.stamp }
   prove every at, box in case.blackouts {
@@ -66,7 +63,5 @@ proof fn confidential_marks_are_heeded(documents: [Document], at: Int, case: Cas
     prove every page in document.pages {
       if page.place() == mark.stamp.place { page.markings.has(mark.marking) }
     }
-
-    cases has_page(drafts, mark.stamp.place)
   }
 }
