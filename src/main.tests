@@ -140,6 +140,23 @@ test "an earlier export is never overwritten" with scenarios {
   })
 }
 
+test "nor is a file, or the case itself" with scenarios {
+  with_case(() => {
+    write_file("notes", "the team's notes")
+    expect run_command("case {each("notes", "case")}").exit_code == 3
+    expect read_file("notes") == "the team's notes"
+    expect read_file("case/blackouts.csv") == box_header
+    expect read_file("case/documents.dat") is none
+  })
+}
+
+test "a wrong command line exits with 2" with scenarios {
+  with_case(() => {
+    expect run_command(each("", "case", "case out more")).exit_code == 2
+    expect read_file("out/documents.dat") is none
+  })
+}
+
 test "whatever fails, the export is whole or absent" with scenarios {
   with_case(() => check_all_or_nothing("case out"))
 }
