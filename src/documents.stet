@@ -3,7 +3,7 @@ part proofs/documents
 
 import ./blackouts { blackout_concerns, was_resized }
 import ./causes { has_cause, has_own_cause }
-import ./drafts { Draft, are_in_order, has_page, is_around, break_findings, follow_breaks, split }
+import ./drafts { Draft, are_in_order, break_findings, follow_breaks, has_page, is_around, split }
 import ./families { Span, are_tied, find_families, is_family_end, is_partition }
 import ./gaps { Gap, find_gaps, gap_findings }
 import ./lists { Case, Marking }

@@ -9,6 +9,8 @@ pub data File { name: Str, text: Text }
 
 pub fn files(remodeled: Remodeled, precedence: [Marking]) -> List<File> {
   proved require is_partition(remodeled.families, remodeled.documents.size)
+
+  // The load files are exactly as layout.stet has them.
   claim if succeeds {
     result.size == 5
       and result[0].name == "documents.dat"

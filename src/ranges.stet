@@ -1,6 +1,6 @@
 // Finds the attachment ranges that disagree with the breaks or with each other.
 import ./drafts { Draft, are_in_order, documents_around, find_page, is_around }
-import ./families { Span, span_of }
+import ./families { Span, is_partition, span_of }
 import ./lists { Range }
 import ./review { Concern, Finding, Reason, is_found }
 import ./stamps { Stamp }
@@ -57,7 +57,7 @@ pub spec fn is_unsettled(drafts: [Draft], at: Int, ranges: [Range], families: [S
 
 // Holds each document that a range has a fault in, and its whole family.
 pub fn family_findings(drafts: [Draft], ranges: [Range], families: [Span]) -> List<Finding> {
-  proved require are_in_order(drafts)
+  proved require are_in_order(drafts) and is_partition(families, drafts.size)
   claim if succeeds {
     every finding in result {
       finding.concern.reason is :range_misfit | :ranges_overlap | :unsettled_family

@@ -1,6 +1,7 @@
 // The lemmas behind remodel's claims.
 part of documents
 
+// A row either names a page, which then has it, or is among the strays that hold a document.
 proof fn rows_are_kept(documents: [Document], strays: [Finding], case: Case) {
   require are_in_order(drafts_of(documents))
   require cover(strays, drafts_of(documents), named_stamps(case))
@@ -37,6 +38,7 @@ proof fn rows_are_kept(documents: [Document], strays: [Finding], case: Case) {
   }
 }
 
+// A marking within a document is on one of its own pages, or else is a stray that holds it.
 proof fn confidential_marks_are_heeded(documents: [Document], at: Int, case: Case) {
   require 0 <= at < documents.size and are_in_order(drafts_of(documents))
   require every document in documents {
