@@ -10,6 +10,8 @@ SPEC.md is a brief, so these were decided without the owner.
   marked only first pages would find every longer document held.
 - **Does a confidential attachment make its letter confidential?** No. Markings are lifted to the
   document, and the load file has a column that flags the whole family.
+- **Does any case have stamps like VOL1.000123, whose prefix ends in a digit and a dot?** It's assumed
+  not. That's read as page VOL1 with the suffix 123, so no gap among such stamps would be found.
 - **Which formats do the old and the new platform use?** The input is CSV. The load files are a
   Concordance DAT and an Opticon OPT, which most review platforms import.
 

@@ -68,21 +68,51 @@ A held document is still exported. These are the reasons to hold one:
 | box_off_page | A blackout box runs off its page. |
 
 ## What's proved, and what's only tested
-These are proved of the documents that are worked out from any case that isn't refused:
+The proofs run from the rows that the CSV reader gives to the text that's handed over to be saved.
+They're about the cases that aren't refused, and don't say which cases those are.
+
+**From the rows to the case** (src/lists.stet)
+- Each list comes from its own file, and no row that the reader finds is skipped.
+- Each row of markings.csv becomes a marking, with the meaning and the rank that precedence.csv gives it.
+
+**From the case to the documents** (src/documents.stet)
 - Every original and inserted page is in exactly one document, in stamped order.
-- Each page has exactly the rescans, markings and boxes that the lists give its stamp.
-- A document is confidential exactly when one of its pages is marked so. Unless its status is
-  cleared, none of its fields has a marking that means cleared.
-- A cleared document isn't held, and each of its pages is marked cleared.
-- A document is held if one of its pages has boxes and was rescanned at another size.
+- A document starts at each break and each new prefix, and nowhere else.
+- Each page has exactly the rescans, markings and boxes that the lists give its stamp. If a marking
+  or a box has no page, a document is held, and the reason names that stamp.
+- A document is confidential exactly when one of its pages is marked so. It's never cleared with a
+  confidential marking anywhere from its first stamp to its last, even on a missing page.
+- Any other document is cleared exactly when every page is marked cleared, no stronger marking
+  overrules that, and it isn't held.
+- Each field takes its strongest marking. Unless a document is cleared, none of its fields has a
+  marking that means cleared.
+- A document is held for each reason in the table above that applies to it, and for no other
+  (src/causes.stet). So it's held if one of its pages has boxes and was rescanned at another size.
 - Every document is in exactly one family. Two neighbors share a family exactly when an attachment
   range runs across the break between them.
 
-These are only tested:
-- Reading the lists and their stamps, which cases are refused, and writing the documents into the
-  export's files.
-- Where documents break, which marking each field takes, when a document is cleared, the gaps and
-  the other reasons for a hold. Examples cover each, and the load files of random cases are compared
-  with a plain model's.
-- That the export appears whole or not at all, despite kills, power cuts, disk faults or a second
-  run, and that it overwrites nothing.
+**From the documents to the export** (src/export.stet, src/layout.stet and src/main.stet)
+- documents.dat has one row for each document, in order, with that document's own pages, family,
+  `HELD`, `STATUS` and markings under the right titles.
+- images.opt has each page once, in order, with its current image, and marks where documents start.
+- The rows for review.csv have every reason of every document, and those for blackouts.csv have
+  every box of every page, unchanged. These two proofs stop before the rows are written as CSV.
+- What's handed over to be saved is that export, of the case that was read. Nothing else writes a file.
+
+**Checked on every run,** as the lists are read: that no stamp, path, field or marking has one of its
+load file's delimiters, that sizes are positive, and that ranges run forward. Indexes and arithmetic
+that the compiler can't prove safe are checked as they run.
+
+**Only tested**
+- Reading CSV into rows, what a stamp's spelling means, which cases are refused, and the exit codes.
+- That those checks keep out every character that could shift a load file's rows or columns.
+- gaps.csv, the summary line, and writing review.csv and blackouts.csv as CSV.
+- The order and wording of review.csv's rows, and which stamps they point to, other than the missing
+  pages that breaks, markings and boxes name. Where a reason applies to several pages of a document,
+  only one row is proved.
+- That each file is saved with its text, that the export appears whole or not at all, despite kills,
+  power cuts, disk faults or a second run, and that it overwrites nothing.
+
+Random cases are also written as CSV, with stamps spelled three ways, and the rows of all five files
+are compared with a plain model's, apart from most of review.csv's wording. test/large.sh runs a
+million pages through the built program.
