@@ -74,14 +74,19 @@ pub fn family_findings(drafts: [Draft], ranges: [Range], families: [Span]) -> Li
 
   faults = range_findings(drafts, ranges)
   disputed = Set.of(faults.map(finding => finding.document))
-
-  prove every at in 0..drafts.size { disputed.has(at) == has_range_fault(drafts, at, ranges) }
-  unsettled = families.flat_map(family => unsettled_findings(drafts, family, disputed))
   prove every at in 0..drafts.size {
-    is_found(unsettled, at, :unsettled_family) == is_unsettled(drafts, at, ranges, families)
+    disputed.has(at)
+      == (is_found(faults, at, :range_misfit) or is_found(faults, at, :ranges_overlap))
   }
 
-  faults + unsettled
+  // These two steps go from the set back to the ranges, and keep the proof quick.
+  prove every at in 0..drafts.size { disputed.has(at) == has_range_fault(drafts, at, ranges) }
+  prove every at in 0..drafts.size {
+    is_unsettled(drafts, at, ranges, families)
+      == any family in families { shares_dispute(family, at, disputed, drafts.size) }
+  }
+
+  faults + unsettled_findings(drafts, families, disputed)
 }
 
 fn range_findings(drafts: [Draft], ranges: [Range]) -> List<Finding> {
@@ -249,14 +254,40 @@ fn overlap_findings(drafts: [Draft], ranges: [Range]) -> List<Finding> {
   findings
 }
 
-// Holds the rest of a family, if any of its documents is disputed.
-fn unsettled_findings(drafts: [Draft], family: Span, disputed: Set<Size>) -> List<Finding> {
+// True if this document isn't disputed, but another in its family is.
+spec fn shares_dispute(family: Span, at: Int, disputed: Set<Size>, count: Int) -> Bool {
+  0 <= at < count
+    and family.start <= at < family.end
+    and not disputed.has(at)
+    and any other in family.start..family.end { other < count and disputed.has(other) }
+}
+
+fn unsettled_findings(drafts: [Draft], families: [Span], disputed: Set<Size>) -> List<Finding> {
   claim every finding in result { finding.concern.reason == :unsettled_family }
   claim every at in 0..drafts.size {
     is_found(result, at, :unsettled_family)
-      == (family.start <= at < family.end
-        and not disputed.has(at)
-        and any other in family.start..family.end { other < drafts.size and disputed.has(other) })
+      == any family in families { shares_dispute(family, at, disputed, drafts.size) }
+  }
+
+  var findings = List<Finding>()
+  for done, family in families {
+    invariant every finding in findings { finding.concern.reason == :unsettled_family }
+    invariant every at in 0..drafts.size {
+      is_found(findings, at, :unsettled_family)
+        == any earlier in families[..done] { shares_dispute(earlier, at, disputed, drafts.size) }
+    }
+
+    findings.append(hold_family(drafts, family, disputed))
+  }
+
+  findings
+}
+
+// Holds the rest of a family, if any of its documents is disputed.
+fn hold_family(drafts: [Draft], family: Span, disputed: Set<Size>) -> List<Finding> {
+  claim every finding in result { finding.concern.reason == :unsettled_family }
+  claim every at in 0..drafts.size {
+    is_found(result, at, :unsettled_family) == shares_dispute(family, at, disputed, drafts.size)
   }
 
   members = List.filled_by(family.end - family.start, offset => family.start + offset)
