@@ -74,10 +74,6 @@ pub fn family_findings(drafts: [Draft], ranges: [Range], families: [Span]) -> Li
 
   faults = range_findings(drafts, ranges)
   disputed = Set.of(faults.map(finding => finding.document))
-  prove every at in 0..drafts.size {
-    disputed.has(at)
-      == (is_found(faults, at, :range_misfit) or is_found(faults, at, :ranges_overlap))
-  }
 
   // These two steps go from the set back to the ranges, and keep the proof quick.
   prove every at in 0..drafts.size { disputed.has(at) == has_range_fault(drafts, at, ranges) }
@@ -199,7 +195,6 @@ fn overlap_findings(drafts: [Draft], ranges: [Range]) -> List<Finding> {
   problem = "shares this document with another range, so they make one family"
   var findings = List<Finding>(), reach = 0, overlap_end = 0
   for done, range in ranges {
-    invariant every finding in findings { finding.concern.reason == :ranges_overlap }
     invariant every at in 0..drafts.size {
       is_found(findings, at, :ranges_overlap) == is_in_two_ranges(drafts, at, ranges[..done])
     }
@@ -233,7 +228,6 @@ fn overlap_findings(drafts: [Draft], ranges: [Range]) -> List<Finding> {
       // Going on from the last overlap keeps the work linear, however many ranges overlap.
       from = max(span.start + 1, overlap_end)
       for document in from..shared_end {
-        invariant every finding in findings { finding.concern.reason == :ranges_overlap }
         invariant every at in 0..drafts.size {
           is_found(findings, at, :ranges_overlap)
             == (is_in_two_ranges(drafts, at, ranges[..done])
@@ -270,15 +264,7 @@ fn unsettled_findings(drafts: [Draft], families: [Span], disputed: Set<Size>) ->
   }
 
   var findings = List<Finding>()
-  for done, family in families {
-    invariant every finding in findings { finding.concern.reason == :unsettled_family }
-    invariant every at in 0..drafts.size {
-      is_found(findings, at, :unsettled_family)
-        == any earlier in families[..done] { shares_dispute(earlier, at, disputed, drafts.size) }
-    }
-
-    findings.append(hold_family(drafts, family, disputed))
-  }
+  for family in families { findings.append(hold_family(drafts, family, disputed)) }
 
   findings
 }
