@@ -29,6 +29,19 @@ fn with_case(scene: fn()) {
   })
 }
 
+// Replaces the case with one document whose pages are all cleared, and a confidential insert.
+fn write_document(pages: Str, insert: Str) {
+  stamps = pages.words().list()
+  scans = stamps.map(stamp => "{stamp},old.tif,10,20\n").join("")
+  marks = stamps.map(stamp => "{stamp},Access,Open\n").join("")
+  write_file("case/pages.csv", "{scan_header}{scans}")
+  write_file("case/inserts.csv", "{scan_header}{insert},new.tif,10,20\n")
+  write_file("case/rescans.csv", scan_header)
+  write_file("case/breaks.csv", "stamp\n{stamps[0]}\n")
+  write_file("case/attachments.csv", "first,last\n")
+  write_file("case/markings.csv", "stamp,field,marking\n{marks}{insert},Access,Secret\n")
+}
+
 // Returns a file of the export, with | between a load file's cells and LF between its rows.
 fn exported(name: Str) -> Text {
   text = read_file("out/{name}") else panic("the export lacks that file")
@@ -192,5 +205,24 @@ test "a damaged list is exported or refused, and never crashes the program" (
     exit_code = run_command("case out").exit_code
     expect if contents.utf8() is none { exit_code == 2 } else { exit_code is 0 | 1 }
     expect (read_file("out/documents.dat") is not none) == (exit_code == 0)
+  })
+}
+
+// The insert is spelled in lower case, or with its accent as a character of its own.
+test "a confidential insert joins its document, however its letters are spelled" with scenarios {
+  insert = each("müller1.1", "MU\u{308}LLER1.1")
+  with_case(() => {
+    write_document("MÜLLER1 MÜLLER2", insert)
+    expect run_command("case out").exit_code == 0
+    expect exported("documents.dat").lines()[1..]
+      == ["MÜLLER1|MÜLLER2|MÜLLER1|MÜLLER2|||3|N|confidential|Y|Secret|"]
+  })
+}
+
+test "a stamp with a hidden character is refused, and isn't taken for a new prefix" with scenarios {
+  insert = each("\u{feff}A1.1", "\u{a0}A1.1", "A\u{200b}1.1")
+  with_case(() => {
+    write_document("A1 A2", insert)
+    expect run_command("case out").exit_code == 1
   })
 }
