@@ -1,3 +1,5 @@
+import unicode
+
 fn place_of(text: Str) -> Place? { Stamp.read(text)?.place }
 
 fn is_before(first: Str, second: Str) -> Bool {
@@ -27,6 +29,35 @@ test "any number and suffix are read back, however they're padded" (
 
 test "letter case and leading zeros don't change which page is meant" {
   expect place_of("abc12.1") == place_of("ABC000012.001")
+}
+
+// These are the planes of Unicode that have letters with cases, and the one with invisible tags.
+fn characters() -> List<Char> {
+  List
+    .filled_by(0x21000, at => if at < 0x20000 { at } else { at + 0xc0000 })
+    .filter_map(code => Char.of(u32(code)))
+}
+
+test "nor does any letter's case, or the way that its accent is typed" {
+  for character in characters() {
+    text = "A{character}-1"
+    place = place_of(text) else continue
+    for other in [unicode.lower(text), unicode.upper(text), unicode.nfd(text)] {
+      expect place_of(other) == place
+    }
+  }
+}
+
+test "but the accent itself does" { expect place_of("MÜLLER1") != place_of("MULLER1") }
+
+test "no character that can't be seen makes a stamp name another page" {
+  for character in characters() {
+    if unicode.is_default_ignorable(character) or (character.is_space() and character != ' ') {
+      for text in ["{character}A12", "A{character}12", "A1{character}2", "A12.{character}1"] {
+        expect place_of(text) is none
+      }
+    }
+  }
 }
 
 test "stamps are ordered by their numbers, and not by their spelling" {
