@@ -37,6 +37,8 @@ SPEC.md is a brief, so these were decided without the owner.
   case, and spaces around a cell are dropped.
 - Load files can't escape their delimiters. So stamps, image paths, fields and markings can't hold a
   thorn or a control character, stamps and paths can't hold a comma, and stamps can't hold a semicolon.
+- Nor can a stamp hold an invisible character, or any space but the plain one. An accent may be typed
+  as part of its letter or after it. Letter case follows Unicode's default rules, and not Turkish ones.
 - A suffix is digits after a dot, and .0 is the same as none. A stamp such as ABC0012A is refused.
 - The export spells a page's stamp as pages.csv or inserts.csv does. A gap is spelled like the page
   before it. In review.csv, any other missing page is spelled as in the row that names it, and so is

@@ -2,6 +2,7 @@
 // model works on numbered slots, and shares no code with the program.
 import csv
 import sim
+import unicode
 import ./documents { remodel }
 import ./lists { read_case }
 
@@ -413,6 +414,8 @@ fn expect_shape_or_refusal(spot: Spot, character: Char) {
     or character == 'þ'
     or (character == ',' and spot is :stamp | :image)
     or (character == ';' and spot == :stamp)
+    or (unicode.is_default_ignorable(character) and spot == :stamp)
+    or (character.is_space() and character != ' ' and spot == :stamp)
   if is_refused {
     expect read_case(name => list_with(name, spot, character)) fails Refusal { .. }
     return

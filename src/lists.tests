@@ -22,7 +22,8 @@ test "a list needs its header, even if it has no rows" {
 test "a bad cell is refused with its line and column" {
   header = "stamp,image,width,height\n"
   expect refusal_of("{header}cover,1.tif,100,200")
-    == "pages.csv: stamp: must be a stamp, such as ABC000012 or ABC000012.001, on line 2"
+    == "pages.csv: stamp: must be a stamp, such as ABC000012 or ABC000012.001, "
+      + "with no hidden character, on line 2"
   expect refusal_of("{header}A1,\"1,2.tif\",100,200")
     == "pages.csv: image: must be a path with no comma, thorn or control character, on line 2"
   expect refusal_of("{header}A1,1.tif,0,200") == "pages.csv: width: must be at least 1, on line 2"

@@ -1,5 +1,6 @@
 // The stamps that number a case's pages, such as ABC000012, or ABC000012.001 for a page that was
 // slotted in after it.
+import unicode
 
 // Where a stamp falls in stamped order. Two stamps name the same page if their places are equal,
 // so letter case and leading zeros don't matter. A stamp with no suffix has the suffix 0.
@@ -15,16 +16,15 @@ pub Stamp is Shown {
 }
 
 pub Stamp is FromText {
-  misfit = "must be a stamp, such as ABC000012 or ABC000012.001"
+  misfit = "must be a stamp, such as ABC000012 or ABC000012.001, with no hidden character"
 
   fn read(text: Str) -> Stamp? {
-    // An Opticon file has no way to quote a comma, and semicolons separate a parent's attachments.
-    if text.has(',') or text.has(';') or not text.char_list().all(fits_load_file) { return none }
+    if not text.char_list().all(fits_stamp) { return none }
 
     (stem, suffix) = cut_suffix(text)
     (prefix, digits) = cut_number(stem)
     place = Place {
-      prefix: prefix.upper_ascii(),
+      prefix: prefix_key(prefix),
       number: try digits.parse_digits(10),
       suffix: try suffix.parse_digits(10),
     }
@@ -47,6 +47,22 @@ pub fn Stamp.with_number(self, number: Int) -> Stamp {
 // Control characters and the thorn are a load file's delimiters, and can't be escaped.
 pub fn fits_load_file(character: Char) -> Bool {
   not character.is_unsafe_to_print() and character != 'þ'
+}
+
+// An Opticon file has no way to quote a comma, and semicolons separate a parent's attachments.
+fn fits_stamp(character: Char) -> Bool {
+  fits_load_file(character) and character is not ',' | ';' and not is_hidden(character)
+}
+
+// Such a character would give a page a prefix of its own, and nobody could see why.
+fn is_hidden(character: Char) -> Bool {
+  unicode.is_default_ignorable(character) or (character.is_space() and character != ' ')
+}
+
+// Returns one spelling for a prefix, whatever its case and however its accents were typed.
+fn prefix_key(prefix: Str) -> Text {
+  if prefix.is_ascii() { return prefix.upper_ascii() }
+  unicode.nfc(unicode.upper(unicode.fold_full(unicode.nfd(prefix))))
 }
 
 // A dot only starts a suffix if it follows a digit, since a prefix may end in one, as in ABC.0012.

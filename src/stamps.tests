@@ -43,7 +43,9 @@ test "nor does any letter's case, or the way that its accent is typed" {
     text = "A{character}-1"
     place = place_of(text) else continue
     for other in [unicode.lower(text), unicode.upper(text), unicode.nfd(text)] {
-      expect place_of(other) == place
+      // Þ and the Greek question mark turn into a load file's delimiters.
+      is_refused = other.contains("þ") or other.has(';')
+      expect place_of(other) == if is_refused { none } else { place }
     }
   }
 }
