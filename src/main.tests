@@ -226,3 +226,18 @@ test "a stamp with a hidden character is refused, and isn't taken for a new pref
     expect run_command("case out").exit_code == 1
   })
 }
+
+// Each insert belongs right after the first page, but can only be read as having another prefix.
+test "a document isn't cleared without a page whose stamp extends one of its own" with scenarios {
+  (pages, insert) = each(
+    ("ABC0012 ABC0013", "ABC0012_001"),
+    ("ABC0012.001 ABC0012.002", "ABC0012.001.001"),
+    ("VOL1.000123 VOL1.000124", "VOL1.000123.001"),
+  )
+
+  with_case(() => {
+    write_document(pages, insert)
+    expect run_command("case out").exit_code == 1
+    expect read_file("out/documents.dat") is none
+  })
+}
