@@ -29,3 +29,39 @@ test "a rescan has to replace a page" {
   case = Case { originals: scans("A2 A4"), rescans: scans(each("A1", "A3", "A5", "B2")) }
   expect current_pages(case) fails Refusal { .. }
 }
+
+table Joint  | text: Str {
+  dot        | "."
+  underscore | "_"
+  dash       | "-"
+  space      | " "
+  letters    | "-R"
+}
+
+type Digit = Int where 1 <= it <= 3
+type Additions = List<(Joint, Digit)> where it.size <= 3
+
+// These stamps are padded alike, so stamped order is the order of their text.
+test "a page is put in stamped order or refused, whatever is added to its stamp" (
+  number: Digit,
+  additions: Additions,
+  is_inserted: Bool,
+) {
+  added = "ABC00{number}" + additions.map(((joint, digit)) => "{joint.text}0{digit}").join("")
+  others = ["ABC001", "ABC003", "ABC004"].filter(text => text != added).map(text => scan(text))
+  case = if is_inserted {
+    Case { originals: others, inserts: [scan(added)] }
+  } else {
+    Case { originals: others + [scan(added)] }
+  }
+
+  if additions is [] | [(:dot, _)] {
+    expect current_pages(case).map(page => page.stamp().text).is_sorted()
+  } else {
+    expect current_pages(case) fails Refusal { .. }
+  }
+}
+
+test "a prefix may have a number in it, if it can't be taken for another page's stamp" {
+  expect current_pages(Case { originals: scans("ABC002 ABC2-001 ABC2-002 V1_1 V2_1") }).size == 5
+}
