@@ -40,6 +40,8 @@ SPEC.md is a brief, so these were decided without the owner.
 - Nor can a stamp hold an invisible character, or any space but the plain one. An accent may be typed
   as part of its letter or after it. Letter case follows Unicode's default rules, and not Turkish ones.
 - A suffix is digits after a dot, and .0 is the same as none. A stamp such as ABC0012A is refused.
+- A page such as ABC0012_001 or ABC0012.001.001 is refused if another page has the prefix ABC and four
+  digits. Otherwise all that comes before its last number and suffix is a prefix like any other.
 - The export spells a page's stamp as pages.csv or inserts.csv does. A gap is spelled like the page
   before it. In review.csv, any other missing page is spelled as in the row that names it, and so is
   a range that the detail quotes.

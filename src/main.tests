@@ -237,7 +237,12 @@ test "a document isn't cleared without a page whose stamp extends one of its own
 
   with_case(() => {
     write_document(pages, insert)
-    expect run_command("case out").exit_code == 1
+    expect run_command("case out") == CommandResult {
+      exit_code: 1,
+      stderr: "families: {insert} can't be put in order among stamps like {pages.cut(' ').0}. "
+        + "A stamp can only have one suffix, after a dot\n",
+    }
+
     expect read_file("out/documents.dat") is none
   })
 }

@@ -1,6 +1,6 @@
 // Works out a case's current pages, with the inserts and rescans slotted in.
 import ./lists { Blackout, Case, Marking, Refusal, Scan }
-import ./stamps { Place, Stamp }
+import ./stamps { Pattern, Place, Stamp }
 
 pub data Page {
   first_scan: Scan,
@@ -42,6 +42,7 @@ pub fn current_pages(case: Case) -> List<Page> {
   }
 
   scans = first_scans(case)
+  refuse_extended_stamps(scans)
   rescans = case.rescans.group_by(scan => scan.stamp.place)
   marks = case.marks.group_by(mark => mark.stamp.place)
   blackouts = case.blackouts.group_by(box => box.stamp.place)
@@ -106,4 +107,23 @@ fn first_scans(case: Case) -> List<Scan> {
   }
 
   scans
+}
+
+// ABC0012_001 reads as having a prefix of its own. Among stamps like ABC0013, that would take the
+// page out of its document, which could then be cleared without it.
+fn refuse_extended_stamps(scans: [Scan]) {
+  var examples = Map<Pattern, Stamp>()
+  for scan in scans {
+    _ = examples.get_or_insert_by(scan.stamp.pattern(), () => scan.stamp)
+  }
+
+  for scan in scans {
+    for pattern in scan.stamp.patterns_in_prefix() {
+      example = examples.get(pattern) else continue
+      fail Refusal {
+        message: "{scan.stamp} can't be put in order among stamps like {example}. "
+          + "A stamp can only have one suffix, after a dot",
+      }
+    }
+  }
 }

@@ -44,6 +44,25 @@ pub fn Stamp.with_number(self, number: Int) -> Stamp {
   }
 }
 
+// How a run of stamps is written.
+pub data Pattern { prefix: Text, digit_count: Size }
+
+pub fn Stamp.pattern(self) -> Pattern {
+  Pattern { prefix: @place.prefix, digit_count: cut_number(cut_suffix(@text).0).1.size }
+}
+
+// Returns the patterns of the stamps that the prefix starts with, as ABC0012_ starts with ABC0012.
+pub fn Stamp.patterns_in_prefix(self) -> List<Pattern> {
+  var patterns = List<Pattern>(), rest = @place.prefix[..]
+  while rest.bytes.find_last_where(byte => byte.is_digit()) is some(at) {
+    (prefix, digits) = cut_number(rest[..at + 1])
+    patterns.push(Pattern { prefix, digit_count: digits.size })
+    rest = prefix
+  }
+
+  patterns
+}
+
 // Control characters and the thorn are a load file's delimiters, and can't be escaped.
 pub fn fits_load_file(character: Char) -> Bool {
   not character.is_unsafe_to_print() and character != 'þ'
