@@ -78,3 +78,13 @@ test "a page that's inserted after a range's last page stays in the family" {
   expect family_outline(case) == "A1 | A3 | A4 | A6 A9"
   expect holds(case).is_empty()
 }
+
+test "a range that ends early is held, even if the pages are numbered after a dot" {
+  case = Case {
+    originals: scans("VOL1.001 VOL1.002 VOL1.003"),
+    breaks: stamps("VOL1.001 VOL1.002"),
+    ranges: [Range { first: stamp("VOL1.001"), last: stamp("VOL1.002") }],
+  }
+
+  expect holds(case) == ["VOL1.001: unsettled_family VOL1.002", "VOL1.002: range_misfit VOL1.002"]
+}

@@ -33,3 +33,10 @@ test "only a gap inside a document holds it" {
   expect remodel(case).gaps.map(gap => gap.inside) == [none, 1]
   expect holds(case) == ["A3: gap A5"]
 }
+
+test "pages that are numbered after a dot have gaps too" {
+  pages = "VOL1.000123 VOL1.000124 VOL1.000130"
+  expect gaps_in(pages) == ["VOL1.000125 VOL1.000129 5"]
+  expect holds(Case { originals: scans(pages), breaks: stamps("VOL1.000123") })
+    == ["VOL1.000123: gap VOL1.000125"]
+}
