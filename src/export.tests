@@ -4,6 +4,7 @@ import csv
 import sim
 import unicode
 import ./documents { remodel }
+import ./helpers { scan, stamp }
 import ./lists { read_case }
 
 // In stamped order, the slots are A0, A0.1, A1, A1.1 and so on to A5.1, and then B6 to B7.1.
@@ -439,4 +440,35 @@ test "no character in a list can shift a load file's rows or columns" (
 test "nor can any of the first 256, which include every delimiter" {
   spot = each(Spot.all)
   for code in 0..256 { expect_shape_or_refusal(spot, Char(u8(code))) }
+}
+
+type Number = Int where 1 <= it <= 9
+
+// Returns the export of a case whose stamps are VOL1, the joint and a number. Page 5 always exists.
+fn export_with(
+  joint: Str,
+  lost: [Number],
+  breaks: [Number],
+  ranges: [(Number, Number)],
+) -> List<Text> {
+  names = List.filled_by(10, number => "VOL1{joint}00{number}")
+  pages = List.filled_by(9, at => at + 1).filter(number => number == 5 or not lost.has(number))
+  case = lists.Case {
+    originals: pages.map(number => scan(names[number])),
+    breaks: breaks.map(number => stamp(names[number])),
+    ranges: ranges.map(((a, b)) => {
+      lists.Range { first: stamp(names[min(a, b)]), last: stamp(names[max(a, b)]) }
+    }),
+  }
+
+  files(remodel(case), []).map(file => file.text)
+}
+
+test "pages that are numbered after a dot are exported as those after a dash are" (
+  lost: List<Number>,
+  breaks: List<Number>,
+  ranges: List<(Number, Number)>,
+) {
+  expect export_with(".", lost, breaks, ranges)
+    == export_with("-", lost, breaks, ranges).map(text => text.replace("VOL1-", "VOL1."))
 }
