@@ -10,8 +10,10 @@ SPEC.md is a brief, so these were decided without the owner.
   marked only first pages would find every longer document held.
 - **Does a confidential attachment make its letter confidential?** No. Markings are lifted to the
   document, and the load file has a column that flags the whole family.
-- **Does any case have stamps like VOL1.000123, whose prefix ends in a digit and a dot?** It's assumed
-  not. That's read as page VOL1 with the suffix 123, so no gap among such stamps would be found.
+- **Does any case have stamps like VOL1.000123, whose prefix ends in a digit and a dot?** That's read
+  as page VOL1 with the suffix 123, and its gaps are found unless there's a page VOL1.000000. But a
+  second volume is listed as a gap at VOL2, and an insert such as VOL1.000123.001 is refused. The
+  alternative is to have each case declare its prefixes.
 - **Which formats do the old and the new platform use?** The input is CSV. The load files are a
   Concordance DAT and an Opticon OPT, which most review platforms import.
 
@@ -50,9 +52,9 @@ SPEC.md is a brief, so these were decided without the owner.
   has in that field.
 - A rescan keeps its page's markings. An inserted page has only the markings that name it.
 - An inserted page with no break joins the page before it. A range that ends at ABC0012 still fits a
-  document that ends at ABC0012.001.
+  document that ends at ABC0012.001, but a range that ends at a suffix has to be exact.
 - Families are flat, so a range inside another counts as an overlap. A repeated range doesn't.
-- Only whole numbers between two pages of one prefix are gaps. A skipped suffix isn't one, and a gap
-  between two documents holds neither.
+- Gaps are only found between two pages of one prefix. A suffix that's skipped between two others is
+  only a gap if its number has no page without a suffix. A gap between two documents holds neither.
 - A marking or a box on a missing page is on the review list, and in no load file.
 - In gaps.csv and review.csv, a cell that a spreadsheet could run as a formula starts with a `'`.

@@ -33,7 +33,7 @@ pub spec fn has_cause(
     :no_break => lacks_break(drafts, at, case.breaks)
     :unknown_page => has_stray(drafts, at, named_stamps(case))
     :insert_at_break => follows_insert(drafts, at) or follows_insert(drafts, at + 1)
-    :gap => has_gap(drafts[at].pages)
+    :gap => has_gap(drafts[at].pages, drafts)
     :range_misfit => has_misfit(drafts, at, case.ranges)
     :ranges_overlap => is_in_two_ranges(drafts, at, case.ranges)
     :unsettled_family => is_unsettled(drafts, at, case.ranges, families)

@@ -22,7 +22,8 @@ pub spec fn misfits(range: Range, drafts: [Draft], at: Int) -> Bool {
   (first, last) = (drafts[at].first().place(), drafts[at].last().place())
   starts_well = reaches(range, drafts, at - 1) or first == range.first.place
   ends_well = reaches(range, drafts, at + 1)
-    or (last.number == range.last.place.number and last.suffix >= range.last.place.suffix)
+    or last == range.last.place
+    or (range.last.place.suffix == 0 and last.number == range.last.place.number)
   not starts_well or not ends_well
 }
 
@@ -296,9 +297,10 @@ fn respelled(drafts: [Draft], stamp: Stamp) -> Stamp {
 }
 
 // A range that ends at A12 was drawn before A12.1 was slotted in, so it still fits that document.
+// One that ends at a suffix has to be exact, since the suffix may be what numbers the pages.
 fn ends_at(draft: Draft, stamp: Stamp) -> Bool {
   last = draft.last().place()
-  last.number == stamp.place.number and last.suffix >= stamp.place.suffix
+  last == stamp.place or (stamp.place.suffix == 0 and last.number == stamp.place.number)
 }
 
 fn finding(document: Size, stamp: Stamp, reason: Reason, range: Range, problem: Str) -> Finding {

@@ -44,6 +44,14 @@ pub fn Stamp.with_number(self, number: Int) -> Stamp {
   }
 }
 
+// Returns the stamp for another suffix, spelled like this one.
+pub fn Stamp.with_suffix(self, suffix: Int) -> Stamp {
+  require suffix >= 0
+
+  (stem, digits) = cut_suffix(@text)
+  Stamp { text: "{stem}.{suffix.zero_pad(digits.size)}", place: Place { ..@place, suffix } }
+}
+
 // How a run of stamps is written.
 pub data Pattern { prefix: Text, digit_count: Size }
 
