@@ -133,6 +133,16 @@ test "a field can't pass for one of the load file's own columns" with scenarios 
   })
 }
 
+test "nor for another field" with scenarios {
+  with_case(() => {
+    write_file("case/precedence.csv", "{precedence}\naccess,Privileged,other")
+    expect run_command("case out") == CommandResult {
+      exit_code: 1,
+      stderr: "families: precedence.csv: the load file already has a column access\n",
+    }
+  })
+}
+
 test "a missing list exits with 2" with scenarios {
   with_case(() => {
     remove_file("case/rescans.csv")
