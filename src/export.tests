@@ -472,3 +472,24 @@ test "pages that are numbered after a dot are exported as those after a dash are
   expect export_with(".", lost, breaks, ranges)
     == export_with("-", lost, breaks, ranges).map(text => text.replace("VOL1-", "VOL1."))
 }
+
+table Field | text: Str {
+  plain     | "Accès"
+  lower     | "accès"
+  upper     | "ACCÈS"
+  split     | "Acce\u{300}s"
+  other     | "Issue"
+  fixed     | "Status"
+}
+
+test "no two of the load file's columns can be taken for each other" (fields: List<Field>) {
+  precedence = List.filled_by(fields.size, rank => {
+    Marking { field: fields[rank].text, name: "M{rank}", meaning: :other, rank }
+  })
+
+  if fields.has(:fixed) or Set.of(fields.filter(field => field != :other)).size > 1 {
+    expect files(remodel(lists.Case {}), precedence) fails Refusal { .. }
+  } else {
+    expect field_names(precedence) == Set.of(fields).keys().map(field => copy field.text)
+  }
+}
