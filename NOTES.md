@@ -34,7 +34,7 @@ SPEC.md is a brief, so these were decided without the owner.
 - A case is refused, at its first mistake, for a malformed row, two pages with one stamp, a rescan
   of no page, a range that runs backward or changes prefix, or a row whose prefix no page has.
 - It's also refused for a marking that the precedence lacks or ranks twice, and for a field that's
-  named like one of the load file's own columns.
+  named like another field or one of the load file's own columns, in any letter case.
 - Fields and markings have to be spelled exactly as in the precedence. Column names may be in any
   case, and spaces around a cell are dropped.
 - Load files can't escape their delimiters. So stamps, image paths, fields and markings can't hold a

@@ -1,5 +1,6 @@
 // The files that the new platform loads, and the lists for the review team.
 import csv
+import unicode
 import ./documents { Document, Remodeled }
 import ./families { is_partition }
 import ./layout
@@ -73,7 +74,8 @@ table Column          | title: Str {
   family_confidential | "FAMILYCONFIDENTIAL"
 }
 
-// Each field in the precedence gets a column, after the fixed ones.
+// Each field in the precedence gets a column, after the fixed ones. Importers ignore the case of a
+// column's name, so two that only differ in that are refused.
 fn field_names(precedence: [Marking]) -> List<Text> {
   claim if succeeds { result.all_distinct(name => name) }
   claim if succeeds {
@@ -87,12 +89,14 @@ fn field_names(precedence: [Marking]) -> List<Text> {
   }
 
   var names = List<Text>()
+  var taken = Set.of(Column.all.map(column => unicode.name_key(column.title)))
   for marking in precedence {
-    if Column.all.any(column => column.title.equals_no_case_ascii(marking.field)) {
+    if names.has(marking.field) { continue }
+    if not taken.add(unicode.name_key(marking.field)) {
       fail Refusal { message: "precedence.csv: the load file already has a column {marking.field}" }
     }
 
-    names.push_unique(marking.field)
+    names.push(marking.field)
   }
 
   names
