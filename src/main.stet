@@ -40,7 +40,11 @@ fn run(folder: Path, out: Path) {
   remodeled = remodel(case)
   files = export.files(remodeled, case.precedence)
   save(out, files) catch e { fail NotSaved { reason: "{e}" } }
-  Console.print(export.summary(remodeled))
+
+  // The exit code says whether there's an export, so a lost summary mustn't change it.
+  io.write_stdout("{export.summary(remodeled)}\n") catch e {
+    Log.line("families: the export was written, but its summary wasn't printed: {e}")
+  }
 }
 
 // The folder appears whole or not at all, so load files are never seen without their review list.
