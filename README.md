@@ -72,14 +72,15 @@ The proofs run from the rows that the CSV reader gives to the text that's handed
 They're about the cases that aren't refused, and don't say which cases those are.
 
 **From the rows to the case** (src/lists.stet)
-- Each list comes from its own file, and no row that the reader finds is skipped.
+- Each list is asked for by its own file's name, and no row that the reader finds is skipped.
 - Each row of markings.csv becomes a marking, with the meaning and the rank that precedence.csv gives it.
 
 **From the case to the documents** (src/documents.stet)
 - Every original and inserted page is in exactly one document, in stamped order.
 - A document starts at each break and each new prefix, and nowhere else.
 - Each page has exactly the rescans, markings and boxes that the lists give its stamp. If a marking
-  or a box has no page, a document is held, and the reason names that stamp.
+  or a box has no page, a document is held, and the reason names that stamp. No rescan is left without
+  a page.
 - A document is confidential exactly when one of its pages is marked so. It's never cleared with a
   confidential marking anywhere from its first stamp to its last, even on a missing page.
 - Any other document is cleared exactly when every page is marked cleared, no stronger marking
@@ -104,7 +105,8 @@ load file's delimiters, that sizes are positive, and that ranges run forward. In
 that the compiler can't prove safe are checked as they run.
 
 **Only tested**
-- Reading CSV into rows, what a stamp's spelling means, which cases are refused, and the exit codes.
+- Fetching a file by its name, reading CSV into rows, what a stamp's spelling means and so how stamps
+  are ordered, which cases are refused, and the exit codes.
 - That those checks keep out every character that could shift a load file's rows or columns.
 - gaps.csv, the summary line, and writing review.csv and blackouts.csv as CSV.
 - The order and wording of review.csv's rows, and which stamps they point to, other than the missing

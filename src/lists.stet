@@ -201,6 +201,11 @@ fn looked_up(rows: [MarkRow], precedence: Map<(Text, Text), Marking>) -> List<Ma
 }
 
 fn read_list<T: csv.Csv + Owned, E>(name: Str, read_file: fn(Str) -> Text fails E) -> List<T> {
+  // The list is all that was parsed, and a file that can't be parsed never passes for an empty one.
+  claim if succeeds {
+    any parse_rows<T>(_) returned rows { rows == result }
+  }
+
   text = read_file(name)
   parse_rows<T>(text) catch e { fail Refusal { message: "{name}: {e}" } }
 }
@@ -232,4 +237,10 @@ fn parse_rows<T: csv.Csv + Owned>(text: Str) -> List<T> {
 }
 
 // A claim can count these calls, which leave out any that the library makes for the header.
-fn has_next_row(edit reader: csv.Reader) -> Bool { reader.next() }
+fn has_next_row(edit reader: csv.Reader) -> Bool {
+  claim if succeeds {
+    csv.Reader.next.calls.size == 1 and last csv.Reader.next returned result
+  }
+
+  reader.next()
+}

@@ -41,6 +41,13 @@ pub fn current_pages(case: Case) -> List<Page> {
     every page in result { has_its_rows(page, case) }
   }
 
+  // No rescan is dropped, which would leave the old image in the export.
+  claim if succeeds {
+    every rescan in case.rescans {
+      any page in result { page.place() == rescan.stamp.place }
+    }
+  }
+
   scans = first_scans(case)
   refuse_extended_stamps(scans)
   rescans = case.rescans.group_by(scan => scan.stamp.place)
