@@ -10,6 +10,17 @@ SPEC.md is a brief, so these were decided without the owner.
   marked only first pages would find every longer document held.
 - **Does a confidential attachment make its letter confidential?** No. Markings are lifted to the
   document, and the load file has a column that flags the whole family.
+- **Should a gap between two documents hold the first?** It doesn't, even inside a family, and is only
+  in gaps.csv. So a document that lost its last pages can be cleared. Holding it would also hold the
+  document before each one that was removed on purpose.
+- **Should a break on an inserted page be trusted in the middle of a document?** It is. With the pages
+  A1 to A3 and breaks at A1 and A1.1, A2 and A3 go with the insert, nothing is held, and A1 can be
+  cleared though A3 is confidential. The alternative is to hold both documents.
+- **Can an insert stand in for a lost page that had blackout boxes?** It's assumed that the boxes were
+  drawn on the insert, since no list has the lost page's size. So it's only held if one runs off it.
+  The alternative is to hold every inserted page that has boxes.
+- **May a cell run over several lines?** Yes, as CSV allows. But two stray quotes in a column of notes
+  then hide the rows between them, even a confidential marking. The alternative is to refuse such cells.
 - **Does any case have stamps like VOL1.000123, whose prefix ends in a digit and a dot?** That's read
   as page VOL1 with the suffix 123, and its gaps are found unless there's a page VOL1.000000. But a
   second volume is listed as a gap at VOL2, and an insert such as VOL1.000123.001 is refused. The
