@@ -165,6 +165,7 @@ pub fn remodel(case: Case) -> Remodeled {
     + strays
 
   documents = finish(cut, findings)
+  proof pages_have_their_rows(documents, case)
   proof rows_are_kept(documents, reported, case)
   Remodeled { documents, families, gaps }
 }

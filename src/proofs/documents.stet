@@ -1,6 +1,14 @@
 // The lemmas behind remodel's claims.
 part of documents
 
+// What's known of the pages as one list holds in each document. By itself, this is quick to prove.
+proof fn pages_have_their_rows(documents: [Document], case: Case) {
+  require every page in documents.flat_map(document => document.pages) { has_its_rows(page, case) }
+  claim every document in documents {
+    every page in document.pages { has_its_rows(page, case) }
+  }
+}
+
 // A row either names a page, which then has it, or is among the strays that hold a document.
 proof fn rows_are_kept(documents: [Document], strays: [Finding], case: Case) {
   require are_in_order(drafts_of(documents))
