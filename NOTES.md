@@ -3,13 +3,6 @@
 ## Open questions
 SPEC.md is a brief, so these were decided without the owner.
 
-- **Which wins when an attachment range starts or ends inside a document?** The breaks do. The
-  family takes in the whole document, and is held for review. Cutting the document instead could
-  part a confidential page from the pages that belong with it.
-- **Is a document cleared if only some of its pages are marked cleared?** No, it's held. A team that
-  marked only first pages would find every longer document held.
-- **Does a confidential attachment make its letter confidential?** No. Markings are lifted to the
-  document, and the load file has a column that flags the whole family.
 - **Should a gap between two documents hold the first?** It doesn't, even inside a family, and is only
   in gaps.csv. So a document that lost its last pages can be cleared. Holding it would also hold the
   document before each one that was removed on purpose.
@@ -25,8 +18,6 @@ SPEC.md is a brief, so these were decided without the owner.
   as page VOL1 with the suffix 123, and its gaps are found unless there's a page VOL1.000000. But a
   second volume is listed as a gap at VOL2, and an insert such as VOL1.000123.001 is refused. The
   alternative is to have each case declare its prefixes.
-- **Which formats do the old and the new platform use?** The input is CSV. The load files are a
-  Concordance DAT and an Opticon OPT, which most review platforms import.
 
 ## Rules that must always hold
 1. Every current page belongs to exactly one document, in stamped order.

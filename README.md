@@ -49,7 +49,8 @@ ordered by those three. Letter case and leading zeros don't matter. The images a
   `cleared` only counts if the document is cleared.
 - **`STATUS`** is `confidential` if any page is, whatever the precedence says. It's `cleared` if
   every page is marked cleared, no stronger marking in the same field overrules that, and the
-  document isn't held. Otherwise it's `uncleared`.
+  document isn't held. Otherwise it's `uncleared`. A confidential document sets `FAMILYCONFIDENTIAL`
+  for its whole family, but doesn't change the others' status.
 
 A held document is still exported. These are the reasons to hold one:
 
