@@ -256,3 +256,39 @@ test "a document isn't cleared without a page whose stamp extends one of its own
     expect read_file("out/documents.dat") is none
   })
 }
+
+fn write_rows(name: Str, header: Str, stamps: Str, cells: Str) {
+  write_file("case/{name}", header + stamps.words().map(stamp => "{stamp}{cells}\n").join(""))
+}
+
+// Replaces the case with one whose pages are all cleared. Takes stamps with spaces between them.
+fn write_cleared(pages: Str, breaks: Str, inserts: Str = "", range: Str = "") {
+  write_rows("pages.csv", scan_header, pages, ",old.tif,2550,3300")
+  write_rows("inserts.csv", scan_header, inserts, ",new.tif,5100,6600")
+  write_file("case/rescans.csv", scan_header)
+  write_rows("breaks.csv", "stamp\n", breaks, "")
+  write_file("case/attachments.csv", "first,last\n{range}")
+  write_rows("markings.csv", "stamp,field,marking\n", "{pages} {inserts}", ",Access,Open")
+}
+
+test "stray quotes in two notes can't hide a confidential marking" with scenarios {
+  with_case(() => {
+    write_cleared("A1 A2", breaks: "A1")
+    write_file(
+      "case/markings.csv",
+      """
+        stamp,field,marking,note
+        A1,Access,Open,"see page 2
+        A2,Access,Secret,margin is 2"
+        A2,Access,Open,
+        """,
+    )
+    expect run_command("case out") == CommandResult {
+      exit_code: 1,
+      stderr: "families: markings.csv: a cell has a line break in it, perhaps from a stray quote, "
+        + "on line 2\n",
+    }
+
+    expect read_file("out/documents.dat") is none
+  })
+}
