@@ -210,13 +210,17 @@ fn read_list<T: csv.Csv + Owned, E>(name: Str, read_file: fn(Str) -> Text fails 
   parse_rows<T>(text) catch e { fail Refusal { message: "{name}: {e}" } }
 }
 
+spec fn is_one_line(cells: [Text]) -> Bool {
+  every cell in cells { not cell.has('\n') and not cell.has('\r') }
+}
+
 fn parse_rows<T: csv.Csv + Owned>(text: Str) -> List<T> {
   // No row is skipped: there's a record for each one that the reader finds, to the end of the text.
   claim if succeeds {
     last has_next_row returned false and result.size == has_next_row.calls.size - 1
   }
 
-  var reader = csv.named_reader(text, ',')
+  var reader = read_header(text)
   reader.rename_columns(name => name.trim().lower_ascii())
 
   // Without this, a lone row in a file with no header would be taken for the header, and lost.
@@ -236,11 +240,21 @@ fn parse_rows<T: csv.Csv + Owned>(text: Str) -> List<T> {
   rows
 }
 
+fn read_header(text: Str) -> csv.Reader {
+  // No row is hidden inside the header.
+  claim if succeeds { is_one_line(result.names) }
+
+  csv.named_reader(text, ',')
+}
+
 // A claim can count these calls, which leave out any that the library makes for the header.
 fn has_next_row(edit reader: csv.Reader) -> Bool {
   claim if succeeds {
     csv.Reader.next.calls.size == 1 and last csv.Reader.next returned result
   }
+
+  // No row is hidden inside another's cell.
+  claim if succeeds and result { is_one_line(reader.row) }
 
   reader.next()
 }

@@ -65,3 +65,40 @@ test "a marking's meaning can't be left blank" {
     ..,
   }
 }
+
+table Note | text: Str {
+  plain    | "fine"
+  quoted   | `"a, ""b"""`
+  opens    | `"see page 2`
+  inches   | `margin is 2"`
+  ditto    | `"`
+}
+
+test "each line is a row of its own or the list is refused, whatever quotes its notes have" (
+  title: Note,
+  notes: List<Note>,
+) {
+  text = "stamp,image,width,height,{title.text}\n"
+    + notes.map(note => "A1,1.tif,1,1,{note.text}\n").join("")
+  if (notes + [title]).all(note => note is :plain | :quoted) {
+    expect read_scans(text).size == notes.size
+  } else {
+    expect read_scans(text) fails Refusal { .. }
+  }
+}
+
+test "a line break is refused at the line where its cell starts" {
+  end = each("\n", "\r\n", "\r")
+  header = "stamp,image,width,height"
+  (text, line) = each(
+    ("\n\n{header},\"note{end}\"\n", 3),
+    ("{header}\n\"A1{end}\",1.tif,1,1\n", 2),
+    ("{header},note\r\nA1,1.tif,1,1,\r\n\r\nA2,2.tif,1,1,\"a{end}b{end}c\"", 4),
+    // These rows are malformed as well, further on.
+    ("{header},note\nA1,1.tif,1,1,\"a{end}A2,2.tif,1,1,2\" wide\n", 2),
+    ("{header},note\nA1,1.tif,1,1,\"a{end}A2,2\",1,1,\n", 2),
+  )
+
+  expect refusal_of(text)
+    == "pages.csv: a cell has a line break in it, perhaps from a stray quote, on line {line}"
+}

@@ -292,3 +292,16 @@ test "stray quotes in two notes can't hide a confidential marking" with scenario
     expect read_file("out/documents.dat") is none
   })
 }
+
+test "no list can have a line break in a cell" with scenarios {
+  list = each(ListFile.all)
+  with_case(() => {
+    text = read_file(list.path) else panic("the case has every list")
+    write_file(list.path, "{text.cut('\n').0},\"note\n{text}\"")
+    expect run_command("case out") == CommandResult {
+      exit_code: 1,
+      stderr: "families: {list.name}.csv: a cell has a line break in it, "
+        + "perhaps from a stray quote, on line 1\n",
+    }
+  })
+}
