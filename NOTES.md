@@ -12,8 +12,6 @@ SPEC.md is a brief, so these were decided without the owner.
 - **Can an insert stand in for a lost page that had blackout boxes?** It's assumed that the boxes were
   drawn on the insert, since no list has the lost page's size. So it's only held if one runs off it.
   The alternative is to hold every inserted page that has boxes.
-- **May a cell run over several lines?** Yes, as CSV allows. But two stray quotes in a column of notes
-  then hide the rows between them, even a confidential marking. The alternative is to refuse such cells.
 - **Does any case have stamps like VOL1.000123, whose prefix ends in a digit and a dot?** That's read
   as page VOL1 with the suffix 123, and its gaps are found unless there's a page VOL1.000000. But a
   second volume is listed as a gap at VOL2, and an insert such as VOL1.000123.001 is refused. The
@@ -31,6 +29,7 @@ SPEC.md is a brief, so these were decided without the owner.
 6. No marking or blackout box is dropped without a word. It reaches its page, or is on the review
    list, or the case is refused.
 7. The export appears whole or not at all, and never overwrites anything.
+8. No row of a list is hidden inside another's cell.
 
 ## Other rules
 - A case is refused, at its first mistake, for a malformed row, two pages with one stamp, a rescan

@@ -16,7 +16,8 @@ A million pages take about 7 seconds and 1.2 GB of memory.
 
 ## The case
 The folder has these eight CSV files, in UTF-8, as [example/](example) does. Each needs its header,
-even if it has no rows. Other columns are ignored.
+even if it has no rows. Other columns are ignored. No cell may have a line break in it, even in a
+header or an ignored column, since two stray quotes could then hide the rows between them.
 
 | File | Columns | A row is |
 |-|-|-|
@@ -74,6 +75,7 @@ They're about the cases that aren't refused, and don't say which cases those are
 
 **From the rows to the case** (src/lists.stet)
 - Each list is asked for by its own file's name, and no row that the reader finds is skipped.
+- No cell of a header or a row has a line break, so no row is hidden inside another's cell.
 - Each row of markings.csv becomes a marking, with the meaning and the rank that precedence.csv gives it.
 
 **From the case to the documents** (src/documents.stet)

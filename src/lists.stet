@@ -244,7 +244,9 @@ fn read_header(text: Str) -> csv.Reader {
   // No row is hidden inside the header.
   claim if succeeds { is_one_line(result.names) }
 
-  csv.named_reader(text, ',')
+  reader = csv.named_reader(text, ',')
+  refuse_line_breaks(reader.names, reader.line)
+  reader
 }
 
 // A claim can count these calls, which leave out any that the library makes for the header.
@@ -256,5 +258,22 @@ fn has_next_row(edit reader: csv.Reader) -> Bool {
   // No row is hidden inside another's cell.
   claim if succeeds and result { is_one_line(reader.row) }
 
-  reader.next()
+  has_row = reader.next() catch e {
+    // The reader stops where a stray quote is closed, but the mistake is where it was opened.
+    refuse_line_breaks(reader.row, reader.line)
+    fail e
+  }
+
+  refuse_line_breaks(reader.row, reader.line)
+  has_row
+}
+
+// CSV allows them, but two stray quotes would then hide the rows in between. The first cell that
+// has one starts on its row's first line.
+fn refuse_line_breaks(cells: [Text], line: Size) {
+  if cells.any(cell => cell.has('\n') or cell.has('\r')) {
+    fail Refusal {
+      message: "a cell has a line break in it, perhaps from a stray quote, on line {line}",
+    }
+  }
 }
