@@ -52,3 +52,21 @@ test "an insert just before a break holds the documents on both sides" {
   expect outline(case) == "A1 A1.1 | A2 | A3"
   expect holds(case) == ["A1: insert_at_break A1.1", "A2: insert_at_break A1.1"]
 }
+
+// B1.1 takes no other page with it, B3 has no suffix, and no page comes before C0.1.
+test "a slotted-in page that splits a document holds both parts, and no insert in between" {
+  case = case_of(
+    "A1 A2 B1 B2 B4 C1",
+    breaks: "A1 A1.1 A1.2 B1 B1.1 B2 B3 C0.1",
+    inserts: "A1.1 A1.2 B1.1 B3 C0.1",
+  )
+
+  expect outline(case) == "A1 | A1.1 | A1.2 A2 | B1 | B1.1 | B2 | B3 B4 | C0.1 C1"
+  expect holds(case) == ["A1: split_by_insert A1.2", "A1.2: split_by_insert A1.2"]
+}
+
+test "an original page with a suffix isn't slotted in" {
+  expect holds(case_of("A1 A1.1 A2", breaks: "A1 A1.1")).is_empty()
+  expect holds(case_of("A1 A1.1 A1.3", breaks: "A1 A1.1 A1.2", inserts: "A1.2"))
+    == ["A1.1: split_by_insert A1.2", "A1.2: split_by_insert A1.2"]
+}

@@ -5,6 +5,7 @@ import server/scenarios {
 }
 
 const scan_header = "stamp,image,width,height\n"
+const mark_header = "stamp,field,marking\n"
 const box_header = "stamp,x,y,width,height,label\n"
 
 const precedence = """
@@ -268,7 +269,7 @@ fn write_cleared(pages: Str, breaks: Str, inserts: Str = "", range: Str = "") {
   write_file("case/rescans.csv", scan_header)
   write_rows("breaks.csv", "stamp\n", breaks, "")
   write_file("case/attachments.csv", "first,last\n{range}")
-  write_rows("markings.csv", "stamp,field,marking\n", "{pages} {inserts}", ",Access,Open")
+  write_rows("markings.csv", mark_header, "{pages} {inserts}", ",Access,Open")
 }
 
 test "stray quotes in two notes can't hide a confidential marking" with scenarios {
@@ -303,5 +304,20 @@ test "no list can have a line break in a cell" with scenarios {
       stderr: "families: {list.name}.csv: a cell has a line break in it, "
         + "perhaps from a stray quote, on line 1\n",
     }
+  })
+}
+
+test "a break on an insert can't part a page from a confidential one unheld" with scenarios {
+  with_case(() => {
+    write_cleared("A1 A2 A3", breaks: "A1 A1.1", inserts: "A1.1")
+    write_rows("markings.csv", "{mark_header}A3,Access,Secret\n", "A1 A1.1 A2", ",Access,Open")
+    expect run_command("case out")
+      == CommandResult { stdout: "4 pages, 2 documents, 2 families, 0 gaps, 2 held for review\n" }
+    expect exported("documents.dat").lines()[1..]
+      == ["A1|A1|A1|A1|||1|Y|uncleared|N||", "A1.1|A3|A1.1|A3|||3|Y|confidential|Y|Secret|"]
+    expect exported("review.csv").lines()[1..] == [
+      "A1,A1.1,split_by_insert,a document starts at this insert and takes the pages after it",
+      "A1.1,A1.1,split_by_insert,a document starts at this insert and takes the pages after it",
+    ]
   })
 }
