@@ -1,6 +1,6 @@
 // What each reason for a hold means, as README.md gives it. Only claims use this.
 import ./blackouts { has_box_off_page, was_resized }
-import ./drafts { Draft, follows_insert, lacks_break }
+import ./drafts { Draft, follows_insert, is_split_by_insert, lacks_break }
 import ./families { Span }
 import ./gaps { has_gap }
 import ./lists { Case }
@@ -33,6 +33,7 @@ pub spec fn has_cause(
     :no_break => lacks_break(drafts, at, case.breaks)
     :unknown_page => has_stray(drafts, at, named_stamps(case))
     :insert_at_break => follows_insert(drafts, at) or follows_insert(drafts, at + 1)
+    :split_by_insert => is_split_by_insert(drafts, at)
     :gap => has_gap(drafts[at].pages, drafts)
     :range_misfit => has_misfit(drafts, at, case.ranges)
     :ranges_overlap => is_in_two_ranges(drafts, at, case.ranges)

@@ -161,6 +161,27 @@ fn has_loose_insert(draft: Draft) -> Bool {
   draft.last().is_inserted and not draft.pages.all(page => page.is_inserted)
 }
 
+spec fn are_slotted_in(pages: [Page]) -> Bool {
+  every page in pages { page.is_inserted and page.place().suffix != 0 }
+}
+
+// True if the later document starts at a slotted-in page and has another kind too, and the earlier
+// one has the nearest such page of their prefix.
+spec fn are_split_by_insert(drafts: [Draft], earlier: Int, later: Int) -> Bool {
+  0 <= earlier < later < drafts.size
+    and are_slotted_in([drafts[later].first()])
+    and not are_slotted_in(drafts[later].pages)
+    and not are_slotted_in(drafts[earlier].pages)
+    and drafts[earlier].last().place().prefix == drafts[later].first().place().prefix
+    and every between in earlier + 1..later { are_slotted_in(drafts[between].pages) }
+}
+
+pub spec fn is_split_by_insert(drafts: [Draft], at: Int) -> Bool {
+  any other in 0..drafts.size {
+    are_split_by_insert(drafts, other, at) or are_split_by_insert(drafts, at, other)
+  }
+}
+
 pub spec fn has_page(drafts: [Draft], place: Place) -> Bool {
   any draft in drafts {
     any page in draft.pages { page.place() == place }

@@ -1,4 +1,5 @@
-import ./helpers { holds, outline, scans, stamps }
+import ./documents { remodel }
+import ./helpers { holds, outline, scan, scans, stamp, stamps }
 import ./lists { Case }
 
 fn case_of(pages: Str, breaks: Str, inserts: Str = "") -> Case {
@@ -69,4 +70,27 @@ test "an original page with a suffix isn't slotted in" {
   expect holds(case_of("A1 A1.1 A2", breaks: "A1 A1.1")).is_empty()
   expect holds(case_of("A1 A1.1 A1.3", breaks: "A1 A1.1 A1.2", inserts: "A1.2"))
     == ["A1.1: split_by_insert A1.2", "A1.2: split_by_insert A1.2"]
+}
+
+type Number = Int where 0 <= it <= 4
+type Suffix = Int where 1 <= it <= 3
+
+test "however pages are slotted in, a document keeps all its pages or each part of it is held" (
+  breaks: List<Number>,
+  inserts: Map<(Number, Suffix), Bool>,
+) {
+  var case = case_of("A0 A1 A2 A3 A4", breaks: "A0")
+  for number in breaks { case.breaks.push(stamp("A{number}")) }
+  wholes = remodel(case).documents.map(document => document.pages)
+
+  for (number, suffix), has_break in inserts {
+    case.inserts.push(scan("A{number}.{suffix}"))
+    if has_break { case.breaks.push(stamp("A{number}.{suffix}")) }
+  }
+
+  for document in remodel(case).documents {
+    originals = document.pages.filter(page => not page.is_inserted)
+    is_part = not originals.is_empty() and not wholes.has(originals)
+    expect document.concerns.any(concern => concern.reason == :split_by_insert) == is_part
+  }
 }

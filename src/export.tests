@@ -228,6 +228,18 @@ fn World.is_loose_insert(self, page: Int) -> Bool {
     and document.any(other => not @inserts.has(other))
 }
 
+fn World.is_slotted_in(self, page: Int) -> Bool { @inserts.has(page) and page % 2 == 1 }
+
+// If this page splits a document, returns the page that it parts the rest from.
+fn World.page_before_split(self, page: Int) -> Int? {
+  document = @document_of(page)
+  if document[0] != page or not @is_slotted_in(page) { return none }
+  if document.all(other => @is_slotted_in(other)) { return none }
+  @pages.last_where(other => {
+    other < page and prefix_of(other) == prefix_of(page) and not @is_slotted_in(other)
+  })
+}
+
 fn World.tags_on(self, pages: [Int]) -> List<Tag> {
   Tag.all.filter(tag => pages.any(page => @marks.has((page, tag))))
 }
@@ -252,6 +264,12 @@ fn World.concerns(self, document: [Int]) -> List<(Int, Str)> {
   if @previous(first) is none and not @breaks.has(first) { concerns.push((first, "no_break")) }
   if @previous(first) is some(page) and @is_loose_insert(page) {
     concerns.push((page, "insert_at_break"))
+  }
+
+  for page in @inserts {
+    if @page_before_split(page) is some(before) and (page == first or document.has(before)) {
+      concerns.push((page, "split_by_insert"))
+    }
   }
 
   for slot in @breaks + @marks.map(mark => mark.0) + @boxes.map(box => box.0) {

@@ -5,6 +5,7 @@ pub type Reason =
   | no_break          // It had to start, but no break says so.
   | unknown_page      // A list names a page in it or beside it, and there's no such page.
   | insert_at_break   // An inserted page could belong on either side of its edge.
+  | split_by_insert   // A slotted-in page starts a document, which may be the rest of another.
   | gap               // Its numbering skips pages.
   | range_misfit      // An attachment range doesn't start or end where a document does.
   | ranges_overlap    // It's in two different attachment ranges.
