@@ -6,9 +6,6 @@ SPEC.md is a brief, so these were decided without the owner.
 - **Should a gap between two documents hold the first?** It doesn't, even inside a family, and is only
   in gaps.csv. So a document that lost its last pages can be cleared. Holding it would also hold the
   document before each one that was removed on purpose.
-- **Should a break on an inserted page be trusted in the middle of a document?** It is. With the pages
-  A1 to A3 and breaks at A1 and A1.1, A2 and A3 go with the insert, nothing is held, and A1 can be
-  cleared though A3 is confidential. The alternative is to hold both documents.
 - **Can an insert stand in for a lost page that had blackout boxes?** It's assumed that the boxes were
   drawn on the insert, since no list has the lost page's size. So it's only held if one runs off it.
   The alternative is to hold every inserted page that has boxes.

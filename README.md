@@ -53,13 +53,15 @@ ordered by those three. Letter case and leading zeros don't matter. The images a
   document isn't held. Otherwise it's `uncleared`. A confidential document sets `FAMILYCONFIDENTIAL`
   for its whole family, but doesn't change the others' status.
 
-A held document is still exported. These are the reasons to hold one:
+A held document is still exported. These are the reasons to hold one, where a page is "slotted in" if
+it was inserted and has a suffix:
 
 | Reason | Means |
 |-|-|
 | no_break | It's the first with its prefix, and has no break. |
 | unknown_page | A break, a marking or a box names a missing page in it or beside it. |
 | insert_at_break | An inserted page just before a break could belong on either side. |
+| split_by_insert | It starts at a slotted-in page and has a page that isn't slotted in, or it has the nearest such page before that, with the same prefix. If there's no such earlier page, neither is held. |
 | gap | Its numbering skips pages. |
 | range_misfit | An attachment range starts or ends somewhere other than its edge, or has no pages. |
 | ranges_overlap | It's in two different attachment ranges. |

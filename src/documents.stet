@@ -3,7 +3,9 @@ part proofs/documents
 
 import ./blackouts { blackout_concerns, was_resized }
 import ./causes { has_cause, has_own_cause }
-import ./drafts { Draft, are_in_order, break_findings, follow_breaks, has_page, is_around, split }
+import ./drafts {
+  Draft, are_in_order, break_findings, follow_breaks, has_page, is_around, split, split_findings,
+}
 import ./families { Span, are_tied, find_families, is_family_end, is_partition }
 import ./gaps { Gap, find_gaps, gap_findings }
 import ./lists { Case, Marking }
@@ -160,6 +162,7 @@ pub fn remodel(case: Case) -> Remodeled {
   strays = stray_findings(cut, case)
   spec reported = strays
   findings = break_findings(cut, case.breaks)
+    + split_findings(cut)
     + family_findings(cut, case.ranges, families)
     + gap_findings(gaps)
     + strays

@@ -11,6 +11,8 @@ pub fn Draft.first(self) -> read Page { @pages[0] }
 
 pub fn Draft.last(self) -> read Page { @pages[@pages.size - 1] }
 
+fn Draft.is_slotted_in(self) -> Bool { @pages.all(page => page.is_slotted_in()) }
+
 pub spec fn is_ascending(pages: [Page]) -> Bool {
   every j in 0..pages.size {
     every i in 0..j { pages[i].place() < pages[j].place() }
@@ -180,6 +182,50 @@ pub spec fn is_split_by_insert(drafts: [Draft], at: Int) -> Bool {
   any other in 0..drafts.size {
     are_split_by_insert(drafts, other, at) or are_split_by_insert(drafts, at, other)
   }
+}
+
+// A break on a slotted-in page may only have been meant for the insert, so both parts are held.
+pub fn split_findings(drafts: [Draft]) -> List<Finding> {
+  claim every finding in result { finding.concern.reason == :split_by_insert }
+  claim every at in 0..drafts.size {
+    is_found(result, at, :split_by_insert) == is_split_by_insert(drafts, at)
+  }
+
+  var findings = List<Finding>()
+  for at, draft in drafts {
+    invariant every each in 0..drafts.size {
+      is_found(findings, each, :split_by_insert)
+        == (each < at and any other in 0..at {
+          are_split_by_insert(drafts, other, each) or are_split_by_insert(drafts, each, other)
+        })
+    }
+
+    earlier = part_before(drafts, at) else continue
+    concern = Concern {
+      stamp: draft.first().stamp(),
+      reason: :split_by_insert,
+      message: "a document starts at this insert and takes the pages after it",
+    }
+
+    findings.push(Finding { document: earlier, concern })
+    findings.push(Finding { document: at, concern })
+  }
+
+  findings
+}
+
+// Returns the document that a slotted-in page has split this one from. The search only passes over
+// documents that are wholly slotted in, and those start no search, so the work stays linear.
+fn part_before(drafts: [Draft], at: Size) -> Size? {
+  proved require at < drafts.size
+  claim every earlier: Int {
+    are_split_by_insert(drafts, earlier, at) == (result is some(found) and found == earlier)
+  }
+
+  first = drafts[at].first()
+  if not first.is_slotted_in() or drafts[at].is_slotted_in() { return none }
+  before = try drafts[..at].find_last_where(draft => not draft.is_slotted_in())
+  if drafts[before].last().place().prefix == first.place().prefix { before } else { none }
 }
 
 pub spec fn has_page(drafts: [Draft], place: Place) -> Bool {

@@ -15,6 +15,8 @@ pub fn Page.stamp(self) -> read Stamp { @first_scan.stamp }
 
 pub fn Page.place(self) -> read Place { @first_scan.stamp.place }
 
+pub fn Page.is_slotted_in(self) -> Bool { @is_inserted and @place().suffix != 0 }
+
 pub fn Page.current_scan(self) -> read Scan {
   if @rescans.is_empty() { @first_scan } else { @rescans[@rescans.size - 1] }
 }
