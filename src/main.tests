@@ -321,3 +321,14 @@ test "a break on an insert can't part a page from a confidential one unheld" wit
     ]
   })
 }
+
+test "a lost page that's inserted again doesn't inherit its boxes unheld" with scenarios {
+  with_case(() => {
+    write_cleared("A1 A3 A4", breaks: "A1 A4", inserts: "A2")
+    write_rows("blackouts.csv", box_header, "A2 A4", ",300,400,900,60,Account")
+    expect run_command("case out")
+      == CommandResult { stdout: "4 pages, 2 documents, 2 families, 0 gaps, 1 held for review\n" }
+    expect exported("review.csv").lines()[1..]
+      == ["A1,A2,boxes_on_insert,inserted with blackout boxes that may be for another image"]
+  })
+}
