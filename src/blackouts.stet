@@ -11,6 +11,9 @@ pub spec fn was_resized(page: Page) -> Bool {
   }
 }
 
+// An insert may stand in for a lost page, whose size no list has.
+pub spec fn has_original_size(page: Page) -> Bool { not page.is_inserted and not was_resized(page) }
+
 pub spec fn has_box_off_page(page: Page) -> Bool {
   scan = page.rescans.last() else page.first_scan
   any box in page.blackouts {

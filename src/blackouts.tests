@@ -35,7 +35,13 @@ test "a page that's rescanned back to its first size is still held" {
 
 test "an inserted page that's resized is held too" {
   case = Case { ..case_with([box_on("A3")], [scan("A3", width: 300)]), inserts: scans("A3") }
-  expect holds(case) == ["A2: resized A3"]
+  expect holds(case) == ["A2: boxes_on_insert A3", "A2: resized A3"]
+}
+
+test "each inserted page that has boxes gets one row, whatever its size" {
+  boxes = "A2 A2.1 A2.1 A4".words().map(page => box_on(page))
+  expect holds(Case { ..case_with(boxes), inserts: scans("A2.1 A3 A4") })
+    == ["A2: boxes_on_insert A2.1", "A2: boxes_on_insert A4"]
 }
 
 test "a box may touch the page's edge, but not cross it" {

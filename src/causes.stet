@@ -16,6 +16,7 @@ pub spec fn has_own_cause(pages: [Page], reason: Reason) -> Bool {
     :disputed_page => any page in pages { is_disputed(page) }
     :partly_cleared => is_cleared_in_part(pages)
     :resized => any page in pages { page.blackouts.size > 0 and was_resized(page) }
+    :boxes_on_insert => any page in pages { page.blackouts.size > 0 and page.is_inserted }
     :box_off_page => any page in pages { has_box_off_page(page) }
     else => false
   }
@@ -38,7 +39,7 @@ pub spec fn has_cause(
     :range_misfit => has_misfit(drafts, at, case.ranges)
     :ranges_overlap => is_in_two_ranges(drafts, at, case.ranges)
     :unsettled_family => is_unsettled(drafts, at, case.ranges, families)
-    :disputed_page | :partly_cleared | :resized | :box_off_page =>
+    :disputed_page | :partly_cleared | :resized | :boxes_on_insert | :box_off_page =>
       has_own_cause(drafts[at].pages, reason)
   }
 }

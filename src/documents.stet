@@ -1,7 +1,7 @@
 // Remodels a case as the documents that the new platform stores.
 part proofs/documents
 
-import ./blackouts { blackout_concerns, was_resized }
+import ./blackouts { blackout_concerns, has_original_size }
 import ./causes { has_cause, has_own_cause }
 import ./drafts {
   Draft, are_in_order, break_findings, follow_breaks, has_page, is_around, split, split_findings,
@@ -44,9 +44,9 @@ pub type Document {
   )
   // No field calls a document cleared unless its status does.
   claim @status == :cleared or not has_meaning(@markings, :cleared)
-  // A replacement page of another size never inherits boxes without a hold.
+  // No page has boxes without a hold, unless it's known to have the size that it always had.
   claim every page in @pages {
-    if page.blackouts.size > 0 and was_resized(page) { @concerns.size > 0 }
+    if page.blackouts.size > 0 and not has_original_size(page) { @concerns.size > 0 }
   }
 
 pub fn Document.first_stamp(self) -> read Stamp { @pages[0].stamp() }

@@ -289,6 +289,10 @@ fn World.concerns(self, document: [Int]) -> List<(Int, Str)> {
 
     if has_clearance and not @is_cleared(page) { concerns.push((page, "partly_cleared")) }
     if @is_resized(page) { concerns.push((page, "resized")) }
+    if @inserts.has(page) and not @patches_on(page).is_empty() {
+      concerns.push((page, "boxes_on_insert"))
+    }
+
     if @has_box_off_page(page) { concerns.push((page, "box_off_page")) }
   }
 

@@ -13,6 +13,7 @@ pub type Reason =
   | disputed_page     // One page is marked both confidential and cleared.
   | partly_cleared    // Some of its pages are marked cleared, and nothing settles the rest.
   | resized           // A page with blackout boxes was replaced by one of another size.
+  | boxes_on_insert   // An inserted page has blackout boxes, which may be a lost page's.
   | box_off_page      // A blackout box doesn't fit on its page.
 
 // `stamp` is where to look, and needn't be a page that exists.
