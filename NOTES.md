@@ -6,9 +6,6 @@ SPEC.md is a brief, so these were decided without the owner.
 - **Should a gap between two documents hold the first?** It doesn't, even inside a family, and is only
   in gaps.csv. So a document that lost its last pages can be cleared. Holding it would also hold the
   document before each one that was removed on purpose.
-- **Can an insert stand in for a lost page that had blackout boxes?** It's assumed that the boxes were
-  drawn on the insert, since no list has the lost page's size. So it's only held if one runs off it.
-  The alternative is to hold every inserted page that has boxes.
 - **Does any case have stamps like VOL1.000123, whose prefix ends in a digit and a dot?** That's read
   as page VOL1 with the suffix 123, and its gaps are found unless there's a page VOL1.000000. But a
   second volume is listed as a gap at VOL2, and an insert such as VOL1.000123.001 is refused. The
@@ -18,8 +15,8 @@ SPEC.md is a brief, so these were decided without the owner.
 1. Every current page belongs to exactly one document, in stamped order.
 2. A document with any page marked confidential is never exported as cleared, whatever the
    precedence says.
-3. A replacement page of a different size never inherits blackout boxes without being held for
-   review.
+3. A page that replaces another never inherits blackout boxes without being held for review, unless
+   it's known to be the same size.
 4. A held document is never exported as cleared, and the review list says why it's held.
 5. Every document is in exactly one family, and documents that an attachment range ties together
    are never parted.

@@ -69,6 +69,7 @@ it was inserted and has a suffix:
 | disputed_page | One page is marked both confidential and cleared. |
 | partly_cleared | Only some pages are marked cleared, and no other marking settles it. |
 | resized | A page with blackout boxes has scans of different sizes. |
+| boxes_on_insert | An inserted page has blackout boxes, which may have been drawn on a lost page of another size. |
 | box_off_page | A blackout box runs off its page. |
 
 ## What's proved, and what's only tested
@@ -93,7 +94,8 @@ They're about the cases that aren't refused, and don't say which cases those are
 - Each field takes its strongest marking. Unless a document is cleared, none of its fields has a
   marking that means cleared.
 - A document is held for each reason in the table above that applies to it, and for no other
-  (src/causes.stet). So it's held if one of its pages has boxes and was rescanned at another size.
+  (src/causes.stet). So it's held if one of its pages has boxes, and was either inserted or
+  rescanned at another size.
 - Every document is in exactly one family. Two neighbors share a family exactly when an attachment
   range runs across the break between them.
 

@@ -25,7 +25,10 @@ pub fn blackout_concerns(page: Page) -> List<Concern> {
   claim result.any(concern => concern.reason == :resized)
     == (page.blackouts.size > 0 and was_resized(page))
   claim has_reason(result, :box_off_page) == has_box_off_page(page)
-  claim every concern in result { concern.reason is :resized | :box_off_page }
+  claim has_reason(result, :boxes_on_insert) == (page.blackouts.size > 0 and page.is_inserted)
+  claim every concern in result {
+    concern.reason is :resized | :boxes_on_insert | :box_off_page
+  }
 
   var concerns = List<Concern>()
   if page.blackouts.is_empty() { return concerns }
@@ -36,6 +39,11 @@ pub fn blackout_concerns(page: Page) -> List<Concern> {
   if scans.first_where(scan => not is_same_size(scan, current)) is some(earlier) {
     message = "has blackout boxes, and was rescanned from {size_of(earlier)} to {size_of(current)}"
     concerns.push(Concern { stamp: page.stamp(), reason: :resized, message })
+  }
+
+  if page.is_inserted {
+    message = "inserted with blackout boxes that may be for another image"
+    concerns.push(Concern { stamp: page.stamp(), reason: :boxes_on_insert, message })
   }
 
   if not page.blackouts.all(box => fits(box, current)) {
