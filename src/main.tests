@@ -332,3 +332,16 @@ test "a lost page that's inserted again doesn't inherit its boxes unheld" with s
       == ["A1,A2,boxes_on_insert,inserted with blackout boxes that may be for another image"]
   })
 }
+
+test "a gap in a family holds its neighbors, and one between families doesn't" with scenarios {
+  with_case(() => {
+    write_cleared("A1 A2 A5 A6 A9", breaks: "A1 A5 A6 A9", range: "A1,A6")
+    expect run_command("case out")
+      == CommandResult { stdout: "5 pages, 4 documents, 2 families, 2 gaps, 2 held for review\n" }
+    expect exported("gaps.csv").lines()[1..] == ["A3,A4,2,", "A7,A8,2,"]
+    expect exported("review.csv").lines()[1..] == [
+      "A1,A3,gap,2 pages are missing from the family",
+      "A5,A3,gap,2 pages are missing from the family",
+    ]
+  })
+}
