@@ -2,7 +2,7 @@
 import ./blackouts { has_box_off_page, was_resized }
 import ./drafts { Draft, follows_insert, is_split_by_insert, lacks_break }
 import ./families { Span }
-import ./gaps { has_gap }
+import ./gaps { follows_family_gap, has_gap }
 import ./lists { Case }
 import ./markings { is_cleared_in_part, is_disputed }
 import ./pages { Page }
@@ -36,6 +36,8 @@ pub spec fn has_cause(
     :insert_at_break => follows_insert(drafts, at) or follows_insert(drafts, at + 1)
     :split_by_insert => is_split_by_insert(drafts, at)
     :gap => has_gap(drafts[at].pages, drafts)
+      or follows_family_gap(drafts, at, families)
+      or follows_family_gap(drafts, at + 1, families)
     :range_misfit => has_misfit(drafts, at, case.ranges)
     :ranges_overlap => is_in_two_ranges(drafts, at, case.ranges)
     :unsettled_family => is_unsettled(drafts, at, case.ranges, families)

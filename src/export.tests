@@ -276,13 +276,15 @@ fn World.concerns(self, document: [Int]) -> List<(Int, Str)> {
     if not @pages.has(slot) and @is_beside(slot, document) { concerns.push((slot, "unknown_page")) }
   }
 
+  family = @family_of(first)
+  for at in 1..family.size {
+    slot = @skipped_after(family[at - 1]).first() else continue
+    if document.has(family[at - 1]) or document.has(family[at]) { concerns.push((slot, "gap")) }
+  }
+
   has_clearance = @is_open_to_clear(document) and document.any(page => @is_cleared(page))
   for page in document {
     if @is_loose_insert(page) { concerns.push((page, "insert_at_break")) }
-    if document.last() != page and @skipped_after(page).first() is some(slot) {
-      concerns.push((slot, "gap"))
-    }
-
     if @is_cleared(page) and @tags_on([page]).has(:secret) {
       concerns.push((page, "disputed_page"))
     }

@@ -1,5 +1,6 @@
 // Finds the numbers that a case's stamps skip.
 import ./drafts { Draft, are_in_order, find_page, has_page }
+import ./families { Span, is_family_end }
 import ./pages { Page }
 import ./review { Concern, Finding, is_found }
 import ./stamps { Place, Stamp }
@@ -37,6 +38,13 @@ spec fn skips_a_page(earlier: Page, later: Page, drafts: [Draft]) -> Bool {
 
 pub spec fn has_gap(pages: [Page], drafts: [Draft]) -> Bool {
   any at in 1..pages.size { skips_a_page(pages[at - 1], pages[at], drafts) }
+}
+
+// True if a gap lies between this document and the one before it, and they share a family.
+pub spec fn follows_family_gap(drafts: [Draft], at: Int, families: [Span]) -> Bool {
+  0 < at < drafts.size
+    and not is_family_end(families, at)
+    and skips_a_page(drafts[at - 1].last(), drafts[at].first(), drafts)
 }
 
 pub spec fn has_gap_inside(gaps: [Gap], document: Int) -> Bool {

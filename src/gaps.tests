@@ -1,6 +1,6 @@
 import ./documents { remodel }
-import ./helpers { holds, scans, stamps }
-import ./lists { Case }
+import ./helpers { holds, scan, scans, stamp, stamps }
+import ./lists { Case, Range }
 
 fn gaps_in(pages: Str) -> List<Text> {
   remodel(Case { originals: scans(pages) }).gaps.map(gap => "{gap.first} {gap.last} {gap.count()}")
@@ -28,7 +28,7 @@ test "an insert fills a gap" {
   expect remodel(Case { originals: scans("A1 A3"), inserts: scans("A2") }).gaps.is_empty()
 }
 
-test "only a gap inside a document holds it" {
+test "a gap inside a document holds it, and one between families holds nothing" {
   case = Case { originals: scans("A1 A3 A4 A7"), breaks: stamps("A1 A3") }
   expect remodel(case).gaps.map(gap => gap.inside) == [none, 1]
   expect holds(case) == ["A3: gap A5"]
@@ -39,4 +39,21 @@ test "pages that are numbered after a dot have gaps too" {
   expect gaps_in(pages) == ["VOL1.000125 VOL1.000129 5"]
   expect holds(Case { originals: scans(pages), breaks: stamps("VOL1.000123") })
     == ["VOL1.000123: gap VOL1.000125"]
+}
+
+type Fate = lost | kept | starts_document
+
+test "a family has a held document exactly when its range has lost a page" (fates: List<Fate>) {
+  var case = Case {
+    originals: scans("A0"),
+    breaks: stamps("A0"),
+    ranges: [Range { first: stamp("A0"), last: stamp("A{fates.size}") }],
+  }
+
+  for at, fate in fates {
+    if fate != :lost { case.originals.push(scan("A{at + 1}")) }
+    if fate == :starts_document { case.breaks.push(stamp("A{at + 1}")) }
+  }
+
+  expect remodel(case).documents.any(document => document.is_held()) == fates.has(:lost)
 }
