@@ -3,9 +3,6 @@
 ## Open questions
 SPEC.md is a brief, so these were decided without the owner.
 
-- **Should a gap between two documents hold the first?** It doesn't, even inside a family, and is only
-  in gaps.csv. So a document that lost its last pages can be cleared. Holding it would also hold the
-  document before each one that was removed on purpose.
 - **Does any case have stamps like VOL1.000123, whose prefix ends in a digit and a dot?** That's read
   as page VOL1 with the suffix 123, and its gaps are found unless there's a page VOL1.000000. But a
   second volume is listed as a gap at VOL2, and an insert such as VOL1.000123.001 is refused. The
@@ -50,6 +47,6 @@ SPEC.md is a brief, so these were decided without the owner.
   document that ends at ABC0012.001, but a range that ends at a suffix has to be exact.
 - Families are flat, so a range inside another counts as an overlap. A repeated range doesn't.
 - Gaps are only found between two pages of one prefix. A suffix that's skipped between two others is
-  only a gap if its number has no page without a suffix. A gap between two documents holds neither.
+  only a gap if its number has no page without a suffix. A gap between two families holds nothing.
 - A marking or a box on a missing page is on the review list, and in no load file.
 - In gaps.csv and review.csv, a cell that a spreadsheet could run as a formula starts with a `'`.

@@ -62,7 +62,7 @@ it was inserted and has a suffix:
 | unknown_page | A break, a marking or a box names a missing page in it or beside it. |
 | insert_at_break | An inserted page just before a break could belong on either side. |
 | split_by_insert | It starts at a slotted-in page and has a page that isn't slotted in, or it has the nearest such page before that, with the same prefix. If there's no such earlier page, neither is held. |
-| gap | Its numbering skips pages. |
+| gap | Its numbering skips pages, or a gap lies between it and a neighbor in its family. |
 | range_misfit | An attachment range starts or ends somewhere other than its edge, or has no pages. |
 | ranges_overlap | It's in two different attachment ranges. |
 | unsettled_family | Another document in its family has one of the two reasons above. |

@@ -7,7 +7,7 @@ import ./drafts {
   Draft, are_in_order, break_findings, follow_breaks, has_page, is_around, split, split_findings,
 }
 import ./families { Span, are_tied, find_families, is_family_end, is_partition }
-import ./gaps { Gap, find_gaps, gap_findings }
+import ./gaps { Gap, family_gap_findings, find_gaps, gap_findings }
 import ./lists { Case, Marking }
 import ./markings {
   Status, are_strongest, has_meaning, is_overruled, lift, marking_concerns, markings_on, status_of,
@@ -165,6 +165,7 @@ pub fn remodel(case: Case) -> Remodeled {
     + split_findings(cut)
     + family_findings(cut, case.ranges, families)
     + gap_findings(gaps)
+    + family_gap_findings(cut, families)
     + strays
 
   documents = finish(cut, findings)

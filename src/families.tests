@@ -51,7 +51,9 @@ test "each document that two ranges share is held for that" {
     "A3: ranges_overlap A3",
     "A4: ranges_overlap A4",
     "A6: ranges_overlap A6",
+    "A6: gap A7",
     "A9: unsettled_family A3",
+    "A9: gap A7",
   ]
 }
 
@@ -76,7 +78,7 @@ test "a range with no pages holds its neighbors, or is refused if it has none" {
 test "a page that's inserted after a range's last page stays in the family" {
   case = Case { ..case_with("A6-A9"), inserts: scans("A9.1") }
   expect family_outline(case) == "A1 | A3 | A4 | A6 A9"
-  expect holds(case).is_empty()
+  expect holds(case) == ["A6: gap A7", "A9: gap A7"]
 }
 
 test "a range that ends early is held, even if the pages are numbered after a dot" {

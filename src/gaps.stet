@@ -123,11 +123,38 @@ pub fn gap_findings(gaps: [Gap]) -> List<Finding> {
     is_found(result, document, :gap) == has_gap_inside(gaps, document)
   }
 
-  gaps.filter_map(gap => {
-    message = "{gap.count().with_noun("page is", "pages are")} missing from the document"
-    Finding {
-      document: try gap.inside,
-      concern: Concern { stamp: gap.first, reason: :gap, message },
+  gaps.filter_map(gap => Finding { document: try gap.inside, concern: gap.concern("document") })
+}
+
+// A gap between two documents of one family may be the end of the first, or a lost attachment.
+pub fn family_gap_findings(drafts: [Draft], families: [Span]) -> List<Finding> {
+  proved require are_in_order(drafts)
+  claim every finding in result { finding.concern.reason == :gap }
+  claim every at in 0..drafts.size {
+    is_found(result, at, :gap)
+      == (follows_family_gap(drafts, at, families) or follows_family_gap(drafts, at + 1, families))
+  }
+
+  var findings = List<Finding>()
+  family_ends = Set.of(families.map(family => family.end))
+  for at, draft in drafts {
+    invariant every each in 0..drafts.size {
+      is_found(findings, each, :gap)
+        == ((each < at and follows_family_gap(drafts, each, families))
+          or (each + 1 < at and follows_family_gap(drafts, each + 1, families)))
     }
-  })
+
+    if at == 0 or family_ends.has(at) { continue }
+    gap = gap_between(drafts, drafts[at - 1].last(), draft.first(), none) else continue
+    concern = gap.concern("family")
+    findings.push(Finding { document: at - 1, concern })
+    findings.push(Finding { document: at, concern })
+  }
+
+  findings
+}
+
+fn Gap.concern(self, whole: Str) -> Concern {
+  message = "{@count().with_noun("page is", "pages are")} missing from the {whole}"
+  Concern { stamp: @first, reason: :gap, message }
 }

@@ -6,7 +6,7 @@ pub type Reason =
   | unknown_page      // A list names a page in it or beside it, and there's no such page.
   | insert_at_break   // An inserted page could belong on either side of its edge.
   | split_by_insert   // A slotted-in page starts a document, which may be the rest of another.
-  | gap               // Its numbering skips pages.
+  | gap               // Pages are missing inside it, or beside it in its family.
   | range_misfit      // An attachment range doesn't start or end where a document does.
   | ranges_overlap    // It's in two different attachment ranges.
   | unsettled_family  // Another document in its family has one of those two reasons.
