@@ -345,3 +345,34 @@ test "a gap in a family holds its neighbors, and one between families doesn't" w
     ]
   })
 }
+
+test "volumes whose prefixes are listed have their own gaps and inserts" with scenarios {
+  with_case(() => {
+    write_cleared(
+      "VOL1.000000 VOL1.000001 VOL1.000004 VOL2.000001 VOL2.000002 VOL2.000003",
+      breaks: "VOL1.000000 VOL2.000001 VOL2.000003",
+      inserts: "VOL2.000001.001",
+      range: "VOL2.000001,VOL2.000003",
+    )
+
+    write_file("case/prefixes.csv", "prefix\nVOL1.\nvol2.\nVOL1.\n")
+    expect run_command("case out")
+      == CommandResult { stdout: "7 pages, 3 documents, 2 families, 1 gap, 1 held for review\n" }
+    expect exported("gaps.csv").lines()[1..] == ["VOL1.000002,VOL1.000003,2,VOL1.000000"]
+  })
+}
+
+test "a listed prefix may have several numbers, and other stamps needn't be listed" with scenarios {
+  with_case(() => {
+    write_cleared(
+      "ABC.001.001.0001 ABC.001.001.0002 ABC.001.002.0001 ABC.001.002.0002 XYZ0001 XYZ0002",
+      breaks: "ABC.001.001.0001 XYZ0001",
+      inserts: "XYZ0001.005",
+    )
+
+    write_file("case/prefixes.csv", "prefix\nABC.001.001.\nABC.001.002.\n")
+    expect run_command("case out")
+      == CommandResult { stdout: "7 pages, 3 documents, 3 families, 0 gaps, 1 held for review\n" }
+    expect exported("review.csv").contains("\nABC.001.002.0001,ABC.001.002.0001,no_break,")
+  })
+}
