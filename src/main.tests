@@ -376,3 +376,72 @@ test "a listed prefix may have several numbers, and other stamps needn't be list
     expect exported("review.csv").contains("\nABC.001.002.0001,ABC.001.002.0001,no_break,")
   })
 }
+
+type Volume = Int where 1 <= it <= 2
+type Number = Int where 0 <= it <= 4
+type Suffix = Int where 0 <= it <= 2
+type Spot = (Number, Suffix)
+
+type Entry =
+  | original(Spot)
+  | insert(Spot)
+  | rescan(Spot)
+  | start(Spot)
+  | attach(Spot, Spot)
+  | mark(Spot, is_secret: Bool)
+  | black_out(Spot)
+
+fn dashed(volume: Volume, spot: Spot) -> Text {
+  "VOL{volume}-00{spot.0}{if spot.1 == 0 { "" } else { ".0{spot.1}" }}"
+}
+
+// Returns the lists of a case that's accepted, with stamps like VOL1-002, by their names.
+fn dashed_lists(entries: [(Volume, Entry)]) -> Map<Text, Text> {
+  var lists: Map<Text, Text> = Map.of_pairs([
+    ("pages", "{scan_header}VOL1-002,1.tif,10,20\nVOL2-002,2.tif,10,20\n"),
+    ("inserts", scan_header),
+    ("rescans", scan_header),
+    ("breaks", "stamp\n"),
+    ("attachments", "first,last\n"),
+    ("markings", mark_header),
+    ("blackouts", box_header),
+  ])
+
+  for (volume, entry) in entries {
+    pages = lists["pages"] + lists["inserts"]
+    match entry {
+      :original(spot) | :insert(spot) if pages.contains("{dashed(volume, spot)},") => {}
+      :rescan(spot) if not pages.contains("{dashed(volume, spot)},") => {}
+      :original(spot) => lists["pages"].add("{dashed(volume, spot)},old.tif,10,20\n")
+      :insert(spot) => lists["inserts"].add("{dashed(volume, spot)},new.tif,10,20\n")
+      :rescan(spot) => lists["rescans"].add("{dashed(volume, spot)},again.tif,20,40\n")
+      :start(spot) => lists["breaks"].add("{dashed(volume, spot).lower_ascii()}\n")
+      :attach(a, b) =>
+        lists["attachments"].add("{dashed(volume, min(a, b))},{dashed(volume, max(a, b))}\n")
+      :mark(spot, true) => lists["markings"].add("{dashed(volume, spot)},Access,Secret\n")
+      :mark(spot, false) => lists["markings"].add("{dashed(volume, spot)},Access,Open\n")
+      :black_out(spot) => lists["blackouts"].add("{dashed(volume, spot)},1,2,3,4,\n")
+    }
+  }
+
+  lists
+}
+
+test "a case with VOL1. listed is exported as if its stamps began VOL1-" (
+  entries: List<(Volume, Entry)>,
+) with scenarios {
+  lists = dashed_lists(entries)
+  with_case(() => {
+    for name, text in lists { write_file("case/{name}.csv", text) }
+    expected = run_command("case dashed")
+    expect expected.exit_code == 0
+
+    for name, text in lists { write_file("case/{name}.csv", text.replace("-", ".")) }
+    write_file("case/prefixes.csv", "prefix\nVOL1.\nvol2.\n")
+    expect run_command("case dotted") == expected
+    for name in ["documents.dat", "images.opt", "blackouts.csv", "gaps.csv", "review.csv"] {
+      text = read_file("dashed/{name}") else panic("the export lacks that file")
+      expect read_file("dotted/{name}") == text.replace("-", ".")
+    }
+  })
+}
