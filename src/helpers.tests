@@ -1,9 +1,11 @@
 // Builds cases for tests from a few words each.
 import ./documents { remodel }
 import ./lists { Case, Scan }
-import ./stamps { Stamp }
+import ./stamps { Spelling, Stamp }
 
-pub fn stamp(text: Str) -> Stamp { Stamp.read(text) else panic("that's not a stamp") }
+pub fn read_stamp(text: Str) -> Stamp? { Stamp.read(try Spelling.read(text)) }
+
+pub fn stamp(text: Str) -> Stamp { read_stamp(text) else panic("that's not a stamp") }
 
 pub fn scan(text: Str, image: Str = "page.tif", width: Int = 100, height: Int = 200) -> Scan {
   Scan { stamp: stamp(text), image, width, height }

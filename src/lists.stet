@@ -1,5 +1,6 @@
 // The lists that a case is stored as, and how they're read from CSV.
 import csv
+import ./cells { BlackoutCells, BreakCells, MarkCells, RangeCells, ScanCells }
 import ./stamps { Stamp, fits_load_file }
 
 // An Opticon file has no way to quote a comma.
@@ -12,18 +13,12 @@ pub type Length = Int where it >= 1
 // One image of a page. Its width and height are in pixels.
 pub data Scan { stamp: Stamp, image: ImagePath, width: Length, height: Length }
 
-Scan is csv.Csv
-
-data Break { stamp: Stamp }
-
-Break is csv.Csv
-
 // The pages of a parent and its attachments.
-pub data Range { first: Stamp, last: Stamp }
-  where first.place.prefix == last.place.prefix and first.place <= last.place,
-    "a range has to run forward within one prefix"
+pub data Range { first: Stamp, last: Stamp } where runs_forward(first, last)
 
-Range is csv.Csv
+pub fn runs_forward(first: Stamp, last: Stamp) -> Bool {
+  first.place.prefix == last.place.prefix and first.place <= last.place
+}
 
 pub type Label = Text
   where not it.is_empty() and it.char_list().all(fits_load_file),
@@ -43,9 +38,7 @@ data PrecedenceRow { field: Label, marking: Label, means: Meaning }
 
 PrecedenceRow is csv.Csv
 
-data MarkRow { stamp: Stamp, field: Label, marking: Label }
-
-MarkRow is csv.Csv
+pub data MarkRow { stamp: Stamp, field: Label, marking: Label }
 
 pub type Offset = Int where it >= 0
 
@@ -58,8 +51,6 @@ pub data Blackout {
   height: Length,
   label: Text?,
 }
-
-Blackout is csv.Csv
 
 pub data Case {
   originals: List<Scan> = [],
@@ -113,49 +104,62 @@ pub fn read_case<E>(read_file: fn(Str) -> Text fails E) -> Case {
   // Each row of markings.csv becomes a marking, with the meaning and rank that precedence.csv
   // gives.
   claim if succeeds {
-    any read_list<PrecedenceRow>(name, _) returned rows {
+    any read_list<PrecedenceRow, PrecedenceRow>(name, _) returned rows {
       name == "precedence.csv" and is_precedence(result.precedence, rows)
     }
   }
 
   claim if succeeds {
-    any read_list<MarkRow>(name, _) returned rows {
+    any read_list<MarkCells, MarkRow>(name, _) returned rows {
       name == "markings.csv" and are_marks(result.marks, rows, result.precedence)
     }
   }
 
   // Each other list is its own file's rows, all of them and in order.
   claim if succeeds {
-    (any read_list<Scan>(name, _) returned rows {
+    (any read_list<ScanCells, Scan>(name, _) returned rows {
       name == "pages.csv" and rows == result.originals
     })
-      and (any read_list<Scan>(name, _) returned rows {
+      and (any read_list<ScanCells, Scan>(name, _) returned rows {
         name == "inserts.csv" and rows == result.inserts
       })
-      and (any read_list<Scan>(name, _) returned rows {
+      and (any read_list<ScanCells, Scan>(name, _) returned rows {
         name == "rescans.csv" and rows == result.rescans
       })
-      and (any read_list<Break>(name, _) returned rows {
-        name == "breaks.csv" and rows.map(row => row.stamp) == result.breaks
+      and (any read_list<BreakCells, Stamp>(name, _) returned rows {
+        name == "breaks.csv" and rows == result.breaks
       })
-      and (any read_list<Range>(name, _) returned rows {
+      and (any read_list<RangeCells, Range>(name, _) returned rows {
         name == "attachments.csv" and rows == result.ranges
       })
-      and (any read_list<Blackout>(name, _) returned rows {
+      and (any read_list<BlackoutCells, Blackout>(name, _) returned rows {
         name == "blackouts.csv" and rows == result.blackouts
       })
   }
 
-  precedence = ranked(read_list<PrecedenceRow, E>("precedence.csv", read_file))
+  precedence = ranked(
+    read_list<PrecedenceRow, PrecedenceRow, E>("precedence.csv", read_file, (take row) => row)
+  )
   Case {
-    originals: read_list<Scan, E>("pages.csv", read_file),
-    inserts: read_list<Scan, E>("inserts.csv", read_file),
-    rescans: read_list<Scan, E>("rescans.csv", read_file),
-    breaks: read_list<Break, E>("breaks.csv", read_file).map(row => row.stamp),
-    ranges: read_list<Range, E>("attachments.csv", read_file),
+    originals: read_list<ScanCells, Scan, E>("pages.csv", read_file, (take each) => each.row()),
+    inserts: read_list<ScanCells, Scan, E>("inserts.csv", read_file, (take each) => each.row()),
+    rescans: read_list<ScanCells, Scan, E>("rescans.csv", read_file, (take each) => each.row()),
+    breaks: read_list<BreakCells, Stamp, E>("breaks.csv", read_file, (take each) => each.row()),
+    ranges: read_list<RangeCells, Range, E>(
+      "attachments.csv",
+      read_file,
+      (take each) => each.row(),
+    ),
     precedence: precedence.values(),
-    marks: looked_up(read_list<MarkRow, E>("markings.csv", read_file), precedence),
-    blackouts: read_list<Blackout, E>("blackouts.csv", read_file),
+    marks: looked_up(
+      read_list<MarkCells, MarkRow, E>("markings.csv", read_file, (take each) => each.row()),
+      precedence,
+    ),
+    blackouts: read_list<BlackoutCells, Blackout, E>(
+      "blackouts.csv",
+      read_file,
+      (take each) => each.row(),
+    ),
   }
 }
 
@@ -200,21 +204,28 @@ fn looked_up(rows: [MarkRow], precedence: Map<(Text, Text), Marking>) -> List<Ma
   })
 }
 
-fn read_list<T: csv.Csv + Owned, E>(name: Str, read_file: fn(Str) -> Text fails E) -> List<T> {
+fn read_list<C: csv.Csv + Owned, T: Owned, E>(
+  name: Str,
+  read_file: fn(Str) -> Text fails E,
+  to_row: fn(take C) -> T fails Refusal,
+) -> List<T> {
   // The list is all that was parsed, and a file that can't be parsed never passes for an empty one.
   claim if succeeds {
-    any parse_rows<T>(_) returned rows { rows == result }
+    any parse_rows<C, T>(_, _) returned rows { rows == result }
   }
 
   text = read_file(name)
-  parse_rows<T>(text) catch e { fail Refusal { message: "{name}: {e}" } }
+  parse_rows<C, T>(text, to_row) catch e { fail Refusal { message: "{name}: {e}" } }
 }
 
 spec fn is_one_line(cells: [Text]) -> Bool {
   every cell in cells { not cell.has('\n') and not cell.has('\r') }
 }
 
-fn parse_rows<T: csv.Csv + Owned>(text: Str) -> List<T> {
+fn parse_rows<C: csv.Csv + Owned, T: Owned>(
+  text: Str,
+  to_row: fn(take C) -> T fails Refusal,
+) -> List<T> {
   // No row is skipped: there's a record for each one that the reader finds, to the end of the text.
   claim if succeeds {
     last has_next_row returned false and result.size == has_next_row.calls.size - 1
@@ -224,7 +235,7 @@ fn parse_rows<T: csv.Csv + Owned>(text: Str) -> List<T> {
   reader.rename_columns(name => name.trim().lower_ascii())
 
   // Without this, a lone row in a file with no header would be taken for the header, and lost.
-  for column in csv.column_names<T>() {
+  for column in csv.column_names<C>() {
     if not reader.names.has(column) {
       fail Refusal { message: "the header has no column {column}" }
     }
@@ -234,7 +245,9 @@ fn parse_rows<T: csv.Csv + Owned>(text: Str) -> List<T> {
   while has_next_row(edit reader) {
     invariant rows.size == has_next_row.calls.size
 
-    rows.push(reader.decode<T>(csv.RecordOptions { trim_cells: true }))
+    decoded = reader.decode<C>(csv.RecordOptions { trim_cells: true })
+    row = to_row(decoded) catch e { fail Refusal { message: "{e}, on line {reader.line}" } }
+    rows.push(row)
   }
 
   rows

@@ -1,8 +1,12 @@
 import ./helpers { scan, stamp }
 
-fn read_scans(text: Str) -> List<Scan> { read_list("pages.csv", _ => copy text) }
+fn read_scans(text: Str) -> List<Scan> {
+  read_list("pages.csv", _ => copy text, (take each: ScanCells) => each.row())
+}
 
-fn read_ranges(text: Str) -> List<Range> { read_list("attachments.csv", _ => copy text) }
+fn read_ranges(text: Str) -> List<Range> {
+  read_list("attachments.csv", _ => copy text, (take each: RangeCells) => each.row())
+}
 
 fn refusal_of(text: Str) -> Text {
   _ = read_scans(text) catch e { return e.message }
@@ -21,7 +25,7 @@ test "a list needs its header, even if it has no rows" {
 
 test "a bad cell is refused with its line and column" {
   header = "stamp,image,width,height\n"
-  expect refusal_of("{header}cover,1.tif,100,200")
+  expect refusal_of("{header}{each("cover", "A99999999999999999999")},1.tif,100,200")
     == "pages.csv: stamp: must be a stamp, such as ABC000012 or ABC000012.001, "
       + "with no hidden character, on line 2"
   expect refusal_of("{header}A1,\"1,2.tif\",100,200")
@@ -59,7 +63,8 @@ test "a marking can't be ranked twice" {
 }
 
 test "a marking's meaning can't be left blank" {
-  expect parse_rows<PrecedenceRow>("field,marking,means\nAccess,Secret,\n") fails csv.RecordError {
+  text = "field,marking,means\nAccess,Secret,\n"
+  expect parse_rows<PrecedenceRow, PrecedenceRow>(text, (take row) => row) fails csv.RecordError {
     column: "means",
     line: 2,
     ..,

@@ -15,22 +15,33 @@ pub Stamp is Shown {
   fn text(self) -> Text { @text }
 }
 
-pub Stamp is FromText {
+// A stamp as a list has it, before it's known where its prefix ends.
+pub type Spelling { text: Text }
+
+pub Spelling is Shown {
+  fn text(self) -> Text { @text }
+}
+
+pub Spelling is FromText {
   misfit = "must be a stamp, such as ABC000012 or ABC000012.001, with no hidden character"
 
-  fn read(text: Str) -> Stamp? {
-    if not text.char_list().all(fits_stamp) { return none }
-
-    (stem, suffix) = cut_suffix(text)
-    (prefix, digits) = cut_number(stem)
-    place = Place {
-      prefix: prefix_key(prefix),
-      number: try digits.parse_digits(10),
-      suffix: try suffix.parse_digits(10),
-    }
-
-    Stamp { text, place }
+  fn read(text: Str) -> Spelling? {
+    if text.char_list().all(fits_stamp) and ends_in_digit(text) { Spelling { text } } else { none }
   }
+}
+
+// Returns none if the number or the suffix is too large.
+pub fn Stamp.read(take spelling: Spelling) -> Stamp? {
+  text = take spelling.text
+  (stem, suffix) = cut_suffix(text)
+  (prefix, digits) = cut_number(stem)
+  place = Place {
+    prefix: prefix_key(prefix),
+    number: try digits.parse_digits(10),
+    suffix: try suffix.parse_digits(10),
+  }
+
+  Stamp { text, place }
 }
 
 // Returns the stamp for another number, with this one's prefix and padding, and no suffix.
@@ -95,15 +106,14 @@ fn prefix_key(prefix: Str) -> Text {
 // A dot only starts a suffix if it follows a digit, since a prefix may end in one, as in ABC.0012.
 fn cut_suffix(text: Str) -> (Str, Str) {
   (stem, after) = text.cut_last('.')
-  if after is some(suffix)
-      and stem.bytes.last() is some(last)
-      and last.is_digit()
-      and suffix.bytes.all(byte => byte.is_digit()) {
+  if after is some(suffix) and ends_in_digit(stem) and suffix.bytes.all(byte => byte.is_digit()) {
     return (stem, suffix)
   }
 
   (text, "0")
 }
+
+fn ends_in_digit(text: Str) -> Bool { text.bytes.last() is some(last) and last.is_digit() }
 
 // Splits off the digits at the end.
 fn cut_number(stem: Str) -> (Str, Str) {

@@ -1,6 +1,7 @@
 import unicode
+import ./helpers { read_stamp }
 
-fn place_of(text: Str) -> Place? { Stamp.read(text)?.place }
+fn place_of(text: Str) -> Place? { read_stamp(text)?.place }
 
 fn is_before(first: Str, second: Str) -> Bool {
   (place_of(first) else panic("not a stamp")) < (place_of(second) else panic("not a stamp"))
@@ -77,5 +78,5 @@ test "other text isn't a stamp" {
 
 test "a stamp keeps its spelling" (text: Text, number: u16) {
   written = each(text, "{text}{number}")
-  if Stamp.read(written) is some(stamp) { expect stamp.text == written }
+  if read_stamp(written) is some(stamp) { expect stamp.text == written }
 }
