@@ -1,12 +1,10 @@
 # Notes
 
 ## Open questions
-SPEC.md is a brief, so these were decided without the owner.
-
-- **Does any case have stamps like VOL1.000123, whose prefix ends in a digit and a dot?** That's read
-  as page VOL1 with the suffix 123, and its gaps are found unless there's a page VOL1.000000. But a
-  second volume is listed as a gap at VOL2, and an insert such as VOL1.000123.001 is refused. The
-  alternative is to have each case declare its prefixes.
+- **Should a listed prefix be let off the rule against stamps that extend another?** It isn't, since
+  all other rules for stamps apply. So with VOL1. listed, VOL1.000123 is refused beside a page VOL7, or
+  beside VOL2.000001 if VOL2. isn't listed. Letting it off would mean that listing A1. by mistake takes
+  the insert A1.1 out of its document.
 
 ## Rules that must always hold
 1. Every current page belongs to exactly one document, in stamped order.
@@ -21,6 +19,8 @@ SPEC.md is a brief, so these were decided without the owner.
    list, or the case is refused.
 7. The export appears whole or not at all, and never overwrites anything.
 8. No row of a list is hidden inside another's cell.
+9. A case with VOL1. listed gives the same export, apart from spelling, as if its stamps began VOL1-.
+   If other stamps really do begin VOL1-, rule 1 still puts those first.
 
 ## Other rules
 - A case is refused, at its first mistake, for a malformed row, two pages with one stamp, a rescan
@@ -36,6 +36,8 @@ SPEC.md is a brief, so these were decided without the owner.
 - A suffix is digits after a dot, and .0 is the same as none. A stamp such as ABC0012A is refused.
 - A page such as ABC0012_001 or ABC0012.001.001 is refused if another page has the prefix ABC and four
   digits. Otherwise all that comes before its last number and suffix is a prefix like any other.
+- prefixes.csv is read like any list: blank lines are skipped, and a malformed one is refused with 1.
+  An inserted page counts as having a prefix.
 - The export spells a page's stamp as pages.csv or inserts.csv does. A gap is spelled like the page
   before it. In review.csv, any other missing page is spelled as in the row that names it, and so is
   a range that the detail quotes.

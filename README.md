@@ -12,7 +12,7 @@ case's folder, and the second is a folder to create, which mustn't exist yet.
 
 The exit code is 0 if the export was written, even with held documents, 1 if the lists were refused,
 2 if a list can't be read or the command line is wrong, and 3 if the export couldn't be written.
-A million pages take about 7 seconds and 1.2 GB of memory.
+A million pages take about 7 seconds and 1.3 GB of memory.
 
 ## The case
 The folder has these eight CSV files, in UTF-8, as [example/](example) does. Each needs its header,
@@ -32,6 +32,26 @@ header or an ignored column, since two stray quotes could then hide the rows bet
 
 A stamp is a prefix, a number and perhaps a suffix, as in `ABC0012` or `ABC0012.001`, and stamps are
 ordered by those three. Letter case and leading zeros don't matter. The images are never opened.
+
+### When a case needs prefixes.csv
+A case needs this ninth list if any prefix ends in a digit and a dot, as in `VOL1.000123` or
+`ABC.001.002.0034`. It has one column, and a row for every such prefix, with its dot:
+
+    prefix
+    VOL1.
+    VOL2.
+    ABC.001.002.
+
+In every list, a stamp that's a listed prefix, then a number and perhaps a suffix, is read that way.
+Letter case doesn't matter, and if two prefixes fit, the longer wins. Other prefixes needn't be listed,
+and a repeat is harmless. The case is refused if a listed prefix is empty or ends in a digit, or if no
+page has it.
+
+Without the list, or if its file is misnamed, `VOL1.000123` is read as page `VOL1` with the suffix 123,
+and there's no warning. Then:
+- A page `VOL1.000000` hides that volume's gaps, so a document that has lost pages can be cleared.
+- A second volume gives a false gap at `VOL2`, and only starts a document if it has a break.
+- An insert such as `VOL1.000123.001` is refused.
 
 ## The export
 | File | Has |
@@ -77,7 +97,8 @@ The proofs run from the rows that the CSV reader gives to the text that's handed
 They're about the cases that aren't refused, and don't say which cases those are.
 
 **From the rows to the case** (src/lists.stet)
-- Each list is asked for by its own file's name, and no row that the reader finds is skipped.
+- Each of the eight lists is asked for by its own file's name, and no row that the reader finds is
+  skipped.
 - No cell of a header or a row has a line break, so no row is hidden inside another's cell.
 - Each row of markings.csv becomes a marking, with the meaning and the rank that precedence.csv gives it.
 
@@ -113,7 +134,7 @@ that the compiler can't prove safe are checked as they run.
 
 **Only tested**
 - Fetching a file by its name, reading CSV into rows, what a stamp's spelling means and so how stamps
-  are ordered, which cases are refused, and the exit codes.
+  are ordered, all that prefixes.csv does, which cases are refused, and the exit codes.
 - That those checks keep out every character that could shift a load file's rows or columns.
 - gaps.csv, the summary line, and writing review.csv and blackouts.csv as CSV.
 - The order and wording of review.csv's rows, and which stamps they point to, other than the missing
@@ -123,5 +144,6 @@ that the compiler can't prove safe are checked as they run.
   power cuts, disk faults or a second run, and that it overwrites nothing.
 
 Random cases are also written as CSV, with stamps spelled three ways, and the rows of all five files
-are compared with a plain model's, apart from most of review.csv's wording. test/large.sh runs a
-million pages through the built program.
+are compared with a plain model's, apart from most of review.csv's wording. Others are exported with
+`VOL1.` listed, and compared with the same case stamped `VOL1-`. test/large.sh runs a million
+pages through the built program.

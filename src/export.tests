@@ -382,7 +382,7 @@ test "the export matches the model" (is_tidy: Bool, steps: List<Step>) {
   }
 
   for step in steps { world.apply(step) }
-  case = read_case(name => world.list(name))
+  case = read_case(name => world.list(name), _ => false)
   texts = Map.of(files(remodel(case), case.precedence), file => (file.name, file.text))
   rows = Map.of(texts.keys(), name => (name, texts[name].lines().map(line => copy line)))
   documents = world.pages.filter(page => world.document_of(page)[0] == page)
@@ -442,11 +442,11 @@ fn expect_shape_or_refusal(spot: Spot, character: Char) {
     or (unicode.is_default_ignorable(character) and spot == :stamp)
     or (character.is_space() and character != ' ' and spot == :stamp)
   if is_refused {
-    expect read_case(name => list_with(name, spot, character)) fails Refusal { .. }
+    expect read_case(name => list_with(name, spot, character), _ => false) fails Refusal { .. }
     return
   }
 
-  case = read_case(name => list_with(name, spot, character))
+  case = read_case(name => list_with(name, spot, character), _ => false)
   [dat, opt, ..] = files(remodel(case), case.precedence) else panic("there are five files")
   expect dat.text.lines().map(line => (line.count("\u{14}"), line.count("þ")))
     == [(10, 22), (10, 22)]

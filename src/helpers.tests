@@ -1,9 +1,11 @@
 // Builds cases for tests from a few words each.
 import ./documents { remodel }
 import ./lists { Case, Scan }
-import ./stamps { Spelling, Stamp }
+import ./stamps { Prefix, Prefixes, Spelling, Stamp }
 
-pub fn read_stamp(text: Str) -> Stamp? { Stamp.read(try Spelling.read(text)) }
+pub fn read_stamp(text: Str, listed: [Prefix] = []) -> Stamp? {
+  Stamp.read(try Spelling.read(text), Prefixes(listed))
+}
 
 pub fn stamp(text: Str) -> Stamp { read_stamp(text) else panic("that's not a stamp") }
 

@@ -1,7 +1,7 @@
 // The lists that a case is stored as, and how they're read from CSV.
 import csv
 import ./cells { BlackoutCells, BreakCells, MarkCells, RangeCells, ScanCells }
-import ./stamps { Stamp, fits_load_file }
+import ./stamps { Prefix, Prefixes, Stamp, fits_load_file }
 
 // An Opticon file has no way to quote a comma.
 pub type ImagePath = Text
@@ -52,6 +52,10 @@ pub data Blackout {
   label: Text?,
 }
 
+data PrefixRow { prefix: Prefix }
+
+PrefixRow is csv.Csv
+
 pub data Case {
   originals: List<Scan> = [],
   inserts: List<Scan> = [],
@@ -99,8 +103,8 @@ spec fn are_marks(marks: [Mark], rows: [MarkRow], precedence: [Marking]) -> Bool
   }
 }
 
-// Every list has to be there. If one could be left out, a misnamed file would go unnoticed.
-pub fn read_case<E>(read_file: fn(Str) -> Text fails E) -> Case {
+// Every list but prefixes.csv has to be there, so that a misnamed file is noticed.
+pub fn read_case<E>(read_file: fn(Str) -> Text fails E, has_file: fn(Str) -> Bool fails E) -> Case {
   // Each row of markings.csv becomes a marking, with the meaning and rank that precedence.csv
   // gives.
   claim if succeeds {
@@ -140,26 +144,45 @@ pub fn read_case<E>(read_file: fn(Str) -> Text fails E) -> Case {
   precedence = ranked(
     read_list<PrecedenceRow, PrecedenceRow, E>("precedence.csv", read_file, (take row) => row)
   )
+  prefixes = read_prefixes(read_file, has_file)
+  originals = read_list("pages.csv", read_file, (take each: ScanCells) => each.row(prefixes))
+  inserts = read_list("inserts.csv", read_file, (take each: ScanCells) => each.row(prefixes))
+
+  // This comes first, since a mistyped prefix can make the other lists look wrong.
+  refuse_unused(prefixes, originals, inserts)
   Case {
-    originals: read_list<ScanCells, Scan, E>("pages.csv", read_file, (take each) => each.row()),
-    inserts: read_list<ScanCells, Scan, E>("inserts.csv", read_file, (take each) => each.row()),
-    rescans: read_list<ScanCells, Scan, E>("rescans.csv", read_file, (take each) => each.row()),
-    breaks: read_list<BreakCells, Stamp, E>("breaks.csv", read_file, (take each) => each.row()),
-    ranges: read_list<RangeCells, Range, E>(
-      "attachments.csv",
-      read_file,
-      (take each) => each.row(),
-    ),
+    originals,
+    inserts,
+    rescans: read_list("rescans.csv", read_file, (take each: ScanCells) => each.row(prefixes)),
+    breaks: read_list("breaks.csv", read_file, (take each: BreakCells) => each.row(prefixes)),
+    ranges: read_list("attachments.csv", read_file, (take each: RangeCells) => each.row(prefixes)),
     precedence: precedence.values(),
     marks: looked_up(
-      read_list<MarkCells, MarkRow, E>("markings.csv", read_file, (take each) => each.row()),
+      read_list("markings.csv", read_file, (take each: MarkCells) => each.row(prefixes)),
       precedence,
     ),
-    blackouts: read_list<BlackoutCells, Blackout, E>(
+    blackouts: read_list(
       "blackouts.csv",
       read_file,
-      (take each) => each.row(),
+      (take each: BlackoutCells) => each.row(prefixes),
     ),
+  }
+}
+
+fn read_prefixes<E>(
+  read_file: fn(Str) -> Text fails E,
+  has_file: fn(Str) -> Bool fails E,
+) -> Prefixes {
+  if not has_file("prefixes.csv") { return Prefixes([]) }
+  Prefixes(read_list("prefixes.csv", read_file, (take row: PrefixRow) => row.prefix))
+}
+
+fn refuse_unused(prefixes: Prefixes, originals: [Scan], inserts: [Scan]) {
+  var used = Set<Text>()
+  for scan in originals { used.add(scan.stamp.place.prefix) }
+  for scan in inserts { used.add(scan.stamp.place.prefix) }
+  if prefixes.first_outside(used) is some(prefix) {
+    fail Refusal { message: "prefixes.csv: no page has the prefix \"{prefix}\"" }
   }
 }
 

@@ -1,11 +1,11 @@
 import ./helpers { scan, stamp }
 
 fn read_scans(text: Str) -> List<Scan> {
-  read_list("pages.csv", _ => copy text, (take each: ScanCells) => each.row())
+  read_list("pages.csv", _ => copy text, (take each: ScanCells) => each.row(Prefixes([])))
 }
 
 fn read_ranges(text: Str) -> List<Range> {
-  read_list("attachments.csv", _ => copy text, (take each: RangeCells) => each.row())
+  read_list("attachments.csv", _ => copy text, (take each: RangeCells) => each.row(Prefixes([])))
 }
 
 fn refusal_of(text: Str) -> Text {

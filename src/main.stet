@@ -22,7 +22,7 @@ data NotSaved { reason: Text }
 // Whatever is saved is the export of a case that was read and remodeled, with nothing changed on
 // the way. This joins the claims of lists.stet, documents.stet and export.stet.
 claim before save(_, saved) {
-  any read_case(_) returned case {
+  any read_case(_, _) returned case {
     any remodel(given) returned remodeled {
       given == case and any export.files(exported, precedence) returned files {
         exported == remodeled and precedence == case.precedence and files == saved
@@ -31,12 +31,12 @@ claim before save(_, saved) {
   }
 }
 
-claim never uses files except [io.read_text, save]
+claim never uses files except [io.exists, io.read_text, save]
 
 fn run(folder: Path, out: Path) {
   claim if succeeds { save returned _ }
 
-  case = read_case(name => io.read_text("{folder}/{name}"))
+  case = read_case(name => io.read_text("{folder}/{name}"), name => io.exists("{folder}/{name}"))
   remodeled = remodel(case)
   files = export.files(remodeled, case.precedence)
   save(out, files) catch e { fail NotSaved { reason: "{e}" } }

@@ -445,3 +445,58 @@ test "a case with VOL1. listed is exported as if its stamps began VOL1-" (
     }
   })
 }
+
+test "a range's ends are compared as the listed prefixes have them" with scenarios {
+  with_case(() => {
+    write_cleared("V1.1 V1.2 V2.1", breaks: "V1.1 V2.1", inserts: "V1.2.1", range: "V1.1,V1.2.1")
+    write_file("case/prefixes.csv", "prefix\nV1.\nV2.\n")
+    expect run_command("case out")
+      == CommandResult { stdout: "4 pages, 2 documents, 2 families, 0 gaps, 0 held for review\n" }
+
+    write_file("case/attachments.csv", "first,last\nV1.1,V2.1\n")
+    expect run_command("case other") == CommandResult {
+      exit_code: 1,
+      stderr: "families: attachments.csv: a range has to run forward within one prefix, on line 2\n",
+    }
+  })
+}
+
+// VOL fits the page's stamp, but loses to VOL1. Only a marking has VOL3., and only an insert VOL2.
+test "a prefix is refused if it's empty, ends in a digit or has no page" with scenarios {
+  (row, message) = each(
+    (`""`, "prefix: can't be empty or end in a digit, on line 4"),
+    ("VOL1", "prefix: can't be empty or end in a digit, on line 4"),
+    ("VOL3.", `no page has the prefix "VOL3."`),
+    ("vol", `no page has the prefix "vol"`),
+    ("\"VOL1.\n\"", "a cell has a line break in it, perhaps from a stray quote, on line 4"),
+  )
+
+  with_case(() => {
+    write_cleared("VOL1.000001", breaks: "VOL1.000001", inserts: "VOL2.000001")
+    write_file("case/markings.csv", "{mark_header}VOL3.000001,Access,Secret\n")
+    write_file("case/prefixes.csv", "prefix\nVOL1.\nVOL2.\n{row}\n")
+    expect run_command("case out")
+      == CommandResult { exit_code: 1, stderr: "families: prefixes.csv: {message}\n" }
+  })
+}
+
+test "a listed prefix can't take a confidential insert out of its document" with scenarios {
+  with_case(() => {
+    write_document("A1 A2", "A1.1")
+    write_file("case/prefixes.csv", "prefix\nA1.\n")
+    expect run_command("case out") == CommandResult {
+      exit_code: 1,
+      stderr: "families: A1.1 can't be put in order among stamps like A1. "
+        + "A stamp can only have one suffix, after a dot\n",
+    }
+  })
+}
+
+test "a list of prefixes that isn't UTF-8, or is a folder, exits with 2" with scenarios {
+  path = each("case/prefixes.csv", "case/prefixes.csv/inside")
+  with_case(() => {
+    write_file(path, [u8(0xff)])
+    outcome = run_command("case out")
+    expect outcome.exit_code == 2 and outcome.stderr.contains("prefixes.csv")
+  })
+}

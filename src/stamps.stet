@@ -8,8 +8,8 @@ pub data Place { prefix: Text, number: Int, suffix: Int }
 
 Place is Ordered
 
-// `text` is the stamp as it was written.
-pub type Stamp { pub readonly text: Text, pub readonly place: Place }
+// `text` is the stamp as it was written, and `stem_size` is where its number ends.
+pub type Stamp { pub readonly text: Text, pub readonly place: Place, stem_size: Size }
 
 pub Stamp is Shown {
   fn text(self) -> Text { @text }
@@ -30,10 +30,34 @@ pub Spelling is FromText {
   }
 }
 
+pub type Prefix = Text
+  where not it.is_empty() and not ends_in_digit(it), "can't be empty or end in a digit"
+
+// The prefixes that a case lists.
+pub type Prefixes { by_key: Map<Text, Prefix> }
+
+pub fn Prefixes.new(listed: [Prefix]) -> Prefixes {
+  Prefixes { by_key: Map.of(listed, prefix => (prefix_key(prefix), prefix)) }
+}
+
+// Returns a listed prefix that isn't among these, which are spelled as in a Place.
+pub fn Prefixes.first_outside(self, used: Set<Text>) -> Prefix? {
+  for key, prefix in @by_key {
+    if not used.has(key) { return prefix }
+  }
+
+  none
+}
+
 // Returns none if the number or the suffix is too large.
-pub fn Stamp.read(take spelling: Spelling) -> Stamp? {
+pub fn Stamp.read(take spelling: Spelling, prefixes: Prefixes) -> Stamp? {
   text = take spelling.text
-  (stem, suffix) = cut_suffix(text)
+
+  // No prefix ends in a digit, so at most two fit: all before the last number, or all before a
+  // number and its suffix. The shorter is the usual reading, so only the longer is looked up.
+  longer = cut_number(text).0
+  is_listed = longer.ends_with(".") and prefixes.by_key.has(prefix_key(longer))
+  (stem, suffix) = if is_listed { (text[..], "0") } else { cut_suffix(text) }
   (prefix, digits) = cut_number(stem)
   place = Place {
     prefix: prefix_key(prefix),
@@ -41,33 +65,35 @@ pub fn Stamp.read(take spelling: Spelling) -> Stamp? {
     suffix: try suffix.parse_digits(10),
   }
 
-  Stamp { text, place }
+  stem_size = stem.size
+  Stamp { text, place, stem_size }
 }
+
+fn Stamp.stem(self) -> Str { @text[..@stem_size] }
 
 // Returns the stamp for another number, with this one's prefix and padding, and no suffix.
 pub fn Stamp.with_number(self, number: Int) -> Stamp {
   require number >= 0
 
-  (prefix, digits) = cut_number(cut_suffix(@text).0)
-  Stamp {
-    text: "{prefix}{number.zero_pad(digits.size)}",
-    place: Place { prefix: @place.prefix, number, suffix: 0 },
-  }
+  (prefix, digits) = cut_number(@stem())
+  text = "{prefix}{number.zero_pad(digits.size)}"
+  Stamp { stem_size: text.size, text, place: Place { prefix: @place.prefix, number, suffix: 0 } }
 }
 
 // Returns the stamp for another suffix, spelled like this one.
 pub fn Stamp.with_suffix(self, suffix: Int) -> Stamp {
   require suffix >= 0
 
-  (stem, digits) = cut_suffix(@text)
-  Stamp { text: "{stem}.{suffix.zero_pad(digits.size)}", place: Place { ..@place, suffix } }
+  digits = @text[@stem_size..].trim_prefix(".")
+  text = "{@stem()}.{suffix.zero_pad(digits.size)}"
+  Stamp { ..self, text, place: Place { ..@place, suffix } }
 }
 
 // How a run of stamps is written.
 pub data Pattern { prefix: Text, digit_count: Size }
 
 pub fn Stamp.pattern(self) -> Pattern {
-  Pattern { prefix: @place.prefix, digit_count: cut_number(cut_suffix(@text).0).1.size }
+  Pattern { prefix: @place.prefix, digit_count: cut_number(@stem()).1.size }
 }
 
 // Returns the patterns of the stamps that the prefix starts with, as ABC0012_ starts with ABC0012.

@@ -80,3 +80,20 @@ test "a stamp keeps its spelling" (text: Text, number: u16) {
   written = each(text, "{text}{number}")
   if read_stamp(written) is some(stamp) { expect stamp.text == written }
 }
+
+test "a listed prefix is read as one, in any case, and the longer of two wins" (
+  number: u32,
+  suffix: u16,
+) {
+  listed: List<Prefix> = ["vol", "VOL1.", "ABC.001.", "ABC.001.002.", "Ü99999999999999999999."]
+  prefix = each("VOL1.", "ABC.001.002.", "Ü99999999999999999999.")
+  expect read_stamp("{prefix}0{number}", listed)?.place
+    == Place { prefix, number: Int(number), suffix: 0 }
+  expect read_stamp("{unicode.nfd(unicode.lower(prefix))}{number}.0{suffix}", listed)?.place
+    == Place { prefix, number: Int(number), suffix: Int(suffix) }
+}
+
+test "any other stamp is read as if nothing were listed" {
+  text = each("VOL1", "VOL2.5", "VOL01.5", "XVOL1.5", "VOL1.A5", "VOL1.2.3.4", "VOL1.", "VOL1.5A")
+  expect read_stamp(text, ["VOL", "VOL1."]) == read_stamp(text)
+}
