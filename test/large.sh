@@ -2,10 +2,10 @@
 # Runs the built program on a case of a million pages, listed out of order, and checks its export.
 set -eu
 
-# Writes a case with this many original pages.
+# Writes a case with this many original pages, and this prefix.
 make_case() {
   mkdir -p case
-  awk -v total="$1" 'function stamp(n) { return sprintf("ABC%07d", n) }
+  awk -v total="$1" -v prefix="$2" 'function stamp(n) { return sprintf("%s%07d", prefix, n) }
   BEGIN {
     print "stamp,image,width,height" > "case/pages.csv"
     print "stamp,image,width,height" > "case/inserts.csv"
@@ -34,7 +34,7 @@ expect() {
   [ "$2" = "$3" ] || { echo "$1: expected '$2', but got '$3'"; exit 1; }
 }
 
-make_case 1000000
+make_case 1000000 ABC
 expect summary "1,001,000 pages, 200,000 documents, 50,000 families, 0 gaps, 2,000 held for review" \
   "$("$PROGRAM" case out)"
 
@@ -47,9 +47,18 @@ expect cleared 188000 "$(grep -c 'þclearedþ' out/documents.dat)"
 expect resized 1000 "$(grep -c ',resized,' out/review.csv)"
 expect boxes 100000 "$(grep -c ',Name,' out/blackouts.csv)"
 
+# A listed prefix changes nothing but the spelling.
+make_case 1000000 VOL1.
+printf 'prefix\nVOL1.\n' > case/prefixes.csv
+"$PROGRAM" case listed > /dev/null
+for file in documents.dat images.opt blackouts.csv gaps.csv review.csv; do
+  sed 's/VOL1\./ABC/g' "listed/$file" | cmp - "out/$file"
+done
+
 # The other extremes: one document that has every page, and one family whose ranges all overlap.
 # Quadratic work would take many minutes even at this smaller size.
-make_case 200000
+rm case/prefixes.csv
+make_case 200000 ABC
 printf 'stamp\nABC0000000\n' > case/breaks.csv
 expect "one document" "200,200 pages, 1 document, 1 family, 0 gaps, 1 held for review" \
   "$("$PROGRAM" case one-document)"
@@ -59,3 +68,17 @@ sed '1s/.*/first,last/; 2,$s/$/,ABC0199999/' case/breaks.csv > case/attachments.
 expect "one family" \
   "200,200 pages, 200,000 documents, 1 family, 0 gaps, 200,000 held for review" \
   "$("$PROGRAM" case one-family)"
+
+# A long run of slotted-in documents before a split, and then a gap at every break of the family.
+printf 'first,last\nA0,A399998\n' > case/attachments.csv
+for list in rescans markings blackouts; do
+  echo stamp,image,width,height,field,marking,x,y,label > "case/$list.csv"
+done
+
+{ echo stamp,image,width,height; seq 0 2 399998 | sed 's/.*/A&,a.tif,1,1/'; } > case/pages.csv
+{ echo stamp,image,width,height; seq 200000 | sed 's/.*/A0.&,a.tif,1,1/'; } > case/inserts.csv
+{ cat case/pages.csv; tail -n +2 case/inserts.csv; } | grep -v '^A2,' > case/breaks.csv
+expect "splits and gaps" \
+  "400,000 pages, 399,999 documents, 1 family, 199,999 gaps, 200,000 held for review" \
+  "$("$PROGRAM" case splits)"
+expect splits 2 "$(grep -c ',A0.200000,split_by_insert,' splits/review.csv)"
