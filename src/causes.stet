@@ -22,8 +22,9 @@ pub spec fn has_own_cause(pages: [Page], reason: Reason) -> Bool {
   }
 }
 
-// True if the reason applies to the document at this position.
-pub spec fn has_cause(
+// True if the reason applies to the document at this position, and comes from a break, a gap or a
+// range.
+pub spec fn has_boundary_cause(
   drafts: [Draft],
   at: Int,
   reason: Reason,
@@ -32,7 +33,6 @@ pub spec fn has_cause(
 ) -> Bool {
   0 <= at < drafts.size and match reason {
     :no_break => lacks_break(drafts, at, case.breaks)
-    :unknown_page => has_stray(drafts, at, named_stamps(case))
     :insert_at_break => follows_insert(drafts, at) or follows_insert(drafts, at + 1)
     :split_by_insert => is_split_by_insert(drafts, at)
     :gap => has_gap(drafts[at].pages, drafts)
@@ -41,7 +41,20 @@ pub spec fn has_cause(
     :range_misfit => has_misfit(drafts, at, case.ranges)
     :ranges_overlap => is_in_two_ranges(drafts, at, case.ranges)
     :unsettled_family => is_unsettled(drafts, at, case.ranges, families)
-    :disputed_page | :partly_cleared | :resized | :boxes_on_insert | :box_off_page =>
-      has_own_cause(drafts[at].pages, reason)
+    else => false
   }
+}
+
+// True if the reason applies to the document at this position.
+pub spec fn has_cause(
+  drafts: [Draft],
+  at: Int,
+  reason: Reason,
+  case: Case,
+  families: [Span],
+) -> Bool {
+  0 <= at < drafts.size
+    and (has_own_cause(drafts[at].pages, reason)
+      or has_boundary_cause(drafts, at, reason, case, families)
+      or (reason == :unknown_page and has_stray(drafts, at, named_stamps(case))))
 }

@@ -2,12 +2,12 @@
 part proofs/documents
 
 import ./blackouts { blackout_concerns, has_original_size }
-import ./causes { has_cause, has_own_cause }
+import ./causes { has_boundary_cause, has_cause, has_own_cause }
 import ./drafts {
   Draft, are_in_order, break_findings, follow_breaks, has_page, is_around, split, split_findings,
 }
 import ./families { Span, are_tied, find_families, is_family_end, is_partition }
-import ./gaps { Gap, family_gap_findings, find_gaps, gap_findings }
+import ./gaps { Gap, family_gap_findings, find_gaps, gap_findings, has_gap, has_gap_inside }
 import ./lists { Case, Marking }
 import ./markings {
   Status, are_strongest, has_meaning, is_overruled, lift, marking_concerns, markings_on, status_of,
@@ -64,11 +64,18 @@ fn Document.new(take draft: Draft, found: [Concern]) -> Document {
   }
 
   pages = take draft.pages
-  box_concerns = pages.flat_map(page => blackout_concerns(page))
-  concerns = review.in_order(found + marking_concerns(pages) + box_concerns)
+  concerns = review.in_order(found + own_concerns(pages))
   status = status_of(pages, is_held: not concerns.is_empty())
   markings = lift(pages, status)
   Document { pages, concerns, status, markings }
+}
+
+fn own_concerns(pages: [Page]) -> List<Concern> {
+  claim every reason: Reason { has_reason(result, reason) == has_own_cause(pages, reason) } by {
+    cases reason
+  }
+
+  marking_concerns(pages) + pages.flat_map(page => blackout_concerns(page))
 }
 
 // Each list is in stamped order.
@@ -161,17 +168,31 @@ pub fn remodel(case: Case) -> Remodeled {
   gaps = find_gaps(cut)
   strays = stray_findings(cut, case)
   spec reported = strays
-  findings = break_findings(cut, case.breaks)
-    + split_findings(cut)
-    + family_findings(cut, case.ranges, families)
-    + gap_findings(gaps)
-    + family_gap_findings(cut, families)
-    + strays
+  findings = boundary_findings(cut, case, families, gaps) + strays
 
   documents = finish(cut, findings)
   proof pages_have_their_rows(documents, case)
   proof rows_are_kept(documents, reported, case)
   Remodeled { documents, families, gaps }
+}
+
+// Finds what's doubtful about where the documents and their families start and end.
+fn boundary_findings(cut: [Draft], case: Case, families: [Span], gaps: [Gap]) -> List<Finding> {
+  proved require are_in_order(cut) and is_partition(families, cut.size)
+  proved require every at, draft in cut { has_gap_inside(gaps, at) == has_gap(draft.pages, cut) }
+  claim if succeeds {
+    every at in 0..cut.size {
+      every reason: Reason {
+        is_found(result, at, reason) == has_boundary_cause(cut, at, reason, case, families)
+      }
+    }
+  }
+
+  break_findings(cut, case.breaks)
+    + split_findings(cut)
+    + family_findings(cut, case.ranges, families)
+    + gap_findings(gaps)
+    + family_gap_findings(cut, families)
 }
 
 fn finish(take drafts: List<Draft>, findings: [Finding]) -> List<Document> {
