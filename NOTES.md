@@ -2,9 +2,9 @@
 
 ## Open questions
 - **Should a listed prefix be let off the rule against stamps that extend another?** It isn't, since
-  all other rules for stamps apply. So with VOL1. listed, VOL1.000123 is refused beside a page VOL7, or
-  beside VOL2.000001 if VOL2. isn't listed. Letting it off would mean that listing A1. by mistake takes
-  the insert A1.1 out of its document.
+  all other rules for stamps apply. So with VOL1. listed, VOL1.000123 is refused beside a page VOL7,
+  or beside VOL2.000001 if VOL2. isn't listed. Letting it off would mean that listing A1. by mistake
+  takes the insert A1.1 out of its document.
 
 ## Rules that must always hold
 1. Every current page belongs to exactly one document, in stamped order.

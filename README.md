@@ -43,12 +43,13 @@ A case needs this ninth list if any prefix ends in a digit and a dot, as in `VOL
     ABC.001.002.
 
 In every list, a stamp that's a listed prefix, then a number and perhaps a suffix, is read that way.
-Letter case doesn't matter, and if two prefixes fit, the longer wins. Other prefixes needn't be listed,
-and a repeat is harmless. The case is refused if a listed prefix is empty or ends in a digit, or if no
-page has it.
+Letter case doesn't matter, and if two prefixes fit, the longer wins. Other prefixes needn't be
+listed, and a repeat is harmless. The case is refused if a listed prefix is empty or ends in a digit,
+or if no page has it. It's also refused if `VOL1.` is listed and `VOL2.` is left out, since their
+stamps can't then be put in order.
 
-Without the list, or if its file is misnamed, `VOL1.000123` is read as page `VOL1` with the suffix 123,
-and there's no warning. Then:
+Without the list, or if its file is misnamed, `VOL1.000123` is read as page `VOL1` with the suffix
+123, and there's no warning. Then:
 - A page `VOL1.000000` hides that volume's gaps, so a document that has lost pages can be cleared.
 - A second volume gives a false gap at `VOL2`, and only starts a document if it has a break.
 - An insert such as `VOL1.000123.001` is refused.
@@ -133,8 +134,9 @@ load file's delimiters, that sizes are positive, and that ranges run forward. In
 that the compiler can't prove safe are checked as they run.
 
 **Only tested**
-- Fetching a file by its name, reading CSV into rows, what a stamp's spelling means and so how stamps
-  are ordered, all that prefixes.csv does, which cases are refused, and the exit codes.
+- Fetching a file by its name, reading CSV into cells and cells into rows (src/cells.stet), what a
+  stamp's spelling means and so how stamps are ordered, all that prefixes.csv does, which cases are
+  refused, and the exit codes.
 - That those checks keep out every character that could shift a load file's rows or columns.
 - gaps.csv, the summary line, and writing review.csv and blackouts.csv as CSV.
 - The order and wording of review.csv's rows, and which stamps they point to, other than the missing

@@ -254,6 +254,9 @@ fn parse_rows<C: csv.Csv + Owned, T: Owned>(
     last has_next_row returned false and result.size == has_next_row.calls.size - 1
   }
 
+  // Nor is one hidden in the header, which read_header's claim covers.
+  claim if succeeds { read_header returned _ }
+
   var reader = read_header(text)
   reader.rename_columns(name => name.trim().lower_ascii())
 
