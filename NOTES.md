@@ -1,26 +1,27 @@
 # Notes
 
 ## Open questions
-- **Should a listed prefix be let off the rule against stamps that extend another?** It isn't, since
-  all other rules for stamps apply. So with VOL1. listed, VOL1.000123 is refused beside a page VOL7,
-  or beside VOL2.000001 if VOL2. isn't listed. Letting it off would mean that listing A1. by mistake
-  takes the insert A1.1 out of its document.
+None.
 
 ## Rules that must always hold
 1. Every current page belongs to exactly one document, in stamped order.
 2. A document with any page marked confidential is never exported as cleared, whatever the
    precedence says.
 3. A page that replaces another never inherits blackout boxes without being held for review, unless
-   it's known to be the same size.
+   it's known to be the same size. A hold that's signed off has had its review.
 4. A held document is never exported as cleared, and the review list says why it's held.
 5. Every document is in exactly one family, and documents that an attachment range ties together
    are never parted.
 6. No marking or blackout box is dropped without a word. It reaches its page, or is on the review
-   list, or the case is refused.
+   list, or someone has signed off its hold, or the case is refused.
 7. The export appears whole or not at all, and never overwrites anything.
 8. No row of a list is hidden inside another's cell.
 9. A case with VOL1. listed gives the same export, apart from spelling, as if its stamps began VOL1-.
    If other stamps really do begin VOL1-, rule 1 still puts those first.
+10. A sign-off lifts only the hold that it names, and only while the document is as its signer saw it.
+11. No sign-off clears a document that has a confidential page, or a page that nobody marked cleared.
+12. Every hold is either in review.csv, or in signoffs.csv with its signer's name.
+13. The export that `--reviewed` names is never changed.
 
 ## Other rules
 - A case is refused, at its first mistake, for a malformed row, two pages with one stamp, a rescan
@@ -36,6 +37,8 @@
 - A suffix is digits after a dot, and .0 is the same as none. A stamp such as ABC0012A is refused.
 - A page such as ABC0012_001 or ABC0012.001.001 is refused if another page has the prefix ABC and four
   digits. Otherwise all that comes before its last number and suffix is a prefix like any other.
+  A listed prefix isn't let off, so with VOL1. listed, VOL1.000123 is refused beside a page VOL7. The
+  refusal always mentions prefixes.csv, since the cause may be that the list is missing.
 - prefixes.csv is read like any list: blank lines are skipped, and a malformed one is refused with 1.
   An inserted page counts as having a prefix.
 - The export spells a page's stamp as pages.csv or inserts.csv does. A gap is spelled like the page
@@ -51,4 +54,15 @@
 - Gaps are only found between two pages of one prefix. A suffix that's skipped between two others is
   only a gap if its number has no page without a suffix. A gap between two families holds nothing.
 - A marking or a box on a missing page is on the review list, and in no load file.
-- In gaps.csv and review.csv, a cell that a spreadsheet could run as a formula starts with a `'`.
+- In gaps.csv, review.csv and signoffs.csv, a cell that a spreadsheet could run as a formula starts
+  with a `'`. That mark is dropped when signoffs.csv is read back.
+- In signoffs.csv, a hold's stamp is spelled as in its first row of review.csv, and a detail that's
+  repeated is given once.
+- A `by` that has only spaces or invisible characters is empty, and the cells of such a row aren't
+  checked. A reason has to be spelled exactly. A malformed sheet is refused with 1, like any list.
+- An earlier export's stamps are read with the case's present prefixes, so adding prefixes.csv doesn't
+  by itself end a sign-off.
+- Repeating a row of markings.csv or blackouts.csv doesn't make a sign-off lapse. A missing page's
+  markings are compared by field and name, and not by their place in the precedence.
+- A hold has gone if its document now starts at another page. A name stays under `lapsed` for one round.
+- An export can't be created inside the one that `--reviewed` names. That exits with 3.
