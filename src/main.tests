@@ -238,6 +238,9 @@ test "a stamp with a hidden character is refused, and isn't taken for a new pref
   })
 }
 
+const extended_advice = "A stamp can only have one suffix, after a dot. "
+  + "If a prefix ends in a digit and a dot, check prefixes.csv\n"
+
 // Each insert belongs right after the first page, but can only be read as having another prefix.
 test "a document isn't cleared without a page whose stamp extends one of its own" with scenarios {
   (pages, insert) = each(
@@ -251,7 +254,7 @@ test "a document isn't cleared without a page whose stamp extends one of its own
     expect run_command("case out") == CommandResult {
       exit_code: 1,
       stderr: "families: {insert} can't be put in order among stamps like {pages.cut(' ').0}. "
-        + "A stamp can only have one suffix, after a dot\n",
+        + extended_advice,
     }
 
     expect read_file("out/documents.dat") is none
@@ -486,8 +489,20 @@ test "a listed prefix can't take a confidential insert out of its document" with
     write_file("case/prefixes.csv", "prefix\nA1.\n")
     expect run_command("case out") == CommandResult {
       exit_code: 1,
-      stderr: "families: A1.1 can't be put in order among stamps like A1. "
-        + "A stamp can only have one suffix, after a dot\n",
+      stderr: "families: A1.1 can't be put in order among stamps like A1. " + extended_advice,
+    }
+  })
+}
+
+test "a listed prefix isn't let off the rule against stamps that extend another" with scenarios {
+  other = each("VOL2.0001", "VOL7")
+  with_case(() => {
+    write_cleared("VOL1.0001 {other}", breaks: "VOL1.0001 {other}")
+    write_file("case/prefixes.csv", "prefix\nVOL1.\n")
+    expect run_command("case out") == CommandResult {
+      exit_code: 1,
+      stderr: "families: VOL1.0001 can't be put in order among stamps like {other}. "
+        + extended_advice,
     }
   })
 }

@@ -131,7 +131,8 @@ fn refuse_extended_stamps(scans: [Scan]) {
       example = examples.get(pattern) else continue
       fail Refusal {
         message: "{scan.stamp} can't be put in order among stamps like {example}. "
-          + "A stamp can only have one suffix, after a dot",
+          + "A stamp can only have one suffix, after a dot. "
+          + "If a prefix ends in a digit and a dot, check prefixes.csv",
       }
     }
   }
