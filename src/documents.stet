@@ -8,10 +8,12 @@ import ./drafts {
 }
 import ./families { Span, are_tied, find_families, is_family_end, is_partition }
 import ./gaps { Gap, family_gap_findings, find_gaps, gap_findings, has_gap, has_gap_inside }
+import ./holds { Hold, gather }
 import ./lists { Case, Marking }
 import ./markings {
   Status, are_strongest, has_meaning, is_overruled, lift, marking_concerns, markings_on, status_of,
 }
+import ./missing { MissingPages, missing_pages }
 import ./pages { Page, are_current, current_pages, has_its_rows }
 import ./ranges { family_findings }
 import ./review { Concern, Finding, Reason, has_reason, is_found }
@@ -21,6 +23,7 @@ import ./strays { cover, has_stray, named_stamps, stray_findings }
 pub type Document {
   pub readonly pages: List<Page>,
   pub readonly concerns: List<Concern>,
+  pub readonly holds: List<Hold>,
   pub readonly status: Status,
   pub readonly markings: List<Marking>,
 } where pages.size > 0
@@ -55,7 +58,7 @@ pub fn Document.last_stamp(self) -> read Stamp { @pages[@pages.size - 1].stamp()
 
 pub fn Document.is_held(self) -> Bool { not @concerns.is_empty() }
 
-fn Document.new(take draft: Draft, found: [Concern]) -> Document {
+fn Document.new(take draft: Draft, found: [Concern], missing: MissingPages) -> Document {
   claim result.pages == (old draft).pages
   claim every concern in found { result.concerns.has(concern) }
   claim every reason: Reason {
@@ -67,7 +70,7 @@ fn Document.new(take draft: Draft, found: [Concern]) -> Document {
   concerns = review.in_order(found + own_concerns(pages))
   status = status_of(pages, is_held: not concerns.is_empty())
   markings = lift(pages, status)
-  Document { pages, concerns, status, markings }
+  Document { pages, concerns, holds: gather(concerns, missing), status, markings }
 }
 
 fn own_concerns(pages: [Page]) -> List<Concern> {
@@ -168,9 +171,10 @@ pub fn remodel(case: Case) -> Remodeled {
   gaps = find_gaps(cut)
   strays = stray_findings(cut, case)
   spec reported = strays
+  missing = missing_pages(strays, case)
   findings = boundary_findings(cut, case, families, gaps) + strays
 
-  documents = finish(cut, findings)
+  documents = finish(cut, findings, missing)
   proof pages_have_their_rows(documents, case)
   proof rows_are_kept(documents, reported, case)
   Remodeled { documents, families, gaps }
@@ -195,7 +199,7 @@ fn boundary_findings(cut: [Draft], case: Case, families: [Span], gaps: [Gap]) ->
     + family_gap_findings(cut, families)
 }
 
-fn finish(take drafts: List<Draft>, findings: [Finding]) -> List<Document> {
+fn finish(take drafts: List<Draft>, findings: [Finding], missing: MissingPages) -> List<Document> {
   claim drafts_of(result) == old drafts
   claim result.flat_map(document => document.pages) == (old drafts).flat_map(draft => draft.pages)
   claim every finding in findings {
@@ -225,7 +229,7 @@ fn finish(take drafts: List<Draft>, findings: [Finding]) -> List<Document> {
   }
 
   var documents = List<Document>()
-  for at, draft in take drafts { documents.push(Document(draft, concerns[at])) }
+  for at, draft in take drafts { documents.push(Document(draft, concerns[at], missing)) }
 
   documents
 }

@@ -13,7 +13,7 @@ pub fn files(remodeled: Remodeled, precedence: [Marking]) -> List<File> {
 
   // The load files are exactly as layout.stet has them.
   claim if succeeds {
-    result.size == 5
+    result.size == 6
       and result[0].name == "documents.dat"
       and result[0].text == layout.concordance_file(
         remodeled.documents,
@@ -45,6 +45,7 @@ pub fn files(remodeled: Remodeled, precedence: [Marking]) -> List<File> {
     File { name: "blackouts.csv", text: blackout_file(blackout_rows(documents)) },
     File { name: "gaps.csv", text: gap_list(remodeled) },
     File { name: "review.csv", text: review_list(review_rows(documents)) },
+    File { name: "signoffs.csv", text: sheet(sheet_rows(documents)) },
   ]
 }
 
@@ -288,6 +289,25 @@ fn review_rows(documents: [Document]) -> List<List<Text>> {
 fn review_list(rows: [List<Text>]) -> Text {
   var writer = csv.Writer.for_people(',')
   writer.write_row(["document", "stamp", "reason", "detail"])
+  for row in rows { writer.write_row(row) }
+  writer.take_text()
+}
+
+fn sheet_rows(documents: [Document]) -> List<List<Text>> {
+  documents.flat_map(document => document.holds.filter(hold => hold.can_be_signed).map(hold => [
+    document.first_stamp().text,
+    hold.stamp.text,
+    hold.reason.name,
+    hold.details.join("; "),
+    "",
+    "",
+    "",
+  ]))
+}
+
+fn sheet(rows: [List<Text>]) -> Text {
+  var writer = csv.Writer.for_people(',')
+  writer.write_row(["document", "stamp", "reason", "detail", "by", "note", "lapsed"])
   for row in rows { writer.write_row(row) }
   writer.take_text()
 }

@@ -303,6 +303,10 @@ fn World.concerns(self, document: [Int]) -> List<(Int, Str)> {
   concerns
 }
 
+fn World.can_sign(self, slot: Int, reason: Str) -> Bool {
+  reason != "unsettled_family" and not (reason == "unknown_page" and @marks.has((slot, :secret)))
+}
+
 fn World.is_held(self, document: [Int]) -> Bool { not @concerns(document).is_empty() }
 
 fn World.document_row(self, document: [Int]) -> Text {
@@ -410,6 +414,13 @@ test "the export matches the model" (is_tidy: Bool, steps: List<Step>) {
     if world.pages.has(slot_of(row[1])) { expect row[1] == name_of(slot_of(row[1])) }
   }
 
+  // The sheet has one row for each hold that can be signed, with all of its details.
+  expect csv.rows(texts["signoffs.csv"], ',')[1..]
+    == review[1..]
+      .chunks_by(row => (row[0], slot_of(row[1]), row[2]))
+      .filter(run => world.can_sign(slot_of(run[0][1]), run[0][2]))
+      .map(run => run[0][..3] + [Set.of(run.map(row => row[3])).keys().join("; "), "", "", ""])
+
   // Each marking that found no page is named.
   for (slot, tag) in world.marks {
     detail = "no such page, but markings.csv gives it {tag.field} \"{tag.name}\""
@@ -447,7 +458,7 @@ fn expect_shape_or_refusal(spot: Spot, character: Char) {
   }
 
   case = read_case(name => list_with(name, spot, character), _ => false)
-  [dat, opt, ..] = files(remodel(case), case.precedence) else panic("there are five files")
+  [dat, opt, ..] = files(remodel(case), case.precedence) else panic("the load files come first")
   expect dat.text.lines().map(line => (line.count("\u{14}"), line.count("þ")))
     == [(10, 22), (10, 22)]
   expect dat.text.lines()[1].split('\u{14}').get(8) == "þconfidentialþ"

@@ -1,4 +1,5 @@
 // These tests run the real main on a simulated machine.
+import csv
 import server/scenarios {
   CommandResult, check_all_or_nothing, check_concurrent, read_file, remove_file, run_command,
   write_file,
@@ -7,6 +8,10 @@ import server/scenarios {
 const scan_header = "stamp,image,width,height\n"
 const mark_header = "stamp,field,marking\n"
 const box_header = "stamp,x,y,width,height,label\n"
+
+const export_names: List<Text> = [
+  "documents.dat", "images.opt", "blackouts.csv", "gaps.csv", "review.csv", "signoffs.csv",
+]
 
 const precedence = """
   field,marking,means
@@ -100,6 +105,28 @@ test "gaps are listed, with the document that each falls inside" with scenarios 
     expect run_command("case out").stdout.contains(" 2 gaps,")
     expect exported("gaps.csv") == "first,last,count,inside_document\nA4,A5,2,A1\nA7,A7,1,\n"
     expect exported("review.csv").contains("\nA1,A4,gap,2 pages are missing from the document\n")
+  })
+}
+
+test "the sheet has a row for each hold that can be signed" with scenarios {
+  with_case(() => {
+    write_cleared("A1 A2 A3", breaks: "A1 A1.5 A3", range: "A1,A2.5")
+    write_file(
+      "case/markings.csv",
+      "{mark_header}a1.05,Issue,Hot\nA1.5,Issue,Hot\nA4,Access,Secret",
+    )
+    _ = run_command("case out")
+    expect exported("review.csv").contains("\nA1,A2,unsettled_family,")
+    expect exported("review.csv").contains("\nA3,A4,unknown_page,")
+
+    details = `no such page, but breaks.csv gives it a break; `
+      + `no such page, but markings.csv gives it Issue "Hot"`
+    expect csv.rows(exported("signoffs.csv"), ',').map(row => row.join("|")) == [
+      "document|stamp|reason|detail|by|note|lapsed",
+      "A1|A1.5|unknown_page|{details}|||",
+      "A2|A1.5|unknown_page|{details}|||",
+      "A2|A2.5|range_misfit|the attachment range A1 to A2.5 doesn't end where a document does|||",
+    ]
   })
 }
 
@@ -442,7 +469,7 @@ test "a case with VOL1. listed is exported as if its stamps began VOL1-" (
     for name, text in lists { write_file("case/{name}.csv", text.replace("-", ".")) }
     write_file("case/prefixes.csv", "prefix\nVOL1.\nvol2.\n")
     expect run_command("case dotted") == expected
-    for name in ["documents.dat", "images.opt", "blackouts.csv", "gaps.csv", "review.csv"] {
+    for name in export_names {
       text = read_file("dashed/{name}") else panic("the export lacks that file")
       expect read_file("dotted/{name}") == text.replace("-", ".")
     }
