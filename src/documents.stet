@@ -82,7 +82,12 @@ fn own_concerns(pages: [Page]) -> List<Concern> {
 }
 
 // Each list is in stamped order.
-pub data Remodeled { documents: List<Document>, families: List<Span>, gaps: List<Gap> }
+pub data Remodeled {
+  documents: List<Document>,
+  families: List<Span>,
+  gaps: List<Gap>,
+  missing: MissingPages,
+}
 
 // The documents as they were cut, for the claims that only look at their pages.
 pub spec fn drafts_of(documents: [Document]) -> [Draft] {
@@ -177,7 +182,7 @@ pub fn remodel(case: Case) -> Remodeled {
   documents = finish(cut, findings, missing)
   proof pages_have_their_rows(documents, case)
   proof rows_are_kept(documents, reported, case)
-  Remodeled { documents, families, gaps }
+  Remodeled { documents, families, gaps, missing }
 }
 
 // Finds what's doubtful about where the documents and their families start and end.

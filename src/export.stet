@@ -1,10 +1,12 @@
 // The files that the new platform loads, and the lists for the review team.
 import csv
+import json
 import unicode
 import ./documents { Document, Remodeled }
 import ./families { is_partition }
 import ./layout
 import ./lists { Marking, Refusal }
+import ./memory { memory_name, remember }
 
 pub data File { name: Str, text: Text }
 
@@ -13,7 +15,7 @@ pub fn files(remodeled: Remodeled, precedence: [Marking]) -> List<File> {
 
   // The load files are exactly as layout.stet has them.
   claim if succeeds {
-    result.size == 6
+    result.size == 7
       and result[0].name == "documents.dat"
       and result[0].text == layout.concordance_file(
         remodeled.documents,
@@ -46,6 +48,7 @@ pub fn files(remodeled: Remodeled, precedence: [Marking]) -> List<File> {
     File { name: "gaps.csv", text: gap_list(remodeled) },
     File { name: "review.csv", text: review_list(review_rows(documents)) },
     File { name: "signoffs.csv", text: sheet(sheet_rows(documents)) },
+    File { name: memory_name, text: json.encode(remember(remodeled)) },
   ]
 }
 

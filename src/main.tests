@@ -11,6 +11,7 @@ const box_header = "stamp,x,y,width,height,label\n"
 
 const export_names: List<Text> = [
   "documents.dat", "images.opt", "blackouts.csv", "gaps.csv", "review.csv", "signoffs.csv",
+  "remembered.json",
 ]
 
 const precedence = """
@@ -127,6 +128,24 @@ test "the sheet has a row for each hold that can be signed" with scenarios {
       "A2|A1.5|unknown_page|{details}|||",
       "A2|A2.5|range_misfit|the attachment range A1 to A2.5 doesn't end where a document does|||",
     ]
+  })
+}
+
+test "the export remembers the families that have a hold to sign, as they stand" with scenarios {
+  with_case(() => {
+    write_cleared("A1 A2 B1", breaks: "A1 A2 B1", range: "A1,A2")
+    write_file("case/rescans.csv", "{scan_header}A1,again.tif,20,40\n")
+    write_file("case/markings.csv", "{mark_header}a03,Issue,Hot\n")
+    write_file("case/blackouts.csv", "{box_header}A2,1,2,3,4,Name\nA3,5,6,7,8,\n")
+    _ = run_command("case out")
+    expect exported("remembered.json")
+      == `{"families":[{"documents":[`
+        + `{"pages":[{"stamp":"A1","look":{"image":"again.tif","width":20,"height":40,"boxes":[]}}],`
+        + `"offers":[]},`
+        + `{"pages":[{"stamp":"A2","look":{"image":"old.tif","width":2550,"height":3300,`
+        + `"boxes":[{"x":1,"y":2,"width":3,"height":4,"label":"Name"}]}}],`
+        + `"offers":[{"stamp":"A3","reason":"unknown_page","missing":{"markings":[["Issue","Hot"]],`
+        + `"boxes":[{"x":5,"y":6,"width":7,"height":8}],"is_confidential":false}}]}]}]}`
   })
 }
 

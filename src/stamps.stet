@@ -69,6 +69,8 @@ pub fn Stamp.read(take spelling: Spelling, prefixes: Prefixes) -> Stamp? {
   Stamp { text, place, stem_size }
 }
 
+pub fn Stamp.spelling(self) -> Spelling { Spelling { text: @text } }
+
 fn Stamp.stem(self) -> Str { @text[..@stem_size] }
 
 // Returns the stamp for another number, with this one's prefix and padding, and no suffix.

@@ -1,0 +1,67 @@
+// How an export's documents stood, so that a later run can tell whether a sign-off still applies.
+import json { Json }
+import ./documents { Document, Remodeled }
+import ./lists { Blackout, ImagePath, Length, Offset }
+import ./missing { MissingPage, MissingPages }
+import ./pages { Page }
+import ./review { Reason }
+import ./stamps { Spelling }
+
+pub const memory_name = "remembered.json"
+
+// Has only the families that have a hold to sign. Stamps are kept as they were spelled, since the
+// case's prefixes may change.
+pub data Memory { families: List<SeenFamily> }
+
+pub Memory is Json { is_saved = true }
+
+pub data SeenFamily { documents: List<SeenDocument> } where documents.size > 0
+
+pub data SeenDocument { pages: List<SeenPage>, offers: List<Offer> } where pages.size > 0
+
+pub data SeenPage { stamp: Spelling, look: Look }
+
+// What a reviewer sees on a page.
+pub data Look { image: ImagePath, width: Length, height: Length, boxes: Set<Patch> }
+
+// A blackout box, apart from its page's stamp.
+pub data Patch { x: Offset, y: Offset, width: Length, height: Length, label: Text? }
+
+pub fn Patch.new(box: Blackout) -> Patch {
+  Patch { x: box.x, y: box.y, width: box.width, height: box.height, label: box.label }
+}
+
+// A hold that the export's sheet had. Only one for unknown_page has `missing`.
+pub data Offer { stamp: Spelling, reason: Reason, missing: MissingPage? }
+
+pub fn remember(remodeled: Remodeled) -> Memory {
+  var families = List<SeenFamily>()
+  for span in remodeled.families {
+    members = remodeled.documents[span.start..span.end]
+    if members.any(document => document.holds.any(hold => hold.can_be_signed)) {
+      families.push(SeenFamily { documents: members.map(each => seen(each, remodeled.missing)) })
+    }
+  }
+
+  Memory { families }
+}
+
+fn seen(document: Document, missing: MissingPages) -> SeenDocument {
+  SeenDocument {
+    pages: document.pages.map(page => SeenPage {
+      stamp: page.stamp().spelling(),
+      look: look_of(page),
+    }),
+    offers: document.holds.filter(hold => hold.can_be_signed).map(hold => Offer {
+      stamp: hold.stamp.spelling(),
+      reason: hold.reason,
+      missing: if hold.reason == :unknown_page { missing.get(hold.stamp.place) } else { none },
+    }),
+  }
+}
+
+fn look_of(page: Page) -> Look {
+  scan = page.current_scan()
+  boxes = Set.of(page.blackouts.map(box => Patch(box)))
+  Look { image: scan.image, width: scan.width, height: scan.height, boxes }
+}
