@@ -6,6 +6,11 @@ import ./stamps { Place, Stamp }
 // All of a document's concerns that have one stamp and one reason.
 pub data Hold { stamp: Stamp, reason: Reason, details: List<Text>, can_be_signed: Bool }
 
+// Names a hold, however its stamps are spelled. `document` is the place of its first page.
+pub data HoldKey { document: Place, stamp: Place, reason: Reason }
+
+pub data Signature { by: Text, note: Text }
+
 pub fn can_sign(place: Place, reason: Reason, missing: MissingPages) -> Bool {
   match reason {
     :unsettled_family => false

@@ -227,10 +227,11 @@ fn looked_up(rows: [MarkRow], precedence: Map<(Text, Text), Marking>) -> List<Ma
   })
 }
 
-fn read_list<C: csv.Csv + Owned, T: Owned, E>(
+pub fn read_list<C: csv.Csv + Owned, T: Owned, E>(
   name: Str,
   read_file: fn(Str) -> Text fails E,
   to_row: fn(take C) -> T fails Refusal,
+  options: csv.RecordOptions = csv.RecordOptions { trim_cells: true },
 ) -> List<T> {
   // The list is all that was parsed, and a file that can't be parsed never passes for an empty one.
   claim if succeeds {
@@ -238,7 +239,7 @@ fn read_list<C: csv.Csv + Owned, T: Owned, E>(
   }
 
   text = read_file(name)
-  parse_rows<C, T>(text, to_row) catch e { fail Refusal { message: "{name}: {e}" } }
+  parse_rows<C, T>(text, to_row, options) catch e { fail Refusal { message: "{name}: {e}" } }
 }
 
 spec fn is_one_line(cells: [Text]) -> Bool {
@@ -248,6 +249,7 @@ spec fn is_one_line(cells: [Text]) -> Bool {
 fn parse_rows<C: csv.Csv + Owned, T: Owned>(
   text: Str,
   to_row: fn(take C) -> T fails Refusal,
+  options: csv.RecordOptions,
 ) -> List<T> {
   // No row is skipped: there's a record for each one that the reader finds, to the end of the text.
   claim if succeeds {
@@ -262,7 +264,7 @@ fn parse_rows<C: csv.Csv + Owned, T: Owned>(
 
   // Without this, a lone row in a file with no header would be taken for the header, and lost.
   for column in csv.column_names<C>() {
-    if not reader.names.has(column) {
+    if not reader.names.has(column) and not options.allow_missing.has(column) {
       fail Refusal { message: "the header has no column {column}" }
     }
   }
@@ -271,7 +273,7 @@ fn parse_rows<C: csv.Csv + Owned, T: Owned>(
   while has_next_row(edit reader) {
     invariant rows.size == has_next_row.calls.size
 
-    decoded = reader.decode<C>(csv.RecordOptions { trim_cells: true })
+    decoded = reader.decode<C>(options)
     row = to_row(decoded) catch e { fail Refusal { message: "{e}, on line {reader.line}" } }
     rows.push(row)
   }

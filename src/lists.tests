@@ -64,11 +64,12 @@ test "a marking can't be ranked twice" {
 
 test "a marking's meaning can't be left blank" {
   text = "field,marking,means\nAccess,Secret,\n"
-  expect parse_rows<PrecedenceRow, PrecedenceRow>(text, (take row) => row) fails csv.RecordError {
-    column: "means",
-    line: 2,
-    ..,
-  }
+  options = csv.RecordOptions { trim_cells: true }
+  expect parse_rows<PrecedenceRow, PrecedenceRow>(
+    text,
+    (take row) => row,
+    options,
+  ) fails csv.RecordError { column: "means", line: 2, .. }
 }
 
 table Note | text: Str {

@@ -1,11 +1,12 @@
 // How an export's documents stood, so that a later run can tell whether a sign-off still applies.
 import json { Json }
 import ./documents { Document, Remodeled }
+import ./holds { HoldKey }
 import ./lists { Blackout, ImagePath, Length, Offset }
 import ./missing { MissingPage, MissingPages }
 import ./pages { Page }
 import ./review { Reason }
-import ./stamps { Spelling }
+import ./stamps { Place, Prefixes, Spelling }
 
 pub const memory_name = "remembered.json"
 
@@ -64,4 +65,20 @@ fn look_of(page: Page) -> Look {
   scan = page.current_scan()
   boxes = Set.of(page.blackouts.map(box => Patch(box)))
   Look { image: scan.image, width: scan.width, height: scan.height, boxes }
+}
+
+pub fn Memory.offered(self, prefixes: Prefixes) -> Set<HoldKey> {
+  var keys = Set<HoldKey>()
+  for family in @families {
+    for document in family.documents {
+      first = document.pages[0].stamp.place(prefixes) else continue
+      keys.extend(document.offers.filter_map(offer => offer.key(first)))
+    }
+  }
+
+  keys
+}
+
+fn Offer.key(self, document: Place) -> HoldKey? {
+  HoldKey { document, stamp: try @stamp.place_beside(document), reason: @reason }
 }

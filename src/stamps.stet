@@ -51,12 +51,24 @@ pub fn Prefixes.first_outside(self, used: Set<Text>) -> Prefix? {
 
 // Returns none if the number or the suffix is too large.
 pub fn Stamp.read(take spelling: Spelling, prefixes: Prefixes) -> Stamp? {
+  read_with(spelling, prefix => prefixes.by_key.has(prefix))
+}
+
+pub fn Spelling.place(self, prefixes: Prefixes) -> Place? { Stamp.read(self, prefixes)?.place }
+
+// Reads a stamp that's known to have this page's prefix. A gap after A1.5.1 is spelled A1.6, which
+// by itself would be page A1 with a suffix.
+pub fn Spelling.place_beside(self, page: Place) -> Place? {
+  read_with(self, prefix => prefix == page.prefix)?.place
+}
+
+fn read_with(take spelling: Spelling, is_prefix: fn(Str) -> Bool) -> Stamp? {
   text = take spelling.text
 
   // No prefix ends in a digit, so at most two fit: all before the last number, or all before a
   // number and its suffix. The shorter is the usual reading, so only the longer is looked up.
   longer = cut_number(text).0
-  is_listed = longer.ends_with(".") and prefixes.by_key.has(prefix_key(longer))
+  is_listed = longer.ends_with(".") and is_prefix(prefix_key(longer))
   (stem, suffix) = if is_listed { (text[..], "0") } else { cut_suffix(text) }
   (prefix, digits) = cut_number(stem)
   place = Place {

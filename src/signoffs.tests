@@ -1,0 +1,48 @@
+import ./documents { remodel }
+import ./helpers { scans, stamps }
+import ./lists { Case }
+import ./memory { remember }
+
+// Reads this sheet, from an export that offers A1,A1,no_break and A1,A2,gap. Shows each signature.
+fn read_sheet(sheet: Str) -> List<Text> {
+  memory =
+    json.encode(remember(remodel(Case { originals: scans("A1 A3 A4"), breaks: stamps("A4") })))
+  earlier = read_earlier(name => if name == memory_name { memory } else { sheet }, Prefixes([]))
+  earlier.signatures.map((key, each) => "{key.reason.name}: {each.by}/{each.note}")
+}
+
+const header = "document,stamp,reason,by,note\n"
+
+test "a sheet is read like any list, and needs no note" {
+  sheet = "\u{feff}By, Reason ,Stamp,Box,document\r\n\r\n Ann ,gap,a002,7,A01.0\r\n"
+  expect read_sheet(sheet) == ["gap: Ann/"]
+  expect read_sheet("document,stamp,reason,note\n") fails Refusal {
+    message: "signoffs.csv: the header has no column by",
+  }
+
+  expect read_sheet("{header}A1,A2,gap,,\"see\nA1,A1,no_break,Bo,2\"\n") fails Refusal {
+    message: "signoffs.csv: a cell has a line break in it, perhaps from a stray quote, on line 2",
+  }
+}
+
+test "a row with no name is skipped, whatever else it has" {
+  by = each("", " \t", `" "`, "\u{a0}", "\u{200b}")
+  expect read_sheet("{header}A1,A2,gap,{by},fine\n,,,{by},\nTotal,2,holds,{by},\n").is_empty()
+}
+
+test "if a hold is signed twice, the first counts" {
+  rows = "A1,A2,gap,,no\nA1,A2,gap,Ann,\nA1,A1,no_break,Cy,fine\na1,A02,gap,Bo,late\n"
+  expect read_sheet(header + rows) == ["gap: Ann/", "no_break: Cy/fine"]
+}
+
+test "a signed row that was never offered is refused, with its line" {
+  hold = each("A3,A2,gap", "A4,A2,gap", "A1,A1,gap", "A1,A2,resized", "A1,A2,Gap", "A1,x,gap", ",,")
+  expect read_sheet("{header}A1,A2,gap,Ann,\n\n{hold},Bo,\n") fails Refusal {
+    message: "signoffs.csv: the earlier export didn't offer \"{hold}\" to sign, on line 4",
+  }
+}
+
+test "what's remembered can't be cut short, or replaced" {
+  text = each("", "\{}", "[]", `{"families":[`, `{"families":[{"documents":[]}]}`, header)
+  expect read_earlier(_ => copy text, Prefixes([])) fails Damaged { .. }
+}
