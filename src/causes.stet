@@ -1,13 +1,14 @@
 // What each reason for a hold means, as README.md gives it. Only claims use this.
 import ./blackouts { has_box_off_page, was_resized }
+import ./documents { Document }
 import ./drafts { Draft, follows_insert, is_split_by_insert, lacks_break }
 import ./families { Span }
 import ./gaps { follows_family_gap, has_gap }
 import ./lists { Case }
 import ./markings { is_cleared_in_part, is_disputed }
 import ./pages { Page }
-import ./ranges { has_misfit, is_in_two_ranges, is_unsettled }
-import ./review { Reason }
+import ./ranges { has_misfit, is_in_two_ranges }
+import ./review { Reason, has_reason }
 import ./strays { has_stray, named_stamps }
 
 // True if the reason applies, and the document's own pages are enough to tell.
@@ -40,12 +41,11 @@ pub spec fn has_boundary_cause(
       or follows_family_gap(drafts, at + 1, families)
     :range_misfit => has_misfit(drafts, at, case.ranges)
     :ranges_overlap => is_in_two_ranges(drafts, at, case.ranges)
-    :unsettled_family => is_unsettled(drafts, at, case.ranges, families)
     else => false
   }
 }
 
-// True if the reason applies to the document at this position.
+// True if the reason applies to the document at this position, and doesn't depend on sign-offs.
 pub spec fn has_cause(
   drafts: [Draft],
   at: Int,
@@ -57,4 +57,17 @@ pub spec fn has_cause(
     and (has_own_cause(drafts[at].pages, reason)
       or has_boundary_cause(drafts, at, reason, case, families)
       or (reason == :unknown_page and has_stray(drafts, at, named_stamps(case))))
+}
+
+pub spec fn has_open_range_hold(document: Document) -> Bool {
+  has_reason(document.concerns, :range_misfit) or has_reason(document.concerns, :ranges_overlap)
+}
+
+// True if another document in this one's family has an open range hold, and this one doesn't.
+pub spec fn is_unsettled(documents: [Document], at: Int, families: [Span]) -> Bool {
+  0 <= at < documents.size and not has_open_range_hold(documents[at]) and any family in families {
+    family.start <= at < family.end and any other in family.start..family.end {
+      other < documents.size and has_open_range_hold(documents[other])
+    }
+  }
 }

@@ -2,28 +2,29 @@
 part proofs/documents
 
 import ./blackouts { blackout_concerns, has_original_size }
-import ./causes { has_boundary_cause, has_cause, has_own_cause }
+import ./causes { has_boundary_cause, has_cause, has_own_cause, is_unsettled }
 import ./drafts {
   Draft, are_in_order, break_findings, follow_breaks, has_page, is_around, split, split_findings,
 }
 import ./families { Span, are_tied, find_families, is_family_end, is_partition }
 import ./gaps { Gap, family_gap_findings, find_gaps, gap_findings, has_gap, has_gap_inside }
-import ./holds { Hold, gather }
+import ./holds { Hold, HoldKey, Signoffs, gather }
 import ./lists { Case, Marking }
 import ./markings {
   Status, are_strongest, has_meaning, is_overruled, lift, marking_concerns, markings_on, status_of,
 }
 import ./missing { MissingPages, missing_pages }
 import ./pages { Page, are_current, current_pages, has_its_rows }
-import ./ranges { family_findings }
+import ./ranges { range_findings, unsettled_findings }
 import ./review { Concern, Finding, Reason, has_reason, is_found }
+import ./signoffs { Earlier }
 import ./stamps { Stamp }
 import ./strays { cover, has_stray, named_stamps, stray_findings }
 
 pub type Document {
   pub readonly pages: List<Page>,
-  pub readonly concerns: List<Concern>,
-  pub readonly holds: List<Hold>,
+  pub readonly concerns: List<Concern>,  // those of its open holds
+  pub readonly holds: List<Hold>,        // open or not
   pub readonly status: Status,
   pub readonly markings: List<Marking>,
 } where pages.size > 0
@@ -58,7 +59,7 @@ pub fn Document.last_stamp(self) -> read Stamp { @pages[@pages.size - 1].stamp()
 
 pub fn Document.is_held(self) -> Bool { not @concerns.is_empty() }
 
-fn Document.new(take draft: Draft, found: [Concern], missing: MissingPages) -> Document {
+fn Document.new(take draft: Draft, found: [Concern], signoffs: Signoffs) -> Document {
   claim result.pages == (old draft).pages
   claim every concern in found { result.concerns.has(concern) }
   claim every reason: Reason {
@@ -67,10 +68,13 @@ fn Document.new(take draft: Draft, found: [Concern], missing: MissingPages) -> D
   }
 
   pages = take draft.pages
-  concerns = review.in_order(found + own_concerns(pages))
+  first = pages[0].place()
+  var concerns = review.in_order(found + own_concerns(pages))
+  holds = gather(first, concerns, signoffs)
+  concerns.retain(concern => not signoffs.lifts(HoldKey(first, concern)))
   status = status_of(pages, is_held: not concerns.is_empty())
   markings = lift(pages, status)
-  Document { pages, concerns, holds: gather(concerns, missing), status, markings }
+  Document { pages, concerns, holds, status, markings }
 }
 
 fn own_concerns(pages: [Page]) -> List<Concern> {
@@ -126,7 +130,7 @@ pub spec fn heeds_confidential_marks(document: Document, case: Case) -> Bool {
   }
 }
 
-pub fn remodel(case: Case) -> Remodeled {
+pub fn remodel(case: Case, earlier: Earlier = Earlier {}) -> Remodeled {
   // Every current page belongs to exactly one document, in stamped order.
   claim if succeeds {
     are_current(result.documents.flat_map(document => document.pages), case)
@@ -147,7 +151,11 @@ pub fn remodel(case: Case) -> Remodeled {
     every at, document in result.documents {
       every reason: Reason {
         has_reason(document.concerns, reason)
-          == has_cause(drafts_of(result.documents), at, reason, case, result.families)
+          == if reason == :unsettled_family {
+            is_unsettled(result.documents, at, result.families)
+          } else {
+            has_cause(drafts_of(result.documents), at, reason, case, result.families)
+          }
       }
     }
   }
@@ -164,10 +172,10 @@ pub fn remodel(case: Case) -> Remodeled {
   claim if succeeds { is_partition(result.families, result.documents.size) }
   claim if succeeds {
     every at in 1..result.documents.size {
-      earlier = result.documents[at - 1].pages
-      later = result.documents[at].pages
+      before = result.documents[at - 1].pages
+      after = result.documents[at].pages
       is_family_end(result.families, at)
-        == not are_tied(earlier[earlier.size - 1], later[0], case.ranges)
+        == not are_tied(before[before.size - 1], after[0], case.ranges)
     }
   }
 
@@ -179,7 +187,11 @@ pub fn remodel(case: Case) -> Remodeled {
   missing = missing_pages(strays, case)
   findings = boundary_findings(cut, case, families, gaps) + strays
 
-  documents = finish(cut, findings, missing)
+  unchanged = earlier.memory.unchanged(cut, families, missing, case.prefixes)
+  signoffs = Signoffs { signatures: earlier.signatures, unchanged, missing }
+  unsettled = unsettled_findings(cut, families, disputed(cut, findings, signoffs))
+
+  documents = finish(cut, findings + unsettled, signoffs)
   proof pages_have_their_rows(documents, case)
   proof rows_are_kept(documents, reported, case)
   Remodeled { documents, families, gaps, missing }
@@ -199,12 +211,22 @@ fn boundary_findings(cut: [Draft], case: Case, families: [Span], gaps: [Gap]) ->
 
   break_findings(cut, case.breaks)
     + split_findings(cut)
-    + family_findings(cut, case.ranges, families)
+    + range_findings(cut, case.ranges)
     + gap_findings(gaps)
     + family_gap_findings(cut, families)
 }
 
-fn finish(take drafts: List<Draft>, findings: [Finding], missing: MissingPages) -> List<Document> {
+// Returns the positions of the documents that have an open range hold.
+fn disputed(cut: [Draft], findings: [Finding], signoffs: Signoffs) -> Set<Size> {
+  open = findings.filter(finding => {
+    finding.concern.reason is :range_misfit | :ranges_overlap
+      and not signoffs.lifts(HoldKey(cut[finding.document].first().place(), finding.concern))
+  })
+
+  Set.of(open.map(finding => finding.document))
+}
+
+fn finish(take drafts: List<Draft>, findings: [Finding], signoffs: Signoffs) -> List<Document> {
   claim drafts_of(result) == old drafts
   claim result.flat_map(document => document.pages) == (old drafts).flat_map(draft => draft.pages)
   claim every finding in findings {
@@ -234,7 +256,7 @@ fn finish(take drafts: List<Draft>, findings: [Finding], missing: MissingPages) 
   }
 
   var documents = List<Document>()
-  for at, draft in take drafts { documents.push(Document(draft, concerns[at], missing)) }
+  for at, draft in take drafts { documents.push(Document(draft, concerns[at], signoffs)) }
 
   documents
 }

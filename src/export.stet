@@ -302,9 +302,9 @@ fn sheet_rows(documents: [Document]) -> List<List<Text>> {
     hold.stamp.text,
     hold.reason.name,
     hold.details.join("; "),
-    "",
-    "",
-    "",
+    if hold.standing is :signed(signature) { signature.by } else { "" },
+    if hold.standing is :signed(signature) { signature.note } else { "" },
+    if hold.standing is :lapsed(name) { name } else { "" },
   ]))
 }
 

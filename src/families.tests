@@ -1,5 +1,5 @@
 import ./documents { remodel }
-import ./helpers { holds, scans, stamp, stamps }
+import ./helpers { holds, scans, signed, stamp, stamps }
 import ./lists { Case, Refusal }
 
 // Has the documents A1-2, A3, A4-5, A6 and A9. Takes ranges such as "A1-A3 A4-A6".
@@ -89,4 +89,11 @@ test "a range that ends early is held, even if the pages are numbered after a do
   }
 
   expect holds(case) == ["VOL1.001: unsettled_family VOL1.002", "VOL1.002: range_misfit VOL1.002"]
+}
+
+test "a family is unsettled by the range holds that are still open" {
+  case = case_with("A2-A4")
+  expect holds(case, signed(case, "A1,A2,range_misfit"))
+    == ["A1: unsettled_family A4", "A3: unsettled_family A4", "A4: range_misfit A4"]
+  expect holds(case, signed(case, "A1,A2,range_misfit A4,A4,range_misfit")).is_empty()
 }

@@ -1,6 +1,9 @@
 // Builds cases for tests from a few words each.
+import json
 import ./documents { remodel }
 import ./lists { Case, Scan }
+import ./memory { memory_name, remember }
+import ./signoffs { Earlier, read_earlier }
 import ./stamps { Prefix, Prefixes, Spelling, Stamp }
 
 pub fn read_stamp(text: Str, listed: [Prefix] = []) -> Stamp? {
@@ -26,8 +29,15 @@ pub fn outline(case: Case) -> Text {
 }
 
 // Shows each concern after its document, as in "A1: no_break A1".
-pub fn holds(case: Case) -> List<Text> {
-  remodel(case).documents.flat_map(document => document.concerns.map(concern => {
+pub fn holds(case: Case, earlier: Earlier = Earlier {}) -> List<Text> {
+  remodel(case, earlier).documents.flat_map(document => document.concerns.map(concern => {
     "{document.first_stamp()}: {concern.reason.name} {concern.stamp}"
   }))
+}
+
+// Exports the case, and has Ann sign some holds, such as "A1,A2,gap A4,A4,resized".
+pub fn signed(case: Case, rows: Str) -> Earlier {
+  memory = json.encode(remember(remodel(case)))
+  sheet = "document,stamp,reason,by\n" + rows.words().map(row => "{row},Ann\n").join("")
+  read_earlier(name => if name == memory_name { memory } else { sheet }, case.prefixes)
 }

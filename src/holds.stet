@@ -4,36 +4,68 @@ import ./review { Concern, Reason }
 import ./stamps { Place, Stamp }
 
 // All of a document's concerns that have one stamp and one reason.
-pub data Hold { stamp: Stamp, reason: Reason, details: List<Text>, can_be_signed: Bool }
+pub data Hold {
+  stamp: Stamp,
+  reason: Reason,
+  details: List<Text>,
+  can_be_signed: Bool,
+  standing: Standing,
+}
 
 // Names a hold, however its stamps are spelled. `document` is the place of its first page.
 pub data HoldKey { document: Place, stamp: Place, reason: Reason }
 
+pub fn HoldKey.new(document: Place, concern: Concern) -> HoldKey {
+  HoldKey { document, stamp: concern.stamp.place, reason: concern.reason }
+}
+
 pub data Signature { by: Text, note: Text }
 
-pub fn can_sign(place: Place, reason: Reason, missing: MissingPages) -> Bool {
-  match reason {
+// A hold whose sign-off has lapsed is open again.
+pub type Standing = unsigned | signed(Signature) | lapsed(by: Text)
+
+// All that decides how a hold stands.
+pub data Signoffs {
+  signatures: read Map<HoldKey, Signature>,
+  unchanged: Set<HoldKey>,  // the earlier export's holds whose documents are as they were
+  missing: read MissingPages,
+}
+
+fn Signoffs.can_sign(self, key: HoldKey) -> Bool {
+  match key.reason {
     :unsettled_family => false
-    :unknown_page => missing.get(place) is some(page) and not page.is_confidential
+    :unknown_page => @missing.get(key.stamp) is some(page) and not page.is_confidential
     else => true
   }
 }
 
+pub fn Signoffs.lifts(self, key: HoldKey) -> Bool {
+  @signatures.has(key) and @unchanged.has(key) and @can_sign(key)
+}
+
+fn Signoffs.standing(self, key: HoldKey) -> Standing {
+  signature = @signatures.get(key) else return :unsigned
+  if @lifts(key) { :signed(signature) } else { :lapsed(signature.by) }
+}
+
 // Takes a document's concerns as review.in_order leaves them, with those of one hold side by side.
-pub fn gather(concerns: [Concern], missing: MissingPages) -> List<Hold> {
+pub fn gather(document: Place, concerns: [Concern], signoffs: Signoffs) -> List<Hold> {
   var holds = List<Hold>()
   for concern in concerns {
-    (place, reason) = (concern.stamp.place, concern.reason)
-    if edit holds.last() is some(hold) and hold.stamp.place == place and hold.reason == reason {
+    key = HoldKey(document, concern)
+    if edit holds.last() is some(hold)
+        and hold.stamp.place == key.stamp
+        and hold.reason == key.reason {
       if hold.details.last() != concern.message { hold.details.push(concern.message) }
       continue
     }
 
     holds.push(Hold {
       stamp: concern.stamp,
-      reason,
+      reason: concern.reason,
       details: [concern.message],
-      can_be_signed: can_sign(place, reason, missing),
+      can_be_signed: signoffs.can_sign(key),
+      standing: signoffs.standing(key),
     })
   }
 

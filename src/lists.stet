@@ -65,6 +65,7 @@ pub data Case {
   precedence: List<Marking> = [],
   marks: List<Mark> = [],
   blackouts: List<Blackout> = [],
+  prefixes: Prefixes = Prefixes([]),
 }
 
 // A mistake in the lists that can't be settled, so nothing is exported.
@@ -166,6 +167,7 @@ pub fn read_case<E>(read_file: fn(Str) -> Text fails E, has_file: fn(Str) -> Boo
       read_file,
       (take each: BlackoutCells) => each.row(prefixes),
     ),
+    prefixes,
   }
 }
 

@@ -1,6 +1,8 @@
 // How an export's documents stood, so that a later run can tell whether a sign-off still applies.
 import json { Json }
 import ./documents { Document, Remodeled }
+import ./drafts { Draft, first_reaching }
+import ./families { Span }
 import ./holds { HoldKey }
 import ./lists { Blackout, ImagePath, Length, Offset }
 import ./missing { MissingPage, MissingPages }
@@ -81,4 +83,59 @@ pub fn Memory.offered(self, prefixes: Prefixes) -> Set<HoldKey> {
 
 fn Offer.key(self, document: Place) -> HoldKey? {
   HoldKey { document, stamp: try @stamp.place_beside(document), reason: @reason }
+}
+
+// Returns the holds that were offered, and whose documents are still as they were then.
+pub fn Memory.unchanged(
+  self,
+  drafts: [Draft],
+  families: [Span],
+  missing: MissingPages,
+  prefixes: Prefixes,
+) -> Set<HoldKey> {
+  var keys = Set<HoldKey>()
+  for family in @families {
+    first = family.documents[0].pages[0].stamp.place(prefixes) else continue
+    at = first_reaching(drafts, first)
+    span = families.get(families.partition_point(each => each.end <= at)) else continue
+    members = drafts[span.start..span.end]
+    if not family.has_same_pages(members, prefixes) { continue }
+    for position, document in family.documents {
+      keys.extend(document.unchanged(members[position], missing))
+    }
+  }
+
+  keys
+}
+
+fn SeenFamily.has_same_pages(self, members: [Draft], prefixes: Prefixes) -> Bool {
+  if @documents.size != members.size { return false }
+  for position, document in @documents {
+    if not document.has_same_pages(members[position], prefixes) { return false }
+  }
+
+  true
+}
+
+fn SeenDocument.has_same_pages(self, draft: Draft, prefixes: Prefixes) -> Bool {
+  if @pages.size != draft.pages.size { return false }
+  for at, page in @pages {
+    if page.stamp.place(prefixes) != draft.pages[at].place() { return false }
+  }
+
+  true
+}
+
+// Takes the document that now has the same pages.
+fn SeenDocument.unchanged(self, draft: Draft, missing: MissingPages) -> List<HoldKey> {
+  require @pages.size == draft.pages.size
+
+  for at, page in @pages {
+    if page.look != look_of(draft.pages[at]) { return [] }
+  }
+
+  @offers.filter_map(offer => {
+    key = try offer.key(draft.first().place())
+    if key.reason == :unknown_page and offer.missing != missing.get(key.stamp) { none } else { key }
+  })
 }

@@ -1,6 +1,6 @@
 // Finds the attachment ranges that disagree with the breaks or with each other.
 import ./drafts { Draft, are_in_order, documents_around, find_page, is_around }
-import ./families { Span, is_partition, span_of }
+import ./families { Span, span_of }
 import ./lists { Range }
 import ./review { Concern, Finding, Reason, is_found }
 import ./stamps { Stamp }
@@ -43,50 +43,8 @@ pub spec fn is_in_two_ranges(drafts: [Draft], at: Int, ranges: [Range]) -> Bool 
   }
 }
 
-pub spec fn has_range_fault(drafts: [Draft], at: Int, ranges: [Range]) -> Bool {
-  has_misfit(drafts, at, ranges) or is_in_two_ranges(drafts, at, ranges)
-}
-
-// True if another document in this one's family has such a fault, and this one doesn't.
-pub spec fn is_unsettled(drafts: [Draft], at: Int, ranges: [Range], families: [Span]) -> Bool {
-  not has_range_fault(drafts, at, ranges) and any family in families {
-    family.start <= at < family.end and any other in family.start..family.end {
-      other < drafts.size and has_range_fault(drafts, other, ranges)
-    }
-  }
-}
-
-// Holds each document that a range has a fault in, and its whole family.
-pub fn family_findings(drafts: [Draft], ranges: [Range], families: [Span]) -> List<Finding> {
-  proved require are_in_order(drafts) and is_partition(families, drafts.size)
-  claim if succeeds {
-    every finding in result {
-      finding.concern.reason is :range_misfit | :ranges_overlap | :unsettled_family
-    }
-  }
-
-  claim if succeeds {
-    every at in 0..drafts.size {
-      is_found(result, at, :range_misfit) == has_misfit(drafts, at, ranges)
-        and is_found(result, at, :ranges_overlap) == is_in_two_ranges(drafts, at, ranges)
-        and is_found(result, at, :unsettled_family) == is_unsettled(drafts, at, ranges, families)
-    }
-  }
-
-  faults = range_findings(drafts, ranges)
-  disputed = Set.of(faults.map(finding => finding.document))
-
-  // These two steps go from the set back to the ranges, and keep the proof quick.
-  prove every at in 0..drafts.size { disputed.has(at) == has_range_fault(drafts, at, ranges) }
-  prove every at in 0..drafts.size {
-    is_unsettled(drafts, at, ranges, families)
-      == any family in families { shares_dispute(family, at, disputed, drafts.size) }
-  }
-
-  faults + unsettled_findings(drafts, families, disputed)
-}
-
-fn range_findings(drafts: [Draft], ranges: [Range]) -> List<Finding> {
+// Holds each document that a range has a fault in.
+pub fn range_findings(drafts: [Draft], ranges: [Range]) -> List<Finding> {
   proved require are_in_order(drafts)
   claim if succeeds {
     every finding in result { finding.concern.reason is :range_misfit | :ranges_overlap }
@@ -250,14 +208,15 @@ fn overlap_findings(drafts: [Draft], ranges: [Range]) -> List<Finding> {
 }
 
 // True if this document isn't disputed, but another in its family is.
-spec fn shares_dispute(family: Span, at: Int, disputed: Set<Size>, count: Int) -> Bool {
+pub spec fn shares_dispute(family: Span, at: Int, disputed: Set<Size>, count: Int) -> Bool {
   0 <= at < count
     and family.start <= at < family.end
     and not disputed.has(at)
     and any other in family.start..family.end { other < count and disputed.has(other) }
 }
 
-fn unsettled_findings(drafts: [Draft], families: [Span], disputed: Set<Size>) -> List<Finding> {
+// Holds the rest of each family that has a disputed document, which is one with an open range hold.
+pub fn unsettled_findings(drafts: [Draft], families: [Span], disputed: Set<Size>) -> List<Finding> {
   claim every finding in result { finding.concern.reason == :unsettled_family }
   claim every at in 0..drafts.size {
     is_found(result, at, :unsettled_family)
