@@ -52,15 +52,21 @@ pub fn files(remodeled: Remodeled, precedence: [Marking]) -> List<File> {
   ]
 }
 
-pub fn summary(remodeled: Remodeled) -> Text {
+pub fn summary(remodeled: Remodeled, is_reviewed: Bool) -> Text {
   documents = remodeled.documents
-  counts = [
+  var counts: List<Text> = [
     documents.sum(document => document.pages.size).with_noun("page", "pages"),
     documents.size.with_noun("document", "documents"),
     remodeled.families.size.with_noun("family", "families"),
     remodeled.gaps.size.with_noun("gap", "gaps"),
     "{documents.count(document => document.is_held()).with_commas()} held for review",
   ]
+
+  if is_reviewed {
+    signed = documents.sum(document => document.holds.count(hold => hold.standing is :signed(_)))
+    lapsed = documents.sum(document => document.holds.count(hold => hold.standing is :lapsed(_)))
+    counts.push("{signed.with_commas()} signed off, {lapsed.with_commas()} lapsed")
+  }
 
   counts.join(", ")
 }

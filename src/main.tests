@@ -561,3 +561,195 @@ test "a list of prefixes that isn't UTF-8, or is a folder, exits with 2" with sc
     expect outcome.exit_code == 2 and outcome.stderr.contains("prefixes.csv")
   })
 }
+
+const round_pages = "A1 A3 A4 A5 A6 A7 A8 A9 A10 A11 B1 B3 C1 C3"
+
+// Writes a case with a hold of most kinds. Its images are named after its stamps.
+fn write_round() {
+  scans = round_pages.words().map(stamp => "{stamp},{stamp}.tif,100,200\n").join("")
+  write_file("case/pages.csv", "{scan_header}{scans}")
+  write_file("case/inserts.csv", scan_header)
+  write_file("case/rescans.csv", "{scan_header}A4,A4-new.tif,200,400\nA5,A5-new.tif,200,400\n")
+  write_rows("breaks.csv", "stamp\n", "A1 A4 A6 A7 A9 A10 B1 C1", "")
+  write_file("case/attachments.csv", "first,last\nA6,A7\n")
+  write_rows("markings.csv", mark_header, round_pages.replace("A11", "B2"), ",Access,Open")
+  add_rows("markings.csv", "C2,Access,Secret\n")
+  write_rows("blackouts.csv", box_header, "A4 A5", ",10,10,50,20,Name")
+}
+
+fn add_rows(name: Str, rows: Str) {
+  text = read_file("case/{name}") else panic("the case has every list")
+  write_file("case/{name}", "{text}{rows}")
+}
+
+const round_sheet = """
+  document,stamp,reason,by,note
+  a0001,A02,gap,Ann,Never produced
+  A4,A4,resized,Ann,
+  A4,A5,resized,,
+  A7,A7,range_misfit,Bo,
+  A10,A11,partly_cleared,Bo,
+  B1,B2,gap,Ann,
+  B1,B2,unknown_page,Ann,
+  C1,C2,gap,Ann,
+  A1,A2,gap,Bo,
+  """
+
+// Runs a test's commands once that case has been exported as `first`, and its sheet signed.
+fn with_first_round(scene: fn()) {
+  with_case(() => {
+    write_round()
+    expect run_command("case first")
+      == CommandResult { stdout: "14 pages, 8 documents, 7 families, 3 gaps, 7 held for review\n" }
+    write_file("first/signoffs.csv", round_sheet)
+    scene()
+  })
+}
+
+// Exports the second round, changes the case, and expects this summary of the third.
+fn expect_third_round(pages: Int, ending: Str, change: fn()) {
+  expect run_command("case second --reviewed first").exit_code == 0
+  change()
+  expect run_command("case out --reviewed second")
+    == CommandResult { stdout: "{pages} pages, 8 documents, 7 families, 3 gaps, {ending}\n" }
+}
+
+// Shows the export's sheet without its details.
+fn sheet_rows() -> List<Text> {
+  csv.rows(exported("signoffs.csv"), ',')[1..].map(row => (row[..3] + row[4..]).join(","))
+}
+
+fn documents_with(cells: Str) -> Text {
+  exported("documents.dat")
+    .lines()
+    .filter(row => row.contains(cells))
+    .map(row => row.cut('|').0)
+    .join(" ")
+}
+
+test "signed holds are lifted, and the earlier export is left as it was" with scenarios {
+  with_first_round(() => {
+    before = export_names.map(name => read_file("first/{name}"))
+    expect run_command("case out --reviewed first") == CommandResult {
+      stdout: "14 pages, 8 documents, 7 families, 3 gaps, 2 held for review, 7 signed off, 0 lapsed\n",
+    }
+
+    expect export_names.map(name => read_file("first/{name}")) == before
+    expect documents_with("|N|cleared|") == "A1 A6 A7 A9 B1"
+    expect documents_with("|Y|uncleared|") == "A4 C1"
+    expect documents_with("|N|uncleared|") == "A10"
+    expect exported("review.csv").lines()[1..] == [
+      `A4,A5,resized,"has blackout boxes, and was rescanned from 100x200 to 200x400"`,
+      `C1,C2,unknown_page,"no such page, but markings.csv gives it Access ""Secret"""`,
+    ]
+
+    expect sheet_rows() == [
+      "A1,A2,gap,Ann,Never produced,",
+      "A4,A4,resized,Ann,,",
+      "A4,A5,resized,,,",
+      "A7,A7,range_misfit,Bo,,",
+      "A10,A11,partly_cleared,Bo,,",
+      "B1,B2,gap,Ann,,",
+      "B1,B2,unknown_page,Ann,,",
+      "C1,C2,gap,Ann,,",
+    ]
+  })
+}
+
+test "sign-offs carry on past new markings, and rows that are sorted or respelled" with scenarios {
+  with_first_round(() => {
+    expect_third_round(14, "2 held for review, 6 signed off, 0 lapsed", () => {
+      scans = round_pages.words().list().reversed().map(stamp => {
+        "{stamp[..1].lower_ascii()}{stamp[1..].pad_start(4, '0')},{stamp}.tif,100,200\n"
+      })
+
+      write_file("case/pages.csv", scan_header + scans.join(""))
+      add_rows("markings.csv", "A1,Issue,Hot\nA11,Access,Open\n")
+      write_rows("blackouts.csv", box_header, "A5 A4", ",10,10,50,20,Name")
+    })
+
+    expect sheet_rows()[0] == "a0001,a0002,gap,Ann,Never produced,"
+  })
+}
+
+test "a rescan, a moved box and a missing page's new marking each end a sign-off" with scenarios {
+  with_first_round(() => {
+    expect_third_round(14, "4 held for review, 4 signed off, 3 lapsed", () => {
+      add_rows("rescans.csv", "A3,A3-new.tif,100,200\n")
+      add_rows("markings.csv", "B2,Issue,Hot\n")
+      write_file("case/blackouts.csv", "{box_header}A4,10,10,50,20,Name\nA5,20,20,100,40,Name\n")
+    })
+
+    expect sheet_rows().filter(row => not row.ends_with(","))
+      == ["A1,A2,gap,,,Ann", "A4,A4,resized,,,Ann", "B1,B2,unknown_page,,,Ann"]
+  })
+}
+
+test "so do an insert in the family, and a missing page that turns confidential" with scenarios {
+  with_first_round(() => {
+    expect_third_round(15, "5 held for review, 5 signed off, 2 lapsed", () => {
+      add_rows("inserts.csv", "A6.1,A6.1.tif,100,200\n")
+      add_rows("markings.csv", "B2,Access,Secret\n")
+    })
+
+    expect sheet_rows().has("A7,A7,range_misfit,,,Bo")
+    expect not exported("signoffs.csv").contains("unknown_page")
+    expect documents_with("|N|cleared|") == "A1 A9"
+  })
+}
+
+test "a hold that can't be signed is refused, and nothing is written" with scenarios {
+  hold = each("C1,C2,unknown_page", "A6,A7,unsettled_family")
+  with_first_round(() => {
+    write_file("first/signoffs.csv", "document,stamp,reason,by\nC1,C2,gap,Ann\n{hold},Ann\n")
+    expect run_command("case out --reviewed first") == CommandResult {
+      exit_code: 1,
+      stderr: "families: signoffs.csv: the earlier export didn't offer \"{hold}\" to sign, on line 3\n",
+    }
+
+    expect read_file("out/documents.dat") is none
+  })
+}
+
+test "an earlier export that can't be read exits with 2" with scenarios {
+  with_first_round(() => {
+    expect run_command("case out --reviewed nowhere").exit_code == 2
+    for name in ["signoffs.csv", "remembered.json"] {
+      write_file("first/{name}", [u8(0xff)])
+      garbled = run_command("case out --reviewed first")
+      remove_file("first/{name}")
+      lost = run_command("case out --reviewed first")
+      expect [garbled, lost].all(run => run.exit_code == 2 and run.stderr.contains(name))
+    }
+
+    write_file("first/signoffs.csv", round_sheet)
+    write_file("first/remembered.json", `{"families":[`)
+    expect run_command("case out --reviewed first").exit_code == 2
+    expect read_file("out/documents.dat") is none
+  })
+}
+
+test "an export can't replace the earlier one, or go inside it" with scenarios {
+  out = each("first", "first/next")
+  with_first_round(() => {
+    expect run_command("case {out} --reviewed first") == CommandResult {
+      exit_code: 3,
+      stderr: "families: can't create {out}: that would change the earlier export\n",
+    }
+
+    expect read_file("first/signoffs.csv") == round_sheet
+    expect read_file("first/next/documents.dat") is none
+  })
+}
+
+test "a sign-off outlasts adding prefixes.csv, or removing it" with scenarios {
+  with_case(() => {
+    write_cleared("VOL1.0001 VOL1.0003", breaks: "VOL1.0001")
+    _ = run_command("case first")
+    write_file("first/signoffs.csv", "document,stamp,reason,by\nVOL1.0001,VOL1.0002,gap,Ann\n")
+    write_file("case/prefixes.csv", "prefix\nVOL1.\n")
+    expect run_command("case second --reviewed first").stdout.ends_with(" 1 signed off, 0 lapsed\n")
+    remove_file("case/prefixes.csv")
+    expect run_command("case third --reviewed second").stdout.ends_with(" 1 signed off, 0 lapsed\n")
+  })
+}
