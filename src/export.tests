@@ -6,6 +6,8 @@ import unicode
 import ./documents { remodel }
 import ./helpers { scan, stamp }
 import ./lists { read_case }
+import ./signoffs { Earlier, read_earlier }
+import ./stamps { Prefixes }
 
 // In stamped order, the slots are A0, A0.1, A1, A1.1 and so on to A5.1, and then B6 to B7.1.
 type Slot = Int where 0 <= it < 16
@@ -70,6 +72,9 @@ type Step =
   | mark(Slot, Tag)
   | black_out(Slot, Patch)
 
+// A document's first page, a slot and a reason.
+type HoldName = (Int, Int, Text)
+
 data World {
   pages: List<Int> = [0, 2, 4, 6, 8, 10, 12, 14],
   inserts: List<Int> = [],
@@ -78,6 +83,8 @@ data World {
   ranges: List<(Int, Int)> = [],
   marks: List<(Int, Tag)> = [],
   boxes: List<(Int, Patch)> = [],
+  signed: Map<HoldName, Text> = Map(),  // who signed each hold that's lifted
+  lapsed: Map<HoldName, Text> = Map(),
 }
 
 // Makes only cases that the program accepts. Each refusal has a test of its own.
@@ -254,12 +261,18 @@ fn World.is_open_to_clear(self, document: [Int]) -> Bool {
   not tags.has(:secret) and not (tags.has(:open) and tags.has(:privileged))
 }
 
-// Returns every reason to hold a document, each with the slot to look at, in order.
+fn World.is_disputed(self, document: [Int]) -> Bool {
+  @range_concerns(document).any(((slot, reason)) => not @signed.has((document[0], slot, reason)))
+}
+
+// Returns every reason to hold a document, signed or not, each with the slot to look at, in order.
 fn World.concerns(self, document: [Int]) -> List<(Int, Str)> {
   first = document[0]
   var concerns = @range_concerns(document)
-  disputed = @family_of(first).first_where(page => @range_concerns(@document_of(page)).size > 0)
-  if concerns.is_empty() and disputed is some(page) { concerns.push((page, "unsettled_family")) }
+  disputed = @family_of(first).first_where(page => @is_disputed(@document_of(page)))
+  if not @is_disputed(document) and disputed is some(page) {
+    concerns.push((page, "unsettled_family"))
+  }
 
   if @previous(first) is none and not @breaks.has(first) { concerns.push((first, "no_break")) }
   if @previous(first) is some(page) and @is_loose_insert(page) {
@@ -307,7 +320,45 @@ fn World.can_sign(self, slot: Int, reason: Str) -> Bool {
   reason != "unsettled_family" and not (reason == "unknown_page" and @marks.has((slot, :secret)))
 }
 
-fn World.is_held(self, document: [Int]) -> Bool { not @concerns(document).is_empty() }
+fn World.is_held(self, document: [Int]) -> Bool {
+  @concerns(document).any(((slot, reason)) => not @signed.has((document[0], slot, reason)))
+}
+
+// Returns the first page of each document.
+fn World.documents(self) -> List<Int> { @pages.filter(page => @document_of(page)[0] == page) }
+
+fn World.holds(self) -> List<HoldName> {
+  @documents().flat_map(page => {
+    @concerns(@document_of(page)).map(((slot, reason)) => (page, slot, copy reason))
+  })
+}
+
+// Describes all that has to stay the same for a sign-off of this hold to count.
+fn World.view_of(self, hold: HoldName) -> Text {
+  (first, slot, reason) = hold
+  family = @family_of(first).map(page => @document_of(page))
+  pages = @document_of(first)
+    .map(page => "{@papers_of(page).last()?.name else "first"} {@boxes_on(page)}")
+  missing = if reason == "unknown_page" { "{@tags_on([slot])} {@boxes_on(slot)}" } else { "" }
+  "{family} {pages} {missing}"
+}
+
+fn World.boxes_on(self, slot: Int) -> List<Patch> {
+  Patch.all.filter(patch => @boxes.has((slot, patch)))
+}
+
+// Works out what has become of the signatures on an earlier world's sheet.
+fn World.review(edit self, earlier: World, signatures: Map<HoldName, Text>) {
+  (@signed, @lapsed) = (Map(), Map())
+  for hold in @holds() {
+    name = signatures.get(hold) else continue
+    if @can_sign(hold.1, hold.2) and @view_of(hold) == earlier.view_of(hold) {
+      @signed[hold] = name
+    } else {
+      @lapsed[hold] = name
+    }
+  }
+}
 
 fn World.document_row(self, document: [Int]) -> Text {
   family = @family_of(document[0])
@@ -378,7 +429,7 @@ fn World.gap_row(self, page: Int) -> List<Text>? {
 }
 
 // With `is_tidy`, the case starts with breaks and clearances, so that one step can spoil them.
-test "the export matches the model" (is_tidy: Bool, steps: List<Step>) {
+fn World.after(is_tidy: Bool, steps: [Step]) -> World {
   var world = World {}
   if is_tidy {
     world.breaks = [0, 4, 6, 10, 12]
@@ -386,46 +437,140 @@ test "the export matches the model" (is_tidy: Bool, steps: List<Step>) {
   }
 
   for step in steps { world.apply(step) }
+  world
+}
+
+// Exports the world's case, compares that with the model, and returns the files by name.
+fn expect_model(world: World, earlier: Earlier) -> Map<Text, Text> {
   case = read_case(name => world.list(name), _ => false)
-  texts = Map.of(files(remodel(case), case.precedence), file => (file.name, file.text))
+  remodeled = remodel(case, earlier)
+  texts = Map.of(files(remodeled, case.precedence), file => (copy file.name, file.text))
   rows = Map.of(texts.keys(), name => (name, texts[name].lines().map(line => copy line)))
-  documents = world.pages.filter(page => world.document_of(page)[0] == page)
 
   expect rows["documents.dat"][1..]
-    == documents.map(page => world.document_row(world.document_of(page)))
+    == world.documents().map(page => world.document_row(world.document_of(page)))
   expect rows["images.opt"] == world.pages.map(page => world.image_row(page))
   expect csv.rows(texts["blackouts.csv"], ',')[1..]
     == world.pages.flat_map(page => world.blackout_rows(page))
   expect csv.rows(texts["gaps.csv"], ',')[1..]
     == world.pages.filter_map(page => world.gap_row(page))
+  expect summary(remodeled, is_reviewed: true)
+    .ends_with(" review, {world.signed.size} signed off, {world.lapsed.size} lapsed")
 
   // Several rows may give one reason, each with a detail of its own.
-  review = csv.rows(texts["review.csv"], ',')
-  var reasons = review[1..].map(row => "{row[0]} {name_of(slot_of(row[1]))} {row[2]}")
+  review = csv.rows(texts["review.csv"], ',')[1..]
+  var reasons = review.map(row => hold_in(row))
   reasons.dedup()
   expect Set.of(review).size == review.size
-  expect reasons == documents.flat_map(page => {
-    world.concerns(world.document_of(page))
-      .map(((slot, reason)) => "{name_of(page)} {name_of(slot)} {reason}")
-  })
-
-  // A page is spelled as its own list spells it.
-  for row in review[1..] {
-    if world.pages.has(slot_of(row[1])) { expect row[1] == name_of(slot_of(row[1])) }
-  }
+  expect reasons == world.holds().filter(hold => not world.signed.has(hold))
 
   // The sheet has one row for each hold that can be signed, with all of its details.
-  expect csv.rows(texts["signoffs.csv"], ',')[1..]
-    == review[1..]
-      .chunks_by(row => (row[0], slot_of(row[1]), row[2]))
-      .filter(run => world.can_sign(slot_of(run[0][1]), run[0][2]))
-      .map(run => run[0][..3] + [Set.of(run.map(row => row[3])).keys().join("; "), "", "", ""])
+  sheet = csv.rows(texts["signoffs.csv"], ',')[1..]
+  expect sheet.map(row => hold_in(row))
+    == world.holds().filter(hold => world.can_sign(hold.1, hold.2))
+  for row in sheet {
+    name = world.signed.get(hold_in(row)) else ""
+    expect row[4..] == [name, name.lower_ascii(), world.lapsed.get(hold_in(row)) else ""]
+    open = review.filter(each => hold_in(each) == hold_in(row))
+    if name.is_empty() {
+      expect row[..4] == open[0][..3] + [Set.of(open.map(each => each[3])).keys().join("; ")]
+    }
+  }
+
+  // A page is spelled as its own list spells it.
+  listed = review + sheet
+  for row in listed {
+    expect row[0] == name_of(slot_of(row[0]))
+    if world.pages.has(slot_of(row[1])) { expect row[1] == name_of(slot_of(row[1])) }
+  }
 
   // Each marking that found no page is named.
   for (slot, tag) in world.marks {
     detail = "no such page, but markings.csv gives it {tag.field} \"{tag.name}\""
-    expect review.any(row => row[3] == detail and slot_of(row[1]) == slot) != world.pages.has(slot)
+    expect listed.any(row => row[3].split_text("; ").has(detail) and slot_of(row[1]) == slot)
+      != world.pages.has(slot)
   }
+
+  texts
+}
+
+fn hold_in(row: [Text]) -> HoldName { (slot_of(row[0]), slot_of(row[1]), row[2]) }
+
+test "the export matches the model" (is_tidy: Bool, steps: List<Step>) {
+  _ = expect_model(World.after(is_tidy, steps), Earlier {})
+}
+
+// Most sign-offs should outlast a round, so few things change in one.
+type Changes = List<Step> where it.size <= 2
+
+test "so do the rounds after it, whatever is signed and whatever changes" (
+  is_tidy: Bool,
+  steps: List<Step>,
+  rounds: [Changes; 2],
+) {
+  var world = World.after(is_tidy, steps)
+  var texts = expect_model(world, Earlier {})
+  for round, changes in rounds {
+    // Reviewers sign some more rows, respell the stamps and sort the sheet backward.
+    var signatures = Map<HoldName, Text>(), sheet = "document,stamp,reason,by,note\n"
+    for at, row in reverse csv.rows(texts["signoffs.csv"], ',')[1..] {
+      hold = hold_in(row)
+      name = if row[4].is_empty() { sim.one_of(["", "Ann {round}.{at}", "Bo"]) } else { row[4] }
+      if not name.is_empty() { signatures[hold] = name }
+      sheet.add(
+        "{any_name_of(hold.0)},{any_name_of(hold.1)},{hold.2},{name},{name.lower_ascii()}\n"
+      )
+    }
+
+    texts["signoffs.csv"] = sheet
+    before = copy world
+    for step in changes { world.apply(step) }
+    world.marks.reverse()
+    world.boxes.reverse()
+    world.review(before, signatures)
+    texts = expect_model(world, read_earlier(name => texts[name], Prefixes([])))
+  }
+}
+
+// Returns the export after the one whose sheet this is, for a case with one hold.
+fn next_round(prefix: Str, texts: Map<Text, Text>) -> Map<Text, Text> {
+  case = lists.Case { originals: [scan("{prefix}1")] }
+  earlier = if texts.is_empty() {
+    Earlier {}
+  } else {
+    read_earlier(name => texts[name], case.prefixes)
+  }
+
+  Map.of(files(remodel(case, earlier), []), file => (copy file.name, file.text))
+}
+
+table Piece | text: Str {
+  letter    | "é"
+  digits    | "007"
+  equals    | "="
+  minus     | "-"
+  at        | "@"
+  mark      | "'"
+  quote     | "\""
+  comma     | ","
+  semicolon | "; "
+}
+
+test "a name and a note carry on unchanged, though a spreadsheet could run them" (
+  pieces: List<Piece>,
+) {
+  prefix = sim.one_of(["A", "=A", "-A", "'=A", "'"])
+  words = pieces.map(piece => piece.text).join("") + "x"
+  var texts = next_round(prefix, Map())
+  var writer = csv.Writer.for_people(',')
+  writer.write_row(["document", "stamp", "reason", "by", "note"])
+  writer.write_row(["{prefix}1", "{prefix}1", "no_break", words, words])
+  texts["signoffs.csv"] = writer.take_text()
+
+  second = next_round(prefix, texts)
+  expect next_round(prefix, second) == second
+  expect csv.rows(second["signoffs.csv"], ',')[1][4..].map(each => csv.unescape_formula(each))
+    == [words, words, ""]
 }
 
 type Spot = stamp | image | field | marking

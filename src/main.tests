@@ -742,6 +742,37 @@ test "an export can't replace the earlier one, or go inside it" with scenarios {
   })
 }
 
+test "whatever fails in a later round, its export is whole or absent" with scenarios {
+  with_first_round(() => check_all_or_nothing("case out --reviewed first"))
+}
+
+// Changes one byte of a file, or cuts the file off there.
+test "a damaged sheet or memory never crashes the program, or clears a document" (
+  is_sheet: Bool,
+  position: u16,
+  new_byte: u8?,
+) with scenarios {
+  path: Str = if is_sheet { "first/signoffs.csv" } else { "first/remembered.json" }
+  with_first_round(() => {
+    write_file("first/signoffs.csv", "document,stamp,reason,by\nA4,A4,resized,Ann\nB1,B2,gap,Bo")
+    var contents = scenarios.read_file_bytes(path) else panic("the export has both files")
+    at = Int(position) % contents.size
+    if new_byte is some(byte) { contents[at] = byte } else { contents.truncate(at) }
+    write_file(path, contents)
+
+    exit_code = run_command("case out --reviewed first").exit_code
+    is_unreadable = contents.utf8() is none or (not is_sheet and new_byte is none)
+    expect if is_unreadable {
+      exit_code == 2
+    } else {
+      exit_code <= if is_sheet { 1 } else { 2 }
+    }
+
+    expect (read_file("out/documents.dat") is not none) == (exit_code == 0)
+    if exit_code == 0 { expect documents_with("|N|cleared|") == "A9" }
+  })
+}
+
 test "a sign-off outlasts adding prefixes.csv, or removing it" with scenarios {
   with_case(() => {
     write_cleared("VOL1.0001 VOL1.0003", breaks: "VOL1.0001")
