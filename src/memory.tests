@@ -55,7 +55,7 @@ test "a sign-off outlasts any other change" {
 
 test "it lapses if the family's pages change, or the look of its document's own" {
   var case = base()
-  match each(0..10) {
+  match each(0..11) {
     0 => case.inserts = scans("A4.1")
     1 => case.originals = scans("A1 A3 A4 A6")
     2 => case.breaks.push(stamp("A5"))
@@ -65,6 +65,7 @@ test "it lapses if the family's pages change, or the look of its document's own"
     6 => case.rescans = [scan("A1", width: 101)]
     7 => case.rescans = [scan("A1", height: 201)]
     8 => case.blackouts[1].label = "Name"
+    9 => case.originals = scans("A1 A3 A4 A4.1 A6")
     else => case.blackouts[1].stamp = stamp("A1")
   }
 

@@ -34,6 +34,13 @@ expect() {
   [ "$2" = "$3" ] || { echo "$1: expected '$2', but got '$3'"; exit 1; }
 }
 
+# Signs every hold on this export's sheet.
+sign_all() {
+  awk -F, 'NR == 1 { print "document,stamp,reason,by"; next } { print $1 "," $2 "," $3 ",Ann" }' \
+    "$1/signoffs.csv" > signed.csv
+  mv signed.csv "$1/signoffs.csv"
+}
+
 make_case 1000000 ABC
 expect summary "1,001,000 pages, 200,000 documents, 50,000 families, 0 gaps, 2,000 held for review" \
   "$("$PROGRAM" case out)"
@@ -51,9 +58,16 @@ expect boxes 100000 "$(grep -c ',Name,' out/blackouts.csv)"
 make_case 1000000 VOL1.
 printf 'prefix\nVOL1.\n' > case/prefixes.csv
 "$PROGRAM" case listed > /dev/null
-for file in documents.dat images.opt blackouts.csv gaps.csv review.csv; do
+for file in documents.dat images.opt blackouts.csv gaps.csv review.csv signoffs.csv; do
   sed 's/VOL1\./ABC/g' "listed/$file" | cmp - "out/$file"
 done
+
+# A second round, in which one signed document has been rescanned.
+sign_all listed
+echo 'VOL1.0000005,again.tif,2550,3300' >> case/rescans.csv
+expect "second round" "1 held for review, 1,999 signed off, 1 lapsed" \
+  "$("$PROGRAM" case second --reviewed listed | sed 's/.* gaps, //')"
+expect "cleared after review" 188999 "$(grep -c 'þclearedþ' second/documents.dat)"
 
 # The other extremes: one document that has every page, and one family whose ranges all overlap.
 # Quadratic work would take many minutes even at this smaller size.
@@ -63,11 +77,23 @@ printf 'stamp\nABC0000000\n' > case/breaks.csv
 expect "one document" "200,200 pages, 1 document, 1 family, 0 gaps, 1 held for review" \
   "$("$PROGRAM" case one-document)"
 
+# All but one page is partly_cleared, 200 are resized, and the ranges give 29,997 more holds.
+printf 'stamp,field,marking\nABC0000000,Access,Open\n' > case/markings.csv
+"$PROGRAM" case one-cleared-page > /dev/null
+sign_all one-cleared-page
+expect "a hold on every page" "0 held for review, 230,396 signed off, 0 lapsed" \
+  "$("$PROGRAM" case every-page --reviewed one-cleared-page | sed 's/.* gaps, //')"
+
 cut -d, -f1 case/pages.csv > case/breaks.csv
 sed '1s/.*/first,last/; 2,$s/$/,ABC0199999/' case/breaks.csv > case/attachments.csv
 expect "one family" \
   "200,200 pages, 200,000 documents, 1 family, 0 gaps, 200,000 held for review" \
   "$("$PROGRAM" case one-family)"
+
+# 199,999 documents are in two ranges, 400 are beside a loose insert and 200 are resized.
+sign_all one-family
+expect "a hold on every document" "0 held for review, 200,599 signed off, 0 lapsed" \
+  "$("$PROGRAM" case every-document --reviewed one-family | sed 's/.* gaps, //')"
 
 # A long run of slotted-in documents before a split, and then a gap at every break of the family.
 printf 'first,last\nA0,A399998\n' > case/attachments.csv
