@@ -27,7 +27,7 @@ pub fn blackout_concerns(page: Page) -> List<Concern> {
   claim has_reason(result, :box_off_page) == has_box_off_page(page)
   claim has_reason(result, :boxes_on_insert) == (page.blackouts.size > 0 and page.is_inserted)
   claim every concern in result {
-    concern.reason is :resized | :boxes_on_insert | :box_off_page
+    concern.stamp == page.stamp() and concern.reason is :resized | :boxes_on_insert | :box_off_page
   }
 
   var concerns = List<Concern>()

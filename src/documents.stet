@@ -2,24 +2,27 @@
 part proofs/documents
 
 import ./blackouts { blackout_concerns, has_original_size }
-import ./causes { has_boundary_cause, has_cause, has_own_cause, is_unsettled }
+import ./causes { has_boundary_cause, has_cause, has_open_range_hold, has_own_cause, is_unsettled }
 import ./drafts {
   Draft, are_in_order, break_findings, follow_breaks, has_page, is_around, split, split_findings,
 }
 import ./families { Span, are_tied, find_families, is_family_end, is_partition }
 import ./gaps { Gap, family_gap_findings, find_gaps, gap_findings, has_gap, has_gap_inside }
-import ./holds { Hold, HoldKey, Signoffs, gather }
+import ./holds {
+  Hold, HoldKey, Signoffs, gather, has_hold, is_hold_of, is_signed, key_of, stands_by,
+}
 import ./lists { Case, Marking }
 import ./markings {
   Status, are_strongest, has_meaning, is_overruled, lift, marking_concerns, markings_on, status_of,
 }
-import ./missing { MissingPages, missing_pages }
+import ./memory { is_as_seen }
+import ./missing { MissingPages, describes, is_marked_confidential, missing_pages }
 import ./pages { Page, are_current, current_pages, has_its_rows }
-import ./ranges { range_findings, unsettled_findings }
+import ./ranges { range_findings, shares_dispute, unsettled_findings }
 import ./review { Concern, Finding, Reason, has_reason, is_found }
 import ./signoffs { Earlier }
 import ./stamps { Stamp }
-import ./strays { cover, has_stray, named_stamps, stray_findings }
+import ./strays { cover, has_stray, is_held_over, named_stamps, stray_findings }
 
 pub type Document {
   pub readonly pages: List<Page>,
@@ -50,8 +53,21 @@ pub type Document {
   claim @status == :cleared or not has_meaning(@markings, :cleared)
   // No page has boxes without a hold, unless it's known to have the size that it always had.
   claim every page in @pages {
-    if page.blackouts.size > 0 and not has_original_size(page) { @concerns.size > 0 }
+    if page.blackouts.size > 0 and not has_original_size(page) {
+      any hold in @holds {
+        hold.stamp.place == page.place() and hold.reason is :resized | :boxes_on_insert
+      }
+    }
   }
+  // Each hold is either up for review or signed, and nothing else is up for review.
+  claim every hold in @holds {
+    is_signed(hold) != any concern in @concerns { is_hold_of(hold, concern) }
+  }
+  claim every concern in @concerns {
+    any hold in @holds { is_hold_of(hold, concern) }
+  }
+  // A signed hold keeps its row in the sheet.
+  claim every hold in @holds { hold.can_be_signed or not is_signed(hold) }
 
 pub fn Document.first_stamp(self) -> read Stamp { @pages[0].stamp() }
 
@@ -59,11 +75,22 @@ pub fn Document.last_stamp(self) -> read Stamp { @pages[@pages.size - 1].stamp()
 
 pub fn Document.is_held(self) -> Bool { not @concerns.is_empty() }
 
+// True if the concern is up for review, or else its hold is signed.
+spec fn keeps(document: Document, concern: Concern) -> Bool {
+  document.concerns.has(concern)
+    or any hold in document.holds { is_signed(hold) and is_hold_of(hold, concern) }
+}
+
 fn Document.new(take draft: Draft, found: [Concern], signoffs: Signoffs) -> Document {
   claim result.pages == (old draft).pages
-  claim every concern in found { result.concerns.has(concern) }
+  claim every concern in found { keeps(result, concern) }
+  claim every hold in result.holds { stands_by(hold, result.pages[0].place(), signoffs) }
+  claim every hold in result.holds {
+    has_own_cause(result.pages, hold.reason) or any concern in found { is_hold_of(hold, concern) }
+  }
+
   claim every reason: Reason {
-    has_reason(result.concerns, reason)
+    has_hold(result.holds, reason)
       == (has_reason(found, reason) or has_own_cause(result.pages, reason))
   }
 
@@ -82,6 +109,14 @@ fn own_concerns(pages: [Page]) -> List<Concern> {
     cases reason
   }
 
+  claim every page in pages {
+    if page.blackouts.size > 0 and not has_original_size(page) {
+      any concern in result {
+        concern.stamp == page.stamp() and concern.reason is :resized | :boxes_on_insert
+      }
+    }
+  }
+
   marking_concerns(pages) + pages.flat_map(page => blackout_concerns(page))
 }
 
@@ -98,14 +133,19 @@ pub spec fn drafts_of(documents: [Document]) -> [Draft] {
   documents.map(document => Draft { pages: document.pages })
 }
 
-// True if a document is held because a list names this stamp, and no page has it.
+// True if a document has a hold because a list names this stamp, and no page has it.
 pub spec fn is_up_for_review(documents: [Document], stamp: Stamp) -> Bool {
   any document in documents {
-    any concern in document.concerns { concern.reason == :unknown_page and concern.stamp == stamp }
+    (any concern in document.concerns {
+      concern.reason == :unknown_page and concern.stamp == stamp
+    })
+      or any hold in document.holds {
+        is_signed(hold) and hold.reason == :unknown_page and hold.stamp.place == stamp.place
+      }
   }
 }
 
-// True if each marking and each box is on its page, or else a document is held over it.
+// True if each marking and each box is on its page, or else a document has a hold over it.
 pub spec fn keeps_every_row(documents: [Document], case: Case) -> Bool {
   (every mark in case.marks {
     is_up_for_review(documents, mark.stamp) or any document in documents {
@@ -130,6 +170,30 @@ pub spec fn heeds_confidential_marks(document: Document, case: Case) -> Bool {
   }
 }
 
+pub spec fn may_be_signed(hold: Hold, case: Case) -> Bool {
+  hold.reason != :unsettled_family
+    and not (hold.reason == :unknown_page and is_marked_confidential(hold.stamp.place, case.marks))
+}
+
+// True if the hold is unsigned unless a signature names it, and then has that signature. It's only
+// lifted if it may be, and its document is as the signer saw it.
+pub spec fn follows_sheet(
+  hold: Hold,
+  key: HoldKey,
+  earlier: Earlier,
+  drafts: [Draft],
+  families: [Span],
+  case: Case,
+) -> Bool {
+  match hold.standing {
+    :unsigned => not earlier.signatures.has(key)
+    :lapsed(name) => earlier.signatures.get(key) is some(signature) and signature.by == name
+    :signed(signature) => earlier.signatures.get(key) == signature
+      and may_be_signed(hold, case)
+      and is_as_seen(key, earlier.memory, drafts, families, case)
+  }
+}
+
 pub fn remodel(case: Case, earlier: Earlier = Earlier {}) -> Remodeled {
   // Every current page belongs to exactly one document, in stamped order.
   claim if succeeds {
@@ -146,16 +210,34 @@ pub fn remodel(case: Case, earlier: Earlier = Earlier {}) -> Remodeled {
     }
   }
 
-  // A document is held for each reason that applies to it, and for no other.
+  // A document has a hold for each reason that applies to it, and for no other.
   claim if succeeds {
     every at, document in result.documents {
       every reason: Reason {
-        has_reason(document.concerns, reason)
+        has_hold(document.holds, reason)
           == if reason == :unsettled_family {
             is_unsettled(result.documents, at, result.families)
           } else {
             has_cause(drafts_of(result.documents), at, reason, case, result.families)
           }
+      }
+    }
+  }
+
+  // A sign-off lifts only the hold that it names, and only while the document is as its signer saw
+  // it.
+  claim if succeeds {
+    every document in result.documents {
+      every hold in document.holds {
+        hold.can_be_signed == may_be_signed(hold, case)
+          and follows_sheet(
+            hold,
+            key_of(document.pages[0].place(), hold),
+            earlier,
+            drafts_of(result.documents),
+            result.families,
+            case,
+          )
       }
     }
   }
@@ -187,11 +269,22 @@ pub fn remodel(case: Case, earlier: Earlier = Earlier {}) -> Remodeled {
   missing = missing_pages(strays, case)
   findings = boundary_findings(cut, case, families, gaps) + strays
 
-  unchanged = earlier.memory.unchanged(cut, families, missing, case.prefixes)
+  unchanged = earlier.memory.unchanged(cut, families, missing, case)
   signoffs = Signoffs { signatures: earlier.signatures, unchanged, missing }
-  unsettled = unsettled_findings(cut, families, disputed(cut, findings, signoffs))
+  open = disputed(cut, findings, signoffs)
+  unsettled = unsettled_findings(cut, families, open)
 
+  spec (boundary_and_strays, added) = (findings, unsettled)
   documents = finish(cut, findings + unsettled, signoffs)
+  proof families_are_unsettled(documents, boundary_and_strays, added, open, families, signoffs)
+  proof holds_follow_sheet(
+    documents,
+    boundary_and_strays + added,
+    signoffs,
+    earlier,
+    families,
+    case,
+  )
   proof pages_have_their_rows(documents, case)
   proof rows_are_kept(documents, reported, case)
   Remodeled { documents, families, gaps, missing }
@@ -201,6 +294,12 @@ pub fn remodel(case: Case, earlier: Earlier = Earlier {}) -> Remodeled {
 fn boundary_findings(cut: [Draft], case: Case, families: [Span], gaps: [Gap]) -> List<Finding> {
   proved require are_in_order(cut) and is_partition(families, cut.size)
   proved require every at, draft in cut { has_gap_inside(gaps, at) == has_gap(draft.pages, cut) }
+  claim if succeeds {
+    every finding in result {
+      finding.concern.reason is not :unknown_page | :unsettled_family
+    }
+  }
+
   claim if succeeds {
     every at in 0..cut.size {
       every reason: Reason {
@@ -216,8 +315,35 @@ fn boundary_findings(cut: [Draft], case: Case, families: [Span], gaps: [Gap]) ->
     + family_gap_findings(cut, families)
 }
 
+// True if the documents have every finding, and each hold that isn't over their own pages has one.
+spec fn follow_findings(documents: [Document], findings: [Finding], signoffs: Signoffs) -> Bool {
+  (every finding in findings {
+    finding.document < documents.size and keeps(documents[finding.document], finding.concern)
+  })
+    and every at, document in documents {
+      every hold in document.holds {
+        stands_by(hold, document.pages[0].place(), signoffs)
+          and (has_own_cause(document.pages, hold.reason) or any finding in findings {
+            finding.document == at and is_hold_of(hold, finding.concern)
+          })
+      }
+    }
+}
+
+spec fn has_open_fault(findings: [Finding], at: Int, cut: [Draft], signoffs: Signoffs) -> Bool {
+  0 <= at < cut.size and any finding in findings {
+    finding.document == at
+      and finding.concern.reason is :range_misfit | :ranges_overlap
+      and not signoffs.lifts(HoldKey(cut[at].first().place(), finding.concern))
+  }
+}
+
 // Returns the positions of the documents that have an open range hold.
 fn disputed(cut: [Draft], findings: [Finding], signoffs: Signoffs) -> Set<Size> {
+  claim every at in 0..cut.size {
+    result.has(at) == has_open_fault(findings, at, cut, signoffs)
+  }
+
   open = findings.filter(finding => {
     finding.concern.reason is :range_misfit | :ranges_overlap
       and not signoffs.lifts(HoldKey(cut[finding.document].first().place(), finding.concern))
@@ -229,13 +355,10 @@ fn disputed(cut: [Draft], findings: [Finding], signoffs: Signoffs) -> Set<Size> 
 fn finish(take drafts: List<Draft>, findings: [Finding], signoffs: Signoffs) -> List<Document> {
   claim drafts_of(result) == old drafts
   claim result.flat_map(document => document.pages) == (old drafts).flat_map(draft => draft.pages)
-  claim every finding in findings {
-    finding.document < result.size and result[finding.document].concerns.has(finding.concern)
-  }
-
+  claim follow_findings(result, findings, signoffs)
   claim every at, document in result {
     every reason: Reason {
-      has_reason(document.concerns, reason)
+      has_hold(document.holds, reason)
         == (is_found(findings, at, reason) or has_own_cause(document.pages, reason))
     }
   }

@@ -40,6 +40,10 @@ pub fn files(remodeled: Remodeled, precedence: [Marking]) -> List<File> {
       and result[4].text == review_list(review_rows(remodeled.documents))
   }
 
+  claim if succeeds {
+    result[5].name == "signoffs.csv" and result[5].text == sheet(sheet_rows(remodeled.documents))
+  }
+
   documents = remodeled.documents
   [
     File { name: "documents.dat", text: document_file(remodeled, field_names(precedence)) },
@@ -303,6 +307,12 @@ fn review_list(rows: [List<Text>]) -> Text {
 }
 
 fn sheet_rows(documents: [Document]) -> List<List<Text>> {
+  claim layout.as_bytes(result) == documents.flat_map(document => {
+    document.holds
+      .filter(hold => hold.can_be_signed)
+      .map(hold => layout.sheet_cells(document, hold))
+  })
+
   documents.flat_map(document => document.holds.filter(hold => hold.can_be_signed).map(hold => [
     document.first_stamp().text,
     hold.stamp.text,

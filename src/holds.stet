@@ -12,6 +12,20 @@ pub data Hold {
   standing: Standing,
 }
 
+pub spec fn is_signed(hold: Hold) -> Bool { hold.standing is :signed(_) }
+
+pub spec fn is_hold_of(hold: Hold, concern: Concern) -> Bool {
+  hold.stamp.place == concern.stamp.place and hold.reason == concern.reason
+}
+
+pub spec fn has_hold(holds: [Hold], reason: Reason) -> Bool {
+  any hold in holds { hold.reason == reason }
+}
+
+pub spec fn key_of(document: Place, hold: Hold) -> HoldKey {
+  HoldKey { document, stamp: hold.stamp.place, reason: hold.reason }
+}
+
 // Names a hold, however its stamps are spelled. `document` is the place of its first page.
 pub data HoldKey { document: Place, stamp: Place, reason: Reason }
 
@@ -48,10 +62,31 @@ fn Signoffs.standing(self, key: HoldKey) -> Standing {
   if @lifts(key) { :signed(signature) } else { :lapsed(signature.by) }
 }
 
+pub spec fn stands_by(hold: Hold, document: Place, signoffs: Signoffs) -> Bool {
+  hold.can_be_signed == signoffs.can_sign(key_of(document, hold))
+    and hold.standing == signoffs.standing(key_of(document, hold))
+}
+
 // Takes a document's concerns as review.in_order leaves them, with those of one hold side by side.
 pub fn gather(document: Place, concerns: [Concern], signoffs: Signoffs) -> List<Hold> {
+  claim every concern in concerns {
+    any hold in result { is_hold_of(hold, concern) }
+  }
+
+  claim every hold in result {
+    stands_by(hold, document, signoffs) and any concern in concerns { is_hold_of(hold, concern) }
+  }
+
   var holds = List<Hold>()
-  for concern in concerns {
+  for done, concern in concerns {
+    invariant every earlier in concerns[..done] {
+      any hold in holds { is_hold_of(hold, earlier) }
+    }
+
+    invariant every hold in holds {
+      stands_by(hold, document, signoffs) and any each in concerns { is_hold_of(hold, each) }
+    }
+
     key = HoldKey(document, concern)
     if edit holds.last() is some(hold)
         and hold.stamp.place == key.stamp

@@ -2,6 +2,7 @@
 // export.stet.
 import ./documents { Document }
 import ./families { Span }
+import ./holds { Hold }
 import ./lists { Blackout }
 import ./pages { Page }
 import ./review { Concern }
@@ -117,6 +118,21 @@ spec fn box_cells(document: Document, at: Int, page: Page, box: Blackout) -> [[u
 // review.csv has a row for each of a document's concerns.
 pub spec fn review_cells(document: Document, concern: Concern) -> [[u8]] {
   [first_name(document), concern.stamp.text.bytes, concern.reason.name.bytes, concern.message.bytes]
+}
+
+// signoffs.csv has a row for each of a document's holds that can be signed.
+pub spec fn sheet_cells(document: Document, hold: Hold) -> [[u8]] {
+  [
+    first_name(document),
+    hold.stamp.text.bytes,
+    hold.reason.name.bytes,
+    hold.details.map(detail => detail.bytes).join("; "),
+  ]
+    + match hold.standing {
+      :unsigned => ["".bytes, "", ""]
+      :signed(signature) => [signature.by.bytes, signature.note.bytes, ""]
+      :lapsed(name) => ["".bytes, "", name.bytes]
+    }
 }
 
 pub spec fn as_bytes(rows: [List<Text>]) -> [[[u8]]] {

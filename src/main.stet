@@ -41,6 +41,15 @@ claim never uses files except [io.exists, io.is_within, io.read_text, save]
 fn run(folder: Path, out: Path, reviewed: Path?) {
   claim if succeeds { save returned _ }
 
+  // The only sign-offs are those that were read from the earlier export.
+  claim before remodel(_, given) {
+    if reviewed is none {
+      given.signatures.is_empty()
+    } else {
+      any read_earlier(_, _) returned found { identical(found, given) }
+    }
+  }
+
   case = read_case(name => io.read_text("{folder}/{name}"), name => io.exists("{folder}/{name}"))
   earlier = if reviewed is some(path) {
     read_earlier(name => io.read_text("{path}/{name}"), case.prefixes)

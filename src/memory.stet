@@ -4,8 +4,8 @@ import ./documents { Document, Remodeled }
 import ./drafts { Draft, first_reaching }
 import ./families { Span }
 import ./holds { HoldKey }
-import ./lists { Blackout, ImagePath, Length, Offset }
-import ./missing { MissingPage, MissingPages }
+import ./lists { Blackout, Case, ImagePath, Length, Offset }
+import ./missing { MissingPage, MissingPages, describes }
 import ./pages { Page }
 import ./review { Reason }
 import ./stamps { Place, Prefixes, Spelling }
@@ -32,6 +32,19 @@ pub data Patch { x: Offset, y: Offset, width: Length, height: Length, label: Tex
 
 pub fn Patch.new(box: Blackout) -> Patch {
   Patch { x: box.x, y: box.y, width: box.width, height: box.height, label: box.label }
+}
+
+// True if these are the boxes, with their labels, in any order and however often each is listed.
+pub spec fn has_boxes(patches: Set<Patch>, boxes: [Blackout]) -> Bool {
+  every patch: Patch {
+    patches.has(patch) == any box in boxes {
+      patch.x == box.x
+        and patch.y == box.y
+        and patch.width == box.width
+        and patch.height == box.height
+        and patch.label == box.label
+    }
+  }
 }
 
 // A hold that the export's sheet had. Only one for unknown_page has `missing`.
@@ -63,7 +76,17 @@ fn seen(document: Document, missing: MissingPages) -> SeenDocument {
   }
 }
 
+spec fn shows(look: Look, page: Page) -> Bool {
+  scan = page.rescans.last() else page.first_scan
+  look.image == scan.image
+    and look.width == scan.width
+    and look.height == scan.height
+    and has_boxes(look.boxes, page.blackouts)
+}
+
 fn look_of(page: Page) -> Look {
+  claim shows(result, page)
+
   scan = page.current_scan()
   boxes = Set.of(page.blackouts.map(box => Patch(box)))
   Look { image: scan.image, width: scan.width, height: scan.height, boxes }
@@ -85,57 +108,136 @@ fn Offer.key(self, document: Place) -> HoldKey? {
   HoldKey { document, stamp: try @stamp.place_beside(document), reason: @reason }
 }
 
+// True if the family is remembered with just these documents, each with just these pages.
+spec fn is_same_family(seen: SeenFamily, members: [Draft], prefixes: Prefixes) -> Bool {
+  seen.documents.size == members.size and every position, document in seen.documents {
+    document.pages.size == members[position].pages.size and every at, page in document.pages {
+      page.stamp.place(prefixes) == members[position].pages[at].place()
+    }
+  }
+}
+
+// True if the hold is this document's and was offered, and its pages look as they did. For
+// unknown_page, the missing page has to have the same markings and boxes too.
+spec fn is_same_hold(key: HoldKey, seen: SeenDocument, draft: Draft, case: Case) -> Bool {
+  key.document == draft.first().place()
+    and seen.pages.size == draft.pages.size
+    and (every at, page in seen.pages { shows(page.look, draft.pages[at]) })
+    and any offer in seen.offers {
+      offer.reason == key.reason
+        and offer.stamp.place_beside(key.document) == key.stamp
+        and (key.reason != :unknown_page
+          or (offer.missing is some(page) and describes(page, key.stamp, case)))
+    }
+}
+
+spec fn is_in_same_family(key: HoldKey, seen: SeenFamily, members: [Draft], case: Case) -> Bool {
+  is_same_family(seen, members, case.prefixes) and any position, document in seen.documents {
+    is_same_hold(key, document, members[position], case)
+  }
+}
+
+// True if the hold's document and its family are as the earlier export remembers them.
+pub spec fn is_as_seen(
+  key: HoldKey,
+  memory: Memory,
+  drafts: [Draft],
+  families: [Span],
+  case: Case,
+) -> Bool {
+  opaque
+  any seen in memory.families {
+    any span in families {
+      span.start <= span.end <= drafts.size
+        and is_in_same_family(key, seen, drafts[span.start..span.end], case)
+    }
+  }
+}
+
 // Returns the holds that were offered, and whose documents are still as they were then.
 pub fn Memory.unchanged(
   self,
   drafts: [Draft],
   families: [Span],
   missing: MissingPages,
-  prefixes: Prefixes,
+  case: Case,
 ) -> Set<HoldKey> {
+  proved require every place, page in missing { describes(page, place, case) }
+  claim every key in result { is_as_seen(key, self, drafts, families, case) }
+
   var keys = Set<HoldKey>()
   for family in @families {
-    first = family.documents[0].pages[0].stamp.place(prefixes) else continue
+    invariant every key in keys { is_as_seen(key, self, drafts, families, case) }
+
+    first = family.documents[0].pages[0].stamp.place(case.prefixes) else continue
     at = first_reaching(drafts, first)
     span = families.get(families.partition_point(each => each.end <= at)) else continue
-    members = drafts[span.start..span.end]
-    if not family.has_same_pages(members, prefixes) { continue }
-    for position, document in family.documents {
-      keys.extend(document.unchanged(members[position], missing))
-    }
+    keys.extend(family.unchanged(drafts[span.start..span.end], missing, case))
+  }
+
+  keys
+}
+
+fn SeenFamily.unchanged(
+  self,
+  members: [Draft],
+  missing: MissingPages,
+  case: Case,
+) -> List<HoldKey> {
+  proved require every place, page in missing { describes(page, place, case) }
+  claim every key in result { is_in_same_family(key, self, members, case) }
+
+  if not @has_same_pages(members, case.prefixes) { return [] }
+  var keys = List<HoldKey>()
+  for position, document in @documents {
+    invariant every key in keys { is_in_same_family(key, self, members, case) }
+
+    keys.append(document.unchanged(members[position], missing, case))
   }
 
   keys
 }
 
 fn SeenFamily.has_same_pages(self, members: [Draft], prefixes: Prefixes) -> Bool {
+  claim result == is_same_family(self, members, prefixes)
+
   if @documents.size != members.size { return false }
   for position, document in @documents {
-    if not document.has_same_pages(members[position], prefixes) { return false }
-  }
-
-  true
-}
-
-fn SeenDocument.has_same_pages(self, draft: Draft, prefixes: Prefixes) -> Bool {
-  if @pages.size != draft.pages.size { return false }
-  for at, page in @pages {
-    if page.stamp.place(prefixes) != draft.pages[at].place() { return false }
+    pages = members[position].pages
+    if document.pages.size != pages.size { return false }
+    for at, page in document.pages {
+      if page.stamp.place(prefixes) != pages[at].place() { return false }
+    }
   }
 
   true
 }
 
 // Takes the document that now has the same pages.
-fn SeenDocument.unchanged(self, draft: Draft, missing: MissingPages) -> List<HoldKey> {
-  require @pages.size == draft.pages.size
+fn SeenDocument.unchanged(self, draft: Draft, missing: MissingPages, case: Case) -> List<HoldKey> {
+  proved require @pages.size == draft.pages.size
+  proved require every place, page in missing { describes(page, place, case) }
+  claim every key in result { is_same_hold(key, self, draft, case) }
 
   for at, page in @pages {
+    invariant every done in 0..at { shows(@pages[done].look, draft.pages[done]) }
+
     if page.look != look_of(draft.pages[at]) { return [] }
   }
 
-  @offers.filter_map(offer => {
-    key = try offer.key(draft.first().place())
-    if key.reason == :unknown_page and offer.missing != missing.get(key.stamp) { none } else { key }
-  })
+  var keys = List<HoldKey>()
+  for offer in @offers {
+    invariant every key in keys { is_same_hold(key, self, draft, case) }
+
+    key = offer.key(draft.first().place()) else continue
+    if key.reason == :unknown_page {
+      page = missing.get(key.stamp) else continue
+      if offer.missing != page { continue }
+      prove offer.missing is some(seen) and describes(seen, key.stamp, case)
+    }
+
+    keys.push(key)
+  }
+
+  keys
 }

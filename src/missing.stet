@@ -1,6 +1,6 @@
 // What the lists say about the pages that they name, but that the case doesn't have.
-import ./lists { Case, Label }
-import ./memory { Patch }
+import ./lists { Case, Label, Mark }
+import ./memory { Patch, has_boxes }
 import ./review { Finding }
 import ./stamps { Place }
 
@@ -12,17 +12,51 @@ pub data MissingPage {
 
 pub type MissingPages = Map<Place, MissingPage>
 
+// True if the page has the markings and boxes that the lists give this place, and no others.
+pub spec fn describes(page: MissingPage, place: Place, case: Case) -> Bool {
+  has_marks(page, place, case.marks)
+    and has_boxes(page.boxes, case.blackouts.filter(box => box.stamp.place == place))
+}
+
+spec fn has_marks(page: MissingPage, place: Place, marks: [Mark]) -> Bool {
+  page.is_confidential == is_marked_confidential(place, marks) and every name: (Label, Label) {
+    page.markings.has(name) == any mark in marks {
+      mark.stamp.place == place and mark.marking.field == name.0 and mark.marking.name == name.1
+    }
+  }
+}
+
+pub spec fn is_marked_confidential(place: Place, marks: [Mark]) -> Bool {
+  any mark in marks {
+    mark.stamp.place == place and mark.marking.meaning == :confidential
+  }
+}
+
 // Returns the page that each of these findings is about.
 pub fn missing_pages(strays: [Finding], case: Case) -> MissingPages {
+  claim every finding in strays { result.has(finding.concern.stamp.place) }
+  claim every place, page in result { describes(page, place, case) }
+
   blank = MissingPage { markings: Set(), boxes: Set(), is_confidential: false }
   var pages = Map.of(strays, finding => (finding.concern.stamp.place, blank))
-  for mark in case.marks {
+  for done, mark in case.marks {
+    invariant every finding in strays { pages.has(finding.concern.stamp.place) }
+    invariant every place, page in pages {
+      page.boxes.is_empty() and has_marks(page, place, case.marks[..done])
+    }
+
     edit page = pages.get(mark.stamp.place) else continue
     _ = page.markings.add((mark.marking.field, mark.marking.name))
     if mark.marking.meaning == :confidential { page.is_confidential = true }
   }
 
-  for box in case.blackouts {
+  for done, box in case.blackouts {
+    invariant every finding in strays { pages.has(finding.concern.stamp.place) }
+    invariant every place, page in pages { has_marks(page, place, case.marks) }
+    invariant every place, page in pages {
+      has_boxes(page.boxes, case.blackouts[..done].filter(each => each.stamp.place == place))
+    }
+
     edit page = pages.get(box.stamp.place) else continue
     _ = page.boxes.add(Patch(box))
   }

@@ -2,7 +2,7 @@
 import ./drafts { Draft, are_in_order, documents_around, find_page, has_page, is_around }
 import ./lists { Case }
 import ./review { Concern, Finding, Reason, is_found }
-import ./stamps { Stamp }
+import ./stamps { Place, Stamp }
 
 // The stamps that the case's breaks, markings and boxes name.
 pub spec fn named_stamps(case: Case) -> [Stamp] {
@@ -23,6 +23,13 @@ pub spec fn is_reported(findings: [Finding], stamp: Stamp) -> Bool {
   }
 }
 
+// True if a finding holds this document over this place.
+pub spec fn is_held_over(findings: [Finding], at: Int, place: Place) -> Bool {
+  any finding in findings {
+    finding.document == at and finding.concern.stamp.place == place
+  }
+}
+
 // True if the findings report each stamp that has no page, hold the documents around it, and do no
 // more.
 pub spec fn cover(findings: [Finding], drafts: [Draft], stamps: [Stamp]) -> Bool {
@@ -30,6 +37,13 @@ pub spec fn cover(findings: [Finding], drafts: [Draft], stamps: [Stamp]) -> Bool
     has_page(drafts, stamp.place) or is_reported(findings, stamp)
   })
     and (every finding in findings { finding.concern.reason == :unknown_page })
+    and (every stamp in stamps {
+      every at in 0..drafts.size {
+        if not has_page(drafts, stamp.place) and is_around(drafts, at, stamp.place) {
+          is_held_over(findings, at, stamp.place)
+        }
+      }
+    })
     and every at in 0..drafts.size {
       is_found(findings, at, :unknown_page) == has_stray(drafts, at, stamps)
     }

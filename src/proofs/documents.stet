@@ -14,15 +14,20 @@ proof fn rows_are_kept(documents: [Document], strays: [Finding], case: Case) {
   require are_in_order(drafts_of(documents))
   require cover(strays, drafts_of(documents), named_stamps(case))
   require every finding in strays {
-    finding.document < documents.size and documents[finding.document].concerns.has(finding.concern)
+    finding.document < documents.size and keeps(documents[finding.document], finding.concern)
   }
 
   require every document in documents {
     every page in document.pages { has_its_rows(page, case) }
   }
 
+  require every document in documents {
+    every hold in document.holds { hold.can_be_signed == may_be_signed(hold, case) }
+  }
+
   claim keeps_every_row(documents, case)
   claim every at, document in documents { heeds_confidential_marks(document, case) } by {
+    confidential_strays_stay_open(documents, at, strays, case)
     confidential_marks_are_heeded(documents, at, case)
   }
 
@@ -53,18 +58,24 @@ proof fn confidential_marks_are_heeded(documents: [Document], at: Int, case: Cas
     every page in document.pages { has_its_rows(page, case) }
   }
 
-  require if has_stray(drafts_of(documents), at, named_stamps(case)) { documents[at].is_held() }
+  require every mark in case.marks {
+    if mark.marking.meaning == :confidential
+        and not has_page(drafts_of(documents), mark.stamp.place)
+        and is_around(drafts_of(documents), at, mark.stamp.place) {
+      documents[at].is_held()
+    }
+  }
+
   claim heeds_confidential_marks(documents[at], case)
 
   drafts = drafts_of(documents)
   document = documents[at]
-  prove every row, mark in case.marks {
+  prove every mark in case.marks {
     if mark.marking.meaning == :confidential
         and document.first_stamp().place <= mark.stamp.place <= document.last_stamp().place {
       document.status != :cleared
     }
   } by {
-    prove named_stamps(case)[case.breaks.size + row] == mark.stamp
     prove is_around(drafts, at, mark.stamp.place)
     prove every other, draft in drafts {
       every page in draft.pages { other == at or page.place() != mark.stamp.place }
@@ -72,6 +83,97 @@ proof fn confidential_marks_are_heeded(documents: [Document], at: Int, case: Cas
 
     prove every page in document.pages {
       if page.place() == mark.stamp.place { page.markings.has(mark.marking) }
+    }
+  }
+}
+
+// A confidential marking on a missing page gives the documents around it a hold that nobody can
+// sign.
+proof fn confidential_strays_stay_open(
+  documents: [Document],
+  at: Int,
+  strays: [Finding],
+  case: Case,
+) {
+  require 0 <= at < documents.size and cover(strays, drafts_of(documents), named_stamps(case))
+  require every finding in strays {
+    finding.document < documents.size and keeps(documents[finding.document], finding.concern)
+  }
+
+  require every hold in documents[at].holds { hold.can_be_signed == may_be_signed(hold, case) }
+  claim every row, mark in case.marks {
+    if mark.marking.meaning == :confidential
+        and not has_page(drafts_of(documents), mark.stamp.place)
+        and is_around(drafts_of(documents), at, mark.stamp.place) {
+      documents[at].is_held()
+    }
+  } by {
+    prove named_stamps(case)[case.breaks.size + row] == mark.stamp
+    prove is_held_over(strays, at, mark.stamp.place)
+    prove is_marked_confidential(mark.stamp.place, case.marks)
+  }
+}
+
+// The disputed documents are just those that end up with an open range hold.
+proof fn families_are_unsettled(
+  documents: [Document],
+  findings: [Finding],
+  added: [Finding],
+  open: Set<Size>,
+  families: [Span],
+  signoffs: Signoffs,
+) {
+  require follow_findings(documents, findings + added, signoffs)
+  require every finding in added { finding.concern.reason == :unsettled_family }
+  require every at in 0..documents.size {
+    open.has(at) == has_open_fault(findings, at, drafts_of(documents), signoffs)
+  }
+
+  claim every at in 0..documents.size {
+    is_unsettled(documents, at, families)
+      == any family in families { shares_dispute(family, at, open, documents.size) }
+  }
+
+  prove every at, document in documents {
+    if open.has(at) { has_open_range_hold(document) }
+  }
+
+  prove every at, document in documents {
+    if has_open_range_hold(document) { open.has(at) }
+  }
+}
+
+// Goes from what Signoffs decides to what the sheet, the memory and the case say.
+proof fn holds_follow_sheet(
+  documents: [Document],
+  findings: [Finding],
+  signoffs: Signoffs,
+  earlier: Earlier,
+  families: [Span],
+  case: Case,
+) {
+  require follow_findings(documents, findings, signoffs)
+  require identical(signoffs.signatures, earlier.signatures)
+  require every key in signoffs.unchanged {
+    is_as_seen(key, earlier.memory, drafts_of(documents), families, case)
+  }
+
+  require every place, page in signoffs.missing { describes(page, place, case) }
+  require every finding in findings {
+    if finding.concern.reason == :unknown_page { signoffs.missing.has(finding.concern.stamp.place) }
+  }
+
+  claim every document in documents {
+    every hold in document.holds {
+      hold.can_be_signed == may_be_signed(hold, case)
+        and follows_sheet(
+          hold,
+          key_of(document.pages[0].place(), hold),
+          earlier,
+          drafts_of(documents),
+          families,
+          case,
+        )
     }
   }
 }
