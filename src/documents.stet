@@ -22,7 +22,7 @@ import ./ranges { range_findings, shares_dispute, unsettled_findings }
 import ./review { Concern, Finding, Reason, has_reason, is_found }
 import ./signoffs { Earlier }
 import ./stamps { Stamp }
-import ./strays { cover, has_stray, is_held_over, named_stamps, stray_findings }
+import ./strays { cover, has_stray, named_stamps, stray_findings }
 
 pub type Document {
   pub readonly pages: List<Page>,

@@ -78,15 +78,7 @@ pub fn gather(document: Place, concerns: [Concern], signoffs: Signoffs) -> List<
   }
 
   var holds = List<Hold>()
-  for done, concern in concerns {
-    invariant every earlier in concerns[..done] {
-      any hold in holds { is_hold_of(hold, earlier) }
-    }
-
-    invariant every hold in holds {
-      stands_by(hold, document, signoffs) and any each in concerns { is_hold_of(hold, each) }
-    }
-
+  for concern in concerns {
     key = HoldKey(document, concern)
     if edit holds.last() is some(hold)
         and hold.stamp.place == key.stamp

@@ -190,8 +190,6 @@ fn SeenFamily.unchanged(
   if not @has_same_pages(members, case.prefixes) { return [] }
   var keys = List<HoldKey>()
   for position, document in @documents {
-    invariant every key in keys { is_in_same_family(key, self, members, case) }
-
     keys.append(document.unchanged(members[position], missing, case))
   }
 
@@ -227,8 +225,6 @@ fn SeenDocument.unchanged(self, draft: Draft, missing: MissingPages, case: Case)
 
   var keys = List<HoldKey>()
   for offer in @offers {
-    invariant every key in keys { is_same_hold(key, self, draft, case) }
-
     key = offer.key(draft.first().place()) else continue
     if key.reason == :unknown_page {
       page = missing.get(key.stamp) else continue

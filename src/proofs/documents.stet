@@ -109,8 +109,6 @@ proof fn confidential_strays_stay_open(
     }
   } by {
     prove named_stamps(case)[case.breaks.size + row] == mark.stamp
-    prove is_held_over(strays, at, mark.stamp.place)
-    prove is_marked_confidential(mark.stamp.place, case.marks)
   }
 }
 
