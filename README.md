@@ -11,8 +11,9 @@ That prints `9 pages, 5 documents, 3 families, 1 gap, 3 held for review`. The fi
 case's folder, and the second is a folder to create, which mustn't exist yet.
 
 The exit code is 0 if the export was written, even with held documents, 1 if the lists were refused,
-2 if a list can't be read or the command line is wrong, and 3 if the export couldn't be written.
-A million pages take about 7 seconds and 1.3 GB of memory.
+2 if a list or an earlier export can't be read or the command line is wrong, and 3 if the export
+couldn't be written. A million pages take about 7 seconds and 1.3 GB of memory. If each is a document
+with a hold, it's about 18 seconds and 3.7 GB.
 
 ## The case
 The folder has these eight CSV files, in UTF-8, as [example/](example) does. Each needs its header,
@@ -61,7 +62,9 @@ Without the list, or if its file is misnamed, `VOL1.000123` is read as page `VOL
 | images.opt | an Opticon load file, with each page's current image |
 | blackouts.csv | the boxes, unchanged, by document and page |
 | gaps.csv | the numbers that the stamps skip |
-| review.csv | each held document, with every reason |
+| review.csv | each held document, with every reason that's still open |
+| signoffs.csv | each hold that can be signed, open or not, for reviewers to [sign](#signing-off-holds) |
+| remembered.json | how the families with those holds stood, for the next round. Don't edit it |
 
 - **Documents** start at each break and at each new prefix. A break on a missing page moves to the
   next page.
@@ -86,12 +89,56 @@ it was inserted and has a suffix:
 | gap | Its numbering skips pages, or a gap lies between it and a neighbor in its family. |
 | range_misfit | An attachment range starts or ends somewhere other than its edge, or has no pages. |
 | ranges_overlap | It's in two different attachment ranges. |
-| unsettled_family | Another document in its family has one of the two reasons above. |
+| unsettled_family | Another document in its family has an open hold for one of the two reasons above, and it doesn't. |
 | disputed_page | One page is marked both confidential and cleared. |
 | partly_cleared | Only some pages are marked cleared, and no other marking settles it. |
 | resized | A page with blackout boxes has scans of different sizes. |
 | boxes_on_insert | An inserted page has blackout boxes, which may have been drawn on a lost page of another size. |
 | box_off_page | A blackout box runs off its page. |
+
+## Signing off holds
+A hold is a document, a stamp and a reason. Here is a whole round, starting from the export above.
+
+1. A reviewer checks the holds in tmp/export/signoffs.csv, and edits that file where it is. They put
+   their name under `by` for each one that they accept, perhaps with a note:
+
+       document,stamp,reason,detail,by,note,lapsed
+       ABC0005,ABC0005,resized,"has blackout boxes, and …",Ann,The box still covers it,
+       ABC0010,ABC0010,range_misfit,the attachment range …,Bo,,
+
+2. Export the case as it is now, with those sign-offs. The earlier export is never changed.
+
+       tmp/main example tmp/second --reviewed tmp/export
+
+   That prints `9 pages, 5 documents, 3 families, 1 gap, 0 held for review, 2 signed off, 0 lapsed`.
+   Both holds have left review.csv, and so has the `unsettled_family` that the second one caused.
+   ABC0005 is now cleared. The new sheet keeps the names and the note.
+
+3. Say that ABC0005 is rescanned again, and gets a new row in rescans.csv. The next round starts from
+   the latest export:
+
+       tmp/main example tmp/third --reviewed tmp/second
+
+   The summary now ends `1 held for review, 1 signed off, 1 lapsed`. Ann hasn't seen the new image, so
+   her hold is open again, and her name has moved to `lapsed`. Someone can sign it afresh in tmp/third.
+
+The sheet is read like any list, and needs only `document`, `stamp`, `reason` and `by`. Rows may be
+sorted or deleted. A row with an empty `by` is skipped, and if a hold is signed twice, the first counts.
+A signed row that the earlier export never offered is refused. Two kinds of hold can't be signed:
+`unsettled_family`, and `unknown_page` where the missing page is marked confidential.
+
+A sign-off counts if its hold can still be signed, and these are as they were in the earlier export:
+- the pages of the document's family, and how they're divided into documents
+- the current image, size and boxes, with their labels, of each of the document's own pages
+- for `unknown_page`, the missing page's markings and boxes
+
+Nothing else matters. Otherwise the sign-off lapses, or is dropped if its hold has gone. A document
+with no open hold isn't held, and its status follows the usual rules, so a sign-off is no clearance.
+It changes no marking, box, boundary or gap.
+
+**There are two things that we can't notice.** One is an image that's overwritten under its old path,
+since images are never opened. So give each rescan a new path. The other is a sheet that's copied from
+another export, whose names would be taken to have seen the documents as they are in this one.
 
 ## What's proved, and what's only tested
 The proofs run from the rows that the CSV reader gives to the text that's handed over to be saved.
@@ -107,17 +154,21 @@ They're about the cases that aren't refused, and don't say which cases those are
 - Every original and inserted page is in exactly one document, in stamped order.
 - A document starts at each break and each new prefix, and nowhere else.
 - Each page has exactly the rescans, markings and boxes that the lists give its stamp. If a marking
-  or a box has no page, a document is held, and the reason names that stamp. No rescan is left without
-  a page.
-- A document is confidential exactly when one of its pages is marked so. It's never cleared with a
-  confidential marking anywhere from its first stamp to its last, even on a missing page.
+  or a box has no page, a document has a hold that names that stamp. No rescan is left without a page.
+- A document is confidential exactly when one of its pages is marked so. Whatever is signed, it's
+  never cleared with a confidential marking anywhere from its first stamp to its last, even on a
+  missing page.
 - Any other document is cleared exactly when every page is marked cleared, no stronger marking
-  overrules that, and it isn't held.
+  overrules that, and it has no open hold. So no sign-off clears a page that nobody marked cleared.
 - Each field takes its strongest marking. Unless a document is cleared, none of its fields has a
   marking that means cleared.
-- A document is held for each reason in the table above that applies to it, and for no other
-  (src/causes.stet). So it's held if one of its pages has boxes, and was either inserted or
-  rescanned at another size.
+- A document has a hold, open or signed, for each reason in the table above that applies to it, and for
+  no other (src/causes.stet). Each page that has boxes, and was either inserted or rescanned at another
+  size, has a hold of its own.
+- Every hold can be signed, apart from the two kinds above. One is only lifted if it can be signed, a
+  signature names its document, stamp and reason, the earlier export offered it, and the three things
+  listed above are as that export remembers them (src/memory.stet). If a signature names it and it
+  isn't lifted, it has lapsed, under that name. Without `--reviewed`, there are no signatures.
 - Every document is in exactly one family. Two neighbors share a family exactly when an attachment
   range runs across the break between them.
 
@@ -125,9 +176,11 @@ They're about the cases that aren't refused, and don't say which cases those are
 - documents.dat has one row for each document, in order, with that document's own pages, family,
   `HELD`, `STATUS` and markings under the right titles.
 - images.opt has each page once, in order, with its current image, and marks where documents start.
-- The rows for review.csv have every reason of every document, and those for blackouts.csv have
-  every box of every page, unchanged. These two proofs stop before the rows are written as CSV.
-- What's handed over to be saved is that export, of the case that was read. Nothing else writes a file.
+- Every hold is either in the rows for review.csv, or in those for signoffs.csv with its signature's
+  name and note, and a signed one isn't in review.csv's. The rows for blackouts.csv have every box of
+  every page, unchanged. These proofs stop before the rows are written as CSV.
+- What's handed over to be saved is that export, of the case and the sign-offs that were read. Nothing
+  else writes a file.
 
 **Checked on every run,** as the lists are read: that no stamp, path, field or marking has one of its
 load file's delimiters, that sizes are positive, and that ranges run forward. Indexes and arithmetic
@@ -138,14 +191,19 @@ that the compiler can't prove safe are checked as they run.
   stamp's spelling means and so how stamps are ordered, all that prefixes.csv does, which cases are
   refused, and the exit codes.
 - That those checks keep out every character that could shift a load file's rows or columns.
-- gaps.csv, the summary line, and writing review.csv and blackouts.csv as CSV.
-- The order and wording of review.csv's rows, and which stamps they point to, other than the missing
-  pages that breaks, markings and boxes name. Where a reason applies to several pages of a document,
+- gaps.csv, the summary line, and writing review.csv, signoffs.csv and blackouts.csv as CSV.
+- That remembered.json says how the documents stood and reads back, turning the sheet's rows into
+  signatures, and that a sign-off does count when nothing that matters has changed.
+- The order and wording of the rows of review.csv and signoffs.csv, that the sheet has each hold just
+  once, and which stamps they point to, other than the missing pages that breaks, markings and boxes
+  name and the pages that inherit boxes. Where another reason applies to several pages of a document,
   only one row is proved.
 - That each file is saved with its text, that the export appears whole or not at all, despite kills,
-  power cuts, disk faults or a second run, and that it overwrites nothing.
+  power cuts, disk faults or a second run, that it overwrites nothing, and that it isn't put inside
+  the earlier export.
 
-Random cases are also written as CSV, with stamps spelled three ways, and the rows of all five files
-are compared with a plain model's, apart from most of review.csv's wording. Others are exported with
-`VOL1.` listed, and compared with the same case stamped `VOL1-`. test/large.sh runs a million
-pages through the built program.
+Random cases are also written as CSV, with stamps spelled three ways, and the rows of every file but
+remembered.json are compared with a plain model's, apart from most of the details' wording. So are two
+more rounds, with random sign-offs and changes. Other cases are exported with `VOL1.` listed, and
+compared with the same case stamped `VOL1-`. test/large.sh runs a million pages through the built
+program, with and without `--reviewed`.
