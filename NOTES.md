@@ -22,10 +22,13 @@ None.
 11. No sign-off clears a document that has a confidential page, or a page that nobody marked cleared.
 12. Every hold is either in review.csv, or in signoffs.csv with its signer's name.
 13. The export that `--reviewed` names is never changed.
+14. A run marks no page outside it.
+15. A clearance never reaches an inserted page that its row doesn't name.
+16. A case with no `last` column is exported exactly as it was before there were runs.
 
 ## Other rules
 - A case is refused, at its first mistake, for a malformed row, two pages with one stamp, a rescan
-  of no page, a range that runs backward or changes prefix, or a row whose prefix no page has.
+  of no page, a range or a run that goes backward or changes prefix, or a row whose prefix no page has.
 - It's also refused for a marking that the precedence lacks or ranks twice, and for a field that's
   named like another field or one of the load file's own columns, in any letter case.
 - Fields and markings have to be spelled exactly as in the precedence. Column names may be in any
@@ -47,13 +50,19 @@ None.
 - A field holds one marking. Tags that can apply together each need a field of their own.
 - A clearance is overruled only by a marking that's stronger than every clearance that the document
   has in that field.
-- A rescan keeps its page's markings. An inserted page has only the markings that name it.
+- A rescan keeps its page's markings. An inserted page has only the markings that name it, and those of
+  the runs over it that aren't clearances. It's inserted if it's in inserts.csv, with a suffix or without.
+- A run names its two ends, so each one that's missing gives `unknown_page`. The run still marks the
+  pages that are there. If `last` is the same page as `stamp`, the row is read as if it had no `last`.
+- A missing page between a run's ends isn't named by it, and gives no hold of that kind. If some other
+  row names that page, it has the run's marking: a confidential one stops the hold from being signed,
+  and adding or removing the marking makes a sign-off lapse.
 - An inserted page with no break joins the page before it. A range that ends at ABC0012 still fits a
   document that ends at ABC0012.001, but a range that ends at a suffix has to be exact.
 - Families are flat, so a range inside another counts as an overlap. A repeated range doesn't.
 - Gaps are only found between two pages of one prefix. A suffix that's skipped between two others is
   only a gap if its number has no page without a suffix. A gap between two families holds nothing.
-- A marking or a box on a missing page is on the review list, and in no load file.
+- A marking or a box that names a missing page is on the review list, and in no load file.
 - In gaps.csv, review.csv and signoffs.csv, a cell that a spreadsheet could run as a formula starts
   with a `'`. That mark is dropped when signoffs.csv is read back.
 - In signoffs.csv, a hold's stamp is spelled as in its first row of review.csv, and a detail that's
