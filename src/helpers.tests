@@ -1,7 +1,7 @@
 // Builds cases for tests from a few words each.
 import json
 import ./documents { remodel }
-import ./lists { Case, Scan }
+import ./lists { Case, Mark, Marking, Scan }
 import ./memory { memory_name, remember }
 import ./signoffs { Earlier, read_earlier }
 import ./stamps { Prefix, Prefixes, Spelling, Stamp }
@@ -14,6 +14,10 @@ pub fn stamp(text: Str) -> Stamp { read_stamp(text) else panic("that's not a sta
 
 pub fn scan(text: Str, image: Str = "page.tif", width: Int = 100, height: Int = 200) -> Scan {
   Scan { stamp: stamp(text), image, width, height }
+}
+
+pub fn run(first: Str, last: Str, marking: Marking) -> Mark {
+  Mark { stamp: stamp(first), marking, last: stamp(last) }
 }
 
 // Takes stamps with spaces between them.

@@ -1,5 +1,6 @@
 // Works out a case's current pages, with the inserts and rescans slotted in.
 import ./lists { Blackout, Case, Marking, Refusal, Scan }
+import ./runs { are_markings_at, carried_to }
 import ./stamps { Pattern, Place, Stamp }
 
 pub data Page {
@@ -33,8 +34,7 @@ pub spec fn has_its_rows(page: Page, case: Case) -> Bool {
   page.rescans == case.rescans.filter(scan => scan.stamp.place == page.place())
     and page.blackouts == case.blackouts.filter(box => box.stamp.place == page.place())
     and page.is_inserted == (any scan in case.inserts { scan.stamp.place == page.place() })
-    and page.markings
-      == case.marks.filter(mark => mark.stamp.place == page.place()).map(mark => mark.marking)
+    and are_markings_at(page.markings, page.place(), page.is_inserted, case.marks)
 }
 
 pub fn current_pages(case: Case) -> List<Page> {
@@ -56,19 +56,22 @@ pub fn current_pages(case: Case) -> List<Page> {
   marks = case.marks.group_by(mark => mark.stamp.place)
   blackouts = case.blackouts.group_by(box => box.stamp.place)
   inserted = Set.of(case.inserts.map(scan => scan.stamp.place))
+  carried = carried_to(scans.map(scan => scan.stamp.place), inserted, case.marks)
 
-  pages = scans.map(scan => Page {
-    first_scan: scan,
-    rescans: rescans.get(scan.stamp.place) else [],
-    is_inserted: inserted.has(scan.stamp.place),
-    markings: (marks.get(scan.stamp.place) else []).map(mark => mark.marking),
-    blackouts: blackouts.get(scan.stamp.place) else [],
+  pages = List.filled_by(scans.size, at => {
+    scan = scans[at]
+    Page {
+      first_scan: scan,
+      rescans: rescans.get(scan.stamp.place) else [],
+      is_inserted: inserted.has(scan.stamp.place),
+      markings: (marks.get(scan.stamp.place) else []).map(mark => mark.marking) + carried[at],
+      blackouts: blackouts.get(scan.stamp.place) else [],
+    }
   })
 
   // Taking one part of has_its_rows at a time keeps the proof quick.
   prove every page in pages {
-    page.markings
-      == case.marks.filter(mark => mark.stamp.place == page.place()).map(mark => mark.marking)
+    are_markings_at(page.markings, page.place(), page.is_inserted, case.marks)
   }
 
   prove every page in pages {
