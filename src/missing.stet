@@ -1,13 +1,19 @@
 // What the lists say about the pages that they name, but that the case doesn't have.
-import ./lists { Case, Label, Mark }
+import ./lists { Case, Label, Mark, Marking }
 import ./memory { Patch, has_boxes }
 import ./review { Finding }
+import ./runs { carried_to, reaches }
 import ./stamps { Place }
 
 pub data MissingPage {
   markings: Set<(Label, Label)>,  // each by its field and name
   boxes: Set<Patch>,
   is_confidential: Bool,
+}
+
+fn MissingPage.mark(edit self, marking: Marking) {
+  _ = @markings.add((marking.field, marking.name))
+  if marking.meaning == :confidential { @is_confidential = true }
 }
 
 pub type MissingPages = Map<Place, MissingPage>
@@ -21,14 +27,16 @@ pub spec fn describes(page: MissingPage, place: Place, case: Case) -> Bool {
 spec fn has_marks(page: MissingPage, place: Place, marks: [Mark]) -> Bool {
   page.is_confidential == is_marked_confidential(place, marks) and every name: (Label, Label) {
     page.markings.has(name) == any mark in marks {
-      mark.stamp.place == place and mark.marking.field == name.0 and mark.marking.name == name.1
+      reaches(mark, place, is_inserted: false)
+        and mark.marking.field == name.0
+        and mark.marking.name == name.1
     }
   }
 }
 
 pub spec fn is_marked_confidential(place: Place, marks: [Mark]) -> Bool {
   any mark in marks {
-    mark.stamp.place == place and mark.marking.meaning == :confidential
+    reaches(mark, place, is_inserted: false) and mark.marking.meaning == :confidential
   }
 }
 
@@ -46,8 +54,12 @@ pub fn missing_pages(strays: [Finding], case: Case) -> MissingPages {
     }
 
     edit page = pages.get(mark.stamp.place) else continue
-    _ = page.markings.add((mark.marking.field, mark.marking.name))
-    if mark.marking.meaning == :confidential { page.is_confidential = true }
+    page.mark(mark.marking)
+  }
+
+  places = pages.keys().sorted()
+  for at, carried in carried_to(places, inserted: Set(), case.marks) {
+    for marking in carried { pages[places[at]].mark(marking) }
   }
 
   for done, box in case.blackouts {

@@ -1,4 +1,5 @@
-import ./helpers { run, scans }
+import ./documents { remodel }
+import ./helpers { holds, run, scans, signed, stamps }
 import ./lists { Case }
 import ./pages { current_pages }
 
@@ -46,4 +47,36 @@ test "another marking's row can't name an inserted page for a clearance" {
 test "however many runs pass over a page, it gets their marking once" {
   case = Case { originals: scans("A1 A2 A3"), marks: List.filled(9, run("A1", "A3", hot)) }
   expect current_pages(case)[1].markings == [hot]
+}
+
+// Has the documents A1 to A2 and A6 to A7.
+fn with_lost_pages(marks: List<Mark>) -> Case {
+  Case { originals: scans("A1 A2 A6 A7"), breaks: stamps("A1 A6"), marks }
+}
+
+test "a missing page at either end of a run holds the documents around it" {
+  expect holds(with_lost_pages([run("A1", "A3", open)]))
+    == ["A1: unknown_page A3", "A6: unknown_page A3"]
+  expect holds(with_lost_pages([run("A0", "A8", open)]))
+    == ["A1: unknown_page A0", "A6: unknown_page A8"]
+}
+
+test "one between its ends holds nothing" {
+  expect holds(with_lost_pages([run("A1", "A7", each(open, secret))])).is_empty()
+}
+
+test "nobody can sign for a missing page that a confidential run reaches" {
+  (first, last) = each(("A4", "A5"), ("A1", "A4"), ("A1", "A7"))
+  case = Case { ..with_lost_pages([run(first, last, secret)]), breaks: stamps("A1 A4") }
+  for document in remodel(case).documents {
+    expect document.holds.size > 0 and document.holds.all(hold => not hold.can_be_signed)
+  }
+}
+
+test "a sign-off for a missing page lapses only if a run changes that page's markings" {
+  case = Case { ..with_lost_pages([run("A1", "A7", hot)]), breaks: stamps("A1 A4") }
+  earlier = signed(case, "A1,A4,unknown_page A6,A4,unknown_page")
+  expect holds(Case { ..case, marks: [run("A2", "A4", hot)] }, earlier).is_empty()
+  expect holds(Case { ..case, marks: [run("A1", "A2", hot)] }, earlier).size == 2
+  expect holds(Case { ..case, marks: case.marks + [run("A1", "A7", open)] }, earlier).size == 2
 }

@@ -1,12 +1,15 @@
 // Finds the breaks, markings and blackout boxes that have no page to go on.
 import ./drafts { Draft, are_in_order, documents_around, find_page, has_page, is_around }
-import ./lists { Case }
+import ./lists { Case, Marking }
 import ./review { Concern, Finding, Reason, is_found }
 import ./stamps { Place, Stamp }
 
-// The stamps that the case's breaks, markings and boxes name.
+// The stamps that the case's breaks, markings and boxes name. A run names its two ends.
 pub spec fn named_stamps(case: Case) -> [Stamp] {
-  case.breaks + case.marks.map(mark => mark.stamp) + case.blackouts.map(box => box.stamp)
+  case.breaks
+    + case.marks.map(mark => mark.stamp)
+    + case.blackouts.map(box => box.stamp)
+    + case.marks.map(mark => mark.last else mark.stamp)
 }
 
 // True if one of the stamps has no page, and could have been meant for this document.
@@ -63,8 +66,7 @@ pub fn stray_findings(drafts: [Draft], case: Case) -> List<Finding> {
   for done, mark in case.marks {
     invariant cover(findings, drafts, named_stamps(case)[..case.breaks.size + done])
 
-    what = "{mark.marking.field} \"{mark.marking.name}\""
-    findings.append(unknown_page_findings(drafts, mark.stamp, "markings.csv", what))
+    findings.append(unknown_page_findings(drafts, mark.stamp, "markings.csv", named(mark.marking)))
   }
 
   for done, box in case.blackouts {
@@ -77,8 +79,21 @@ pub fn stray_findings(drafts: [Draft], case: Case) -> List<Finding> {
     findings.append(unknown_page_findings(drafts, box.stamp, "blackouts.csv", "a blackout box"))
   }
 
+  for done, mark in case.marks {
+    invariant cover(
+      findings,
+      drafts,
+      named_stamps(case)[..case.breaks.size + case.marks.size + case.blackouts.size + done],
+    )
+
+    last = mark.last else continue
+    findings.append(unknown_page_findings(drafts, last, "markings.csv", named(mark.marking)))
+  }
+
   findings
 }
+
+fn named(marking: Marking) -> Text { "{marking.field} \"{marking.name}\"" }
 
 // Checks a row of a list, which puts `what` on the page with this stamp. If there's no such page,
 // every document that the row could have been meant for is held.
