@@ -37,12 +37,24 @@ pub fn RangeCells.row(take self, prefixes: Prefixes) -> Range {
   Range { first, last }
 }
 
-pub type MarkCells { stamp: Spelling, field: Label, marking: Label }
+pub type MarkCells { stamp: Spelling, field: Label, marking: Label, last: Spelling? }
 
 pub MarkCells is csv.Csv
 
 pub fn MarkCells.row(take self, prefixes: Prefixes) -> MarkRow {
-  MarkRow { stamp: stamp_in("stamp", @stamp, prefixes), field: @field, marking: @marking }
+  stamp = stamp_in("stamp", @stamp, prefixes)
+  last = run_end(stamp, @last, prefixes)
+  MarkRow { stamp, field: @field, marking: @marking, last }
+}
+
+// Returns none if the row marks just one page, which is then only named once.
+fn run_end(first: Stamp, take cell: Spelling?, prefixes: Prefixes) -> Stamp? {
+  last = stamp_in("last", try cell, prefixes)
+  if not runs_forward(first, last) {
+    fail Refusal { message: "a run has to go forward within one prefix" }
+  }
+
+  if last.place == first.place { none } else { last }
 }
 
 pub type BlackoutCells {

@@ -39,7 +39,7 @@ data PrecedenceRow { field: Label, marking: Label, means: Meaning }
 
 PrecedenceRow is csv.Csv
 
-pub data MarkRow { stamp: Stamp, field: Label, marking: Label }
+pub data MarkRow { stamp: Stamp, field: Label, marking: Label, last: Stamp? = none }
 
 pub type Offset = Int where it >= 0
 
@@ -99,6 +99,7 @@ spec fn is_precedence(markings: [Marking], rows: [PrecedenceRow]) -> Bool {
 spec fn are_marks(marks: [Mark], rows: [MarkRow], precedence: [Marking]) -> Bool {
   marks.size == rows.size and every at, mark in marks {
     mark.stamp == rows[at].stamp
+      and mark.last == rows[at].last
       and mark.marking.field == rows[at].field
       and mark.marking.name == rows[at].marking
       and precedence.has(mark.marking)
@@ -160,7 +161,12 @@ pub fn read_case<E>(read_file: fn(Str) -> Text fails E, has_file: fn(Str) -> Boo
     ranges: read_list("attachments.csv", read_file, (take each: RangeCells) => each.row(prefixes)),
     precedence: precedence.values(),
     marks: looked_up(
-      read_list("markings.csv", read_file, (take each: MarkCells) => each.row(prefixes)),
+      read_list(
+        "markings.csv",
+        read_file,
+        (take each: MarkCells) => each.row(prefixes),
+        csv.RecordOptions { allow_missing: ["last"], trim_cells: true },
+      ),
       precedence,
     ),
     blackouts: read_list(
@@ -226,7 +232,7 @@ fn looked_up(rows: [MarkRow], precedence: Map<(Text, Text), Marking>) -> List<Ma
         + "which isn't in precedence.csv",
     }
 
-    Mark { stamp: row.stamp, marking }
+    Mark { stamp: row.stamp, marking, last: row.last }
   })
 }
 

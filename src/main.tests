@@ -784,3 +784,132 @@ test "a sign-off outlasts adding prefixes.csv, or removing it" with scenarios {
     expect run_command("case third --reviewed second").stdout.ends_with(" 1 signed off, 0 lapsed\n")
   })
 }
+
+// Replaces the case with one whose markings have a `last`. Takes rows with spaces between them.
+fn write_runs(pages: Str, breaks: Str, marks: Str, inserts: Str = "", range: Str = "") {
+  write_cleared(pages, breaks, inserts, range)
+  write_file(
+    "case/precedence.csv",
+    """
+      field,marking,means
+      Access,Secret,confidential
+      Access,Privileged,other
+      Access,Open,cleared
+      """,
+  )
+  write_rows("markings.csv", "stamp,field,marking,last\n", marks, "")
+}
+
+// Shows the export's review list without its details.
+fn review_rows() -> List<Text> {
+  csv.rows(exported("review.csv"), ',')[1..].map(row => row[..3].join(","))
+}
+
+test "a row with a last stamp marks a run of pages" with scenarios {
+  with_case(() => {
+    write_runs(
+      "A1 A2 A3 A4 A5 A6 A7 A8 A9",
+      breaks: "A1 A4 A6 A7",
+      marks: "A1,Access,Open,A3 A4,Access,Secret,A5 A6,Access,Open, A7,Access,Open,A8",
+    )
+    expect run_command("case out")
+      == CommandResult { stdout: "9 pages, 4 documents, 4 families, 0 gaps, 1 held for review\n" }
+    expect documents_with("|N|cleared|") == "A1 A6"
+    expect documents_with("|N|confidential|") == "A4"
+    expect review_rows() == ["A7,A9,partly_cleared"]
+  })
+}
+
+test "a run may cross breaks and families, and overlap other rows" with scenarios {
+  with_case(() => {
+    write_runs(
+      "A8 A9 A10 A11 A12 A13 A14 A15",
+      breaks: "A8 A10 A12 A14",
+      marks: "a008,Access,Open,A0015 A9,Access,Open,A10 A13,Access,Secret,a13",
+      range: "A8,A11",
+    )
+    expect run_command("case out")
+      == CommandResult { stdout: "8 pages, 4 documents, 3 families, 0 gaps, 1 held for review\n" }
+    expect documents_with("|N|cleared|") == "A8 A10 A14"
+    expect review_rows() == ["A12,A13,disputed_page"]
+  })
+}
+
+test "a run clears no inserted page unless it names it, but can make one confidential"
+    with scenarios {
+  with_case(() => {
+    write_runs(
+      "A1 A2 A3 B1 B2 C1 C2 D1 D2",
+      breaks: "A1 B1 C1 D1",
+      marks: "D1,Access,Open,D2 A1,Access,Open,A3 B1,Access,Open,B1.001 B2,Access,Open, "
+        + "C1,Access,Secret,C2 C1.001,Access,Open,",
+      inserts: "A2.001 B1.001 C1.001",
+    )
+    expect run_command("case out")
+      == CommandResult { stdout: "12 pages, 4 documents, 4 families, 0 gaps, 2 held for review\n" }
+    expect documents_with("|N|cleared|") == "B1 D1"
+    expect review_rows() == ["A1,A2.001,partly_cleared", "C1,C1.001,disputed_page"]
+  })
+}
+
+test "a run reaches an original page with a suffix, unless it ends before it" with scenarios {
+  with_case(() => {
+    write_runs(
+      "A1 A2 A2.001 B1 B1.001 B2 C1 C2",
+      breaks: "A1 B1 C1",
+      marks: "A1,Access,Open,A2 B1,Access,Open,B2 C1,Access,Open,C2",
+    )
+    expect run_command("case out")
+      == CommandResult { stdout: "8 pages, 3 documents, 3 families, 0 gaps, 1 held for review\n" }
+    expect review_rows() == ["A1,A2.001,partly_cleared"]
+  })
+}
+
+test "a run's last stamp is read with the listed prefixes" with scenarios {
+  with_case(() => {
+    write_runs(
+      "VOL1.0008 VOL1.0009 VOL1.0010 VOL1.0011 VOL1.0012",
+      breaks: "VOL1.0008 VOL1.0011",
+      marks: "VOL1.0008,Access,Open,vol1.10 VOL1.0011,Access,Open,VOL1.0012",
+      inserts: "VOL1.0011.001",
+    )
+    write_file("case/prefixes.csv", "prefix\nVOL1.\n")
+    expect run_command("case out")
+      == CommandResult { stdout: "6 pages, 2 documents, 2 families, 0 gaps, 1 held for review\n" }
+    expect review_rows() == ["VOL1.0011,VOL1.0011.001,partly_cleared"]
+  })
+}
+
+test "a run is refused unless it ends at a stamp, later and with the same prefix" with scenarios {
+  backward = "a run has to go forward within one prefix"
+  no_stamp = "last: must be a stamp, such as ABC000012 or ABC000012.001, with no hidden character"
+  (marks, message) = each(
+    ("A3,Access,Open,A1", backward),
+    ("A1.1,Access,Open,A1", backward),
+    ("A1,Access,Open,B2", backward),
+    ("A1,Access,Open,3", backward),
+    ("A1,Access,Open,end", no_stamp),
+    ("A1,Access,Open,A99999999999999999999", no_stamp),
+  )
+
+  with_case(() => {
+    write_runs("A1 A2 A3 B1 B2", breaks: "A1 B1", marks)
+    expect run_command("case out")
+      == CommandResult { exit_code: 1, stderr: "families: markings.csv: {message}, on line 2\n" }
+    expect read_file("out/documents.dat") is none
+  })
+}
+
+test "a last that's blank, or is the row's own page, changes nothing" with scenarios {
+  last = each("", "  ", `""`, "A4", " a04.0 ")
+  with_case(() => {
+    add_rows("markings.csv", "A4,Issue,Hot\n")
+    expected = run_command("case plain")
+    write_file(
+      "case/markings.csv",
+      " Last ,{mark_header},A2,Access,Secret\n,A3,Access,Open\n{last},A4,Issue,Hot\n",
+    )
+    expect run_command("case out") == expected
+    for name in export_names { expect read_file("out/{name}") == read_file("plain/{name}") }
+  })
+}
