@@ -70,6 +70,7 @@ type Step =
   | start(Slot)
   | attach(Slot, Slot)
   | mark(Slot, Tag)
+  | mark_run(Slot, Slot, Tag)
   | black_out(Slot, Patch)
 
 // A document's first page, a slot and a reason.
@@ -82,6 +83,7 @@ data World {
   breaks: List<Int> = [],
   ranges: List<(Int, Int)> = [],
   marks: List<(Int, Tag)> = [],
+  runs: List<(Int, Int, Tag)> = [],
   boxes: List<(Int, Patch)> = [],
   signed: Map<HoldName, Text> = Map(),  // who signed each hold that's lifted
   lapsed: Map<HoldName, Text> = Map(),
@@ -103,6 +105,9 @@ fn World.apply(edit self, step: Step) {
     :start(slot) => @breaks.push(slot)
     :attach(a, b) => if prefix_of(a) == prefix_of(b) { @ranges.push((min(a, b), max(a, b))) }
     :mark(slot, tag) => @marks.push((slot, tag))
+    :mark_run(a, b, tag) => if prefix_of(a) == prefix_of(b) {
+      @runs.push((min(a, b), max(a, b), tag))
+    }
     :black_out(slot, patch) => @boxes.push((slot, patch))
   }
 }
@@ -125,9 +130,14 @@ fn World.list(self, name: Str) -> Text {
       ("first,last", @ranges.map(((a, b)) => "{any_name_of(a)},{any_name_of(b)}"))
     "precedence.csv" =>
       ("field,marking,means", Tag.all.map(tag => { "{tag.field},{tag.name},{tag.meaning.name}" }))
-    "markings.csv" => (
+    "markings.csv" if @runs.is_empty() => (
       "stamp,field,marking",
       @marks.map(((slot, tag)) => { "{any_name_of(slot)},{tag.field},{tag.name}" }),
+    )
+    "markings.csv" => (
+      "stamp,field,marking,last",
+      @runs.map(((a, b, tag)) => { "{any_name_of(a)},{tag.field},{tag.name},{any_name_of(b)}" })
+        + @marks.map(((slot, tag)) => { "{any_name_of(slot)},{tag.field},{tag.name}," }),
     )
     "blackouts.csv" => (
       "stamp,x,y,width,height,label",
@@ -247,8 +257,19 @@ fn World.page_before_split(self, page: Int) -> Int? {
   })
 }
 
+// Returns the slots that the rows of markings.csv name, each with its row's tag.
+fn World.named_marks(self) -> List<(Int, Tag)> {
+  @marks + @runs.map(((a, _, tag)) => (a, tag)) + @runs.map(((_, b, tag)) => (b, tag))
+}
+
+fn World.has_tag(self, slot: Int, tag: Tag) -> Bool {
+  if @named_marks().has((slot, tag)) { return true }
+  if @inserts.has(slot) and tag.meaning == :cleared { return false }
+  @runs.any(((a, b, other)) => other == tag and a < slot < b)
+}
+
 fn World.tags_on(self, pages: [Int]) -> List<Tag> {
-  Tag.all.filter(tag => pages.any(page => @marks.has((page, tag))))
+  Tag.all.filter(tag => pages.any(page => @has_tag(page, tag)))
 }
 
 fn World.is_cleared(self, page: Int) -> Bool {
@@ -285,7 +306,7 @@ fn World.concerns(self, document: [Int]) -> List<(Int, Str)> {
     }
   }
 
-  for slot in @breaks + @marks.map(mark => mark.0) + @boxes.map(box => box.0) {
+  for slot in @breaks + @named_marks().map(mark => mark.0) + @boxes.map(box => box.0) {
     if not @pages.has(slot) and @is_beside(slot, document) { concerns.push((slot, "unknown_page")) }
   }
 
@@ -317,7 +338,7 @@ fn World.concerns(self, document: [Int]) -> List<(Int, Str)> {
 }
 
 fn World.can_sign(self, slot: Int, reason: Str) -> Bool {
-  reason != "unsettled_family" and not (reason == "unknown_page" and @marks.has((slot, :secret)))
+  reason != "unsettled_family" and not (reason == "unknown_page" and @has_tag(slot, :secret))
 }
 
 fn World.is_held(self, document: [Int]) -> Bool {
@@ -485,7 +506,7 @@ fn expect_model(world: World, earlier: Earlier) -> Map<Text, Text> {
   }
 
   // Each marking that found no page is named.
-  for (slot, tag) in world.marks {
+  for (slot, tag) in world.named_marks() {
     detail = "no such page, but markings.csv gives it {tag.field} \"{tag.name}\""
     expect listed.any(row => row[3].split_text("; ").has(detail) and slot_of(row[1]) == slot)
       != world.pages.has(slot)
@@ -498,6 +519,19 @@ fn hold_in(row: [Text]) -> HoldName { (slot_of(row[0]), slot_of(row[1]), row[2])
 
 test "the export matches the model" (is_tidy: Bool, steps: List<Step>) {
   _ = expect_model(World.after(is_tidy, steps), Earlier {})
+}
+
+// Few random steps are runs, so this piles them up, over pages that are often inserted.
+test "so does a case with many runs" (
+  inserts: List<Slot>,
+  runs: List<(Slot, Slot, Tag)>,
+  steps: Changes,
+) {
+  var world = World { breaks: [0, 4, 6, 10, 12] }
+  for slot in inserts { world.apply(:insert(slot)) }
+  for (a, b, tag) in runs { world.apply(:mark_run(a, b, tag)) }
+  for step in steps { world.apply(step) }
+  _ = expect_model(world, Earlier {})
 }
 
 // Most sign-offs should outlast a round, so few things change in one.
@@ -526,6 +560,7 @@ test "so do the rounds after it, whatever is signed and whatever changes" (
     before = copy world
     for step in changes { world.apply(step) }
     world.marks.reverse()
+    world.runs.reverse()
     world.boxes.reverse()
     world.review(before, signatures)
     texts = expect_model(world, read_earlier(name => texts[name], Prefixes([])))
