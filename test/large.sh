@@ -54,6 +54,30 @@ expect cleared 188000 "$(grep -c 'þclearedþ' out/documents.dat)"
 expect resized 1000 "$(grep -c ',resized,' out/review.csv)"
 expect boxes 100000 "$(grep -c ',Name,' out/blackouts.csv)"
 
+# A run for each document marks the same pages, since a confidential one is left out of its run.
+awk 'function run(first, marking, last) { printf "ABC%07d,Access,%s,ABC%07d\n", first, marking, last }
+BEGIN {
+  print "stamp,field,marking,last"
+  for (i = 0; i < 200000; i++) {
+    n = (i * 7919) % 200000 * 5
+    if (n % 100 > 0) run(n, "Open", n + 4)
+    else { run(n, "Open", n + 1); run(n + 2, "Secret", n + 2); run(n + 3, "Open", n + 4) }
+  }
+}' > case/markings.csv
+"$PROGRAM" case runs > /dev/null
+diff -r runs out
+
+# One run for them all clears every page but the 1,000 inserts. Another 1,000 are resized.
+printf 'stamp,field,marking,last\nABC0000000,Access,Open,ABC0999999\n' > case/markings.csv
+"$PROGRAM" case one-run > /dev/null
+expect "cleared by one run" 198000 "$(grep -c 'þclearedþ' one-run/documents.dat)"
+
+# So does a run from each document to the end, which would take hours if each visited its pages.
+sed '1s/.*/stamp,field,marking,last/; 2,$s/$/,Access,Open,ABC0999999/' case/breaks.csv \
+  > case/markings.csv
+"$PROGRAM" case overlaps > /dev/null
+diff -r overlaps one-run
+
 # A listed prefix changes nothing but the spelling.
 make_case 1000000 VOL1.
 printf 'prefix\nVOL1.\n' > case/prefixes.csv
