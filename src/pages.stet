@@ -1,5 +1,5 @@
 // Works out a case's current pages, with the inserts and rescans slotted in.
-import ./lists { Blackout, Case, Marking, Refusal, Scan }
+import ./lists { Blackout, Case, Mark, Marking, Refusal, Scan }
 import ./runs { are_markings_at, carried_to }
 import ./stamps { Pattern, Place, Stamp }
 
@@ -53,7 +53,7 @@ pub fn current_pages(case: Case) -> List<Page> {
   scans = first_scans(case)
   refuse_extended_stamps(scans)
   rescans = case.rescans.group_by(scan => scan.stamp.place)
-  marks = case.marks.group_by(mark => mark.stamp.place)
+  named = markings_by_stamp(case.marks)
   blackouts = case.blackouts.group_by(box => box.stamp.place)
   inserted = Set.of(case.inserts.map(scan => scan.stamp.place))
   carried = carried_to(scans.map(scan => scan.stamp.place), inserted, case.marks)
@@ -64,7 +64,7 @@ pub fn current_pages(case: Case) -> List<Page> {
       first_scan: scan,
       rescans: rescans.get(scan.stamp.place) else [],
       is_inserted: inserted.has(scan.stamp.place),
-      markings: (marks.get(scan.stamp.place) else []).map(mark => mark.marking) + carried[at],
+      markings: (named.get(scan.stamp.place) else []) + carried[at],
       blackouts: blackouts.get(scan.stamp.place) else [],
     }
   })
@@ -96,6 +96,16 @@ pub fn current_pages(case: Case) -> List<Page> {
   }
 
   pages
+}
+
+// Keeps only the markings, since copies of a million whole rows would take much more memory.
+fn markings_by_stamp(marks: [Mark]) -> Map<Place, List<Marking>> {
+  var markings = Map<Place, List<Marking>>()
+  for mark in marks {
+    markings.get_or_insert(mark.stamp.place, []).push(mark.marking)
+  }
+
+  markings
 }
 
 // Returns the original and the inserted scans together, in stamped order.
