@@ -2,7 +2,7 @@
 import ./lists { Case, Label, Mark, Marking }
 import ./memory { Patch, has_boxes }
 import ./review { Finding }
-import ./runs { carried_to, reaches }
+import ./runs { markings_at, reaches }
 import ./stamps { Place }
 
 pub data MissingPage {
@@ -11,9 +11,12 @@ pub data MissingPage {
   is_confidential: Bool,
 }
 
-fn MissingPage.mark(edit self, marking: Marking) {
-  _ = @markings.add((marking.field, marking.name))
-  if marking.meaning == :confidential { @is_confidential = true }
+fn MissingPage.new(markings: [Marking]) -> MissingPage {
+  MissingPage {
+    markings: Set.of(markings.map(marking => (marking.field, marking.name))),
+    boxes: Set(),
+    is_confidential: markings.any(marking => marking.meaning == :confidential),
+  }
 }
 
 pub type MissingPages = Map<Place, MissingPage>
@@ -45,21 +48,10 @@ pub fn missing_pages(strays: [Finding], case: Case) -> MissingPages {
   claim every finding in strays { result.has(finding.concern.stamp.place) }
   claim every place, page in result { describes(page, place, case) }
 
-  blank = MissingPage { markings: Set(), boxes: Set(), is_confidential: false }
-  var pages = Map.of(strays, finding => (finding.concern.stamp.place, blank))
-  for done, mark in case.marks {
-    invariant every finding in strays { pages.has(finding.concern.stamp.place) }
-    invariant every place, page in pages {
-      page.boxes.is_empty() and has_marks(page, place, case.marks[..done])
-    }
-
-    edit page = pages.get(mark.stamp.place) else continue
-    page.mark(mark.marking)
-  }
-
-  places = pages.keys().sorted()
-  for at, carried in carried_to(places, inserted: Set(), case.marks) {
-    for marking in carried { pages[places[at]].mark(marking) }
+  places = Set.of(strays.map(finding => finding.concern.stamp.place)).keys().sorted()
+  var pages = Map<Place, MissingPage>()
+  for at, markings in markings_at(places, inserted: Set(), case.marks) {
+    pages[places[at]] = MissingPage(markings)
   }
 
   for done, box in case.blackouts {

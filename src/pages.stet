@@ -1,6 +1,6 @@
 // Works out a case's current pages, with the inserts and rescans slotted in.
-import ./lists { Blackout, Case, Mark, Marking, Refusal, Scan }
-import ./runs { are_markings_at, carried_to }
+import ./lists { Blackout, Case, Marking, Refusal, Scan }
+import ./runs { are_markings_at, markings_at }
 import ./stamps { Pattern, Place, Stamp }
 
 pub data Page {
@@ -53,10 +53,9 @@ pub fn current_pages(case: Case) -> List<Page> {
   scans = first_scans(case)
   refuse_extended_stamps(scans)
   rescans = case.rescans.group_by(scan => scan.stamp.place)
-  named = markings_by_stamp(case.marks)
   blackouts = case.blackouts.group_by(box => box.stamp.place)
   inserted = Set.of(case.inserts.map(scan => scan.stamp.place))
-  carried = carried_to(scans.map(scan => scan.stamp.place), inserted, case.marks)
+  markings = markings_at(scans.map(scan => scan.stamp.place), inserted, case.marks)
 
   pages = List.filled_by(scans.size, at => {
     scan = scans[at]
@@ -64,7 +63,7 @@ pub fn current_pages(case: Case) -> List<Page> {
       first_scan: scan,
       rescans: rescans.get(scan.stamp.place) else [],
       is_inserted: inserted.has(scan.stamp.place),
-      markings: (named.get(scan.stamp.place) else []) + carried[at],
+      markings: markings[at],
       blackouts: blackouts.get(scan.stamp.place) else [],
     }
   })
@@ -96,16 +95,6 @@ pub fn current_pages(case: Case) -> List<Page> {
   }
 
   pages
-}
-
-// Keeps only the markings, since copies of a million whole rows would take much more memory.
-fn markings_by_stamp(marks: [Mark]) -> Map<Place, List<Marking>> {
-  var markings = Map<Place, List<Marking>>()
-  for mark in marks {
-    markings.get_or_insert(mark.stamp.place, []).push(mark.marking)
-  }
-
-  markings
 }
 
 // Returns the original and the inserted scans together, in stamped order.

@@ -1,4 +1,4 @@
-// Works out which pages a marking reaches, when its row covers a run of them.
+// Works out which pages each row of markings.csv reaches, whether it's for one page or a run.
 import ./lists { Mark, Marking }
 import ./stamps { Place }
 
@@ -30,12 +30,41 @@ pub spec fn are_markings_at(
     }
 }
 
+// Returns the markings that reach each of these places.
+pub fn markings_at(places: [Place], inserted: Set<Place>, marks: [Mark]) -> List<List<Marking>> {
+  var positions = Map<Place, Size>()
+  positions.reserve(places.size)
+  for at, place in places { positions[place] = at }
+
+  var markings = carried_to(places, inserted, marks)
+  for mark in marks {
+    at = positions.get(mark.stamp.place) else continue
+    markings[at].push(mark.marking)
+  }
+
+  markings
+}
+
+// Returns, for each place, the markings that runs carry to it from an earlier stamp.
+fn carried_to(places: [Place], inserted: Set<Place>, marks: [Mark]) -> List<List<Marking>> {
+  runs = runs_in(marks)
+  ends = Set.of(runs.filter(run => inserted.has(run.last)).map(run => (run.last, run.marking)))
+  var markings = sweep(places, runs)
+
+  // An inserted page may have come after the review, so only a row that names it can clear it.
+  for at, place in places {
+    if markings[at].is_empty() or not inserted.has(place) { continue }
+    markings[at].retain(marking => marking.meaning != :cleared or ends.has((place, marking)))
+  }
+
+  markings
+}
+
 // A row of markings.csv that has a `last`.
 data Run { first: Place, last: Place, marking: Marking }
 
-// Returns, for each of these ascending places, the markings that runs carry to it from an earlier
-// stamp. Each is given once, so the work doesn't grow with how many runs overlap.
-pub fn carried_to(places: [Place], inserted: Set<Place>, marks: [Mark]) -> List<List<Marking>> {
+// Returns the runs in the order that they start.
+fn runs_in(marks: [Mark]) -> List<Run> {
   var runs = marks.filter_map(mark => Run {
     first: mark.stamp.place,
     last: (try mark.last).place,
@@ -43,10 +72,14 @@ pub fn carried_to(places: [Place], inserted: Set<Place>, marks: [Mark]) -> List<
   })
 
   runs.sort_by(run => run.first)
-  ends = Set.of(runs.filter(run => inserted.has(run.last)).map(run => (run.last, run.marking)))
+  runs
+}
 
+// Returns, for each place, the markings of the runs that start before it and don't end before it.
+// Each is given once, so the work doesn't grow with how many runs overlap.
+fn sweep(places: [Place], runs: [Run]) -> List<List<Marking>> {
   // `open` has the markings of the runs that have started, each with the furthest that it goes.
-  var carried = List<List<Marking>>(), open = Map<Marking, Place>(), started = 0
+  var markings = List<List<Marking>>(), open = Map<Marking, Place>(), started = 0
   for place in places {
     while runs.get(started) is some(run) and run.first < place {
       edit furthest = open.get_or_insert(run.marking, run.last)
@@ -55,15 +88,8 @@ pub fn carried_to(places: [Place], inserted: Set<Place>, marks: [Mark]) -> List<
     }
 
     open.retain((_, furthest) => place <= furthest)
-    var markings = open.keys()
-
-    // An inserted page may have come after the review, so only a row that names it can clear it.
-    if inserted.has(place) {
-      markings.retain(marking => marking.meaning != :cleared or ends.has((place, marking)))
-    }
-
-    carried.push(markings)
+    markings.push(open.keys())
   }
 
-  carried
+  markings
 }
