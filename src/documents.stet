@@ -145,14 +145,18 @@ pub spec fn is_up_for_review(documents: [Document], stamp: Stamp) -> Bool {
   }
 }
 
-// True if each marking and each box is on its page, or else a document has a hold over it.
+spec fn keeps_marking(documents: [Document], stamp: Stamp, marking: Marking) -> Bool {
+  is_up_for_review(documents, stamp) or any document in documents {
+    any page in document.pages { page.place() == stamp.place and page.markings.has(marking) }
+  }
+}
+
+// True if each marking and each box is on the pages that its row names, or else a document has a
+// hold over it.
 pub spec fn keeps_every_row(documents: [Document], case: Case) -> Bool {
   (every mark in case.marks {
-    is_up_for_review(documents, mark.stamp) or any document in documents {
-      any page in document.pages {
-        page.place() == mark.stamp.place and page.markings.has(mark.marking)
-      }
-    }
+    keeps_marking(documents, mark.stamp, mark.marking)
+      and keeps_marking(documents, mark.last else mark.stamp, mark.marking)
   })
     and every box in case.blackouts {
       is_up_for_review(documents, box.stamp) or any document in documents {
@@ -162,11 +166,35 @@ pub spec fn keeps_every_row(documents: [Document], case: Case) -> Bool {
 }
 
 // False if the document is cleared, with a confidential marking anywhere from its first stamp to
-// its last.
+// its last, or a run of one over any part of that.
 pub spec fn heeds_confidential_marks(document: Document, case: Case) -> Bool {
   document.status != :cleared or not any mark in case.marks {
     mark.marking.meaning == :confidential
-      and document.first_stamp().place <= mark.stamp.place <= document.last_stamp().place
+      and document.first_stamp().place <= (mark.last else mark.stamp).place
+      and mark.stamp.place <= document.last_stamp().place
+  }
+}
+
+// True if each of the page's markings comes from a row that has the page between its ends.
+pub spec fn is_marked_within_runs(page: Page, case: Case) -> Bool {
+  every marking in page.markings {
+    any mark in case.marks {
+      mark.marking == marking
+        and mark.stamp.place.prefix == page.place().prefix
+        and mark.stamp.place <= page.place() <= (mark.last else mark.stamp).place
+    }
+  }
+}
+
+// False if the document is cleared, with an inserted page that no clearance names.
+pub spec fn clears_only_named_inserts(document: Document, case: Case) -> Bool {
+  document.status != :cleared or every page in document.pages {
+    if any scan in case.inserts { scan.stamp.place == page.place() } {
+      any mark in case.marks {
+        mark.marking.meaning == :cleared
+          and (mark.stamp.place == page.place() or mark.last?.place == page.place())
+      }
+    }
   }
 }
 
@@ -250,6 +278,14 @@ pub fn remodel(case: Case, earlier: Earlier = Earlier {}) -> Remodeled {
     every document in result.documents { heeds_confidential_marks(document, case) }
   }
 
+  // A run marks no page outside it, and clears no document with an insert that nobody has seen.
+  claim if succeeds {
+    every document in result.documents {
+      clears_only_named_inserts(document, case)
+        and every page in document.pages { is_marked_within_runs(page, case) }
+    }
+  }
+
   // Each document is in one family, and neighbors share one exactly when a range ties them.
   claim if succeeds { is_partition(result.families, result.documents.size) }
   claim if succeeds {
@@ -287,6 +323,7 @@ pub fn remodel(case: Case, earlier: Earlier = Earlier {}) -> Remodeled {
   )
   proof pages_have_their_rows(documents, case)
   proof rows_are_kept(documents, reported, case)
+  proof runs_do_no_harm(documents, case)
   Remodeled { documents, families, gaps, missing }
 }
 

@@ -29,9 +29,9 @@ pub type Meaning = confidential | cleared | other
 // A value that a field can take. `rank` is its position in the precedence, so lower is stronger.
 pub data Marking { field: Label, name: Label, meaning: Meaning, rank: Size }
 
-// A marking that a reviewer put on a page, or on the run of pages from `stamp` to `last`.
+// A marking that a reviewer put on a page, or on the run of pages from `stamp` to a later `last`.
 pub data Mark { stamp: Stamp, marking: Marking, last: Stamp? = none }
-  where last is not some(end) or runs_forward(stamp, end)
+  where last is not some(end) or (runs_forward(stamp, end) and stamp.place != end.place)
 
 // `means` has no default, since a confidential marking mustn't pass for another by being left
 // blank.

@@ -51,6 +51,11 @@ pub fn missing_pages(strays: [Finding], case: Case) -> MissingPages {
   places = Set.of(strays.map(finding => finding.concern.stamp.place)).keys().sorted()
   var pages = Map<Place, MissingPage>()
   for at, markings in markings_at(places, inserted: Set(), case.marks) {
+    invariant every place in places[..at] { pages.has(place) }
+    invariant every place, page in pages {
+      page.boxes.is_empty() and has_marks(page, place, case.marks)
+    }
+
     pages[places[at]] = MissingPage(markings)
   }
 

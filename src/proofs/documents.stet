@@ -9,6 +9,17 @@ proof fn pages_have_their_rows(documents: [Document], case: Case) {
   }
 }
 
+proof fn runs_do_no_harm(documents: [Document], case: Case) {
+  require every document in documents {
+    every page in document.pages { has_its_rows(page, case) }
+  }
+
+  claim every document in documents {
+    clears_only_named_inserts(document, case)
+      and every page in document.pages { is_marked_within_runs(page, case) }
+  }
+}
+
 // A row either names a page, which then has it, or is among the strays that hold a document.
 proof fn rows_are_kept(documents: [Document], strays: [Finding], case: Case) {
   require are_in_order(drafts_of(documents))
@@ -38,6 +49,11 @@ proof fn rows_are_kept(documents: [Document], strays: [Finding], case: Case) {
     named_stamps(case)[case.breaks.size + case.marks.size + at] == box.stamp
   }
 
+  prove every at, mark in case.marks {
+    named_stamps(case)[case.breaks.size + case.marks.size + case.blackouts.size + at]
+      == (mark.last else mark.stamp)
+  }
+
   prove every stamp in named_stamps(case) {
     has_page(drafts, stamp.place) or is_up_for_review(documents, stamp)
   }
@@ -45,7 +61,9 @@ proof fn rows_are_kept(documents: [Document], strays: [Finding], case: Case) {
   prove every document in documents {
     every page in document.pages {
       every mark in case.marks {
-        if page.place() == mark.stamp.place { page.markings.has(mark.marking) }
+        if page.place() == mark.stamp.place or page.place() == (mark.last else mark.stamp).place {
+          page.markings.has(mark.marking)
+        }
       }
     }
   }
@@ -83,6 +101,14 @@ proof fn confidential_marks_are_heeded(documents: [Document], at: Int, case: Cas
 
     prove every page in document.pages {
       if page.place() == mark.stamp.place { page.markings.has(mark.marking) }
+    }
+  }
+
+  // A run that comes in from before the document reaches its first page.
+  prove every mark in case.marks {
+    if mark.marking.meaning == :confidential
+        and mark.stamp.place < document.first_stamp().place <= (mark.last else mark.stamp).place {
+      document.pages[0].markings.has(mark.marking)
     }
   }
 }
