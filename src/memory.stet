@@ -218,8 +218,6 @@ fn SeenDocument.unchanged(self, draft: Draft, missing: MissingPages, case: Case)
   claim every key in result { is_same_hold(key, self, draft, case) }
 
   for at, page in @pages {
-    invariant every done in 0..at { shows(@pages[done].look, draft.pages[done]) }
-
     if page.look != look_of(draft.pages[at]) { return [] }
   }
 

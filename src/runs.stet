@@ -56,7 +56,6 @@ pub fn markings_at(places: [Place], inserted: Set<Place>, marks: [Mark]) -> List
   var markings = carried_to(places, inserted, marks)
   spec carried = markings
   for done, mark in marks {
-    invariant markings.size == places.size
     invariant every at, place in places {
       markings[at] == carried[at] + named_by(marks[..done], place)
     }
