@@ -13,7 +13,8 @@ case's folder, and the second is a folder to create, which mustn't exist yet.
 The exit code is 0 if the export was written, even with held documents, 1 if the lists were refused,
 2 if a list or an earlier export can't be read or the command line is wrong, and 3 if the export
 couldn't be written. A million pages take about 7 seconds and 1.3 GB of memory. If each is a document
-with a hold, it's about 18 seconds and 3.7 GB.
+with a hold, it's about 18 seconds and 3.7 GB. Each further marking that covers them all adds about
+0.2 GB, even if it's a single run.
 
 ## The case
 The folder has these eight CSV files, in UTF-8, as [example/](example) does. Each needs its header,
@@ -28,11 +29,28 @@ header or an ignored column, since two stray quotes could then hide the rows bet
 | breaks.csv | stamp | the first page of a document |
 | attachments.csv | first, last | the pages of a parent and its attachments |
 | precedence.csv | field, marking, means | a marking, strongest first. It means `confidential`, `cleared` or `other` |
-| markings.csv | stamp, field, marking | a reviewer's marking on a page |
+| markings.csv | stamp, field, marking, and perhaps last | a reviewer's marking on a page, or on a [run of pages](#marking-a-run-of-pages) |
 | blackouts.csv | stamp, x, y, width, height, label | a box in pixels from the top left. The label may be empty |
 
 A stamp is a prefix, a number and perhaps a suffix, as in `ABC0012` or `ABC0012.001`, and stamps are
 ordered by those three. Letter case and leading zeros don't matter. The images are never opened.
+
+### Marking a run of pages
+markings.csv may have a column `last`. A row that fills it in marks every page from `stamp` to `last`,
+both included, in stamped order. With an empty cell or no such column, a row marks just one page.
+
+    stamp,field,marking,last
+    ABC0001,Access,Cleared,ABC0003
+    ABC0004,Access,Confidential,
+
+- `last` is read like any stamp, so a run that ends at ABC0003 doesn't reach ABC0003.001. The case is
+  refused if `last` isn't a stamp, comes before `stamp` or has another prefix.
+- A run may cross breaks and families, and overlap other rows. It moves no boundary, and each page
+  that it reaches counts as marked.
+- **A marking that means `cleared` skips inserted pages,** which may have come after the review, unless
+  they're the row's own `stamp` or `last`. So an inserted ABC0001.001 would need a row of its own above.
+  Any other marking reaches inserted pages too.
+- If the page at either end is missing, that's an `unknown_page`. One that's missing in between isn't.
 
 ### When a case needs prefixes.csv
 A case needs this ninth list if any prefix ends in a digit and a dot, as in `VOL1.000123` or
@@ -148,16 +166,21 @@ They're about the cases that aren't refused, and don't say which cases those are
 - Each of the eight lists is asked for by its own file's name, and no row that the reader finds is
   skipped.
 - No cell of a header or a row has a line break, so no row is hidden inside another's cell.
-- Each row of markings.csv becomes a marking, with the meaning and the rank that precedence.csv gives it.
+- Each row of markings.csv becomes a marking, with its `stamp` and `last`, and with the meaning and the
+  rank that precedence.csv gives it.
 
 **From the case to the documents** (src/documents.stet)
 - Every original and inserted page is in exactly one document, in stamped order.
 - A document starts at each break and each new prefix, and nowhere else.
-- Each page has exactly the rescans, markings and boxes that the lists give its stamp. If a marking
-  or a box has no page, a document has a hold that names that stamp. No rescan is left without a page.
+- Each page has exactly the rescans and boxes that the lists give its stamp, and exactly the markings
+  whose rows reach it (src/runs.stet). So a run marks no page outside it, and a clearance never reaches
+  an inserted page that its row doesn't name. Where no row has a `last`, a page has just the markings
+  of the rows that name it, in order.
+- If a marking, an end of a run or a box has no page, a document has a hold that names that stamp. No
+  rescan is left without a page.
 - A document is confidential exactly when one of its pages is marked so. Whatever is signed, it's
   never cleared with a confidential marking anywhere from its first stamp to its last, even on a
-  missing page.
+  missing page or from a run that passes over it.
 - Any other document is cleared exactly when every page is marked cleared, no stronger marking
   overrules that, and it has no open hold. So no sign-off clears a page that nobody marked cleared.
 - Each field takes its strongest marking. Unless a document is cleared, none of its fields has a
@@ -183,13 +206,14 @@ They're about the cases that aren't refused, and don't say which cases those are
   else writes a file.
 
 **Checked on every run,** as the lists are read: that no stamp, path, field or marking has one of its
-load file's delimiters, that sizes are positive, and that ranges run forward. Indexes and arithmetic
-that the compiler can't prove safe are checked as they run.
+load file's delimiters, that sizes are positive, and that ranges and runs go forward. Indexes and
+arithmetic that the compiler can't prove safe are checked as they run.
 
 **Only tested**
 - Fetching a file by its name, reading CSV into cells and cells into rows (src/cells.stet), what a
   stamp's spelling means and so how stamps are ordered, all that prefixes.csv does, which cases are
   refused, and the exit codes.
+- That the whole export of a case with no `last` column is as it was before there were runs.
 - That those checks keep out every character that could shift a load file's rows or columns.
 - gaps.csv, the summary line, and writing review.csv, signoffs.csv and blackouts.csv as CSV.
 - That remembered.json says how the documents stood and reads back, turning the sheet's rows into
@@ -206,4 +230,5 @@ Random cases are also written as CSV, with stamps spelled three ways, and the ro
 remembered.json are compared with a plain model's, apart from most of the details' wording. So are two
 more rounds, with random sign-offs and changes. Other cases are exported with `VOL1.` listed, and
 compared with the same case stamped `VOL1-`. test/large.sh runs a million pages through the built
-program, with and without `--reviewed`.
+program, with and without `--reviewed`, and with a run for each document, one for them all, or
+200,000 that overlap.
