@@ -102,9 +102,9 @@ it was inserted and has a suffix:
 |-|-|
 | no_break | It's the first with its prefix, and has no break. |
 | unknown_page | A break, a marking or a box names a missing page in it or beside it. |
-| insert_at_break | An inserted page just before a break could belong on either side. |
+| insert_at_break | An inserted page just before a break could belong on either side. If that page's document is all inserts, neither side is held. |
 | split_by_insert | It starts at a slotted-in page and has a page that isn't slotted in, or it has the nearest such page before that, with the same prefix. If there's no such earlier page, neither is held. |
-| gap | Its numbering skips pages, or a gap lies between it and a neighbor in its family. |
+| gap | Its numbering skips pages, or a gap lies between it and a neighbor in its family. A skipped suffix, such as ABC0012.002, only counts if there's no page ABC0012. |
 | range_misfit | An attachment range starts or ends somewhere other than its edge, or has no pages. |
 | ranges_overlap | It's in two different attachment ranges. |
 | unsettled_family | Another document in its family has an open hold for one of the two reasons above, and it doesn't. |
@@ -159,50 +159,54 @@ since images are never opened. So give each rescan a new path. The other is a sh
 another export, whose names would be taken to have seen the documents as they are in this one.
 
 ## What's proved, and what's only tested
-The proofs run from the rows that the CSV reader gives to the text that's handed over to be saved.
-They're about the cases that aren't refused, and don't say which cases those are.
+The proofs start once each row's cells have been read as stamps, names and numbers. They end at the
+text or the rows that are handed over to be saved. **So every rule below is about the lists as the
+program read them, and that reading is only tested.** For example, if it doesn't recognize the header
+`last`, it ignores that column, and each run marks only its first page. The rules cover the cases that
+aren't refused, and don't say which cases those are.
 
-**From the rows to the case** (src/lists.stet)
-- Each of the eight lists is asked for by its own file's name, and no row that the reader finds is
-  skipped.
-- No cell of a header or a row has a line break, so no row is hidden inside another's cell.
-- Each row of markings.csv becomes a marking, with its `stamp` and `last`, and with the meaning and the
-  rank that precedence.csv gives it.
+**The lists** (src/lists.stet)
+- No row that the CSV reader finds in the eight lists is skipped.
+- A list with a line break in a cell is never accepted, so no row is hidden inside another's cell.
+- Each row of markings.csv becomes a marking, with the meaning and the rank that precedence.csv gives it.
 
-**From the case to the documents** (src/documents.stet)
+**Documents and families** (src/documents.stet)
 - Every original and inserted page is in exactly one document, in stamped order.
 - A document starts at each break and each new prefix, and nowhere else.
-- Each page has exactly the rescans and boxes that the lists give its stamp, and exactly the markings
-  whose rows reach it (src/runs.stet). So a run marks no page outside it, and a clearance never reaches
-  an inserted page that its row doesn't name. Where no row has a `last`, a page has just the markings
-  of the rows that name it, in order.
-- If a marking, an end of a run or a box has no page, a document has a hold that names that stamp. No
-  rescan is left without a page.
-- A document is confidential exactly when one of its pages is marked so. Whatever is signed, it's
-  never cleared with a confidential marking anywhere from its first stamp to its last, even on a
-  missing page or from a run that passes over it.
-- Any other document is cleared exactly when every page is marked cleared, no stronger marking
-  overrules that, and it has no open hold. So no sign-off clears a page that nobody marked cleared.
-- Each field takes its strongest marking. Unless a document is cleared, none of its fields has a
-  marking that means cleared.
-- A document has a hold, open or signed, for each reason in the table above that applies to it, and for
-  no other (src/causes.stet). Each page that has boxes, and was either inserted or rescanned at another
-  size, has a hold of its own.
-- Every hold can be signed, apart from the two kinds above. One is only lifted if it can be signed, a
-  signature names its document, stamp and reason, the earlier export offered it, and the three things
-  listed above are as that export remembers them (src/memory.stet). If a signature names it and it
-  isn't lifted, it has lapsed, under that name. Without `--reviewed`, there are no signatures.
 - Every document is in exactly one family. Two neighbors share a family exactly when an attachment
   range runs across the break between them.
+- Each page has exactly the rescans and boxes that the lists give it. No rescan is left without a page.
 
-**From the documents to the export** (src/export.stet, src/layout.stet and src/main.stet)
+**Markings and status** (src/documents.stet and src/runs.stet)
+- Each page has exactly the markings whose rows reach it. A run marks no page outside it, and a
+  clearance never reaches an inserted page that its row doesn't name.
+- A document is confidential exactly when one of its pages is marked so.
+- Whatever is signed, a document is never cleared with a confidential marking anywhere from its first
+  stamp to its last, even on a missing page.
+- A document that isn't confidential is cleared exactly when every page is marked cleared, no stronger
+  marking in the same field overrules that, and it has no open hold.
+- Each field takes its strongest marking, but a clearance only counts in a cleared document.
+
+**Holds and sign-offs** (src/documents.stet, src/causes.stet and src/memory.stet)
+- A document has at least one hold, open or signed, for each reason in [the table](#the-export) that
+  applies to it, and none for any other reason.
+- Each page with boxes that was inserted, or rescanned at another size, has a hold of its own. So does
+  each missing page that a break, a marking, an end of a run or a box names. For the other holds, it's
+  only tested that each has the right stamp, and that a document with two gaps, say, gets two holds.
+- Every hold can be signed, apart from `unsettled_family`, and `unknown_page` where the missing page is
+  marked confidential.
+- A hold is only lifted if it can be signed, the earlier export offered it, and a sign-off names its
+  document, stamp and reason. Its family, images, boxes and any missing page must also be
+  [as that export remembers them](#signing-off-holds). Any other sign-off for it lapses.
+- Without `--reviewed`, no hold is lifted.
+
+**The export** (src/export.stet, src/layout.stet and src/main.stet)
 - documents.dat has one row for each document, in order, with that document's own pages, family,
   `HELD`, `STATUS` and markings under the right titles.
 - images.opt has each page once, in order, with its current image, and marks where documents start.
-- Every hold is either in the rows for review.csv, or in those for signoffs.csv with its signature's
-  name and note, and a signed one isn't in review.csv's. The rows for blackouts.csv have every box of
-  every page, unchanged. These proofs stop before the rows are written as CSV.
-- What's handed over to be saved is that export, of the case and the sign-offs that were read. Nothing
+- An open hold has a row for review.csv. A signed one doesn't, and has a row for signoffs.csv with its
+  signer's name and note. Every box of every page has a row for blackouts.csv, unchanged.
+- What's handed over to be saved is the export of the case and the sign-offs that were read. Nothing
   else writes a file.
 
 **Checked on every run,** as the lists are read: that no stamp, path, field or marking has one of its
@@ -210,20 +214,20 @@ load file's delimiters, that sizes are positive, and that ranges and runs go for
 arithmetic that the compiler can't prove safe are checked as they run.
 
 **Only tested**
-- Fetching a file by its name, reading CSV into cells and cells into rows (src/cells.stet), what a
-  stamp's spelling means and so how stamps are ordered, all that prefixes.csv does, which cases are
-  refused, and the exit codes.
-- That the whole export of a case with no `last` column is as it was before there were runs.
-- That those checks keep out every character that could shift a load file's rows or columns.
-- gaps.csv, the summary line, and writing review.csv, signoffs.csv and blackouts.csv as CSV.
-- That remembered.json says how the documents stood and reads back, turning the sheet's rows into
-  signatures, and that a sign-off does count when nothing that matters has changed.
-- The order and wording of the rows of review.csv and signoffs.csv, that the sheet has each hold just
-  once, and which stamps they point to, other than the missing pages that breaks, markings and boxes
-  name and the pages that inherit boxes. Where another reason applies to several pages of a document,
-  only one row is proved.
-- That each file is saved with its text, that the export appears whole or not at all, despite kills,
-  power cuts, disk faults or a second run, that it overwrites nothing, and that it isn't put inside
+- Reading: fetching each file, finding its columns, and reading its cells, including `last`
+  (src/cells.stet).
+- What a stamp's spelling means, and so how stamps are ordered, and all that prefixes.csv does.
+- Which cases are refused, and the exit codes.
+- That the whole export of a case with no `last` column is as it was before there were runs. What's
+  proved is that each page then has just the markings of the rows that name it.
+- That the checks above keep out every character that could shift a load file's rows or columns.
+- gaps.csv, the summary line, and writing the rows of review.csv, signoffs.csv and blackouts.csv as CSV.
+- The order and wording of the rows of review.csv and signoffs.csv, and that the sheet has each hold
+  just once.
+- That remembered.json says how the documents really stood, that it and the signed sheet are read back
+  correctly, and that a sign-off does count when nothing that matters has changed.
+- That each file is saved with its text, and that the export appears whole or not at all, despite
+  kills, power cuts, disk faults or a second run. Also that it overwrites nothing, and isn't put inside
   the earlier export.
 
 Random cases are also written as CSV, with stamps spelled three ways, and the rows of every file but
