@@ -913,3 +913,37 @@ test "a last that's blank, or is the row's own page, changes nothing" with scena
     for name in export_names { expect read_file("out/{name}") == read_file("plain/{name}") }
   })
 }
+
+test "a run is read though the header last has invisible characters around it" with scenarios {
+  with_case(() => {
+    write_cleared("A1 A2 A3 A4 A5 A6", breaks: "A1 A3 A5")
+    write_rows(
+      "markings.csv",
+      "stamp,field,marking,\u{200b}last\u{a0},see also\nA1,Access,Secret,A4,A6\n",
+      "A3 A4 A5 A6",
+      ",Access,Open,,",
+    )
+    expect run_command("case out")
+      == CommandResult { stdout: "6 pages, 3 documents, 3 families, 0 gaps, 1 held for review\n" }
+    expect documents_with("|confidential|") == "A1 A3"
+    expect documents_with("|N|cleared|") == "A5"
+  })
+}
+
+test "a run under another header is refused, and isn't cut short" with scenarios {
+  with_case(() => {
+    write_cleared("A1 A2 A3 A4", breaks: "A1 A3")
+    write_file(
+      "case/markings.csv",
+      "stamp,field,marking,end\nA3,Access,Open,A3\nA4,Access,Open,\nA1,Access,Secret,A4\n",
+    )
+    expect run_command("case out") == CommandResult {
+      exit_code: 1,
+      stderr: "families: markings.csv: the header has no column last, but A4 could end a run from A1, "
+        + "on line 4. If it does, name its column last. "
+        + "If not, adding an empty last column keeps such cells ignored\n",
+    }
+
+    expect read_file("out/documents.dat") is none
+  })
+}
