@@ -1,3 +1,5 @@
+import sim
+import unicode
 import ./helpers { scan, stamp }
 
 fn read_scans(text: Str) -> List<Scan> {
@@ -107,4 +109,111 @@ test "a line break is refused at the line where its cell starts" {
 
   expect refusal_of(text)
     == "pages.csv: a cell has a line break in it, perhaps from a stray quote, on line {line}"
+}
+
+// Spaces and invisible characters, of each kind.
+table Blank  | text: Str {
+  space      | " "
+  tab        | "\t"
+  no_break   | "\u{a0}"
+  wide       | "\u{3000}"
+  zero_width | "\u{200b}"
+  order_mark | "\u{feff}"
+  filler     | "\u{3164}"
+  anchor     | "\u{fff9}"
+  control_z  | "\u{1a}"
+}
+
+type Padding = List<Blank> where it.size <= 2
+
+fn padded(text: Str, padding: (Padding, Padding)) -> Text {
+  [padding.0, padding.1].map(side => side.map(blank => blank.text).join("")).join(text)
+}
+
+// Returns a list of a small case, which has a row in every list.
+fn small_list(name: Str) -> Text {
+  match name {
+    "pages.csv" => "stamp,image,width,height\nA1,1.tif,1,1\nV1.1,2.tif,1,1"
+    "inserts.csv" | "rescans.csv" => "stamp,image,width,height\nA2,2.tif,1,1"
+    "breaks.csv" => "stamp\nA1"
+    "attachments.csv" => "first,last\nA1,A2"
+    "precedence.csv" => "field,marking,means\nF1,M1,confidential"
+    "markings.csv" => "stamp,field,marking,last\nA1,F1,M1,A2"
+    "blackouts.csv" => "stamp,x,y,width,height,label\nA1,1,1,1,1,Name"
+    "prefixes.csv" => "prefix\nV1."
+    else => panic("a case has no such list")
+  }
+}
+
+fn read_with_markings(text: Str) -> Case {
+  read_case(name => if name == "markings.csv" { copy text } else { small_list(name) }, _ => true)
+}
+
+test "nothing unseen around a column's name changes how any list is read" (
+  padding: (Padding, Padding),
+) {
+  case = read_case(
+    name => {
+      (header, rows) = small_list(name).cut('\n')
+      "{header.split(',').map(column => padded(column, padding)).join(",")}\n{rows else ""}"
+    },
+    _ => true,
+  )
+
+  expect case == read_case(name => small_list(name), _ => true)
+}
+
+test "that holds for every space, control character and invisible one" {
+  for code in 0..0xe1000 {
+    character = Char.of(u32(code)) else continue
+    is_unseen = character.is_space()
+      or unicode.is_default_ignorable(character)
+      or unicode.category(character) is :control | :format
+    if not is_unseen or character is '\n' | '\r' { continue }
+    text = "stamp,field,marking,{character}last{character}\nA1,F1,M1,A2"
+    expect read_with_markings(text).marks[0].last == stamp("A2")
+  }
+}
+
+// What an ignored cell may have, in a row whose stamp is A5.1.
+table Aside    | text: Str               | could_end_run: Bool {
+  later        | "A10"                   | true
+  later_suffix | "A5.2"                  | true
+  respelled    | "a0006"                 | true
+  same         | "a05.001"               | false
+  earlier      | "A5"                    | false
+  other_prefix | "B9"                    | false
+  number       | "17"                    | false
+  words        | "see A9"                | false
+  too_large    | "A99999999999999999999" | false
+  empty        | ""                      | false
+}
+
+test "no run's end is ignored, whatever its column is called, unless there's a column last" (
+  rows: List<[Aside; 2]>,
+  padding: (Padding, Padding),
+) {
+  (before, after) = sim.one_of([("end", "note"), ("first", "Last Page"), ("", ""), ("to", "lst")])
+  lines = rows.map(row => {
+    "{padded(row[0].text, padding)},A5.1,F1,M1,{padded(row[1].text, padding)}"
+  })
+
+  header = "{before},stamp,field,marking,{after}"
+  text = "{header}\n{lines.join("\n")}"
+  if rows.find_where(row => row.any(aside => aside.could_end_run)) is some(at) {
+    message = read_with_markings(text).marks.size.text() catch e { e.message }
+    expect message.starts_with("markings.csv: the header has no column last, ")
+    expect message.contains(", on line {at + 2}. ")
+  } else {
+    expect read_with_markings(text).marks.count(mark => mark.last is none) == rows.size
+  }
+
+  with_last = "last,{header}\n{lines.map(line => ",{line}").join("\n")}"
+  expect read_with_markings(with_last).marks.count(mark => mark.last is none) == rows.size
+}
+
+test "an ignored cell is read with the listed prefixes, and a field or a marking isn't ignored" {
+  header = "stamp,field,marking,end\n"
+  expect read_with_markings("{header}V1.1,F1,M1,V1.1.1") fails Refusal { .. }
+  expect read_with_markings("{header}V1.1,F1,M1,V2.1\nF0,F1,M1,\nM0,F1,M1,").marks.size == 3
 }
