@@ -24,7 +24,8 @@ None.
 13. The export that `--reviewed` names is never changed.
 14. A run marks no page outside it.
 15. A clearance never reaches an inserted page that its row doesn't name.
-16. A case with no `last` column is exported exactly as it was before there were runs.
+16. If a case with no `last` column is accepted, it's exported just as it would be with an empty one.
+17. A run is never cut short because the header lacks `last`.
 
 ## Other rules
 - A case is refused, at its first mistake, for a malformed row, two pages with one stamp, a rescan
@@ -32,7 +33,10 @@ None.
 - It's also refused for a marking that the precedence lacks or ranks twice, and for a field that's
   named like another field or one of the load file's own columns, in any letter case.
 - Fields and markings have to be spelled exactly as in the precedence. Column names may be in any
-  case, and spaces around a cell are dropped.
+  case, and spaces around a cell are dropped. Two columns, even ignored ones, can't have names that
+  differ only in case or in what's ignored around them.
+- Around a column's name, control characters count as invisible. Where markings.csv has no `last`, an
+  ignored cell counts as a stamp even with such characters, or any kind of space, around it.
 - Load files can't escape their delimiters. So stamps, image paths, fields and markings can't hold a
   thorn or a control character, stamps and paths can't hold a comma, and stamps can't hold a semicolon.
 - Nor can a stamp hold an invisible character, or any space but the plain one. An accent may be typed

@@ -18,8 +18,9 @@ with a hold, it's about 18 seconds and 3.7 GB. Each further marking that covers 
 
 ## The case
 The folder has these eight CSV files, in UTF-8, as [example/](example) does. Each needs its header,
-even if it has no rows. Other columns are ignored. No cell may have a line break in it, even in a
-header or an ignored column, since two stray quotes could then hide the rows between them.
+even if it has no rows. Invisible characters and any kind of space around a column's name are ignored,
+and so are other columns. No cell may have a line break in it, even in a header or an ignored column,
+since two stray quotes could then hide the rows between them.
 
 | File | Columns | A row is |
 |-|-|-|
@@ -51,6 +52,9 @@ both included, in stamped order. With an empty cell or no such column, a row mar
   they're the row's own `stamp` or `last`. So an inserted ABC0001.001 would need a row of its own above.
   Any other marking reaches inserted pages too.
 - If the page at either end is missing, that's an `unknown_page`. One that's missing in between isn't.
+- With no column `last`, the case is refused if an ignored cell is a stamp that comes after its row's
+  `stamp`, with the same prefix, since it may be a run's end under another name. Adding an empty `last`
+  column keeps such cells ignored.
 
 ### When a case needs prefixes.csv
 A case needs this ninth list if any prefix ends in a digit and a dot, as in `VOL1.000123` or
@@ -161,9 +165,8 @@ another export, whose names would be taken to have seen the documents as they ar
 ## What's proved, and what's only tested
 The proofs start once each row's cells have been read as stamps, names and numbers. They end at the
 text or the rows that are handed over to be saved. **So every rule below is about the lists as the
-program read them, and that reading is only tested.** For example, if it doesn't recognize the header
-`last`, it ignores that column, and each run marks only its first page. The rules cover the cases that
-aren't refused, and don't say which cases those are.
+program read them, and that reading is only tested.** The rules cover the cases that aren't refused,
+and don't say which cases those are.
 
 **The lists** (src/lists.stet)
 - No row that the CSV reader finds in the eight lists is skipped.
@@ -215,10 +218,10 @@ arithmetic that the compiler can't prove safe are checked as they run.
 
 **Only tested**
 - Reading: fetching each file, finding its columns, and reading its cells, including `last`
-  (src/cells.stet).
+  (src/cells.stet). So it's only tested that a run is never cut short because the header lacks `last`.
 - What a stamp's spelling means, and so how stamps are ordered, and all that prefixes.csv does.
 - Which cases are refused, and the exit codes.
-- That the whole export of a case with no `last` column is as it was before there were runs. What's
+- That the whole export of a case with no `last` column is as it would be with an empty one. What's
   proved is that each page then has just the markings of the rows that name it.
 - That the checks above keep out every character that could shift a load file's rows or columns.
 - gaps.csv, the summary line, and writing the rows of review.csv, signoffs.csv and blackouts.csv as CSV.

@@ -5,6 +5,7 @@ import ./lists {
   Blackout, ImagePath, Label, Length, MarkRow, Offset, Range, Refusal, Scan, runs_forward,
 }
 import ./stamps { Prefixes, Spelling, Stamp }
+import ./unseen { trim_unseen }
 
 pub type ScanCells { stamp: Spelling, image: ImagePath, width: Length, height: Length }
 
@@ -55,6 +56,24 @@ fn run_end(first: Stamp, take cell: Spelling?, prefixes: Prefixes) -> Stamp? {
   }
 
   if last.place == first.place { none } else { last }
+}
+
+// With no column `last`, a run's end may be under another name. Ignoring it would leave the run's
+// other pages unmarked.
+pub fn refuse_ignored_run(first: Stamp, reader: csv.Reader, prefixes: Prefixes) {
+  if reader.names.has("last") { return }
+  for at, cell in reader.row {
+    if reader.names[at] is "stamp" | "field" | "marking" { continue }
+    spelling = Spelling.read(trim_unseen(cell)) else continue
+    last = Stamp.read(spelling, prefixes) else continue
+    if runs_forward(first, last) and last.place != first.place {
+      fail Refusal {
+        message: "the header has no column last, but {last} could end a run from {first}, "
+          + "on line {reader.line}. If it does, name its column last. "
+          + "If not, adding an empty last column keeps such cells ignored",
+      }
+    }
+  }
 }
 
 pub type BlackoutCells {

@@ -1,7 +1,8 @@
 // The lists that a case is stored as, and how they're read from CSV.
 import csv
-import ./cells { BlackoutCells, BreakCells, MarkCells, RangeCells, ScanCells }
+import ./cells { BlackoutCells, BreakCells, MarkCells, RangeCells, ScanCells, refuse_ignored_run }
 import ./stamps { Prefix, Prefixes, Stamp, fits_load_file }
+import ./unseen { trim_unseen }
 
 // An Opticon file has no way to quote a comma.
 pub type ImagePath = Text
@@ -166,6 +167,7 @@ pub fn read_case<E>(read_file: fn(Str) -> Text fails E, has_file: fn(Str) -> Boo
         read_file,
         (take each: MarkCells) => each.row(prefixes),
         csv.RecordOptions { allow_missing: ["last"], trim_cells: true },
+        (row, reader) => refuse_ignored_run(row.stamp, reader, prefixes),
       ),
       precedence,
     ),
@@ -241,6 +243,7 @@ pub fn read_list<C: csv.Csv + Owned, T: Owned, E>(
   read_file: fn(Str) -> Text fails E,
   to_row: fn(take C) -> T fails Refusal,
   options: csv.RecordOptions = csv.RecordOptions { trim_cells: true },
+  check_ignored: fn(T, csv.Reader) fails Refusal = allow_any,
 ) -> List<T> {
   // The list is all that was parsed, and a file that can't be parsed never passes for an empty one.
   claim if succeeds {
@@ -248,8 +251,13 @@ pub fn read_list<C: csv.Csv + Owned, T: Owned, E>(
   }
 
   text = read_file(name)
-  parse_rows<C, T>(text, to_row, options) catch e { fail Refusal { message: "{name}: {e}" } }
+  parse_rows<C, T>(text, to_row, options, check_ignored) catch e {
+    fail Refusal { message: "{name}: {e}" }
+  }
 }
+
+// Most lists may have anything in the columns that they ignore.
+pub fn allow_any<T>(_row: T, _reader: csv.Reader) {}
 
 spec fn is_one_line(cells: [Text]) -> Bool {
   every cell in cells { not cell.has('\n') and not cell.has('\r') }
@@ -259,6 +267,7 @@ fn parse_rows<C: csv.Csv + Owned, T: Owned>(
   text: Str,
   to_row: fn(take C) -> T fails Refusal,
   options: csv.RecordOptions,
+  check_ignored: fn(T, csv.Reader) fails Refusal,
 ) -> List<T> {
   // No row is skipped: there's a record for each one that the reader finds, to the end of the text.
   claim if succeeds {
@@ -269,7 +278,7 @@ fn parse_rows<C: csv.Csv + Owned, T: Owned>(
   claim if succeeds { read_header returned _ }
 
   var reader = read_header(text)
-  reader.rename_columns(name => name.trim().lower_ascii())
+  reader.rename_columns(name => trim_unseen(name).lower_ascii())
 
   // Without this, a lone row in a file with no header would be taken for the header, and lost.
   for column in csv.column_names<C>() {
@@ -284,6 +293,7 @@ fn parse_rows<C: csv.Csv + Owned, T: Owned>(
 
     decoded = reader.decode<C>(options)
     row = to_row(decoded) catch e { fail Refusal { message: "{e}, on line {reader.line}" } }
+    check_ignored(row, reader)
     rows.push(row)
   }
 

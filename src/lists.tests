@@ -71,6 +71,7 @@ test "a marking's meaning can't be left blank" {
     text,
     (take row) => row,
     options,
+    allow_any,
   ) fails csv.RecordError { column: "means", line: 2, .. }
 }
 
