@@ -947,3 +947,24 @@ test "a run under another header is refused, and isn't cut short" with scenarios
     expect read_file("out/documents.dat") is none
   })
 }
+
+test "a refusal or a stray character under by lifts no hold" with scenarios {
+  pages = "R1 R2 R3 R4 R5 R6 R7"
+  with_case(() => {
+    write_cleared(pages, breaks: pages)
+    write_rows("rescans.csv", scan_header, pages, ",again.tif,200,200")
+    write_rows("blackouts.csv", box_header, pages, ",1,1,5,5,")
+    _ = run_command("case first")
+    write_file(
+      "first/signoffs.csv",
+      "document,stamp,reason,by\r\nR1,R1,resized,Noel\r\nR2,R2,resized,李\r\n"
+        + "R3,R3,resized,REJECTED\r\nR4,R4,resized,No\r\nR5,R5,resized,n/a\r\n"
+        + "R6,R6,resized,-\r\nR7,R7,resized,\u{1a}",
+    )
+    expect run_command("case out --reviewed first") == CommandResult {
+      stdout: "7 pages, 7 documents, 7 families, 0 gaps, 5 held for review, 2 signed off, 0 lapsed\n",
+    }
+
+    expect documents_with("|N|cleared|") == "R1 R2"
+  })
+}
