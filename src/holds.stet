@@ -1,7 +1,9 @@
 // A hold is a document, a stamp and a reason. It's what a reviewer signs off.
+import unicode
 import ./missing { MissingPages }
 import ./review { Concern, Reason }
 import ./stamps { Place, Stamp }
+import ./unseen { without_invisible }
 
 // All of a document's concerns that have one stamp and one reason.
 pub data Hold {
@@ -33,7 +35,17 @@ pub fn HoldKey.new(document: Place, concern: Concern) -> HoldKey {
   HoldKey { document, stamp: concern.stamp.place, reason: concern.reason }
 }
 
-pub data Signature { by: Text, note: Text }
+// A hold is only lifted by a name.
+pub type Name = Text where is_name(it)
+
+// Invisible characters go first, since a few of them are letters.
+fn is_name(text: Str) -> Bool {
+  seen = without_invisible(text)
+  seen.char_list().any(character => unicode.is_letter(character) or unicode.is_digit(character))
+    and unicode.trim(seen).lower_ascii() is not "no" | "n/a" | "rejected"
+}
+
+pub data Signature { by: Name, note: Text }
 
 // A hold whose sign-off has lapsed is open again.
 pub type Standing = unsigned | signed(Signature) | lapsed(by: Text)

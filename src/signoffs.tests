@@ -1,3 +1,4 @@
+import sim
 import ./documents { remodel }
 import ./helpers { scans, stamps }
 import ./lists { Case }
@@ -28,6 +29,47 @@ test "a sheet is read like any list, and needs no note" {
 test "a row with no name is skipped, whatever else it has" {
   by = each("", " \t", `" "`, "\u{a0}", "\u{200b}")
   expect read_sheet("{header}A1,A2,gap,{by},fine\n,,,{by},\nTotal,2,holds,{by},\n").is_empty()
+}
+
+// What `by` may be made of. The filler is invisible, though Unicode calls it a letter.
+table Piece  | text: Str  | is_seen: Bool | can_name: Bool {
+  latin      | "Noel"     | true          | true
+  han        | "李"       | true          | true
+  digit      | "7"        | true          | true
+  arabic     | "\u{667}"  | true          | true
+  dash       | "-"        | true          | false
+  tick       | "✓"        | true          | false
+  accent     | "\u{301}"  | true          | false
+  space      | " "        | false         | false
+  no_break   | "\u{a0}"   | false         | false
+  zero_width | "\u{200b}" | false         | false
+  filler     | "\u{3164}" | false         | false
+  null       | "\u{0}"    | false         | false
+  control_z  | "\u{1a}"   | false         | false
+  delete     | "\u{7f}"   | false         | false
+}
+
+type Pieces = List<Piece> where it.size <= 3
+
+fn joined(pieces: [Piece]) -> Text { pieces.map(piece => piece.text).join("") }
+
+fn signs(by: Str) -> Bool { not read_sheet("{header}A1,A2,gap,{by},\n").is_empty() }
+
+test "a row is only signed by a letter or a digit, in any script" (pieces: Pieces) {
+  expect signs(joined(pieces)) == pieces.any(piece => piece.can_name)
+}
+
+test "a refusal doesn't sign it, in any case, unless more can be seen" (
+  before: Pieces,
+  after: Pieces,
+) {
+  letters = sim.one_of(["no", "n/a", "rejected"])
+    .char_list()
+    .map(letter => { "{sim.one_of([letter, letter.upper_ascii()])}" })
+
+  word = letters.join(sim.one_of(["", "\u{ad}"]))
+  expect signs(joined(before) + word + joined(after))
+    == (before + after).any(piece => piece.is_seen)
 }
 
 test "if a hold is signed twice, the first counts" {
