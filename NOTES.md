@@ -26,6 +26,7 @@ None.
 15. A clearance never reaches an inserted page that its row doesn't name.
 16. If a case with no `last` column is accepted, it's exported just as it would be with an empty one.
 17. A run is never cut short because the header lacks `last`.
+18. A hold is only lifted by a name.
 
 ## Other rules
 - A case is refused, at its first mistake, for a malformed row, two pages with one stamp, a rescan
@@ -71,8 +72,10 @@ None.
   with a `'`. That mark is dropped when signoffs.csv is read back.
 - In signoffs.csv, a hold's stamp is spelled as in its first row of review.csv, and a detail that's
   repeated is given once.
-- A `by` that has only spaces or invisible characters is empty, and the cells of such a row aren't
-  checked. A reason has to be spelled exactly. A malformed sheet is refused with 1, like any list.
+- A `by` is judged without its invisible or control characters, or any kind of space around it. If it
+  counts as empty, the row's other cells aren't checked, its note isn't carried on, and it doesn't undo
+  another row that signs the same hold.
+- A reason has to be spelled exactly. A malformed sheet is refused with 1, like any list.
 - An earlier export's stamps are read with the case's present prefixes, so adding prefixes.csv doesn't
   by itself end a sign-off.
 - Repeating a row of markings.csv or blackouts.csv doesn't make a sign-off lapse. A missing page's

@@ -149,6 +149,10 @@ sorted or deleted. A row with an empty `by` is skipped, and if a hold is signed 
 A signed row that the earlier export never offered is refused. Two kinds of hold can't be signed:
 `unsettled_family`, and `unknown_page` where the missing page is marked confidential.
 
+A `by` counts as empty if it has no letter or digit, in any script, or is just `no`, `n/a` or `rejected`,
+in any letter case. **Any other text signs the hold,** even `not ok`, `pending` or `Rejected by Ann`. So
+to turn a hold down, leave `by` empty.
+
 A sign-off counts if its hold can still be signed, and these are as they were in the earlier export:
 - the pages of the document's family, and how they're divided into documents
 - the current image, size and boxes, with their labels, of each of the document's own pages
@@ -213,8 +217,9 @@ and don't say which cases those are.
   else writes a file.
 
 **Checked on every run,** as the lists are read: that no stamp, path, field or marking has one of its
-load file's delimiters, that sizes are positive, and that ranges and runs go forward. Indexes and
-arithmetic that the compiler can't prove safe are checked as they run.
+load file's delimiters, that sizes are positive, that ranges and runs go forward, and that whatever
+signs a hold is a name, and not a `by` that counts as empty. Indexes and arithmetic that the compiler
+can't prove safe are checked as they run.
 
 **Only tested**
 - Reading: fetching each file, finding its columns, and reading its cells, including `last`

@@ -1,8 +1,7 @@
 // Reads who signed which holds on an earlier export's sheet.
 import csv
 import json
-import unicode
-import ./holds { HoldKey, Signature }
+import ./holds { HoldKey, Name, Signature }
 import ./lists { Refusal, read_list }
 import ./memory { Memory, memory_name }
 import ./review { Reason }
@@ -47,12 +46,9 @@ fn SheetCells.signed(
   offered: Set<HoldKey>,
   prefixes: Prefixes,
 ) -> (HoldKey, Signature)? {
-  if @by.char_list().all(each => each.is_space() or unicode.is_default_ignorable(each)) {
-    return none
-  }
-
+  by = try Name.of(@by)
   if @key(prefixes) is some(key) and offered.has(key) {
-    return (key, Signature { by: @by, note: @note })
+    return (key, Signature { by, note: @note })
   }
 
   fail Refusal {
