@@ -968,3 +968,52 @@ test "a refusal or a stray character under by lifts no hold" with scenarios {
     expect documents_with("|N|cleared|") == "R1 R2"
   })
 }
+
+// A's pages were each checked for one thing, B's insert only for privacy, and E2 is privileged.
+test "clearances in different fields don't add up, even once their holds are signed"
+    with scenarios {
+  with_case(() => {
+    write_cleared("A1 A2 B1 B2 C1 C2 D1 D2 E1 E2", breaks: "A1 B1 C1 D1 E1", inserts: "B1.001")
+    write_file(
+      "case/precedence.csv",
+      """
+        field,marking,means
+        Privilege,Privileged,other
+        Privacy,No PII,cleared
+        Privilege,Not Privileged,cleared
+        """,
+    )
+    write_rows(
+      "markings.csv",
+      "stamp,field,marking,note\n",
+      "A1 B1 B1.001 B2 C1 C2 D1 D2 E1",
+      ",Privacy,No PII,see B2",
+    )
+    for page in "A2 B1 B2 C1 C2 E1".words() {
+      add_rows("markings.csv", "{page},Privilege,Not Privileged,A1\n")
+    }
+
+    add_rows("markings.csv", "E2,Privilege,Privileged,17\n")
+    expect run_command("case first")
+      == CommandResult { stdout: "11 pages, 5 documents, 5 families, 0 gaps, 2 held for review\n" }
+
+    sheet = read_file("first/signoffs.csv") else panic("the export lacks that file")
+    write_file("first/signoffs.csv", sheet.replace(",,,\r\n", ",Ann,,\r\n"))
+    expect run_command("case out --reviewed first").stdout
+      .ends_with(" 0 held for review, 3 signed off, 0 lapsed\n")
+    expect csv.rows(exported("signoffs.csv"), ',')[1..].map(row => row[..4].join("|")) == [
+      "A1|A1|partly_cleared|not marked cleared in Privilege, though other pages of the document are",
+      "A1|A2|partly_cleared|not marked cleared in Privacy, though other pages of the document are",
+      "B1|B1.001|partly_cleared|"
+        + "not marked cleared in Privilege, though other pages of the document are",
+    ]
+
+    expect exported("documents.dat").lines()[1..] == [
+      "A1|A2|A1|A2|||2|N|uncleared|N||",
+      "B1|B2|B1|B2|||3|N|uncleared|N||",
+      "C1|C2|C1|C2|||2|N|cleared|N|Not Privileged|No PII",
+      "D1|D2|D1|D2|||2|N|cleared|N||No PII",
+      "E1|E2|E1|E2|||2|N|uncleared|N|Privileged|",
+    ]
+  })
+}
