@@ -13,7 +13,7 @@ import ./holds {
 }
 import ./lists { Case, Marking }
 import ./markings {
-  Status, are_strongest, has_meaning, is_overruled, lift, marking_concerns, markings_on, status_of,
+  Status, are_strongest, has_clearance_in, has_meaning, is_overruled, lift, marking_concerns, markings_on, status_of,
 }
 import ./memory { is_as_seen }
 import ./missing { MissingPages, describes, is_marked_confidential, missing_pages }
@@ -51,6 +51,12 @@ pub type Document {
   )
   // No field calls a document cleared unless its status does.
   claim @status == :cleared or not has_meaning(@markings, :cleared)
+  // Nor does a field show a clearance unless every page has one in that field.
+  claim every marking in @markings {
+    if marking.meaning == :cleared {
+      every page in @pages { has_clearance_in(page.markings, marking.field) }
+    }
+  }
   // No page has boxes without a hold, unless it's known to have the size that it always had.
   claim every page in @pages {
     if page.blackouts.size > 0 and not has_original_size(page) {

@@ -276,6 +276,17 @@ fn World.is_cleared(self, page: Int) -> Bool {
   @tags_on([page]).any(tag => tag.meaning == :cleared)
 }
 
+fn World.cleared_fields(self, pages: [Int]) -> List<Text> {
+  ["Access", "Release"]
+    .filter(field => @tags_on(pages).any(tag => tag.field == field and tag.meaning == :cleared))
+    .map(field => copy field)
+}
+
+// Returns the fields that the page has no clearance in, though a page of its document has.
+fn World.lacking_fields(self, page: Int) -> List<Text> {
+  @cleared_fields(@document_of(page)).filter(field => not @cleared_fields([page]).has(field))
+}
+
 // True unless a confidential or a stronger marking rules out a clearance.
 fn World.is_open_to_clear(self, document: [Int]) -> Bool {
   tags = @tags_on(document)
@@ -316,14 +327,16 @@ fn World.concerns(self, document: [Int]) -> List<(Int, Str)> {
     if document.has(family[at - 1]) or document.has(family[at]) { concerns.push((slot, "gap")) }
   }
 
-  has_clearance = @is_open_to_clear(document) and document.any(page => @is_cleared(page))
   for page in document {
     if @is_loose_insert(page) { concerns.push((page, "insert_at_break")) }
     if @is_cleared(page) and @tags_on([page]).has(:secret) {
       concerns.push((page, "disputed_page"))
     }
 
-    if has_clearance and not @is_cleared(page) { concerns.push((page, "partly_cleared")) }
+    if @is_open_to_clear(document) and not @lacking_fields(page).is_empty() {
+      concerns.push((page, "partly_cleared"))
+    }
+
     if @is_resized(page) { concerns.push((page, "resized")) }
     if @inserts.has(page) and not @patches_on(page).is_empty() {
       concerns.push((page, "boxes_on_insert"))
@@ -387,8 +400,9 @@ fn World.document_row(self, document: [Int]) -> Text {
   tags = @tags_on(document)
   is_secret = tags.has(:secret)
   is_held = @is_held(document)
-  is_cleared =
-    @is_open_to_clear(document) and document.all(page => @is_cleared(page)) and not is_held
+  is_cleared = @is_open_to_clear(document)
+    and document.all(page => @is_cleared(page) and @lacking_fields(page).is_empty())
+    and not is_held
   shown = tags.filter(tag => is_cleared or tag.meaning != :cleared)
 
   is_parent = family[0] == document[0]
@@ -498,9 +512,14 @@ fn expect_model(world: World, earlier: Earlier) -> Map<Text, Text> {
     }
   }
 
-  // A page is spelled as its own list spells it.
   listed = review + sheet
   for row in listed {
+    if row[2] == "partly_cleared" {
+      fields = world.lacking_fields(slot_of(row[1])).join(" or ")
+      expect row[3] == "not marked cleared in {fields}, though other pages of the document are"
+    }
+
+    // A page is spelled as its own list spells it.
     expect row[0] == name_of(slot_of(row[0]))
     if world.pages.has(slot_of(row[1])) { expect row[1] == name_of(slot_of(row[1])) }
   }

@@ -1,5 +1,5 @@
 // Lifts the markings on a document's pages to the document.
-import ./lists { Marking, Meaning }
+import ./lists { Label, Marking, Meaning }
 import ./pages { Page }
 import ./review { Concern, has_reason }
 
@@ -7,6 +7,10 @@ pub type Status = confidential | cleared | uncleared
 
 pub spec fn has_meaning(markings: [Marking], meaning: Meaning) -> Bool {
   any marking in markings { marking.meaning == meaning }
+}
+
+pub spec fn has_clearance_in(markings: [Marking], field: Label) -> Bool {
+  any marking in markings { marking.meaning == :cleared and marking.field == field }
 }
 
 pub spec fn markings_on(pages: [Page]) -> [Marking] { pages.flat_map(page => page.markings) }
