@@ -27,6 +27,7 @@ None.
 16. If a case with no `last` column is accepted, it's exported just as it would be with an empty one.
 17. A run is never cut short because the header lacks `last`.
 18. A hold is only lifted by a name.
+19. A document never shows a clearance in a field where one of its pages has none.
 
 ## Other rules
 - A case is refused, at its first mistake, for a malformed row, two pages with one stamp, a rescan
@@ -55,6 +56,8 @@ None.
 - A field holds one marking. Tags that can apply together each need a field of their own.
 - A clearance is overruled only by a marking that's stronger than every clearance that the document
   has in that field.
+- Pages may have different clearances in one field. A `partly_cleared` detail names just the fields that
+  its page lacks, sorted as text.
 - A rescan keeps its page's markings. An inserted page has only the markings that name it, and those of
   the runs over it that aren't clearances. It's inserted if it's in inserts.csv, with a suffix or without.
 - A run names its two ends, so each one that's missing gives `unknown_page`. The run still marks the

@@ -96,7 +96,8 @@ Without the list, or if its file is misnamed, `VOL1.000123` is read as page `VOL
   `cleared` only counts if the document is cleared.
 - **`STATUS`** is `confidential` if any page is, whatever the precedence says. It's `cleared` if
   every page is marked cleared, no stronger marking in the same field overrules that, and the
-  document isn't held. Otherwise it's `uncleared`. A confidential document sets `FAMILYCONFIDENTIAL`
+  document isn't held. If any page has a clearance in a field, every page needs one in that field.
+  Otherwise it's `uncleared`. A confidential document sets `FAMILYCONFIDENTIAL`
   for its whole family, but doesn't change the others' status.
 
 A held document is still exported. These are the reasons to hold one, where a page is "slotted in" if
@@ -113,7 +114,7 @@ it was inserted and has a suffix:
 | ranges_overlap | It's in two different attachment ranges. |
 | unsettled_family | Another document in its family has an open hold for one of the two reasons above, and it doesn't. |
 | disputed_page | One page is marked both confidential and cleared. |
-| partly_cleared | Only some pages are marked cleared, and no other marking settles it. |
+| partly_cleared | A page has no clearance in a field where another page has one, and the document isn't confidential or overruled. The detail names the fields. |
 | resized | A page with blackout boxes has scans of different sizes. |
 | boxes_on_insert | An inserted page has blackout boxes, which may have been drawn on a lost page of another size. |
 | box_off_page | A blackout box runs off its page. |
@@ -190,8 +191,9 @@ and don't say which cases those are.
 - A document is confidential exactly when one of its pages is marked so.
 - Whatever is signed, a document is never cleared with a confidential marking anywhere from its first
   stamp to its last, even on a missing page.
-- A document that isn't confidential is cleared exactly when every page is marked cleared, no stronger
-  marking in the same field overrules that, and it has no open hold.
+- A document that isn't confidential is cleared exactly when every page is marked cleared, all in the
+  same fields, no stronger marking in one of those fields overrules that, and it has no open hold.
+- Whatever is signed, a document never shows a clearance in a field where one of its pages has none.
 - Each field takes its strongest marking, but a clearance only counts in a cleared document.
 
 **Holds and sign-offs** (src/documents.stet, src/causes.stet and src/memory.stet)

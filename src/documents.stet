@@ -13,7 +13,8 @@ import ./holds {
 }
 import ./lists { Case, Marking }
 import ./markings {
-  Status, are_strongest, has_clearance_in, has_meaning, is_overruled, lift, marking_concerns, markings_on, status_of,
+  Status, are_strongest, has_clearance_in, has_meaning, is_overruled, lacks_clearance, lift,
+  marking_concerns, markings_on, status_of,
 }
 import ./memory { is_as_seen }
 import ./missing { MissingPages, describes, is_marked_confidential, missing_pages }
@@ -38,11 +39,14 @@ pub type Document {
   claim if @status == :cleared {
     @concerns.is_empty() and every page in @pages { has_meaning(page.markings, :cleared) }
   }
-  // Any other document whose pages are all marked cleared is cleared, unless that's overruled.
+  // Any other document whose pages are all marked cleared, in the same fields, is cleared, unless
+  // that's overruled.
   claim (@status == :cleared)
     == (@status != :confidential
       and @concerns.is_empty()
-      and (every page in @pages { has_meaning(page.markings, :cleared) })
+      and (every page in @pages {
+        has_meaning(page.markings, :cleared) and not lacks_clearance(page, @pages)
+      })
       and not is_overruled(markings_on(@pages)))
   // Each field takes its strongest marking, but a clearance only counts in a cleared document.
   claim are_strongest(

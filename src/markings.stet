@@ -15,6 +15,13 @@ pub spec fn has_clearance_in(markings: [Marking], field: Label) -> Bool {
 
 pub spec fn markings_on(pages: [Page]) -> [Marking] { pages.flat_map(page => page.markings) }
 
+// True if one of the pages has a clearance in a field where this page has none.
+pub spec fn lacks_clearance(page: Page, pages: [Page]) -> Bool {
+  any marking in markings_on(pages) {
+    marking.meaning == :cleared and not has_clearance_in(page.markings, marking.field)
+  }
+}
+
 // True if a field has a clearance, but also some other marking that none of its clearances beats.
 pub spec fn is_overruled(markings: [Marking]) -> Bool {
   any clearance in markings {
@@ -43,10 +50,54 @@ fn is_marked(page: Page, meaning: Meaning) -> Bool {
   page.markings.any(marking => marking.meaning == meaning)
 }
 
+// Returns the fields that any of the pages has a clearance in.
+fn cleared_fields(pages: [Page]) -> List<Label> {
+  claim every field: Label {
+    result.has(field) == has_clearance_in(markings_on(pages), field)
+  }
+
+  var fields = List<Label>()
+  for done, page in pages {
+    invariant every field: Label {
+      fields.has(field)
+        == any earlier in pages[..done] { has_clearance_in(earlier.markings, field) }
+    }
+
+    spec before = fields
+    for at, marking in page.markings {
+      invariant every field: Label {
+        fields.has(field) == (before.has(field) or has_clearance_in(page.markings[..at], field))
+      }
+
+      if marking.meaning == :cleared and not fields.has(marking.field) {
+        fields.push(marking.field)
+      }
+    }
+  }
+
+  fields
+}
+
+fn is_cleared_in(page: Page, field: Label) -> Bool {
+  page.markings.any(marking => marking.meaning == :cleared and marking.field == field)
+}
+
 // No precedence can put a clearance over a confidential page, so that's decided first.
 pub fn status_of(pages: [Page], is_held: Bool) -> Status {
+  claim (result == :confidential) == any page in pages { has_meaning(page.markings, :confidential) }
+  claim (result == :cleared)
+    == (result != :confidential
+      and not is_held
+      and (every page in pages {
+        has_meaning(page.markings, :cleared) and not lacks_clearance(page, pages)
+      })
+      and not is_overruled(markings_on(pages)))
+
   if pages.any(page => is_marked(page, :confidential)) { return :confidential }
-  is_cleared = pages.all(page => is_marked(page, :cleared)) and not is_clearance_outranked(pages)
+  fields = cleared_fields(pages)
+  is_cleared = pages.all(page => is_marked(page, :cleared))
+    and pages.all(page => fields.all(field => is_cleared_in(page, field)))
+    and not is_clearance_outranked(pages)
   if is_cleared and not is_held { :cleared } else { :uncleared }
 }
 
@@ -90,10 +141,9 @@ pub spec fn is_disputed(page: Page) -> Bool {
   has_meaning(page.markings, :cleared) and has_meaning(page.markings, :confidential)
 }
 
-// True if only some pages are marked cleared, and no other marking settles the document.
+// True if only some pages have a clearance in a field, and no other marking settles the document.
 pub spec fn is_cleared_in_part(pages: [Page]) -> Bool {
-  (any page in pages { has_meaning(page.markings, :cleared) })
-    and (any page in pages { not has_meaning(page.markings, :cleared) })
+  (any page in pages { lacks_clearance(page, pages) })
     and not (any page in pages { has_meaning(page.markings, :confidential) })
     and not is_overruled(markings_on(pages))
 }
@@ -104,22 +154,23 @@ pub fn marking_concerns(pages: [Page]) -> List<Concern> {
   claim every concern in result { concern.reason is :disputed_page | :partly_cleared }
 
   var concerns = List<Concern>()
-  is_partly_cleared = pages.any(page => is_marked(page, :cleared))
+  fields = cleared_fields(pages)
+  is_partly_cleared = not fields.is_empty()
     and not pages.any(page => is_marked(page, :confidential))
     and not is_clearance_outranked(pages)
 
   for done, page in pages {
     invariant has_reason(concerns, :partly_cleared)
-      == (is_partly_cleared
-        and any earlier in pages[..done] { not has_meaning(earlier.markings, :cleared) })
+      == (is_partly_cleared and any earlier in pages[..done] { lacks_clearance(earlier, pages) })
 
     if is_marked(page, :cleared) and is_marked(page, :confidential) {
       message = "marked both confidential and cleared, and exported as confidential"
       concerns.push(Concern { stamp: page.stamp(), reason: :disputed_page, message })
     }
 
-    if is_partly_cleared and not is_marked(page, :cleared) {
-      message = "not marked cleared, though other pages of the document are"
+    if is_partly_cleared and not fields.all(field => is_cleared_in(page, field)) {
+      lacking = fields.filter(field => not is_cleared_in(page, field)).sorted().join(" or ")
+      message = "not marked cleared in {lacking}, though other pages of the document are"
       concerns.push(Concern { stamp: page.stamp(), reason: :partly_cleared, message })
     }
   }

@@ -44,8 +44,17 @@ test "a document that nobody marked is neither cleared nor held" {
   expect holds(case_with("")).is_empty()
 }
 
-test "a document is cleared if every page is" {
-  expect verdict(case_with("A1=Open A2=Released A2=Unsure")) == "cleared: Open Released"
+test "a document is cleared if every page is, in the same fields" {
+  marks = "A1=Open A2=Released A2=Unsure"
+  expect verdict(case_with("{marks} A1=Released A2=Open")) == "cleared: Open Released"
+  expect verdict(case_with(marks)) == "uncleared: Unsure"
+  expect holds(case_with(marks)) == ["A1: partly_cleared A1", "A1: partly_cleared A2"]
+}
+
+test "a page's hold names each field that it lacks, whatever order the rows are in" {
+  case = case_with(each("A1=Open A1=Released", "A1=Released A1=Open"))
+  expect remodel(case).documents[0].concerns.map(concern => concern.message)
+    == ["not marked cleared in Access or Release, though other pages of the document are"]
 }
 
 test "one confidential page removes every clearance, whatever the precedence says" {
@@ -74,7 +83,7 @@ test "a stronger marking in its field settles a clearance" {
 
 test "a field's strongest clearance is the one that has to be overruled" {
   weak = Marking { field: "Access", name: "Glanced", meaning: :cleared, rank: 8 }
-  var case = case_with("A1=Released A2=Unsure")
+  var case = case_with("A1=Released A2=Released A2=Unsure")
   case.marks.push(Mark { stamp: stamp("A2"), marking: weak })
   expect verdict(case) == "uncleared: Unsure"
 

@@ -11,7 +11,7 @@ pub type Reason =
   | ranges_overlap    // It's in two different attachment ranges.
   | unsettled_family  // Another document in its family has one of those two reasons.
   | disputed_page     // One page is marked both confidential and cleared.
-  | partly_cleared    // Some of its pages are marked cleared, and nothing settles the rest.
+  | partly_cleared    // Only some of its pages are cleared in a field, and nothing settles it.
   | resized           // A page with blackout boxes was replaced by one of another size.
   | boxes_on_insert   // An inserted page has blackout boxes, which may be a lost page's.
   | box_off_page      // A blackout box doesn't fit on its page.
