@@ -1017,3 +1017,22 @@ test "clearances in different fields don't add up, even once their holds are sig
     ]
   })
 }
+
+test "a volume that prefixes.csv leaves out is refused, whatever its numbers" with scenarios {
+  (listed, first, others) = each(
+    ("VOL1.", "VOL10.000000", "VOL10.000001 VOL10.000005"),
+    ("ABC.001.002.", "ABC.002.001.0000", "ABC.002.001.0004"),
+  )
+
+  with_case(() => {
+    write_cleared("{listed}0001 {first} {others}", breaks: "{listed}0001 {first}")
+    write_file("case/prefixes.csv", "prefix\n{listed}\n")
+    expect run_command("case out") == CommandResult {
+      exit_code: 1,
+      stderr: "families: prefixes.csv: the prefix of {first} isn't listed, "
+        + "though \"{listed}\" is and only its numbers differ\n",
+    }
+
+    expect read_file("out/documents.dat") is none
+  })
+}
