@@ -218,3 +218,75 @@ test "an ignored cell is read with the listed prefixes, and a field or a marking
   expect read_with_markings("{header}V1.1,F1,M1,V1.1.1") fails Refusal { .. }
   expect read_with_markings("{header}V1.1,F1,M1,V2.1\nF0,F1,M1,\nM0,F1,M1,").marks.size == 3
 }
+
+// Reads a case that has just these prefixes and pages. Returns its refusal, if there is one.
+fn refusal_with(listed: [Text], originals: [Text], inserts: [Text] = []) -> Text? {
+  _ = read_case(
+    name => small_list(name).cut('\n').0 + match name {
+      "prefixes.csv" => listed.map(prefix => "\n{prefix}").join("")
+      "pages.csv" => originals.map(page => "\n{page},1.tif,1,1").join("")
+      "inserts.csv" => inserts.map(page => "\n{page},1.tif,1,1").join("")
+      else => ""
+    },
+    _ => true,
+  ) catch e {
+    return e.message
+  }
+
+  none
+}
+
+table Digits | text: Str {
+  one        | "1"
+  two        | "2"
+  padded     | "01"
+  ten        | "10"
+  long       | "123456"
+}
+
+type Volume = (Digits, Digits)
+type Volumes = List<Volume> where 1 <= it.size <= 3
+
+test "a page is refused exactly when its volume isn't listed, though another is" (
+  volumes: Volumes,
+  volume: Volume,
+  is_inserted: Bool,
+) {
+  form = sim.one_of(["VOL#.", "ABC.#.%.", "Ü#-BOX%.", "#."])
+  prefixes = (volumes + [volume]).map(((a, b)) => form.replace("#", a.text).replace("%", b.text))
+  (listed, prefix) = (prefixes[..volumes.size], prefixes[volumes.size])
+  spelled = sim.one_of([prefix, unicode.nfd(unicode.lower(prefix))])
+  page = "{spelled}{sim.one_of(["0", "000005", "5.001"])}"
+
+  others = listed.map(each => "{each}1")
+  refusal = if is_inserted {
+    refusal_with(listed, others, [page])
+  } else {
+    refusal_with(listed, others + [page])
+  }
+
+  if listed.has(prefix) {
+    expect refusal is none
+  } else {
+    expect refusal is some(message) and message.starts_with("prefixes.csv: the prefix of {page} ")
+  }
+}
+
+test "a page isn't taken for a forgotten volume if it differs in more, or fits a listed prefix" {
+  (listed, page) = each(
+    ("VOL1.", "VOL10"),
+    ("VOL1.", "VOL.5"),
+    ("VOL1.", "VOL10-5"),
+    ("VOL1.", "XVOL10.5"),
+    ("VOL1.", "VOL10.A5"),
+    ("VOL1.", "VOL10.2.3.4"),
+    ("VOL1.2.", "VOL10.5"),
+    ("VOL1-", "VOL10-5"),
+    ("VOL1-A.", "VOL10-A.5"),
+    ("VOL1. VOL", "VOL10.5"),
+    ("VOL1.2. VOL1.", "VOL1.30.5"),
+  )
+
+  prefixes = listed.words().map(prefix => copy prefix)
+  expect refusal_with(prefixes, prefixes.map(prefix => "{prefix}1") + [copy page]) is none
+}
