@@ -50,6 +50,7 @@ None.
   refusal always mentions prefixes.csv, since the cause may be that the list is missing.
 - prefixes.csv is read like any list: blank lines are skipped, and a malformed one is refused with 1.
   An inserted page counts as having a prefix.
+- Leading zeros count in a prefix, so with only VOL1. listed, VOL01.0005 is refused as a forgotten volume.
 - The export spells a page's stamp as pages.csv or inserts.csv does. A gap is spelled like the page
   before it. In review.csv, any other missing page is spelled as in the row that names it, and so is
   a range that the detail quotes.

@@ -68,8 +68,11 @@ A case needs this ninth list if any prefix ends in a digit and a dot, as in `VOL
 In every list, a stamp that's a listed prefix, then a number and perhaps a suffix, is read that way.
 Letter case doesn't matter, and if two prefixes fit, the longer wins. Other prefixes needn't be
 listed, and a repeat is harmless. The case is refused if a listed prefix is empty or ends in a digit,
-or if no page has it. It's also refused if `VOL1.` is listed and `VOL2.` is left out, since their
-stamps can't then be put in order.
+or if no page has it.
+
+It's also refused if a page fits no listed prefix, but would fit one that ends in a digit and a dot if
+that prefix's numbers were different. So `VOL1.` catches a forgotten `VOL2.` or `VOL10.`, and
+`ABC.001.002.` catches `ABC.002.001.0004`.
 
 Without the list, or if its file is misnamed, `VOL1.000123` is read as page `VOL1` with the suffix
 123, and there's no warning. Then:

@@ -152,8 +152,10 @@ pub fn read_case<E>(read_file: fn(Str) -> Text fails E, has_file: fn(Str) -> Boo
   originals = read_list("pages.csv", read_file, (take each: ScanCells) => each.row(prefixes))
   inserts = read_list("inserts.csv", read_file, (take each: ScanCells) => each.row(prefixes))
 
-  // This comes first, since a mistyped prefix can make the other lists look wrong.
+  // These come first, since a mistyped or forgotten prefix can make the other lists look wrong.
   refuse_unused(prefixes, originals, inserts)
+  refuse_unlisted(prefixes, originals)
+  refuse_unlisted(prefixes, inserts)
   Case {
     originals,
     inserts,
@@ -194,6 +196,17 @@ fn refuse_unused(prefixes: Prefixes, originals: [Scan], inserts: [Scan]) {
   for scan in inserts { used.add(scan.stamp.place.prefix) }
   if prefixes.first_outside(used) is some(prefix) {
     fail Refusal { message: "prefixes.csv: no page has the prefix \"{prefix}\"" }
+  }
+}
+
+// A forgotten volume would be read as one page with many suffixes, which can hide its gaps.
+fn refuse_unlisted(prefixes: Prefixes, scans: [Scan]) {
+  for scan in scans {
+    volume = prefixes.volume_like(scan.stamp) else continue
+    fail Refusal {
+      message: "prefixes.csv: the prefix of {scan.stamp} isn't listed, "
+        + "though \"{volume}\" is and only its numbers differ",
+    }
   }
 }
 

@@ -541,10 +541,10 @@ test "a listed prefix can't take a confidential insert out of its document" with
 }
 
 test "a listed prefix isn't let off the rule against stamps that extend another" with scenarios {
-  other = each("VOL2.0001", "VOL7")
+  (other, listed) = each(("VOL2.0001", "VOL1.\nVOL"), ("VOL7", "VOL1."))
   with_case(() => {
     write_cleared("VOL1.0001 {other}", breaks: "VOL1.0001 {other}")
-    write_file("case/prefixes.csv", "prefix\nVOL1.\n")
+    write_file("case/prefixes.csv", "prefix\n{listed}\n")
     expect run_command("case out") == CommandResult {
       exit_code: 1,
       stderr: "families: VOL1.0001 can't be put in order among stamps like {other}. "
@@ -1020,6 +1020,7 @@ test "clearances in different fields don't add up, even once their holds are sig
 
 test "a volume that prefixes.csv leaves out is refused, whatever its numbers" with scenarios {
   (listed, first, others) = each(
+    ("VOL1.", "VOL2.0001", ""),
     ("VOL1.", "VOL10.000000", "VOL10.000001 VOL10.000005"),
     ("ABC.001.002.", "ABC.002.001.0000", "ABC.002.001.0004"),
   )

@@ -33,11 +33,15 @@ pub Spelling is FromText {
 pub type Prefix = Text
   where not it.is_empty() and not ends_in_digit(it), "can't be empty or end in a digit"
 
-// The prefixes that a case lists.
-pub type Prefixes { by_key: Map<Text, Prefix> }
+// The prefixes that a case lists. A volume is one that ends in a digit and a dot.
+pub type Prefixes { by_key: Map<Text, Prefix>, volumes_by_shape: Map<Text, Prefix> }
 
 pub fn Prefixes.new(listed: [Prefix]) -> Prefixes {
-  Prefixes { by_key: Map.of(listed, prefix => (prefix_key(prefix), prefix)) }
+  volumes = listed.filter(prefix => prefix.strip_suffix(".") is some(rest) and ends_in_digit(rest))
+  Prefixes {
+    by_key: Map.of(listed, prefix => (prefix_key(prefix), prefix)),
+    volumes_by_shape: Map.of(volumes, prefix => (shape_of(prefix), prefix)),
+  }
 }
 
 // Returns a listed prefix that isn't among these, which are spelled as in a Place.
@@ -47,6 +51,15 @@ pub fn Prefixes.first_outside(self, used: Set<Text>) -> Prefix? {
   }
 
   none
+}
+
+// If the stamp fits no listed prefix, returns a volume that it would fit with other numbers.
+pub fn Prefixes.volume_like(self, stamp: Stamp) -> Prefix? {
+  if @volumes_by_shape.is_empty() or @by_key.has(stamp.place.prefix) { return none }
+
+  // What was read as the suffix may really be the number.
+  @volumes_by_shape.get(shape_of(cut_number(stamp.text).0))
+    else @volumes_by_shape.get(shape_of(stamp.place.prefix))
 }
 
 // Returns none if the number or the suffix is too large.
@@ -141,6 +154,20 @@ fn is_hidden(character: Char) -> Bool {
 fn prefix_key(prefix: Str) -> Text {
   if prefix.is_ascii() { return prefix.upper_ascii() }
   unicode.nfc(unicode.upper(unicode.fold_full(unicode.nfd(prefix))))
+}
+
+// Returns the prefix's key with each of its numbers as 0, so that VOL1. and vol10. are the same.
+fn shape_of(prefix: Str) -> Text {
+  var shape = ""
+  for character in prefix_key(prefix).chars {
+    if not character.is_digit() {
+      shape.push_char(character)
+    } else if not ends_in_digit(shape) {
+      shape.push('0')
+    }
+  }
+
+  shape
 }
 
 // A dot only starts a suffix if it follows a digit, since a prefix may end in one, as in ABC.0012.
