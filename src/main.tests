@@ -1037,3 +1037,30 @@ test "a volume that prefixes.csv leaves out is refused, whatever its numbers" wi
     expect read_file("out/documents.dat") is none
   })
 }
+
+// Runs a test's commands once both sides of four doubtful breaks have been signed in `first`.
+fn with_signed_pairs(scene: fn()) {
+  with_case(() => {
+    write_cleared(
+      "A1 A2 A3 B1 B2 C1 C2 C3 D1 D2 D3",
+      breaks: "A1 A3 B1 B1.001 C1 C3 D1 D3",
+      inserts: "A2.001 B1.001 C2.001 D2.001",
+    )
+    expect run_command("case first").stdout.ends_with(" 8 held for review\n")
+    sheet = read_file("first/signoffs.csv") else panic("the export lacks that file")
+    write_file("first/signoffs.csv", sheet.replace(",,,\r\n", ",Ann,,\r\n"))
+    scene()
+  })
+}
+
+test "a sign-off at a doubtful break lapses if the other side changes" with scenarios {
+  with_signed_pairs(() => {
+    write_rows("rescans.csv", scan_header, "A2.001 C2.001", ",again.tif,5100,6600")
+    add_rows("markings.csv", "A2.001,Access,Secret\nB1,Access,Secret\nD2.001,Issue,Hot\n")
+    add_rows("blackouts.csv", "D1,1,1,5,5,\n")
+    expect run_command("case out --reviewed first").stdout.ends_with(" 2 signed off, 6 lapsed\n")
+    expect sheet_rows().filter(row => row.ends_with(",Ann,,"))
+      == ["B1,B1.001,split_by_insert,Ann,,", "D3,D2.001,insert_at_break,Ann,,"]
+    expect documents_with("|N|cleared|") == "D3"
+  })
+}
