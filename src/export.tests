@@ -367,6 +367,15 @@ fn World.holds(self) -> List<HoldName> {
   })
 }
 
+// Returns the pages of the other document that has this hold, for the reasons that hold a pair.
+fn World.other_side(self, hold: HoldName) -> List<Int> {
+  (first, slot, reason) = hold
+  if reason != "insert_at_break" and reason != "split_by_insert" { return [] }
+  @holds()
+    .filter(other => other.0 != first and other.1 == slot and other.2 == reason)
+    .flat_map(other => @document_of(other.0))
+}
+
 // Describes all that has to stay the same for a sign-off of this hold to count.
 fn World.view_of(self, hold: HoldName) -> Text {
   (first, slot, reason) = hold
@@ -374,7 +383,8 @@ fn World.view_of(self, hold: HoldName) -> Text {
   pages = @document_of(first)
     .map(page => "{@papers_of(page).last()?.name else "first"} {@boxes_on(page)}")
   missing = if reason == "unknown_page" { "{@tags_on([slot])} {@boxes_on(slot)}" } else { "" }
-  "{family} {pages} {missing}"
+  others = @other_side(hold).map(page => "{page} {@papers_of(page).last()?.name else "first"}")
+  "{family} {pages} {missing} {others}"
 }
 
 fn World.boxes_on(self, slot: Int) -> List<Patch> {
@@ -386,7 +396,11 @@ fn World.review(edit self, earlier: World, signatures: Map<HoldName, Text>) {
   (@signed, @lapsed) = (Map(), Map())
   for hold in @holds() {
     name = signatures.get(hold) else continue
-    if @can_sign(hold.1, hold.2) and @view_of(hold) == earlier.view_of(hold) {
+    has_turned_secret = @tags_on(@other_side(hold)).has(:secret)
+      and not earlier.tags_on(earlier.other_side(hold)).has(:secret)
+    if @can_sign(hold.1, hold.2)
+        and @view_of(hold) == earlier.view_of(hold)
+        and not has_turned_secret {
       @signed[hold] = name
     } else {
       @lapsed[hold] = name
@@ -561,14 +575,35 @@ test "so do the rounds after it, whatever is signed and whatever changes" (
   steps: List<Step>,
   rounds: [Changes; 2],
 ) {
-  var world = World.after(is_tidy, steps)
+  expect_rounds(World.after(is_tidy, steps), rounds, signers: ["", "Ann", "Bo"])
+}
+
+// Few random cases have a doubtful break, so this starts with one or more, and signs every hold.
+test "so do the rounds of a case with inserts at its breaks" (
+  inserts: [(Slot, Bool); 4],
+  steps: Changes,
+  rounds: [Changes; 2],
+) {
+  var world = World.after(is_tidy: true, [:insert(3)])
+  for (slot, has_break) in inserts {
+    world.apply(:insert(slot | 1))
+    if has_break { world.apply(:start(slot | 1)) }
+  }
+
+  for step in steps { world.apply(step) }
+  expect_rounds(world, rounds, signers: ["Ann"])
+}
+
+fn expect_rounds(take start: World, rounds: [Changes], signers: [Str]) {
+  var world = start
   var texts = expect_model(world, Earlier {})
   for round, changes in rounds {
     // Reviewers sign some more rows, respell the stamps and sort the sheet backward.
     var signatures = Map<HoldName, Text>(), sheet = "document,stamp,reason,by,note\n"
     for at, row in reverse csv.rows(texts["signoffs.csv"], ',')[1..] {
       hold = hold_in(row)
-      name = if row[4].is_empty() { sim.one_of(["", "Ann {round}.{at}", "Bo"]) } else { row[4] }
+      signer = sim.one_of(signers).replace("Ann", "Ann {round}.{at}")
+      name = if row[4].is_empty() { signer } else { row[4] }
       if not name.is_empty() { signatures[hold] = name }
       sheet.add(
         "{any_name_of(hold.0)},{any_name_of(hold.1)},{hold.2},{name},{name.lower_ascii()}\n"

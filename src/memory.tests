@@ -1,8 +1,10 @@
 import ./documents { remodel }
 import ./helpers { holds, scan, scans, signed, stamp, stamps }
 import ./lists { Case, Mark, Marking, Range }
+import ./signoffs { Earlier }
 
 const hot = Marking { field: "Issue", name: "Hot", meaning: :other, rank: 0 }
+const secret = Marking { field: "Access", name: "Secret", meaning: :confidential, rank: 1 }
 
 fn box_on(page: Str, x: Int = 1, label: Text? = none) -> Blackout {
   Blackout { stamp: stamp(page), x, y: 2, width: 3, height: 4, label }
@@ -19,9 +21,11 @@ fn base() -> Case {
   }
 }
 
-// Signs both holds of the base case, and then shows how they stand in this one.
-fn standings(case: Case) -> Text {
-  earlier = signed(base(), "A1,A2,gap A1,A2,unknown_page")
+// Shows how some sign-offs stand in this case. By default, they're of both holds of the base case.
+fn standings(
+  case: Case,
+  earlier: Earlier = signed(base(), "A1,A2,gap A1,A2,unknown_page"),
+) -> Text {
   remodel(case, earlier).documents
     .flat_map(document => document.holds)
     .filter_map(hold => match hold.standing {
@@ -94,4 +98,59 @@ test "a gap can be signed though its stamp, by itself, would have another prefix
   case = Case { originals: scans("A1.5.1 A1.7.1"), breaks: stamps("A1.5.1") }
   expect holds(case) == ["A1.5.1: gap A1.6"]
   expect holds(case, signed(case, "A1.5.1,A1.6,gap")).is_empty()
+}
+
+// One side of a doubtful break, in the case below: its hold, and a page on the other side.
+table Side     | hold: Str                   | other_page: Str {
+  before_break | "A1,A2.5,insert_at_break"   | "A3"
+  after_break  | "A3,A2.5,insert_at_break"   | "A1"
+  before_split | "B1,B2.5,split_by_insert"   | "B3"
+  after_split  | "B2.5,B2.5,split_by_insert" | "B1"
+}
+
+// The insert B2.3 is a document of its own, between the two halves of the split.
+fn doubtful() -> Case {
+  Case {
+    originals: scans("A1 A2 A3 A4 B1 B2 B3 B4"),
+    inserts: scans("A2.5 B2.3 B2.5"),
+    breaks: stamps("A1 A3 B1 B2.3 B2.5"),
+  }
+}
+
+test "one at a doubtful break lapses if the other side's pages change, or it turns confidential" {
+  side = each(Side.all)
+  var case = doubtful()
+  match each(0..6) {
+    0 => case.rescans = [scan(side.other_page, "other.tif")]
+    1 => case.rescans = [scan(side.other_page, width: 101)]
+    2 => case.rescans = [scan(side.other_page, height: 201)]
+    3 => case.inserts.push(scan("{side.other_page}.1"))
+    4 => case.originals.retain(each => each.stamp != stamp(side.other_page))
+    else => case.marks.push(Mark { stamp: stamp(side.other_page), marking: secret })
+  }
+
+  expect standings(case, signed(doubtful(), side.hold)).ends_with(" lapsed")
+}
+
+test "it outlasts the other side's boxes and other markings, and its having been confidential" {
+  side = each(Side.all)
+  mark = Mark { stamp: stamp(side.other_page), marking: secret }
+  var before = doubtful(), case = doubtful()
+  match each(0..5) {
+    0 => case.blackouts = [box_on(side.other_page)]
+    1 => case.marks = [Mark { ..mark, marking: hot }]
+    2 => (before.marks, case.marks) = ([mark], [mark])
+    3 => before.marks = [mark]
+    else => case.rescans = [scan("B2.3", "other.tif")]
+  }
+
+  expect standings(case, signed(before, side.hold)).ends_with(" signed")
+}
+
+test "it lapses if another document takes the other side's place, though neither has changed" {
+  case = Case { originals: scans("A1 A2 A3"), inserts: scans("A1.5"), breaks: stamps("A1 A2") }
+  between = Case { ..case, inserts: scans("A1.5 A1.7"), breaks: stamps("A1 A1.7 A2") }
+  hold = "A1,A1.5,insert_at_break"
+  expect standings(between, signed(case, hold)) == "insert_at_break lapsed"
+  expect standings(case, signed(between, hold)) == "insert_at_break lapsed"
 }
