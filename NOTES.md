@@ -19,6 +19,8 @@ None.
 9. A case with VOL1. listed gives the same export, apart from spelling, as if its stamps began VOL1-.
    If other stamps really do begin VOL1-, rule 1 still puts those first.
 10. A sign-off lifts only the hold that it names, and only while the document is as its signer saw it.
+    At a doubtful break, that includes the pages and images on the other side, which also mustn't have
+    turned confidential.
 11. No sign-off clears a document that has a confidential page, or a page that nobody marked cleared.
 12. Every hold is either in review.csv, or in signoffs.csv with its signer's name.
 13. The export that `--reviewed` names is never changed.
@@ -84,5 +86,7 @@ None.
   by itself end a sign-off.
 - Repeating a row of markings.csv or blackouts.csv doesn't make a sign-off lapse. A missing page's
   markings are compared by field and name, and not by their place in the precedence.
+- The other side of a doubtful break has become confidential if its status is now `confidential`, and
+  wasn't in the earlier export. So a second confidential page doesn't count, and nor does a missing one.
 - A hold has gone if its document now starts at another page. A name stays under `lapsed` for one round.
 - An export can't be created inside the one that `--reviewed` names. That exits with 3.

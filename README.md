@@ -161,10 +161,16 @@ A sign-off counts if its hold can still be signed, and these are as they were in
 - the pages of the document's family, and how they're divided into documents
 - the current image, size and boxes, with their labels, of each of the document's own pages
 - for `unknown_page`, the missing page's markings and boxes
+- for `insert_at_break` and `split_by_insert`, which each hold a pair of documents, the other one's pages,
+  current images and sizes. It also mustn't have become confidential, but its boxes and other markings
+  don't matter
 
 Nothing else matters. Otherwise the sign-off lapses, or is dropped if its hold has gone. A document
 with no open hold isn't held, and its status follows the usual rules, so a sign-off is no clearance.
 It changes no marking, box, boundary or gap.
+
+An older export's remembered.json doesn't say which documents were confidential. Its sign-offs for
+`insert_at_break` and `split_by_insert` always lapse, and the rest count as usual.
 
 **There are two things that we can't notice.** One is an image that's overwritten under its old path,
 since images are never opened. So give each rescan a new path. The other is a sheet that's copied from

@@ -1,7 +1,7 @@
 // Cuts a case's pages into documents at its breaks.
 import ./lists { Refusal }
 import ./pages { Page }
-import ./review { Concern, Finding, is_found }
+import ./review { Concern, Finding, Reason, is_found }
 import ./stamps { Place, Stamp }
 
 // A document's pages, before its family and its markings are worked out.
@@ -226,6 +226,17 @@ fn part_before(drafts: [Draft], at: Size) -> Size? {
   if not first.is_slotted_in() or drafts[at].is_slotted_in() { return none }
   before = try drafts[..at].find_last_where(draft => not draft.is_slotted_in())
   if drafts[before].last().place().prefix == first.place().prefix { before } else { none }
+}
+
+// Returns the positions of the two documents that this reason would hold over this stamp.
+pub fn pair_at(drafts: [Draft], stamp: Place, reason: Reason) -> (Size, Size)? {
+  at = first_reaching(drafts, stamp)
+  draft = try drafts.get(at)
+  match reason {
+    :insert_at_break if draft.last().place() == stamp and at + 1 < drafts.size => (at, at + 1)
+    :split_by_insert if draft.first().place() == stamp => (try part_before(drafts, at), at)
+    else => none
+  }
 }
 
 pub spec fn has_page(drafts: [Draft], place: Place) -> Bool {

@@ -141,11 +141,12 @@ test "the export remembers the families that have a hold to sign, as they stand"
     expect exported("remembered.json")
       == `{"families":[{"documents":[`
         + `{"pages":[{"stamp":"A1","look":{"image":"again.tif","width":20,"height":40,"boxes":[]}}],`
-        + `"offers":[]},`
+        + `"offers":[],"is_confidential":false},`
         + `{"pages":[{"stamp":"A2","look":{"image":"old.tif","width":2550,"height":3300,`
         + `"boxes":[{"x":1,"y":2,"width":3,"height":4,"label":"Name"}]}}],`
         + `"offers":[{"stamp":"A3","reason":"unknown_page","missing":{"markings":[["Issue","Hot"]],`
-        + `"boxes":[{"x":5,"y":6,"width":7,"height":8}],"is_confidential":false}}]}]}]}`
+        + `"boxes":[{"x":5,"y":6,"width":7,"height":8}],"is_confidential":false}}],`
+        + `"is_confidential":false}]}]}`
   })
 }
 
@@ -1062,5 +1063,29 @@ test "a sign-off at a doubtful break lapses if the other side changes" with scen
     expect sheet_rows().filter(row => row.ends_with(",Ann,,"))
       == ["B1,B1.001,split_by_insert,Ann,,", "D3,D2.001,insert_at_break,Ann,,"]
     expect documents_with("|N|cleared|") == "D3"
+  })
+}
+
+// This is what the program wrote before it remembered which documents were confidential.
+const older_memory = `{"families":[{"documents":[{"pages":[`
+  + `{"stamp":"A1","look":{"image":"old.tif","width":2550,"height":3300,"boxes":[]}},`
+  + `{"stamp":"A1.1","look":{"image":"new.tif","width":5100,"height":6600,"boxes":[]}}],`
+  + `"offers":[{"stamp":"A1.1","reason":"insert_at_break"}]}]},{"documents":[{"pages":[`
+  + `{"stamp":"A2","look":{"image":"old.tif","width":2550,"height":3300,"boxes":[]}},`
+  + `{"stamp":"A4","look":{"image":"old.tif","width":2550,"height":3300,"boxes":[]}}],`
+  + `"offers":[{"stamp":"A1.1","reason":"insert_at_break"},{"stamp":"A3","reason":"gap"}]}]}]}`
+
+test "an older export's sign-offs still count, apart from those at a doubtful break"
+    with scenarios {
+  with_case(() => {
+    write_cleared("A1 A2 A4", breaks: "A1 A2", inserts: "A1.1")
+    write_file("first/remembered.json", older_memory)
+    write_file(
+      "first/signoffs.csv",
+      "document,stamp,reason,by\nA2,A1.1,insert_at_break,Ann\nA2,A3,gap,Bo\n",
+    )
+    expect run_command("case out --reviewed first").exit_code == 0
+    expect sheet_rows()
+      == ["A1,A1.1,insert_at_break,,,", "A2,A1.1,insert_at_break,,,Ann", "A2,A3,gap,Bo,,"]
   })
 }

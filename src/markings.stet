@@ -46,7 +46,7 @@ pub spec fn are_strongest(winners: [Marking], markings: [Marking]) -> Bool {
     }
 }
 
-fn is_marked(page: Page, meaning: Meaning) -> Bool {
+pub fn is_marked(page: Page, meaning: Meaning) -> Bool {
   page.markings.any(marking => marking.meaning == meaning)
 }
 

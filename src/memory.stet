@@ -1,10 +1,11 @@
 // How an export's documents stood, so that a later run can tell whether a sign-off still applies.
 import json { Json }
 import ./documents { Document, Remodeled }
-import ./drafts { Draft, first_reaching }
+import ./drafts { Draft, first_reaching, pair_at }
 import ./families { Span }
 import ./holds { HoldKey }
 import ./lists { Blackout, Case, ImagePath, Length, Offset }
+import ./markings { is_marked }
 import ./missing { MissingPage, MissingPages, describes }
 import ./pages { Page }
 import ./review { Reason }
@@ -20,7 +21,11 @@ pub Memory is Json { is_saved = true }
 
 pub data SeenFamily { documents: List<SeenDocument> } where documents.size > 0
 
-pub data SeenDocument { pages: List<SeenPage>, offers: List<Offer> } where pages.size > 0
+pub data SeenDocument {
+  pages: List<SeenPage>,
+  offers: List<Offer>,
+  is_confidential: Bool? = none,  // Older exports don't say.
+} where pages.size > 0
 
 pub data SeenPage { stamp: Spelling, look: Look }
 
@@ -73,6 +78,7 @@ fn seen(document: Document, missing: MissingPages) -> SeenDocument {
       reason: hold.reason,
       missing: if hold.reason == :unknown_page { missing.get(hold.stamp.place) } else { none },
     }),
+    is_confidential: document.status == :confidential,
   }
 }
 
@@ -154,7 +160,8 @@ pub spec fn is_as_seen(
   }
 }
 
-// Returns the holds that were offered, and whose documents are still as they were then.
+// Returns the holds that were offered, and whose documents are still as they were then. For a hold
+// on a pair, that includes the other side.
 pub fn Memory.unchanged(
   self,
   drafts: [Draft],
@@ -175,7 +182,62 @@ pub fn Memory.unchanged(
     keys.extend(family.unchanged(drafts[span.start..span.end], missing, case))
   }
 
+  sides = @sides(case.prefixes)
+  keys.retain(
+    key => not key.reason.holds_pair() or has_same_other_side(key, sides, drafts, case.prefixes)
+  )
   keys
+}
+
+// Returns the documents that were held as one of a pair, by that hold. Both sides of a pair are
+// always remembered, since each has a hold to sign.
+fn Memory.sides(self, prefixes: Prefixes) -> Map<HoldKey, read SeenDocument> {
+  var sides = Map<HoldKey, read SeenDocument>()
+  for family in @families {
+    for document in family.documents {
+      for offer in document.offers {
+        if not offer.reason.holds_pair() { continue }
+        first = document.pages[0].stamp.place(prefixes) else continue
+        key = offer.key(first) else continue
+        sides[key] = document
+      }
+    }
+  }
+
+  sides
+}
+
+fn has_same_other_side(
+  key: HoldKey,
+  sides: Map<HoldKey, read SeenDocument>,
+  drafts: [Draft],
+  prefixes: Prefixes,
+) -> Bool {
+  (earlier, later) = pair_at(drafts, key.stamp, key.reason) else return false
+  other = drafts[if drafts[earlier].first().place() == key.document { later } else { earlier }]
+  seen = sides.get(HoldKey { ..key, document: other.first().place() }) else return false
+
+  // An older export may have carried a sign-off past a change to the other side.
+  was_confidential = seen.is_confidential else return false
+  if not was_confidential and other.pages.any(page => is_marked(page, :confidential)) {
+    return false
+  }
+
+  seen.has_same_scans(other, prefixes)
+}
+
+fn SeenDocument.has_same_scans(self, draft: Draft, prefixes: Prefixes) -> Bool {
+  if not @has_same_pages(draft, prefixes) { return false }
+  for at, page in @pages {
+    scan = draft.pages[at].current_scan()
+    if page.look.image != scan.image
+        or page.look.width != scan.width
+        or page.look.height != scan.height {
+      return false
+    }
+  }
+
+  true
 }
 
 fn SeenFamily.unchanged(
@@ -201,11 +263,16 @@ fn SeenFamily.has_same_pages(self, members: [Draft], prefixes: Prefixes) -> Bool
 
   if @documents.size != members.size { return false }
   for position, document in @documents {
-    pages = members[position].pages
-    if document.pages.size != pages.size { return false }
-    for at, page in document.pages {
-      if page.stamp.place(prefixes) != pages[at].place() { return false }
-    }
+    if not document.has_same_pages(members[position], prefixes) { return false }
+  }
+
+  true
+}
+
+fn SeenDocument.has_same_pages(self, draft: Draft, prefixes: Prefixes) -> Bool {
+  if @pages.size != draft.pages.size { return false }
+  for at, page in @pages {
+    if page.stamp.place(prefixes) != draft.pages[at].place() { return false }
   }
 
   true
