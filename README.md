@@ -216,6 +216,9 @@ and don't say which cases those are.
 - A hold is only lifted if it can be signed, the earlier export offered it, and a sign-off names its
   document, stamp and reason. Its family, images, boxes and any missing page must also be
   [as that export remembers them](#signing-off-holds). Any other sign-off for it lapses.
+- A hold for `insert_at_break` or `split_by_insert` is only lifted if the other document of its pair had
+  that hold too, and has the pages, current images and sizes that the earlier export remembers. If that
+  document is confidential, it must be remembered as confidential.
 - Without `--reviewed`, no hold is lifted.
 
 **The export** (src/export.stet, src/layout.stet and src/main.stet)

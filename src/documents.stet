@@ -16,7 +16,7 @@ import ./markings {
   Status, are_strongest, has_clearance_in, has_meaning, is_overruled, lacks_clearance, lift,
   marking_concerns, markings_on, status_of,
 }
-import ./memory { is_as_seen }
+import ./memory { is_as_seen, is_other_side_as_seen }
 import ./missing { MissingPages, describes, is_marked_confidential, missing_pages }
 import ./pages { Page, are_current, current_pages, has_its_rows }
 import ./ranges { range_findings, shares_dispute, unsettled_findings }
@@ -214,7 +214,7 @@ pub spec fn may_be_signed(hold: Hold, case: Case) -> Bool {
 }
 
 // True if the hold is unsigned unless a signature names it, and then has that signature. It's only
-// lifted if it may be, and its document is as the signer saw it.
+// lifted if it may be, and its document and any other side are as the signer saw them.
 pub spec fn follows_sheet(
   hold: Hold,
   key: HoldKey,
@@ -229,6 +229,7 @@ pub spec fn follows_sheet(
     :signed(signature) => earlier.signatures.get(key) == signature
       and may_be_signed(hold, case)
       and is_as_seen(key, earlier.memory, drafts, families, case)
+      and is_other_side_as_seen(key, earlier.memory, drafts, case.prefixes)
   }
 }
 

@@ -228,8 +228,25 @@ fn part_before(drafts: [Draft], at: Size) -> Size? {
   if drafts[before].last().place().prefix == first.place().prefix { before } else { none }
 }
 
-// Returns the positions of the two documents that this reason would hold over this stamp.
+// True if these are the two documents that this reason would hold over this stamp.
+pub spec fn are_pair(
+  drafts: [Draft],
+  earlier: Int,
+  later: Int,
+  stamp: Place,
+  reason: Reason,
+) -> Bool {
+  0 <= earlier < later < drafts.size and match reason {
+    :insert_at_break => later == earlier + 1 and drafts[earlier].last().place() == stamp
+    :split_by_insert =>
+      are_split_by_insert(drafts, earlier, later) and drafts[later].first().place() == stamp
+    else => false
+  }
+}
+
 pub fn pair_at(drafts: [Draft], stamp: Place, reason: Reason) -> (Size, Size)? {
+  claim if result is some((earlier, later)) { are_pair(drafts, earlier, later, stamp, reason) }
+
   at = first_reaching(drafts, stamp)
   draft = try drafts.get(at)
   match reason {

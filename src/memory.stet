@@ -1,11 +1,11 @@
 // How an export's documents stood, so that a later run can tell whether a sign-off still applies.
 import json { Json }
 import ./documents { Document, Remodeled }
-import ./drafts { Draft, first_reaching, pair_at }
+import ./drafts { Draft, are_pair, first_reaching, pair_at }
 import ./families { Span }
 import ./holds { HoldKey }
 import ./lists { Blackout, Case, ImagePath, Length, Offset }
-import ./markings { is_marked }
+import ./markings { has_meaning, is_marked }
 import ./missing { MissingPage, MissingPages, describes }
 import ./pages { Page }
 import ./review { Reason }
@@ -82,12 +82,13 @@ fn seen(document: Document, missing: MissingPages) -> SeenDocument {
   }
 }
 
-spec fn shows(look: Look, page: Page) -> Bool {
+spec fn shows_scan(look: Look, page: Page) -> Bool {
   scan = page.rescans.last() else page.first_scan
-  look.image == scan.image
-    and look.width == scan.width
-    and look.height == scan.height
-    and has_boxes(look.boxes, page.blackouts)
+  look.image == scan.image and look.width == scan.width and look.height == scan.height
+}
+
+spec fn shows(look: Look, page: Page) -> Bool {
+  shows_scan(look, page) and has_boxes(look.boxes, page.blackouts)
 }
 
 fn look_of(page: Page) -> Look {
@@ -114,12 +115,16 @@ fn Offer.key(self, document: Place) -> HoldKey? {
   HoldKey { document, stamp: try @stamp.place_beside(document), reason: @reason }
 }
 
+// True if the document is remembered with just these pages.
+spec fn are_same_pages(seen: SeenDocument, draft: Draft, prefixes: Prefixes) -> Bool {
+  seen.pages.size == draft.pages.size
+    and every at, page in seen.pages { page.stamp.place(prefixes) == draft.pages[at].place() }
+}
+
 // True if the family is remembered with just these documents, each with just these pages.
 spec fn is_same_family(seen: SeenFamily, members: [Draft], prefixes: Prefixes) -> Bool {
   seen.documents.size == members.size and every position, document in seen.documents {
-    document.pages.size == members[position].pages.size and every at, page in document.pages {
-      page.stamp.place(prefixes) == members[position].pages[at].place()
-    }
+    are_same_pages(document, members[position], prefixes)
   }
 }
 
@@ -160,6 +165,53 @@ pub spec fn is_as_seen(
   }
 }
 
+// True if the hold was this document's, and was offered.
+spec fn had_hold(seen: SeenDocument, key: HoldKey, prefixes: Prefixes) -> Bool {
+  seen.pages[0].stamp.place(prefixes) == key.document and any offer in seen.offers {
+    offer.reason == key.reason and offer.stamp.place_beside(key.document) == key.stamp
+  }
+}
+
+// True if the document has the pages, images and sizes that it had, and hasn't become confidential.
+spec fn is_same_side(seen: SeenDocument, draft: Draft, prefixes: Prefixes) -> Bool {
+  are_same_pages(seen, draft, prefixes)
+    and (every at, page in seen.pages { shows_scan(page.look, draft.pages[at]) })
+    and (seen.is_confidential == true
+      or not any page in draft.pages { has_meaning(page.markings, :confidential) })
+}
+
+// True if this document had the same hold in the earlier export, and is as it was then.
+spec fn is_side_as_seen(key: HoldKey, memory: Memory, draft: Draft, prefixes: Prefixes) -> Bool {
+  any family in memory.families {
+    any seen in family.documents {
+      had_hold(seen, HoldKey { ..key, document: draft.first().place() }, prefixes)
+        and is_same_side(seen, draft, prefixes)
+    }
+  }
+}
+
+// True if the hold pairs its own document with the one at this position.
+spec fn is_other_side(drafts: [Draft], key: HoldKey, other: Int) -> Bool {
+  any own, draft in drafts {
+    draft.first().place() == key.document
+      and (are_pair(drafts, own, other, key.stamp, key.reason)
+        or are_pair(drafts, other, own, key.stamp, key.reason))
+  }
+}
+
+// True unless the hold is on a pair of documents, and the other one isn't as it's remembered.
+pub spec fn is_other_side_as_seen(
+  key: HoldKey,
+  memory: Memory,
+  drafts: [Draft],
+  prefixes: Prefixes,
+) -> Bool {
+  opaque
+  key.reason is not :insert_at_break | :split_by_insert or any other in 0..drafts.size {
+    is_other_side(drafts, key, other) and is_side_as_seen(key, memory, drafts[other], prefixes)
+  }
+}
+
 // Returns the holds that were offered, and whose documents are still as they were then. For a hold
 // on a pair, that includes the other side.
 pub fn Memory.unchanged(
@@ -171,6 +223,7 @@ pub fn Memory.unchanged(
 ) -> Set<HoldKey> {
   proved require every place, page in missing { describes(page, place, case) }
   claim every key in result { is_as_seen(key, self, drafts, families, case) }
+  claim every key in result { is_other_side_as_seen(key, self, drafts, case.prefixes) }
 
   var keys = Set<HoldKey>()
   for family in @families {
@@ -182,16 +235,59 @@ pub fn Memory.unchanged(
     keys.extend(family.unchanged(drafts[span.start..span.end], missing, case))
   }
 
-  sides = @sides(case.prefixes)
-  keys.retain(
-    key => not key.reason.holds_pair() or has_same_other_side(key, sides, drafts, case.prefixes)
-  )
-  keys
+  @with_same_other_side(keys, drafts, case.prefixes)
+}
+
+// Leaves out each hold on a pair whose other side has changed.
+fn Memory.with_same_other_side(
+  self,
+  keys: Set<HoldKey>,
+  drafts: [Draft],
+  prefixes: Prefixes,
+) -> Set<HoldKey> {
+  claim every key in result {
+    keys.has(key) and is_other_side_as_seen(key, self, drafts, prefixes)
+  }
+
+  sides = @sides(prefixes)
+  var kept = Set<HoldKey>()
+  for key in keys {
+    invariant every each in kept {
+      keys.has(each) and is_other_side_as_seen(each, self, drafts, prefixes)
+    }
+
+    if key.reason.holds_pair() {
+      other = other_side(drafts, key) else continue
+      seen = sides.get(HoldKey { ..key, document: drafts[other].first().place() }) else continue
+      if not seen.is_unchanged_side(drafts[other], prefixes) { continue }
+      prove is_side_as_seen(key, self, drafts[other], prefixes)
+      prove is_other_side_as_seen(key, self, drafts, prefixes)
+    }
+
+    kept.add(key)
+  }
+
+  kept
+}
+
+// Returns the position of the document that this hold pairs its own with.
+fn other_side(drafts: [Draft], key: HoldKey) -> Size? {
+  claim if result is some(other) { is_other_side(drafts, key, other) }
+
+  (earlier, later) = try pair_at(drafts, key.stamp, key.reason)
+  if drafts[earlier].first().place() == key.document { return later }
+  if drafts[later].first().place() == key.document { earlier } else { none }
 }
 
 // Returns the documents that were held as one of a pair, by that hold. Both sides of a pair are
 // always remembered, since each has a hold to sign.
 fn Memory.sides(self, prefixes: Prefixes) -> Map<HoldKey, read SeenDocument> {
+  claim every key, seen in result {
+    had_hold(seen, key, prefixes) and any family in @families {
+      any document in family.documents { identical(document, seen) }
+    }
+  }
+
   var sides = Map<HoldKey, read SeenDocument>()
   for family in @families {
     for document in family.documents {
@@ -207,26 +303,15 @@ fn Memory.sides(self, prefixes: Prefixes) -> Map<HoldKey, read SeenDocument> {
   sides
 }
 
-fn has_same_other_side(
-  key: HoldKey,
-  sides: Map<HoldKey, read SeenDocument>,
-  drafts: [Draft],
-  prefixes: Prefixes,
-) -> Bool {
-  (earlier, later) = pair_at(drafts, key.stamp, key.reason) else return false
-  other = drafts[if drafts[earlier].first().place() == key.document { later } else { earlier }]
-  seen = sides.get(HoldKey { ..key, document: other.first().place() }) else return false
+fn SeenDocument.is_unchanged_side(self, draft: Draft, prefixes: Prefixes) -> Bool {
+  claim if result { is_same_side(self, draft, prefixes) }
 
-  // An older export may have carried a sign-off past a change to the other side.
-  was_confidential = seen.is_confidential else return false
-  if not was_confidential and other.pages.any(page => is_marked(page, :confidential)) {
+  // An older export may have carried a sign-off past a change to this side.
+  was_confidential = @is_confidential else return false
+  if not was_confidential and draft.pages.any(page => is_marked(page, :confidential)) {
     return false
   }
 
-  seen.has_same_scans(other, prefixes)
-}
-
-fn SeenDocument.has_same_scans(self, draft: Draft, prefixes: Prefixes) -> Bool {
   if not @has_same_pages(draft, prefixes) { return false }
   for at, page in @pages {
     scan = draft.pages[at].current_scan()
@@ -270,6 +355,8 @@ fn SeenFamily.has_same_pages(self, members: [Draft], prefixes: Prefixes) -> Bool
 }
 
 fn SeenDocument.has_same_pages(self, draft: Draft, prefixes: Prefixes) -> Bool {
+  claim result == are_same_pages(self, draft, prefixes)
+
   if @pages.size != draft.pages.size { return false }
   for at, page in @pages {
     if page.stamp.place(prefixes) != draft.pages[at].place() { return false }

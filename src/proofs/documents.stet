@@ -180,6 +180,7 @@ proof fn holds_follow_sheet(
   require identical(signoffs.signatures, earlier.signatures)
   require every key in signoffs.unchanged {
     is_as_seen(key, earlier.memory, drafts_of(documents), families, case)
+      and is_other_side_as_seen(key, earlier.memory, drafts_of(documents), case.prefixes)
   }
 
   require every place, page in signoffs.missing { describes(page, place, case) }
