@@ -257,4 +257,4 @@ remembered.json are compared with a plain model's, apart from most of the detail
 more rounds, with random sign-offs and changes. Other cases are exported with `VOL1.` listed, and
 compared with the same case stamped `VOL1-`. test/large.sh runs a million pages through the built
 program, with and without `--reviewed`, and with a run for each document, one for them all, or
-200,000 that overlap.
+200,000 that overlap. test/large_doubts.sh runs a million in which every break and clearance is in doubt.
