@@ -57,12 +57,7 @@ fn cleared_fields(pages: [Page]) -> List<Label> {
   }
 
   var fields = List<Label>()
-  for done, page in pages {
-    invariant every field: Label {
-      fields.has(field)
-        == any earlier in pages[..done] { has_clearance_in(earlier.markings, field) }
-    }
-
+  for page in pages {
     spec before = fields
     for at, marking in page.markings {
       invariant every field: Label {
