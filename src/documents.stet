@@ -356,11 +356,22 @@ fn boundary_findings(cut: [Draft], case: Case, families: [Span], gaps: [Gap]) ->
     }
   }
 
-  break_findings(cut, case.breaks)
+  findings = break_findings(cut, case.breaks)
     + split_findings(cut)
     + range_findings(cut, case.ranges)
     + gap_findings(gaps)
     + family_gap_findings(cut, families)
+
+  // Taking one reason at a time keeps the proof quick.
+  prove every at in 0..cut.size {
+    every reason: Reason {
+      is_found(findings, at, reason) == has_boundary_cause(cut, at, reason, case, families)
+    }
+  } by {
+    cases reason
+  }
+
+  findings
 }
 
 // True if the documents have every finding, and each hold that isn't over their own pages has one.
