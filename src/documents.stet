@@ -362,12 +362,12 @@ fn boundary_findings(cut: [Draft], case: Case, families: [Span], gaps: [Gap]) ->
     + gap_findings(gaps)
     + family_gap_findings(cut, families)
 
-  // Taking one reason at a time keeps the proof quick.
   prove every at in 0..cut.size {
     every reason: Reason {
       is_found(findings, at, reason) == has_boundary_cause(cut, at, reason, case, families)
     }
   } by {
+    // Taking one reason at a time keeps the proof quick.
     cases reason
   }
 
