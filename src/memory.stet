@@ -5,9 +5,9 @@ import ./drafts { Draft, are_pair, first_reaching, pair_at }
 import ./families { Span }
 import ./holds { HoldKey }
 import ./lists { Blackout, Case, ImagePath, Length, Offset }
+import ./looks { Look, shows, shows_scan }
 import ./markings { has_meaning, is_marked }
 import ./missing { MissingPage, MissingPages, describes }
-import ./pages { Page }
 import ./review { Reason }
 import ./stamps { Place, Prefixes, Spelling }
 
@@ -29,29 +29,6 @@ pub data SeenDocument {
 
 pub data SeenPage { stamp: Spelling, look: Look }
 
-// What a reviewer sees on a page.
-pub data Look { image: ImagePath, width: Length, height: Length, boxes: Set<Patch> }
-
-// A blackout box, apart from its page's stamp.
-pub data Patch { x: Offset, y: Offset, width: Length, height: Length, label: Text? }
-
-pub fn Patch.new(box: Blackout) -> Patch {
-  Patch { x: box.x, y: box.y, width: box.width, height: box.height, label: box.label }
-}
-
-// True if these are the boxes, with their labels, in any order and however often each is listed.
-pub spec fn has_boxes(patches: Set<Patch>, boxes: [Blackout]) -> Bool {
-  every patch: Patch {
-    patches.has(patch) == any box in boxes {
-      patch.x == box.x
-        and patch.y == box.y
-        and patch.width == box.width
-        and patch.height == box.height
-        and patch.label == box.label
-    }
-  }
-}
-
 // A hold that the export's sheet had. Only one for unknown_page has `missing`.
 pub data Offer { stamp: Spelling, reason: Reason, missing: MissingPage? }
 
@@ -71,7 +48,7 @@ fn seen(document: Document, missing: MissingPages) -> SeenDocument {
   SeenDocument {
     pages: document.pages.map(page => SeenPage {
       stamp: page.stamp().spelling(),
-      look: look_of(page),
+      look: Look(page),
     }),
     offers: document.holds.filter(hold => hold.can_be_signed).map(hold => Offer {
       stamp: hold.stamp.spelling(),
@@ -80,23 +57,6 @@ fn seen(document: Document, missing: MissingPages) -> SeenDocument {
     }),
     is_confidential: document.status == :confidential,
   }
-}
-
-spec fn shows_scan(look: Look, page: Page) -> Bool {
-  scan = page.rescans.last() else page.first_scan
-  look.image == scan.image and look.width == scan.width and look.height == scan.height
-}
-
-spec fn shows(look: Look, page: Page) -> Bool {
-  shows_scan(look, page) and has_boxes(look.boxes, page.blackouts)
-}
-
-fn look_of(page: Page) -> Look {
-  claim shows(result, page)
-
-  scan = page.current_scan()
-  boxes = Set.of(page.blackouts.map(box => Patch(box)))
-  Look { image: scan.image, width: scan.width, height: scan.height, boxes }
 }
 
 pub fn Memory.offered(self, prefixes: Prefixes) -> Set<HoldKey> {
@@ -314,12 +274,7 @@ fn SeenDocument.is_unchanged_side(self, draft: Draft, prefixes: Prefixes) -> Boo
 
   if not @has_same_pages(draft, prefixes) { return false }
   for at, page in @pages {
-    scan = draft.pages[at].current_scan()
-    if page.look.image != scan.image
-        or page.look.width != scan.width
-        or page.look.height != scan.height {
-      return false
-    }
+    if not page.look.has_same_image(draft.pages[at]) { return false }
   }
 
   true
@@ -372,7 +327,8 @@ fn SeenDocument.unchanged(self, draft: Draft, missing: MissingPages, case: Case)
   claim every key in result { is_same_hold(key, self, draft, case) }
 
   for at, page in @pages {
-    if page.look != look_of(draft.pages[at]) { return [] }
+    now = draft.pages[at]
+    if not (page.look.has_same_image(now) and page.look.has_same_boxes(now)) { return [] }
   }
 
   var keys = List<HoldKey>()

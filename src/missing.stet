@@ -1,6 +1,6 @@
 // What the lists say about the pages that they name, but that the case doesn't have.
 import ./lists { Case, Label, Mark, Marking }
-import ./memory { Patch, has_boxes }
+import ./looks { Patch, has_boxes }
 import ./review { Finding }
 import ./runs { markings_at, reaches }
 import ./stamps { Place }
