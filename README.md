@@ -205,7 +205,7 @@ and don't say which cases those are.
 - Whatever is signed, a document never shows a clearance in a field where one of its pages has none.
 - Each field takes its strongest marking, but a clearance only counts in a cleared document.
 
-**Holds and sign-offs** (src/documents.stet, src/causes.stet and src/memory.stet)
+**Holds and sign-offs** (src/documents.stet, src/causes.stet and src/lapses.stet)
 - A document has at least one hold, open or signed, for each reason in [the table](#the-export) that
   applies to it, and none for any other reason.
 - Each page with boxes that was inserted, or rescanned at another size, has a hold of its own. So does

@@ -11,12 +11,12 @@ import ./gaps { Gap, family_gap_findings, find_gaps, gap_findings, has_gap, has_
 import ./holds {
   Hold, HoldKey, Signoffs, gather, has_hold, is_hold_of, is_signed, key_of, stands_by,
 }
+import ./lapses { are_as_seen, is_as_seen, is_other_side_as_seen, unchanged_holds }
 import ./lists { Case, Marking }
 import ./markings {
   Status, are_strongest, has_clearance_in, has_meaning, is_overruled, lacks_clearance, lift,
   marking_concerns, markings_on, status_of,
 }
-import ./memory { is_as_seen, is_other_side_as_seen }
 import ./missing { MissingPages, describes, is_marked_confidential, missing_pages }
 import ./pages { Page, are_current, current_pages, has_its_rows }
 import ./ranges { range_findings, shares_dispute, unsettled_findings }
@@ -316,7 +316,7 @@ pub fn remodel(case: Case, earlier: Earlier = Earlier {}) -> Remodeled {
   missing = missing_pages(strays, case)
   findings = boundary_findings(cut, case, families, gaps) + strays
 
-  unchanged = earlier.memory.unchanged(cut, families, missing, case)
+  unchanged = unchanged_holds(earlier.memory, cut, families, missing, case)
   signoffs = Signoffs { signatures: earlier.signatures, unchanged, missing }
   open = disputed(cut, findings, signoffs)
   unsettled = unsettled_findings(cut, families, open)

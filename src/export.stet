@@ -6,7 +6,8 @@ import ./documents { Document, Remodeled }
 import ./families { is_partition }
 import ./layout
 import ./lists { Marking, Refusal }
-import ./memory { memory_name, remember }
+import ./memory { memory_name }
+import ./remembering { remember }
 
 pub data File { name: Str, text: Text }
 

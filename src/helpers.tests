@@ -2,7 +2,8 @@
 import json
 import ./documents { remodel }
 import ./lists { Case, Mark, Marking, Scan }
-import ./memory { memory_name, remember }
+import ./memory { memory_name }
+import ./remembering { remember }
 import ./signoffs { Earlier, read_earlier }
 import ./stamps { Prefix, Prefixes, Spelling, Stamp }
 

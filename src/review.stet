@@ -16,9 +16,6 @@ pub type Reason =
   | boxes_on_insert   // An inserted page has blackout boxes, which may be a lost page's.
   | box_off_page      // A blackout box doesn't fit on its page.
 
-// True if the reason holds the documents on both sides of a doubtful break.
-pub fn Reason.holds_pair(self) -> Bool { self is :insert_at_break | :split_by_insert }
-
 // `stamp` is where to look, and needn't be a page that exists.
 pub data Concern { stamp: Stamp, reason: Reason, message: Text }
 

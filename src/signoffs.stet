@@ -3,7 +3,7 @@ import csv
 import json
 import ./holds { HoldKey, Name, Signature }
 import ./lists { Refusal, read_list }
-import ./memory { Memory, memory_name }
+import ./memory { Memory, Offered, memory_name }
 import ./review { Reason }
 import ./stamps { Prefixes, Spelling }
 
@@ -41,11 +41,7 @@ pub fn read_earlier<E>(read_file: fn(Str) -> Text fails E, prefixes: Prefixes) -
 }
 
 // Returns none if nobody signed the row.
-fn SheetCells.signed(
-  take self,
-  offered: Set<HoldKey>,
-  prefixes: Prefixes,
-) -> (HoldKey, Signature)? {
+fn SheetCells.signed(take self, offered: Offered, prefixes: Prefixes) -> (HoldKey, Signature)? {
   by = try Name.of(@by)
   if @key(prefixes) is some(key) and offered.has(key) {
     return (key, Signature { by, note: @note })

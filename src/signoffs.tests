@@ -2,7 +2,7 @@ import sim
 import ./documents { remodel }
 import ./helpers { scans, stamps }
 import ./lists { Case }
-import ./memory { remember }
+import ./remembering { remember }
 
 // Reads this sheet, from an export that offers A1,A1,no_break and A1,A2,gap. Shows each signature.
 fn read_sheet(sheet: Str) -> List<Text> {

@@ -178,11 +178,7 @@ proof fn holds_follow_sheet(
 ) {
   require follow_findings(documents, findings, signoffs)
   require identical(signoffs.signatures, earlier.signatures)
-  require every key in signoffs.unchanged {
-    is_as_seen(key, earlier.memory, drafts_of(documents), families, case)
-      and is_other_side_as_seen(key, earlier.memory, drafts_of(documents), case.prefixes)
-  }
-
+  require are_as_seen(signoffs.unchanged, earlier.memory, drafts_of(documents), families, case)
   require every place, page in signoffs.missing { describes(page, place, case) }
   require every finding in findings {
     if finding.concern.reason == :unknown_page { signoffs.missing.has(finding.concern.stamp.place) }

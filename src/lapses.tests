@@ -1,6 +1,6 @@
 import ./documents { remodel }
 import ./helpers { holds, scan, scans, signed, stamp, stamps }
-import ./lists { Case, Mark, Marking, Range }
+import ./lists { Blackout, Case, Mark, Marking, Range }
 import ./signoffs { Earlier }
 
 const hot = Marking { field: "Issue", name: "Hot", meaning: :other, rank: 0 }
