@@ -1,10 +1,6 @@
 import ./documents { remodel }
-import ./helpers { holds, scan, scans, stamp, stamps }
+import ./helpers { box_on, holds, scan, scans, stamps }
 import ./lists { Case }
-
-fn box_on(page: Str, x: Int = 10, y: Int = 10) -> Blackout {
-  Blackout { stamp: stamp(page), x, y, width: 20, height: 30, label: none }
-}
 
 // Has the documents A1 and A2, whose pages are 100 by 200.
 fn case_with(blackouts: [Blackout], rescans: [Scan] = []) -> Case {
@@ -33,7 +29,7 @@ test "a page that's rescanned back to its first size is still held" {
     == ["A1: resized A1"]
 }
 
-test "an inserted page that's resized is held too" {
+test "an inserted page with boxes that's resized is held for both reasons" {
   case = Case { ..case_with([box_on("A3")], [scan("A3", width: 300)]), inserts: scans("A3") }
   expect holds(case) == ["A2: boxes_on_insert A3", "A2: resized A3"]
 }

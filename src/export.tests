@@ -555,7 +555,7 @@ test "the export matches the model" (is_tidy: Bool, steps: List<Step>) {
 }
 
 // Few random steps are runs, so this piles them up, over pages that are often inserted.
-test "so does a case with many runs" (
+test "the export of a case with many runs matches the model" (
   inserts: List<Slot>,
   runs: List<(Slot, Slot, Tag)>,
   steps: Changes,
@@ -570,7 +570,7 @@ test "so does a case with many runs" (
 // Most sign-offs should outlast a round, so few things change in one.
 type Changes = List<Step> where it.size <= 2
 
-test "so do the rounds after it, whatever is signed and whatever changes" (
+test "later rounds match the model, whatever is signed and whatever changes" (
   is_tidy: Bool,
   steps: List<Step>,
   rounds: [Changes; 2],
@@ -579,7 +579,7 @@ test "so do the rounds after it, whatever is signed and whatever changes" (
 }
 
 // Few random cases have a doubtful break, so this starts with one or more, and signs every hold.
-test "so do the rounds of a case with inserts at its breaks" (
+test "later rounds match the model in a case with inserts at its breaks" (
   inserts: [(Slot, Bool); 4],
   steps: Changes,
   rounds: [Changes; 2],
@@ -706,7 +706,7 @@ test "no character in a list can shift a load file's rows or columns" (
   expect_shape_or_refusal(spot, character)
 }
 
-test "nor can any of the first 256, which include every delimiter" {
+test "no delimiter, or other character below 256, can shift a load file's rows or columns" {
   spot = each(Spot.all)
   for code in 0..256 { expect_shape_or_refusal(spot, Char(u8(code))) }
 }

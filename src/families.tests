@@ -45,7 +45,7 @@ test "ranges that share a document make one family" {
     == ["A1: unsettled_family A3", "A3: ranges_overlap A3", "A4: unsettled_family A3"]
 }
 
-test "each document that two ranges share is held for that" {
+test "each document that two ranges share is held as an overlap" {
   expect holds(case_with("A1-A6 A3-A9")) == [
     "A1: unsettled_family A3",
     "A3: ranges_overlap A3",

@@ -1,11 +1,15 @@
 // Builds cases for tests from a few words each.
 import json
 import ./documents { remodel }
-import ./lists { Case, Mark, Marking, Scan }
+import ./lists { Blackout, Case, Mark, Marking, Scan }
 import ./memory { memory_name }
 import ./remembering { remember }
 import ./signoffs { Earlier, read_earlier }
 import ./stamps { Prefix, Prefixes, Spelling, Stamp }
+
+pub const open = Marking { field: "Access", name: "Open", meaning: :cleared, rank: 0 }
+pub const secret = Marking { field: "Access", name: "Secret", meaning: :confidential, rank: 1 }
+pub const hot = Marking { field: "Issue", name: "Hot", meaning: :other, rank: 2 }
 
 pub fn read_stamp(text: Str, listed: [Prefix] = []) -> Stamp? {
   Stamp.read(try Spelling.read(text), Prefixes(listed))
@@ -19,6 +23,10 @@ pub fn scan(text: Str, image: Str = "page.tif", width: Int = 100, height: Int = 
 
 pub fn run(first: Str, last: Str, marking: Marking) -> Mark {
   Mark { stamp: stamp(first), marking, last: stamp(last) }
+}
+
+pub fn box_on(page: Str, x: Int = 10, y: Int = 10) -> Blackout {
+  Blackout { stamp: stamp(page), x, y, width: 20, height: 30, label: none }
 }
 
 // Takes stamps with spaces between them.

@@ -1,14 +1,7 @@
 import ./documents { remodel }
-import ./helpers { holds, scan, scans, signed, stamp, stamps }
-import ./lists { Blackout, Case, Mark, Marking, Range }
+import ./helpers { box_on, holds, hot, scan, scans, secret, signed, stamp, stamps }
+import ./lists { Mark, Range }
 import ./signoffs { Earlier }
-
-const hot = Marking { field: "Issue", name: "Hot", meaning: :other, rank: 0 }
-const secret = Marking { field: "Access", name: "Secret", meaning: :confidential, rank: 1 }
-
-fn box_on(page: Str, x: Int = 1, label: Text? = none) -> Blackout {
-  Blackout { stamp: stamp(page), x, y: 2, width: 3, height: 4, label }
-}
 
 // A1 to A3 is the parent of A4 to A5, and has lost a page that has a marking and a box.
 fn base() -> Case {
@@ -41,7 +34,7 @@ test "a sign-off lifts only the hold that it names" {
   expect holds(base(), signed(base(), "A1,A2,unknown_page A1,A2,gap")).is_empty()
 }
 
-test "a sign-off outlasts any other change" {
+test "a sign-off outlasts changes to spelling, order, markings and other documents" {
   var case = base()
   match each(0..8) {
     0 => case.originals = scans("a06 a05 a04 a03 a01.0")
@@ -57,7 +50,7 @@ test "a sign-off outlasts any other change" {
   expect standings(case) == "gap signed, unknown_page signed"
 }
 
-test "it lapses if the family's pages change, or the look of its document's own" {
+test "a sign-off lapses if the family's pages change, or the look of its document's own" {
   var case = base()
   match each(0..11) {
     0 => case.inserts = scans("A4.1")
@@ -76,7 +69,7 @@ test "it lapses if the family's pages change, or the look of its document's own"
   expect standings(case) == "gap lapsed, unknown_page lapsed"
 }
 
-test "one for a missing page also lapses if that page's markings or boxes change" {
+test "a sign-off for a missing page lapses if that page's markings or boxes change" {
   var case = base()
   match each(0..4) {
     0 => case.marks.clear()
@@ -88,7 +81,7 @@ test "one for a missing page also lapses if that page's markings or boxes change
   expect standings(case) == "gap signed, unknown_page lapsed"
 }
 
-test "it's dropped if its hold has gone" {
+test "a sign-off is dropped if its hold has gone" {
   expect standings(Case { ..base(), inserts: scans("A2") }) == ""
   expect standings(Case { ..base(), inserts: scans("A0"), breaks: stamps("A0 A4 A6") }) == ""
   expect standings(Case {}) == ""
@@ -117,7 +110,7 @@ fn doubtful() -> Case {
   }
 }
 
-test "one at a doubtful break lapses if the other side's pages change, or it turns confidential" {
+test "a sign-off at a doubtful break lapses if the other side changes or turns confidential" {
   side = each(Side.all)
   var case = doubtful()
   match each(0..6) {
@@ -132,7 +125,7 @@ test "one at a doubtful break lapses if the other side's pages change, or it tur
   expect standings(case, signed(doubtful(), side.hold)).ends_with(" lapsed")
 }
 
-test "it outlasts the other side's boxes and other markings, and its having been confidential" {
+test "a sign-off outlasts the other side's boxes, other markings and having been confidential" {
   side = each(Side.all)
   mark = Mark { stamp: stamp(side.other_page), marking: secret }
   var before = doubtful(), case = doubtful()
@@ -147,7 +140,7 @@ test "it outlasts the other side's boxes and other markings, and its having been
   expect standings(case, signed(before, side.hold)).ends_with(" signed")
 }
 
-test "it lapses if another document takes the other side's place, though neither has changed" {
+test "a sign-off lapses if another document takes the other side's place, though none changed" {
   case = Case { originals: scans("A1 A2 A3"), inserts: scans("A1.5"), breaks: stamps("A1 A2") }
   between = Case { ..case, inserts: scans("A1.5 A1.7"), breaks: stamps("A1 A1.7 A2") }
   hold = "A1,A1.5,insert_at_break"

@@ -164,7 +164,7 @@ test "nothing unseen around a column's name changes how any list is read" (
   expect case == read_case(name => small_list(name), _ => true)
 }
 
-test "that holds for every space, control character and invisible one" {
+test "the column last is found with any space, control character or invisible one around it" {
   for code in 0..0xe1000 {
     character = Char.of(u32(code)) else continue
     is_unseen = character.is_space()

@@ -181,7 +181,7 @@ test "a field can't pass for one of the load file's own columns" with scenarios 
   })
 }
 
-test "nor for another field" with scenarios {
+test "two fields can't differ only in letter case" with scenarios {
   with_case(() => {
     write_file("case/precedence.csv", "{precedence}\naccess,Privileged,other")
     expect run_command("case out") == CommandResult {
@@ -211,7 +211,7 @@ test "an earlier export is never overwritten" with scenarios {
   })
 }
 
-test "nor is a file, or the case itself" with scenarios {
+test "an export never overwrites a file, or the case itself" with scenarios {
   with_case(() => {
     write_file("notes", "the team's notes")
     expect run_command("case {each("notes", "case")}").exit_code == 3
@@ -686,7 +686,8 @@ test "a rescan, a moved box and a missing page's new marking each end a sign-off
   })
 }
 
-test "so do an insert in the family, and a missing page that turns confidential" with scenarios {
+test "an insert in the family, or a missing page that turns confidential, ends a sign-off"
+    with scenarios {
   with_first_round(() => {
     expect_third_round(15, "5 held for review, 5 signed off, 2 lapsed", () => {
       add_rows("inserts.csv", "A6.1,A6.1.tif,100,200\n")

@@ -1,11 +1,7 @@
 import ./documents { remodel }
-import ./helpers { holds, run, scans, signed, stamps }
+import ./helpers { holds, hot, open, run, scans, secret, signed, stamps }
 import ./lists { Case }
 import ./pages { current_pages }
-
-const open = Marking { field: "Access", name: "Open", meaning: :cleared, rank: 0 }
-const secret = Marking { field: "Access", name: "Secret", meaning: :confidential, rank: 1 }
-const hot = Marking { field: "Issue", name: "Hot", meaning: :other, rank: 2 }
 
 // A9.1 has a suffix but wasn't inserted, and A11 was inserted but has none.
 fn pages_with(marking: Marking, marks: List<Mark>) -> Text {
@@ -30,7 +26,7 @@ test "a clearance only reaches an inserted page that its row names" {
   expect pages_with(open, [run("A10", "A11", open)]) == "A10 A11"
 }
 
-test "any other marking reaches inserted pages too" {
+test "a run of a marking that isn't a clearance reaches inserted pages too" {
   marking = each(secret, hot)
   expect pages_with(marking, [run("A10", "A12", marking)]) == "A10 A10.1 A11 A12"
 }
@@ -61,7 +57,7 @@ test "a missing page at either end of a run holds the documents around it" {
     == ["A1: unknown_page A0", "A6: unknown_page A8"]
 }
 
-test "one between its ends holds nothing" {
+test "a missing page between a run's ends holds nothing" {
   expect holds(with_lost_pages([run("A1", "A7", each(open, secret))])).is_empty()
 }
 

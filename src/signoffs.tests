@@ -59,7 +59,7 @@ test "a row is only signed by a letter or a digit, in any script" (pieces: Piece
   expect signs(joined(pieces)) == pieces.any(piece => piece.can_name)
 }
 
-test "a refusal doesn't sign it, in any case, unless more can be seen" (
+test "a refusal under by doesn't sign a row, in any letter case, unless more can be seen" (
   before: Pieces,
   after: Pieces,
 ) {

@@ -39,7 +39,7 @@ fn characters() -> List<Char> {
     .filter_map(code => Char.of(u32(code)))
 }
 
-test "nor does any letter's case, or the way that its accent is typed" {
+test "no letter's case, or way of typing its accent, changes which page is meant" {
   for character in characters() {
     text = "A{character}-1"
     place = place_of(text) else continue
@@ -51,7 +51,9 @@ test "nor does any letter's case, or the way that its accent is typed" {
   }
 }
 
-test "but the accent itself does" { expect place_of("MÜLLER1") != place_of("MULLER1") }
+test "a letter with an accent names another page than one without" {
+  expect place_of("MÜLLER1") != place_of("MULLER1")
+}
 
 test "no character that can't be seen makes a stamp name another page" {
   for character in characters() {
@@ -71,7 +73,7 @@ test "stamps are ordered by their numbers, and not by their spelling" {
   expect is_before("A10", "B1")
 }
 
-test "other text isn't a stamp" {
+test "text isn't a stamp if it lacks a final number, has a delimiter or is too large" {
   expect place_of(each("", "ABC", "A1B", "A1.", "A,1", "A;1", "Aþ1", "A\n1", "A\u{14}1")) is none
   expect place_of(each("A99999999999999999999", "A1.99999999999999999999")) is none
 }
@@ -93,7 +95,7 @@ test "a listed prefix is read as one, in any case, and the longer of two wins" (
     == Place { prefix, number: Int(number), suffix: Int(suffix) }
 }
 
-test "any other stamp is read as if nothing were listed" {
+test "a stamp that fits no listed volume is read as if nothing were listed" {
   text = each("VOL1", "VOL2.5", "VOL01.5", "XVOL1.5", "VOL1.A5", "VOL1.2.3.4", "VOL1.", "VOL1.5A")
   expect read_stamp(text, ["VOL", "VOL1."]) == read_stamp(text)
 }
