@@ -1,6 +1,7 @@
 import sim
 import ./documents { remodel }
-import ./helpers { scans, stamps }
+import ./export { files }
+import ./helpers { scan, scans, stamps }
 import ./lists { Case }
 import ./remembering { remember }
 
@@ -87,4 +88,45 @@ test "a signed row that was never offered is refused, with its line" {
 test "what's remembered can't be cut short, or replaced" {
   text = each("", "\{}", "[]", `{"families":[`, `{"families":[{"documents":[]}]}`, header)
   expect read_earlier(_ => copy text, Prefixes([])) fails Damaged { .. }
+}
+
+// Returns the export after the one whose sheet this is, for a case with one hold.
+fn next_round(prefix: Str, texts: Map<Text, Text>) -> Map<Text, Text> {
+  case = Case { originals: [scan("{prefix}1")] }
+  earlier = if texts.is_empty() {
+    Earlier {}
+  } else {
+    read_earlier(name => texts[name], case.prefixes)
+  }
+
+  Map.of(files(remodel(case, earlier), []), file => (copy file.name, file.text))
+}
+
+table Scrap | text: Str {
+  letter    | "é"
+  digits    | "007"
+  equals    | "="
+  minus     | "-"
+  at        | "@"
+  mark      | "'"
+  quote     | "\""
+  comma     | ","
+  semicolon | "; "
+}
+
+test "a name and a note carry on unchanged, though a spreadsheet could run them" (
+  scraps: List<Scrap>,
+) {
+  prefix = sim.one_of(["A", "=A", "-A", "'=A", "'"])
+  words = scraps.map(scrap => scrap.text).join("") + "x"
+  var texts = next_round(prefix, Map())
+  var writer = csv.Writer.for_people(',')
+  writer.write_row(["document", "stamp", "reason", "by", "note"])
+  writer.write_row(["{prefix}1", "{prefix}1", "no_break", words, words])
+  texts["signoffs.csv"] = writer.take_text()
+
+  second = next_round(prefix, texts)
+  expect next_round(prefix, second) == second
+  expect csv.rows(second["signoffs.csv"], ',')[1][4..].map(each => csv.unescape_formula(each))
+    == [words, words, ""]
 }
