@@ -4,55 +4,25 @@ import server/scenarios {
   CommandResult, check_all_or_nothing, check_concurrent, read_file, remove_file, run_command,
   write_file,
 }
-
-const scan_header = "stamp,image,width,height\n"
-const mark_header = "stamp,field,marking\n"
-const box_header = "stamp,x,y,width,height,label\n"
-
-const export_names: List<Text> = [
-  "documents.dat", "images.opt", "blackouts.csv", "gaps.csv", "review.csv", "signoffs.csv",
-  "remembered.json",
-]
-
-const precedence = """
-  field,marking,means
-  Access,Secret,confidential
-  Issue,Hot,other
-  Access,Open,cleared
-  """
+import ./end_to_end/machine {
+  ListFile, add_rows, damage, documents_with, export_names, exported, review_rows, sheet_rows,
+  sign_all, text_of, write_case, write_list,
+}
 
 // Runs a test's commands on a machine that has a small case in the folder `case`.
-fn with_case(scene: fn()) {
+pub fn with_case(scene: fn()) {
   scenarios.run(main, autostart: false, files: [], () => {
-    write_file("case/pages.csv", "{scan_header}A3,3.tif,10,20\nA1,1.tif,10,20\nA2,2.tif,10,20\n")
-    write_file("case/inserts.csv", "{scan_header}A1.1,new.tif,10,20\n")
-    write_file("case/rescans.csv", "{scan_header}A2,again.tif,20,40\n")
-    write_file("case/breaks.csv", "stamp\nA3\n")
-    write_file("case/attachments.csv", "first,last\nA1,A3\n")
-    write_file("case/precedence.csv", precedence)
-    write_file("case/markings.csv", "stamp,field,marking\nA2,Access,Secret\nA3,Access,Open\n")
-    write_file("case/blackouts.csv", box_header)
+    write_case(
+      "A3,3.tif,10,20 A1,1.tif,10,20 A2,2.tif,10,20",
+      breaks: "A3",
+      inserts: "A1.1,new.tif,10,20",
+      rescans: "A2,again.tif,20,40",
+      attachments: "A1,A3",
+      markings: "A2,Access,Secret A3,Access,Open",
+    )
+
     scene()
   })
-}
-
-// Replaces the case with one document whose pages are all cleared, and a confidential insert.
-fn write_document(pages: Str, insert: Str) {
-  stamps = pages.words().list()
-  scans = stamps.map(stamp => "{stamp},old.tif,10,20\n").join("")
-  marks = stamps.map(stamp => "{stamp},Access,Open\n").join("")
-  write_file("case/pages.csv", "{scan_header}{scans}")
-  write_file("case/inserts.csv", "{scan_header}{insert},new.tif,10,20\n")
-  write_file("case/rescans.csv", scan_header)
-  write_file("case/breaks.csv", "stamp\n{stamps[0]}\n")
-  write_file("case/attachments.csv", "first,last\n")
-  write_file("case/markings.csv", "stamp,field,marking\n{marks}{insert},Access,Secret\n")
-}
-
-// Returns a file of the export, with | between a load file's cells and LF between its rows.
-fn exported(name: Str) -> Text {
-  text = read_file("out/{name}") else panic("the export lacks that file")
-  text.trim_prefix("\u{feff}").replace("þ", "").replace("\u{14}", "|").replace("\r\n", "\n")
 }
 
 test "a case is exported as load files and a review list" with scenarios {
@@ -82,8 +52,11 @@ test "a case is exported as load files and a review list" with scenarios {
 
 test "boxes are exported by document and page, and a resized page is held" with scenarios {
   with_case(() => {
-    write_file("case/breaks.csv", "stamp\nA1\nA3\n")
-    write_file("case/blackouts.csv", "{box_header}a03,0,0,5,6,\nA2,1,2,3,4,\"Name, address\"\n")
+    write_list(:breaks, "A1 A3")
+    write_file(
+      "case/blackouts.csv",
+      "stamp,x,y,width,height,label\na03,0,0,5,6,\nA2,1,2,3,4,\"Name, address\"\n",
+    )
     _ = run_command("case out")
     expect exported("blackouts.csv") == """
       document,page,stamp,x,y,width,height,label,held
@@ -101,8 +74,8 @@ test "boxes are exported by document and page, and a resized page is held" with 
 
 test "gaps are listed, with the document that each falls inside" with scenarios {
   with_case(() => {
-    write_file("case/inserts.csv", "{scan_header}A6,6.tif,10,20\nA8,8.tif,10,20\n")
-    write_file("case/breaks.csv", "stamp\nA1\nA8\n")
+    write_list(:inserts, "A6 A8")
+    write_list(:breaks, "A1 A8")
     expect run_command("case out").stdout.contains(" 2 gaps,")
     expect exported("gaps.csv") == "first,last,count,inside_document\nA4,A5,2,A1\nA7,A7,1,\n"
     expect exported("review.csv").contains("\nA1,A4,gap,2 pages are missing from the document\n")
@@ -111,10 +84,11 @@ test "gaps are listed, with the document that each falls inside" with scenarios 
 
 test "the sheet has a row for each hold that can be signed" with scenarios {
   with_case(() => {
-    write_cleared("A1 A2 A3", breaks: "A1 A1.5 A3", range: "A1,A2.5")
-    write_file(
-      "case/markings.csv",
-      "{mark_header}a1.05,Issue,Hot\nA1.5,Issue,Hot\nA4,Access,Secret",
+    write_case(
+      "A1 A2 A3",
+      breaks: "A1 A1.5 A3",
+      attachments: "A1,A2.5",
+      markings: "a1.05,Issue,Hot A1.5,Issue,Hot A4,Access,Secret",
     )
     _ = run_command("case out")
     expect exported("review.csv").contains("\nA1,A2,unsettled_family,")
@@ -133,10 +107,14 @@ test "the sheet has a row for each hold that can be signed" with scenarios {
 
 test "the export remembers the families that have a hold to sign, as they stand" with scenarios {
   with_case(() => {
-    write_cleared("A1 A2 B1", breaks: "A1 A2 B1", range: "A1,A2")
-    write_file("case/rescans.csv", "{scan_header}A1,again.tif,20,40\n")
-    write_file("case/markings.csv", "{mark_header}a03,Issue,Hot\n")
-    write_file("case/blackouts.csv", "{box_header}A2,1,2,3,4,Name\nA3,5,6,7,8,\n")
+    write_case(
+      "A1 A2,old.tif,2550,3300 B1",
+      breaks: "A1 A2 B1",
+      rescans: "A1,again.tif,20,40",
+      attachments: "A1,A2",
+      markings: "a03,Issue,Hot",
+      blackouts: "A2,1,2,3,4,Name A3,5,6,7,8,",
+    )
     _ = run_command("case out")
     expect exported("remembered.json")
       == `{"families":[{"documents":[`
@@ -153,7 +131,7 @@ test "the export remembers the families that have a hold to sign, as they stand"
 test "the document file has Concordance's delimiters" with scenarios {
   with_case(() => {
     _ = run_command("case out")
-    text = read_file("out/documents.dat") else panic("it wasn't written")
+    text = text_of("out/documents.dat")
     expect text.starts_with("\u{feff}þBEGDOCþ\u{14}þENDDOCþ\u{14}þ")
     expect text.contains("þ\r\nþA3þ\u{14}þA3þ\u{14}þ") and text.ends_with("þ\r\n")
   })
@@ -161,7 +139,7 @@ test "the document file has Concordance's delimiters" with scenarios {
 
 test "a refused case exits with 1, and nothing is written" with scenarios {
   with_case(() => {
-    write_file("case/breaks.csv", "stamp\nB1\n")
+    write_list(:breaks, "B1")
     expect run_command("case out") == CommandResult {
       exit_code: 1,
       stderr: "families: breaks.csv: no page has the prefix of B1\n",
@@ -173,7 +151,7 @@ test "a refused case exits with 1, and nothing is written" with scenarios {
 
 test "a field can't pass for one of the load file's own columns" with scenarios {
   with_case(() => {
-    write_file("case/precedence.csv", "{precedence}\nStatus,cleared,other")
+    add_rows(:precedence, "Status,cleared,other")
     expect run_command("case out") == CommandResult {
       exit_code: 1,
       stderr: "families: precedence.csv: the load file already has a column Status\n",
@@ -183,7 +161,7 @@ test "a field can't pass for one of the load file's own columns" with scenarios 
 
 test "two fields can't differ only in letter case" with scenarios {
   with_case(() => {
-    write_file("case/precedence.csv", "{precedence}\naccess,Privileged,other")
+    add_rows(:precedence, "access,Privileged,other")
     expect run_command("case out") == CommandResult {
       exit_code: 1,
       stderr: "families: precedence.csv: the load file already has a column access\n",
@@ -216,7 +194,7 @@ test "an export never overwrites a file, or the case itself" with scenarios {
     write_file("notes", "the team's notes")
     expect run_command("case {each("notes", "case")}").exit_code == 3
     expect read_file("notes") == "the team's notes"
-    expect read_file("case/blackouts.csv") == box_header
+    expect read_file("case/blackouts.csv") == "{ListFile.blackouts.header}\n"
     expect read_file("case/documents.dat") is none
   })
 }
@@ -236,32 +214,16 @@ test "of two runs at once, one makes the export" with scenarios {
   with_case(() => check_concurrent("case out", "case out"))
 }
 
-table ListFile | path: Str {
-  pages        | "case/pages.csv"
-  inserts      | "case/inserts.csv"
-  rescans      | "case/rescans.csv"
-  breaks       | "case/breaks.csv"
-  attachments  | "case/attachments.csv"
-  precedence   | "case/precedence.csv"
-  markings     | "case/markings.csv"
-  blackouts    | "case/blackouts.csv"
-}
-
-// Changes one byte of a list, or cuts the list off there.
 test "a damaged list is exported or refused, and never crashes the program" (
   list: ListFile,
   position: u16,
   new_byte: u8?,
 ) with scenarios {
   with_case(() => {
-    write_file("case/blackouts.csv", "{box_header}A2,1,2,3,4,Name\n")
-    var contents = scenarios.read_file_bytes(list.path) else panic("the case has every list")
-    at = Int(position) % contents.size
-    if new_byte is some(byte) { contents[at] = byte } else { contents.truncate(at) }
-    write_file(list.path, contents)
-
+    add_rows(:blackouts, "A2,1,2,3,4,Name")
+    is_text = damage(list.path(), position, new_byte)
     exit_code = run_command("case out").exit_code
-    expect if contents.utf8() is none { exit_code == 2 } else { exit_code is 0 | 1 }
+    expect if is_text { exit_code is 0 | 1 } else { exit_code == 2 }
     expect (read_file("out/documents.dat") is not none) == (exit_code == 0)
   })
 }
@@ -270,7 +232,12 @@ test "a damaged list is exported or refused, and never crashes the program" (
 test "a confidential insert joins its document, however its letters are spelled" with scenarios {
   insert = each("müller1.1", "MU\u{308}LLER1.1")
   with_case(() => {
-    write_document("MÜLLER1 MÜLLER2", insert)
+    write_case(
+      "MÜLLER1 MÜLLER2",
+      breaks: "MÜLLER1",
+      inserts: insert,
+      markings: "MÜLLER1 MÜLLER2 {insert},Access,Secret",
+    )
     expect run_command("case out").exit_code == 0
     expect exported("documents.dat").lines()[1..]
       == ["MÜLLER1|MÜLLER2|MÜLLER1|MÜLLER2|||3|N|confidential|Y|Secret|"]
@@ -280,7 +247,12 @@ test "a confidential insert joins its document, however its letters are spelled"
 test "a stamp with a hidden character is refused, and isn't taken for a new prefix" with scenarios {
   insert = each("\u{feff}A1.1", "\u{a0}A1.1", "A\u{200b}1.1")
   with_case(() => {
-    write_document("A1 A2", insert)
+    write_case(
+      "A1 A2",
+      breaks: "A1",
+      inserts: "{insert},new.tif,10,20",
+      markings: "A1 A2 {insert},Access,Secret",
+    )
     expect run_command("case out").exit_code == 1
   })
 }
@@ -297,10 +269,11 @@ test "a document isn't cleared without a page whose stamp extends one of its own
   )
 
   with_case(() => {
-    write_document(pages, insert)
+    first = pages.cut(' ').0
+    write_case(pages, breaks: first, inserts: insert, markings: "{pages} {insert},Access,Secret")
     expect run_command("case out") == CommandResult {
       exit_code: 1,
-      stderr: "families: {insert} can't be put in order among stamps like {pages.cut(' ').0}. "
+      stderr: "families: {insert} can't be put in order among stamps like {first}. "
         + extended_advice,
     }
 
@@ -308,23 +281,9 @@ test "a document isn't cleared without a page whose stamp extends one of its own
   })
 }
 
-fn write_rows(name: Str, header: Str, stamps: Str, cells: Str) {
-  write_file("case/{name}", header + stamps.words().map(stamp => "{stamp}{cells}\n").join(""))
-}
-
-// Replaces the case with one whose pages are all cleared. Takes stamps with spaces between them.
-fn write_cleared(pages: Str, breaks: Str, inserts: Str = "", range: Str = "") {
-  write_rows("pages.csv", scan_header, pages, ",old.tif,2550,3300")
-  write_rows("inserts.csv", scan_header, inserts, ",new.tif,5100,6600")
-  write_file("case/rescans.csv", scan_header)
-  write_rows("breaks.csv", "stamp\n", breaks, "")
-  write_file("case/attachments.csv", "first,last\n{range}")
-  write_rows("markings.csv", mark_header, "{pages} {inserts}", ",Access,Open")
-}
-
 test "stray quotes in two notes can't hide a confidential marking" with scenarios {
   with_case(() => {
-    write_cleared("A1 A2", breaks: "A1")
+    write_case("A1 A2", breaks: "A1")
     write_file(
       "case/markings.csv",
       """
@@ -347,8 +306,8 @@ test "stray quotes in two notes can't hide a confidential marking" with scenario
 test "no list can have a line break in a cell" with scenarios {
   list = each(ListFile.all)
   with_case(() => {
-    text = read_file(list.path) else panic("the case has every list")
-    write_file(list.path, "{text.cut('\n').0},\"note\n{text}\"")
+    text = text_of(list.path())
+    write_file(list.path(), "{text.cut('\n').0},\"note\n{text}\"")
     expect run_command("case out") == CommandResult {
       exit_code: 1,
       stderr: "families: {list.name}.csv: a cell has a line break in it, "
@@ -359,8 +318,12 @@ test "no list can have a line break in a cell" with scenarios {
 
 test "a break on an insert can't part a page from a confidential one unheld" with scenarios {
   with_case(() => {
-    write_cleared("A1 A2 A3", breaks: "A1 A1.1", inserts: "A1.1")
-    write_rows("markings.csv", "{mark_header}A3,Access,Secret\n", "A1 A1.1 A2", ",Access,Open")
+    write_case(
+      "A1 A2 A3",
+      breaks: "A1 A1.1",
+      inserts: "A1.1",
+      markings: "A3,Access,Secret A1 A1.1 A2",
+    )
     expect run_command("case out")
       == CommandResult { stdout: "4 pages, 2 documents, 2 families, 0 gaps, 2 held for review\n" }
     expect exported("documents.dat").lines()[1..]
@@ -374,8 +337,7 @@ test "a break on an insert can't part a page from a confidential one unheld" wit
 
 test "a lost page that's inserted again doesn't inherit its boxes unheld" with scenarios {
   with_case(() => {
-    write_cleared("A1 A3 A4", breaks: "A1 A4", inserts: "A2")
-    write_rows("blackouts.csv", box_header, "A2 A4", ",300,400,900,60,Account")
+    write_case("A1 A3 A4", breaks: "A1 A4", inserts: "A2,new.tif,200,400", blackouts: "A2 A4")
     expect run_command("case out")
       == CommandResult { stdout: "4 pages, 2 documents, 2 families, 0 gaps, 1 held for review\n" }
     expect exported("review.csv").lines()[1..]
@@ -385,7 +347,7 @@ test "a lost page that's inserted again doesn't inherit its boxes unheld" with s
 
 test "a gap in a family holds its neighbors, and one between families doesn't" with scenarios {
   with_case(() => {
-    write_cleared("A1 A2 A5 A6 A9", breaks: "A1 A5 A6 A9", range: "A1,A6")
+    write_case("A1 A2 A5 A6 A9", breaks: "A1 A5 A6 A9", attachments: "A1,A6")
     expect run_command("case out")
       == CommandResult { stdout: "5 pages, 4 documents, 2 families, 2 gaps, 2 held for review\n" }
     expect exported("gaps.csv").lines()[1..] == ["A3,A4,2,", "A7,A8,2,"]
@@ -398,11 +360,11 @@ test "a gap in a family holds its neighbors, and one between families doesn't" w
 
 test "volumes whose prefixes are listed have their own gaps and inserts" with scenarios {
   with_case(() => {
-    write_cleared(
+    write_case(
       "VOL1.000000 VOL1.000001 VOL1.000004 VOL2.000001 VOL2.000002 VOL2.000003",
       breaks: "VOL1.000000 VOL2.000001 VOL2.000003",
       inserts: "VOL2.000001.001",
-      range: "VOL2.000001,VOL2.000003",
+      attachments: "VOL2.000001,VOL2.000003",
     )
 
     write_file("case/prefixes.csv", "prefix\nVOL1.\nvol2.\nVOL1.\n")
@@ -414,7 +376,7 @@ test "volumes whose prefixes are listed have their own gaps and inserts" with sc
 
 test "a listed prefix may have several numbers, and other stamps needn't be listed" with scenarios {
   with_case(() => {
-    write_cleared(
+    write_case(
       "ABC.001.001.0001 ABC.001.001.0002 ABC.001.002.0001 ABC.001.002.0002 XYZ0001 XYZ0002",
       breaks: "ABC.001.001.0001 XYZ0001",
       inserts: "XYZ0001.005",
@@ -445,65 +407,56 @@ fn dashed(volume: Volume, spot: Spot) -> Text {
   "VOL{volume}-00{spot.0}{if spot.1 == 0 { "" } else { ".0{spot.1}" }}"
 }
 
-// Returns the lists of a case that's accepted, with stamps like VOL1-002, by their names.
-fn dashed_lists(entries: [(Volume, Entry)]) -> Map<Text, Text> {
-  var lists: Map<Text, Text> = Map.of_pairs([
-    ("pages", "{scan_header}VOL1-002,1.tif,10,20\nVOL2-002,2.tif,10,20\n"),
-    ("inserts", scan_header),
-    ("rescans", scan_header),
-    ("breaks", "stamp\n"),
-    ("attachments", "first,last\n"),
-    ("markings", mark_header),
-    ("blackouts", box_header),
-  ])
-
+// Returns the rows of a case that's accepted, with stamps like VOL1-002.
+fn dashed_rows(entries: [(Volume, Entry)]) -> Map<ListFile, Text> {
+  var rows = Map.of(ListFile.all.filter(list => list != :precedence), list => (list, Text()))
+  rows[:pages] = "VOL1-002,1.tif,10,20 VOL2-002,2.tif,10,20 "
   for (volume, entry) in entries {
-    pages = lists["pages"] + lists["inserts"]
+    pages = rows[:pages] + rows[:inserts]
     match entry {
       :original(spot) | :insert(spot) if pages.contains("{dashed(volume, spot)},") => {}
       :rescan(spot) if not pages.contains("{dashed(volume, spot)},") => {}
-      :original(spot) => lists["pages"].add("{dashed(volume, spot)},old.tif,10,20\n")
-      :insert(spot) => lists["inserts"].add("{dashed(volume, spot)},new.tif,10,20\n")
-      :rescan(spot) => lists["rescans"].add("{dashed(volume, spot)},again.tif,20,40\n")
-      :start(spot) => lists["breaks"].add("{dashed(volume, spot).lower_ascii()}\n")
+      :original(spot) => rows[:pages].add("{dashed(volume, spot)},old.tif,10,20 ")
+      :insert(spot) => rows[:inserts].add("{dashed(volume, spot)},new.tif,10,20 ")
+      :rescan(spot) => rows[:rescans].add("{dashed(volume, spot)},again.tif,20,40 ")
+      :start(spot) => rows[:breaks].add("{dashed(volume, spot).lower_ascii()} ")
       :attach(a, b) =>
-        lists["attachments"].add("{dashed(volume, min(a, b))},{dashed(volume, max(a, b))}\n")
-      :mark(spot, true) => lists["markings"].add("{dashed(volume, spot)},Access,Secret\n")
-      :mark(spot, false) => lists["markings"].add("{dashed(volume, spot)},Access,Open\n")
-      :black_out(spot) => lists["blackouts"].add("{dashed(volume, spot)},1,2,3,4,\n")
+        rows[:attachments].add("{dashed(volume, min(a, b))},{dashed(volume, max(a, b))} ")
+      :mark(spot, true) => rows[:markings].add("{dashed(volume, spot)},Access,Secret ")
+      :mark(spot, false) => rows[:markings].add("{dashed(volume, spot)},Access,Open ")
+      :black_out(spot) => rows[:blackouts].add("{dashed(volume, spot)},1,2,3,4, ")
     }
   }
 
-  lists
+  rows
 }
 
 test "a case with VOL1. listed is exported as if its stamps began VOL1-" (
   entries: List<(Volume, Entry)>,
 ) with scenarios {
-  lists = dashed_lists(entries)
+  lists = dashed_rows(entries)
   with_case(() => {
-    for name, text in lists { write_file("case/{name}.csv", text) }
+    for list, rows in lists { write_list(list, rows) }
     expected = run_command("case dashed")
     expect expected.exit_code == 0
 
-    for name, text in lists { write_file("case/{name}.csv", text.replace("-", ".")) }
+    for list, rows in lists { write_list(list, rows.replace("-", ".")) }
     write_file("case/prefixes.csv", "prefix\nVOL1.\nvol2.\n")
     expect run_command("case dotted") == expected
     for name in export_names {
-      text = read_file("dashed/{name}") else panic("the export lacks that file")
-      expect read_file("dotted/{name}") == text.replace("-", ".")
+      expect read_file("dotted/{name}") == text_of("dashed/{name}").replace("-", ".")
     }
   })
 }
 
 test "a range's ends are compared as the listed prefixes have them" with scenarios {
   with_case(() => {
-    write_cleared("V1.1 V1.2 V2.1", breaks: "V1.1 V2.1", inserts: "V1.2.1", range: "V1.1,V1.2.1")
+    write_case("V1.1 V1.2 V2.1", breaks: "V1.1 V2.1", inserts: "V1.2.1", attachments: "V1.1,V1.2.1")
     write_file("case/prefixes.csv", "prefix\nV1.\nV2.\n")
     expect run_command("case out")
       == CommandResult { stdout: "4 pages, 2 documents, 2 families, 0 gaps, 0 held for review\n" }
 
-    write_file("case/attachments.csv", "first,last\nV1.1,V2.1\n")
+    write_list(:attachments, "V1.1,V2.1")
     expect run_command("case other") == CommandResult {
       exit_code: 1,
       stderr: "families: attachments.csv: a range has to run forward within one prefix, on line 2\n",
@@ -522,8 +475,12 @@ test "a prefix is refused if it's empty, ends in a digit or has no page" with sc
   )
 
   with_case(() => {
-    write_cleared("VOL1.000001", breaks: "VOL1.000001", inserts: "VOL2.000001")
-    write_file("case/markings.csv", "{mark_header}VOL3.000001,Access,Secret\n")
+    write_case(
+      "VOL1.000001",
+      breaks: "VOL1.000001",
+      inserts: "VOL2.000001",
+      markings: "VOL3.000001,Access,Secret",
+    )
     write_file("case/prefixes.csv", "prefix\nVOL1.\nVOL2.\n{row}\n")
     expect run_command("case out")
       == CommandResult { exit_code: 1, stderr: "families: prefixes.csv: {message}\n" }
@@ -532,7 +489,7 @@ test "a prefix is refused if it's empty, ends in a digit or has no page" with sc
 
 test "a listed prefix can't take a confidential insert out of its document" with scenarios {
   with_case(() => {
-    write_document("A1 A2", "A1.1")
+    write_case("A1 A2", breaks: "A1", inserts: "A1.1", markings: "A1 A2 A1.1,Access,Secret")
     write_file("case/prefixes.csv", "prefix\nA1.\n")
     expect run_command("case out") == CommandResult {
       exit_code: 1,
@@ -544,7 +501,7 @@ test "a listed prefix can't take a confidential insert out of its document" with
 test "a listed prefix isn't let off the rule against stamps that extend another" with scenarios {
   (other, listed) = each(("VOL2.0001", "VOL1.\nVOL"), ("VOL7", "VOL1."))
   with_case(() => {
-    write_cleared("VOL1.0001 {other}", breaks: "VOL1.0001 {other}")
+    write_case("VOL1.0001 {other}", breaks: "VOL1.0001 {other}")
     write_file("case/prefixes.csv", "prefix\n{listed}\n")
     expect run_command("case out") == CommandResult {
       exit_code: 1,
@@ -565,24 +522,6 @@ test "a list of prefixes that isn't UTF-8, or is a folder, exits with 2" with sc
 
 const round_pages = "A1 A3 A4 A5 A6 A7 A8 A9 A10 A11 B1 B3 C1 C3"
 
-// Writes a case with a hold of most kinds. Its images are named after its stamps.
-fn write_round() {
-  scans = round_pages.words().map(stamp => "{stamp},{stamp}.tif,100,200\n").join("")
-  write_file("case/pages.csv", "{scan_header}{scans}")
-  write_file("case/inserts.csv", scan_header)
-  write_file("case/rescans.csv", "{scan_header}A4,A4-new.tif,200,400\nA5,A5-new.tif,200,400\n")
-  write_rows("breaks.csv", "stamp\n", "A1 A4 A6 A7 A9 A10 B1 C1", "")
-  write_file("case/attachments.csv", "first,last\nA6,A7\n")
-  write_rows("markings.csv", mark_header, round_pages.replace("A11", "B2"), ",Access,Open")
-  add_rows("markings.csv", "C2,Access,Secret\n")
-  write_rows("blackouts.csv", box_header, "A4 A5", ",10,10,50,20,Name")
-}
-
-fn add_rows(name: Str, rows: Str) {
-  text = read_file("case/{name}") else panic("the case has every list")
-  write_file("case/{name}", "{text}{rows}")
-}
-
 const round_sheet = """
   document,stamp,reason,by,note
   a0001,A02,gap,Ann,Never produced
@@ -596,10 +535,19 @@ const round_sheet = """
   A1,A2,gap,Bo,
   """
 
-// Runs a test's commands once that case has been exported as `first`, and its sheet signed.
+// Runs a test's commands once a case with a hold of most kinds has been exported as `first`, and
+// its sheet signed.
 fn with_first_round(scene: fn()) {
   with_case(() => {
-    write_round()
+    write_case(
+      round_pages,
+      breaks: "A1 A4 A6 A7 A9 A10 B1 C1",
+      rescans: "A4 A5",
+      attachments: "A6,A7",
+      markings: round_pages.replace("A11", "B2") + " C2,Access,Secret",
+      blackouts: "A4 A5",
+    )
+
     expect run_command("case first")
       == CommandResult { stdout: "14 pages, 8 documents, 7 families, 3 gaps, 7 held for review\n" }
     write_file("first/signoffs.csv", round_sheet)
@@ -613,19 +561,6 @@ fn expect_third_round(pages: Int, ending: Str, change: fn()) {
   change()
   expect run_command("case out --reviewed second")
     == CommandResult { stdout: "{pages} pages, 8 documents, 7 families, 3 gaps, {ending}\n" }
-}
-
-// Shows the export's sheet without its details.
-fn sheet_rows() -> List<Text> {
-  csv.rows(exported("signoffs.csv"), ',')[1..].map(row => (row[..3] + row[4..]).join(","))
-}
-
-fn documents_with(cells: Str) -> Text {
-  exported("documents.dat")
-    .lines()
-    .filter(row => row.contains(cells))
-    .map(row => row.cut('|').0)
-    .join(" ")
 }
 
 test "signed holds are lifted, and the earlier export is left as it was" with scenarios {
@@ -661,12 +596,12 @@ test "sign-offs carry on past new markings, and rows that are sorted or respelle
   with_first_round(() => {
     expect_third_round(14, "2 held for review, 6 signed off, 0 lapsed", () => {
       scans = round_pages.words().list().reversed().map(stamp => {
-        "{stamp[..1].lower_ascii()}{stamp[1..].pad_start(4, '0')},{stamp}.tif,100,200\n"
+        "{stamp[..1].lower_ascii()}{stamp[1..].pad_start(4, '0')},{stamp}.tif,100,200"
       })
 
-      write_file("case/pages.csv", scan_header + scans.join(""))
-      add_rows("markings.csv", "A1,Issue,Hot\nA11,Access,Open\n")
-      write_rows("blackouts.csv", box_header, "A5 A4", ",10,10,50,20,Name")
+      write_list(:pages, scans.join(" "))
+      add_rows(:markings, "A1,Issue,Hot A11,Access,Open")
+      write_list(:blackouts, "A5 A4")
     })
 
     expect sheet_rows()[0] == "a0001,a0002,gap,Ann,Never produced,"
@@ -676,9 +611,9 @@ test "sign-offs carry on past new markings, and rows that are sorted or respelle
 test "a rescan, a moved box and a missing page's new marking each end a sign-off" with scenarios {
   with_first_round(() => {
     expect_third_round(14, "4 held for review, 4 signed off, 3 lapsed", () => {
-      add_rows("rescans.csv", "A3,A3-new.tif,100,200\n")
-      add_rows("markings.csv", "B2,Issue,Hot\n")
-      write_file("case/blackouts.csv", "{box_header}A4,10,10,50,20,Name\nA5,20,20,100,40,Name\n")
+      add_rows(:rescans, "A3,A3-new.tif,100,200")
+      add_rows(:markings, "B2,Issue,Hot")
+      write_list(:blackouts, "A4 A5,20,20,100,40,Name")
     })
 
     expect sheet_rows().filter(row => not row.ends_with(","))
@@ -690,8 +625,8 @@ test "an insert in the family, or a missing page that turns confidential, ends a
     with scenarios {
   with_first_round(() => {
     expect_third_round(15, "5 held for review, 5 signed off, 2 lapsed", () => {
-      add_rows("inserts.csv", "A6.1,A6.1.tif,100,200\n")
-      add_rows("markings.csv", "B2,Access,Secret\n")
+      add_rows(:inserts, "A6.1,A6.1.tif,100,200")
+      add_rows(:markings, "B2,Access,Secret")
     })
 
     expect sheet_rows().has("A7,A7,range_misfit,,,Bo")
@@ -748,7 +683,6 @@ test "whatever fails in a later round, its export is whole or absent" with scena
   with_first_round(() => check_all_or_nothing("case out --reviewed first"))
 }
 
-// Changes one byte of a file, or cuts the file off there.
 test "a damaged sheet or memory never crashes the program, or clears a document" (
   is_sheet: Bool,
   position: u16,
@@ -757,13 +691,9 @@ test "a damaged sheet or memory never crashes the program, or clears a document"
   path: Str = if is_sheet { "first/signoffs.csv" } else { "first/remembered.json" }
   with_first_round(() => {
     write_file("first/signoffs.csv", "document,stamp,reason,by\nA4,A4,resized,Ann\nB1,B2,gap,Bo")
-    var contents = scenarios.read_file_bytes(path) else panic("the export has both files")
-    at = Int(position) % contents.size
-    if new_byte is some(byte) { contents[at] = byte } else { contents.truncate(at) }
-    write_file(path, contents)
-
+    is_text = damage(path, position, new_byte)
     exit_code = run_command("case out --reviewed first").exit_code
-    is_unreadable = contents.utf8() is none or (not is_sheet and new_byte is none)
+    is_unreadable = not is_text or (not is_sheet and new_byte is none)
     expect if is_unreadable {
       exit_code == 2
     } else {
@@ -777,7 +707,7 @@ test "a damaged sheet or memory never crashes the program, or clears a document"
 
 test "a sign-off outlasts adding prefixes.csv, or removing it" with scenarios {
   with_case(() => {
-    write_cleared("VOL1.0001 VOL1.0003", breaks: "VOL1.0001")
+    write_case("VOL1.0001 VOL1.0003", breaks: "VOL1.0001")
     _ = run_command("case first")
     write_file("first/signoffs.csv", "document,stamp,reason,by\nVOL1.0001,VOL1.0002,gap,Ann\n")
     write_file("case/prefixes.csv", "prefix\nVOL1.\n")
@@ -787,32 +717,12 @@ test "a sign-off outlasts adding prefixes.csv, or removing it" with scenarios {
   })
 }
 
-// Replaces the case with one whose markings have a `last`. Takes rows with spaces between them.
-fn write_runs(pages: Str, breaks: Str, marks: Str, inserts: Str = "", range: Str = "") {
-  write_cleared(pages, breaks, inserts, range)
-  write_file(
-    "case/precedence.csv",
-    """
-      field,marking,means
-      Access,Secret,confidential
-      Access,Privileged,other
-      Access,Open,cleared
-      """,
-  )
-  write_rows("markings.csv", "stamp,field,marking,last\n", marks, "")
-}
-
-// Shows the export's review list without its details.
-fn review_rows() -> List<Text> {
-  csv.rows(exported("review.csv"), ',')[1..].map(row => row[..3].join(","))
-}
-
 test "a row with a last stamp marks a run of pages" with scenarios {
   with_case(() => {
-    write_runs(
+    write_case(
       "A1 A2 A3 A4 A5 A6 A7 A8 A9",
       breaks: "A1 A4 A6 A7",
-      marks: "A1,Access,Open,A3 A4,Access,Secret,A5 A6,Access,Open, A7,Access,Open,A8",
+      markings: "A1,Access,Open,A3 A4,Access,Secret,A5 A6,Access,Open, A7,Access,Open,A8",
     )
     expect run_command("case out")
       == CommandResult { stdout: "9 pages, 4 documents, 4 families, 0 gaps, 1 held for review\n" }
@@ -824,11 +734,11 @@ test "a row with a last stamp marks a run of pages" with scenarios {
 
 test "a run may cross breaks and families, and overlap other rows" with scenarios {
   with_case(() => {
-    write_runs(
+    write_case(
       "A8 A9 A10 A11 A12 A13 A14 A15",
       breaks: "A8 A10 A12 A14",
-      marks: "a008,Access,Open,A0015 A9,Access,Open,A10 A13,Access,Secret,a13",
-      range: "A8,A11",
+      attachments: "A8,A11",
+      markings: "a008,Access,Open,A0015 A9,Access,Open,A10 A13,Access,Secret,a13",
     )
     expect run_command("case out")
       == CommandResult { stdout: "8 pages, 4 documents, 3 families, 0 gaps, 1 held for review\n" }
@@ -840,12 +750,12 @@ test "a run may cross breaks and families, and overlap other rows" with scenario
 test "a run clears no inserted page unless it names it, but can make one confidential"
     with scenarios {
   with_case(() => {
-    write_runs(
+    write_case(
       "A1 A2 A3 B1 B2 C1 C2 D1 D2",
       breaks: "A1 B1 C1 D1",
-      marks: "D1,Access,Open,D2 A1,Access,Open,A3 B1,Access,Open,B1.001 B2,Access,Open, "
-        + "C1,Access,Secret,C2 C1.001,Access,Open,",
       inserts: "A2.001 B1.001 C1.001",
+      markings: "D1,Access,Open,D2 A1,Access,Open,A3 B1,Access,Open,B1.001 B2,Access,Open, "
+        + "C1,Access,Secret,C2 C1.001,Access,Open,",
     )
     expect run_command("case out")
       == CommandResult { stdout: "12 pages, 4 documents, 4 families, 0 gaps, 2 held for review\n" }
@@ -856,10 +766,10 @@ test "a run clears no inserted page unless it names it, but can make one confide
 
 test "a run reaches an original page with a suffix, unless it ends before it" with scenarios {
   with_case(() => {
-    write_runs(
+    write_case(
       "A1 A2 A2.001 B1 B1.001 B2 C1 C2",
       breaks: "A1 B1 C1",
-      marks: "A1,Access,Open,A2 B1,Access,Open,B2 C1,Access,Open,C2",
+      markings: "A1,Access,Open,A2 B1,Access,Open,B2 C1,Access,Open,C2",
     )
     expect run_command("case out")
       == CommandResult { stdout: "8 pages, 3 documents, 3 families, 0 gaps, 1 held for review\n" }
@@ -869,11 +779,11 @@ test "a run reaches an original page with a suffix, unless it ends before it" wi
 
 test "a run's last stamp is read with the listed prefixes" with scenarios {
   with_case(() => {
-    write_runs(
+    write_case(
       "VOL1.0008 VOL1.0009 VOL1.0010 VOL1.0011 VOL1.0012",
       breaks: "VOL1.0008 VOL1.0011",
-      marks: "VOL1.0008,Access,Open,vol1.10 VOL1.0011,Access,Open,VOL1.0012",
       inserts: "VOL1.0011.001",
+      markings: "VOL1.0008,Access,Open,vol1.10 VOL1.0011,Access,Open,VOL1.0012",
     )
     write_file("case/prefixes.csv", "prefix\nVOL1.\n")
     expect run_command("case out")
@@ -885,7 +795,7 @@ test "a run's last stamp is read with the listed prefixes" with scenarios {
 test "a run is refused unless it ends at a stamp, later and with the same prefix" with scenarios {
   backward = "a run has to go forward within one prefix"
   no_stamp = "last: must be a stamp, such as ABC000012 or ABC000012.001, with no hidden character"
-  (marks, message) = each(
+  (markings, message) = each(
     ("A3,Access,Open,A1", backward),
     ("A1.1,Access,Open,A1", backward),
     ("A1,Access,Open,B2", backward),
@@ -895,7 +805,7 @@ test "a run is refused unless it ends at a stamp, later and with the same prefix
   )
 
   with_case(() => {
-    write_runs("A1 A2 A3 B1 B2", breaks: "A1 B1", marks)
+    write_case("A1 A2 A3 B1 B2", breaks: "A1 B1", markings: markings)
     expect run_command("case out")
       == CommandResult { exit_code: 1, stderr: "families: markings.csv: {message}, on line 2\n" }
     expect read_file("out/documents.dat") is none
@@ -905,11 +815,11 @@ test "a run is refused unless it ends at a stamp, later and with the same prefix
 test "a last that's blank, or is the row's own page, changes nothing" with scenarios {
   last = each("", "  ", `""`, "A4", " a04.0 ")
   with_case(() => {
-    add_rows("markings.csv", "A4,Issue,Hot\n")
+    add_rows(:markings, "A4,Issue,Hot")
     expected = run_command("case plain")
     write_file(
       "case/markings.csv",
-      " Last ,{mark_header},A2,Access,Secret\n,A3,Access,Open\n{last},A4,Issue,Hot\n",
+      " Last ,stamp,field,marking\n,A2,Access,Secret\n,A3,Access,Open\n{last},A4,Issue,Hot\n",
     )
     expect run_command("case out") == expected
     for name in export_names { expect read_file("out/{name}") == read_file("plain/{name}") }
@@ -918,13 +828,10 @@ test "a last that's blank, or is the row's own page, changes nothing" with scena
 
 test "a run is read though the header last has invisible characters around it" with scenarios {
   with_case(() => {
-    write_cleared("A1 A2 A3 A4 A5 A6", breaks: "A1 A3 A5")
-    write_rows(
-      "markings.csv",
-      "stamp,field,marking,\u{200b}last\u{a0},see also\nA1,Access,Secret,A4,A6\n",
-      "A3 A4 A5 A6",
-      ",Access,Open,,",
-    )
+    write_case("A1 A2 A3 A4 A5 A6", breaks: "A1 A3 A5")
+    write_file("case/markings.csv", "stamp,field,marking,\u{200b}last\u{a0},see also\n")
+    add_rows(:markings, "A1,Access,Secret,A4,A6")
+    for page in "A3 A4 A5 A6".words() { add_rows(:markings, "{page},Access,Open,,") }
     expect run_command("case out")
       == CommandResult { stdout: "6 pages, 3 documents, 3 families, 0 gaps, 1 held for review\n" }
     expect documents_with("|confidential|") == "A1 A3"
@@ -934,7 +841,7 @@ test "a run is read though the header last has invisible characters around it" w
 
 test "a run under another header is refused, and isn't cut short" with scenarios {
   with_case(() => {
-    write_cleared("A1 A2 A3 A4", breaks: "A1 A3")
+    write_case("A1 A2 A3 A4", breaks: "A1 A3")
     write_file(
       "case/markings.csv",
       "stamp,field,marking,end\nA3,Access,Open,A3\nA4,Access,Open,\nA1,Access,Secret,A4\n",
@@ -953,9 +860,7 @@ test "a run under another header is refused, and isn't cut short" with scenarios
 test "a refusal or a stray character under by lifts no hold" with scenarios {
   pages = "R1 R2 R3 R4 R5 R6 R7"
   with_case(() => {
-    write_cleared(pages, breaks: pages)
-    write_rows("rescans.csv", scan_header, pages, ",again.tif,200,200")
-    write_rows("blackouts.csv", box_header, pages, ",1,1,5,5,")
+    write_case(pages, breaks: pages, rescans: pages, blackouts: pages)
     _ = run_command("case first")
     write_file(
       "first/signoffs.csv",
@@ -975,7 +880,7 @@ test "a refusal or a stray character under by lifts no hold" with scenarios {
 test "clearances in different fields don't add up, even once their holds are signed"
     with scenarios {
   with_case(() => {
-    write_cleared("A1 A2 B1 B2 C1 C2 D1 D2 E1 E2", breaks: "A1 B1 C1 D1 E1", inserts: "B1.001")
+    write_case("A1 A2 B1 B2 C1 C2 D1 D2 E1 E2", breaks: "A1 B1 C1 D1 E1", inserts: "B1.001")
     write_file(
       "case/precedence.csv",
       """
@@ -985,22 +890,17 @@ test "clearances in different fields don't add up, even once their holds are sig
         Privilege,Not Privileged,cleared
         """,
     )
-    write_rows(
-      "markings.csv",
-      "stamp,field,marking,note\n",
-      "A1 B1 B1.001 B2 C1 C2 D1 D2 E1",
-      ",Privacy,No PII,see B2",
+    privacy = "A1 B1 B1.001 B2 C1 C2 D1 D2 E1".words().map(page => "{page},Privacy,No PII,see B2\n")
+    privilege = "A2 B1 B2 C1 C2 E1".words().map(page => "{page},Privilege,Not Privileged,A1\n")
+    write_file(
+      "case/markings.csv",
+      "stamp,field,marking,note\n{(privacy + privilege).join("")}E2,Privilege,Privileged,17\n",
     )
-    for page in "A2 B1 B2 C1 C2 E1".words() {
-      add_rows("markings.csv", "{page},Privilege,Not Privileged,A1\n")
-    }
 
-    add_rows("markings.csv", "E2,Privilege,Privileged,17\n")
     expect run_command("case first")
       == CommandResult { stdout: "11 pages, 5 documents, 5 families, 0 gaps, 2 held for review\n" }
 
-    sheet = read_file("first/signoffs.csv") else panic("the export lacks that file")
-    write_file("first/signoffs.csv", sheet.replace(",,,\r\n", ",Ann,,\r\n"))
+    sign_all("first")
     expect run_command("case out --reviewed first").stdout
       .ends_with(" 0 held for review, 3 signed off, 0 lapsed\n")
     expect csv.rows(exported("signoffs.csv"), ',')[1..].map(row => row[..4].join("|")) == [
@@ -1028,7 +928,7 @@ test "a volume that prefixes.csv leaves out is refused, whatever its numbers" wi
   )
 
   with_case(() => {
-    write_cleared("{listed}0001 {first} {others}", breaks: "{listed}0001 {first}")
+    write_case("{listed}0001 {first} {others}", breaks: "{listed}0001 {first}")
     write_file("case/prefixes.csv", "prefix\n{listed}\n")
     expect run_command("case out") == CommandResult {
       exit_code: 1,
@@ -1043,23 +943,22 @@ test "a volume that prefixes.csv leaves out is refused, whatever its numbers" wi
 // Runs a test's commands once both sides of four doubtful breaks have been signed in `first`.
 fn with_signed_pairs(scene: fn()) {
   with_case(() => {
-    write_cleared(
+    write_case(
       "A1 A2 A3 B1 B2 C1 C2 C3 D1 D2 D3",
       breaks: "A1 A3 B1 B1.001 C1 C3 D1 D3",
       inserts: "A2.001 B1.001 C2.001 D2.001",
     )
     expect run_command("case first").stdout.ends_with(" 8 held for review\n")
-    sheet = read_file("first/signoffs.csv") else panic("the export lacks that file")
-    write_file("first/signoffs.csv", sheet.replace(",,,\r\n", ",Ann,,\r\n"))
+    sign_all("first")
     scene()
   })
 }
 
 test "a sign-off at a doubtful break lapses if the other side changes" with scenarios {
   with_signed_pairs(() => {
-    write_rows("rescans.csv", scan_header, "A2.001 C2.001", ",again.tif,5100,6600")
-    add_rows("markings.csv", "A2.001,Access,Secret\nB1,Access,Secret\nD2.001,Issue,Hot\n")
-    add_rows("blackouts.csv", "D1,1,1,5,5,\n")
+    add_rows(:rescans, "A2.001,again.tif,100,200 C2.001,again.tif,100,200")
+    add_rows(:markings, "A2.001,Access,Secret B1,Access,Secret D2.001,Issue,Hot")
+    add_rows(:blackouts, "D1,1,1,5,5,")
     expect run_command("case out --reviewed first").stdout.ends_with(" 2 signed off, 6 lapsed\n")
     expect sheet_rows().filter(row => row.ends_with(",Ann,,"))
       == ["B1,B1.001,split_by_insert,Ann,,", "D3,D2.001,insert_at_break,Ann,,"]
@@ -1079,7 +978,11 @@ const older_memory = `{"families":[{"documents":[{"pages":[`
 test "an older export's sign-offs still count, apart from those at a doubtful break"
     with scenarios {
   with_case(() => {
-    write_cleared("A1 A2 A4", breaks: "A1 A2", inserts: "A1.1")
+    write_case(
+      "A1,old.tif,2550,3300 A2,old.tif,2550,3300 A4,old.tif,2550,3300",
+      breaks: "A1 A2",
+      inserts: "A1.1,new.tif,5100,6600",
+    )
     write_file("first/remembered.json", older_memory)
     write_file(
       "first/signoffs.csv",
