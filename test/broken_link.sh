@@ -1,12 +1,8 @@
 #!/bin/sh
 # A prefixes.csv that's a link to nothing mustn't pass for a case without the list.
-set -eu
+. "$(dirname "$0")/common.sh"
 
-mkdir case
-for list in pages inserts rescans breaks attachments precedence markings blackouts; do
-  echo stamp,image,width,height,first,last,field,marking,means,x,y,label > "case/$list.csv"
-done
-
+new_case
 ln -s moved.csv case/prefixes.csv
 code=0
 "$PROGRAM" case out 2> errors || code=$?

@@ -1,44 +1,25 @@
 #!/bin/sh
 # Runs the built program on a case of a million pages, listed out of order, and checks its export.
-set -eu
+. "$(dirname "$0")/common.sh"
 
 # Writes a case with this many original pages, and this prefix.
 make_case() {
-  mkdir -p case
+  new_case
+  printf 'Access,Open,cleared\nAccess,Secret,confidential\n' >> case/precedence.csv
   awk -v total="$1" -v prefix="$2" 'function stamp(n) { return sprintf("%s%07d", prefix, n) }
   BEGIN {
-    print "stamp,image,width,height" > "case/pages.csv"
-    print "stamp,image,width,height" > "case/inserts.csv"
-    print "stamp,image,width,height" > "case/rescans.csv"
-    print "stamp" > "case/breaks.csv"
-    print "first,last" > "case/attachments.csv"
-    print "stamp,field,marking" > "case/markings.csv"
-    print "stamp,x,y,width,height,label" > "case/blackouts.csv"
-    print "field,marking,means\nAccess,Open,cleared\nAccess,Secret,confidential" > "case/precedence.csv"
-
     # Documents have 5 pages, and families have 20.
     for (i = 0; i < total; i++) {
       n = (i * 7919) % total
-      print stamp(n) ",IMG\\" n ".tif,2550,3300" > "case/pages.csv"
-      print stamp(n) ",Access," (n % 100 == 2 ? "Secret" : "Open") > "case/markings.csv"
-      if (n % 5 == 0) print stamp(n) > "case/breaks.csv"
-      if (n % 20 == 0) print stamp(n) "," stamp(n + 19) > "case/attachments.csv"
-      if (n % 10 == 7) print stamp(n) ",10,10,500,50,Name" > "case/blackouts.csv"
-      if (n % 1000 == 7) print stamp(n) ",NEW\\" n ".tif,1700,2200" > "case/rescans.csv"
-      if (n % 1000 == 11) print stamp(n) ".001,NEW\\" n ".tif,2550,3300" > "case/inserts.csv"
+      print stamp(n) ",IMG\\" n ".tif,2550,3300" >> "case/pages.csv"
+      print stamp(n) ",Access," (n % 100 == 2 ? "Secret" : "Open") >> "case/markings.csv"
+      if (n % 5 == 0) print stamp(n) >> "case/breaks.csv"
+      if (n % 20 == 0) print stamp(n) "," stamp(n + 19) >> "case/attachments.csv"
+      if (n % 10 == 7) print stamp(n) ",10,10,500,50,Name" >> "case/blackouts.csv"
+      if (n % 1000 == 7) print stamp(n) ",NEW\\" n ".tif,1700,2200" >> "case/rescans.csv"
+      if (n % 1000 == 11) print stamp(n) ".001,NEW\\" n ".tif,2550,3300" >> "case/inserts.csv"
     }
   }'
-}
-
-expect() {
-  [ "$2" = "$3" ] || { echo "$1: expected '$2', but got '$3'"; exit 1; }
-}
-
-# Signs every hold on this export's sheet.
-sign_all() {
-  awk -F, 'NR == 1 { print "document,stamp,reason,by"; next } { print $1 "," $2 "," $3 ",Ann" }' \
-    "$1/signoffs.csv" > signed.csv
-  mv signed.csv "$1/signoffs.csv"
 }
 
 make_case 1000000 ABC
@@ -87,7 +68,7 @@ for file in documents.dat images.opt blackouts.csv gaps.csv review.csv signoffs.
 done
 
 # A second round, in which one signed document has been rescanned.
-sign_all listed
+sign listed
 echo 'VOL1.0000005,again.tif,2550,3300' >> case/rescans.csv
 expect "second round" "1 held for review, 1,999 signed off, 1 lapsed" \
   "$("$PROGRAM" case second --reviewed listed | sed 's/.* gaps, //')"
@@ -95,7 +76,6 @@ expect "cleared after review" 188999 "$(grep -c 'þclearedþ' second/documents.d
 
 # The other extremes: one document that has every page, and one family whose ranges all overlap.
 # Quadratic work would take many minutes even at this smaller size.
-rm case/prefixes.csv
 make_case 200000 ABC
 printf 'stamp\nABC0000000\n' > case/breaks.csv
 expect "one document" "200,200 pages, 1 document, 1 family, 0 gaps, 1 held for review" \
@@ -104,7 +84,7 @@ expect "one document" "200,200 pages, 1 document, 1 family, 0 gaps, 1 held for r
 # All but one page is partly_cleared, 200 are resized, and the ranges give 29,997 more holds.
 printf 'stamp,field,marking\nABC0000000,Access,Open\n' > case/markings.csv
 "$PROGRAM" case one-cleared-page > /dev/null
-sign_all one-cleared-page
+sign one-cleared-page
 expect "a hold on every page" "0 held for review, 230,396 signed off, 0 lapsed" \
   "$("$PROGRAM" case every-page --reviewed one-cleared-page | sed 's/.* gaps, //')"
 
@@ -115,18 +95,16 @@ expect "one family" \
   "$("$PROGRAM" case one-family)"
 
 # 199,999 documents are in two ranges, 400 are beside a loose insert and 200 are resized.
-sign_all one-family
+sign one-family
 expect "a hold on every document" "0 held for review, 200,599 signed off, 0 lapsed" \
   "$("$PROGRAM" case every-document --reviewed one-family | sed 's/.* gaps, //')"
 
 # A long run of slotted-in documents before a split, and then a gap at every break of the family.
-printf 'first,last\nA0,A399998\n' > case/attachments.csv
-for list in rescans markings blackouts; do
-  echo stamp,image,width,height,field,marking,x,y,label > "case/$list.csv"
-done
-
-{ echo stamp,image,width,height; seq 0 2 399998 | sed 's/.*/A&,a.tif,1,1/'; } > case/pages.csv
-{ echo stamp,image,width,height; seq 200000 | sed 's/.*/A0.&,a.tif,1,1/'; } > case/inserts.csv
+new_case
+printf 'Access,Open,cleared\nAccess,Secret,confidential\n' >> case/precedence.csv
+echo A0,A399998 >> case/attachments.csv
+seq 0 2 399998 | sed 's/.*/A&,a.tif,1,1/' >> case/pages.csv
+seq 200000 | sed 's/.*/A0.&,a.tif,1,1/' >> case/inserts.csv
 { cat case/pages.csv; tail -n +2 case/inserts.csv; } | grep -v '^A2,' > case/breaks.csv
 expect "splits and gaps" \
   "400,000 pages, 399,999 documents, 1 family, 199,999 gaps, 200,000 held for review" \

@@ -1,32 +1,21 @@
 #!/bin/sh
 # Runs the built program on a million pages, in which every break and every clearance is in doubt.
-set -eu
-
-expect() {
-  [ "$2" = "$3" ] || { echo "$1: expected '$2', but got '$3'"; exit 1; }
-}
+. "$(dirname "$0")/common.sh"
 
 # Each document is nine pages that are cleared for access, and an insert that's cleared for privacy
 # as well. markings.csv has no column last, so each ignored cell has to be looked at.
-mkdir case
+new_case
+printf 'Access,Open,cleared\nPrivacy,Fine,cleared\n' >> case/precedence.csv
+echo stamp,field,marking,document > case/markings.csv
 awk 'BEGIN {
-  print "stamp,image,width,height" > "case/pages.csv"
-  print "stamp,image,width,height" > "case/inserts.csv"
-  print "stamp,image,width,height" > "case/rescans.csv"
-  print "stamp" > "case/breaks.csv"
-  print "first,last" > "case/attachments.csv"
-  print "stamp,field,marking,document" > "case/markings.csv"
-  print "stamp,x,y,width,height,label" > "case/blackouts.csv"
-  print "field,marking,means\nAccess,Open,cleared\nPrivacy,Fine,cleared" > "case/precedence.csv"
-
   for (n = 0; n < 900000; n++) {
     page = sprintf("ABC%07d", n)
-    if (n % 9 == 0) { first = page; print page > "case/breaks.csv" }
-    print page ",old.tif,1,1" > "case/pages.csv"
-    print page ",Access,Open," first > "case/markings.csv"
+    if (n % 9 == 0) { first = page; print page >> "case/breaks.csv" }
+    print page ",old.tif,1,1" >> "case/pages.csv"
+    print page ",Access,Open," first >> "case/markings.csv"
     if (n % 9 == 8) {
-      print page ".001,new.tif,1,1" > "case/inserts.csv"
-      print page ".001,Access,Open," first "\n" page ".001,Privacy,Fine," first > "case/markings.csv"
+      print page ".001,new.tif,1,1" >> "case/inserts.csv"
+      print page ".001,Access,Open," first "\n" page ".001,Privacy,Fine," first >> "case/markings.csv"
     }
   }
 }'
@@ -37,9 +26,7 @@ expect "partly cleared" 900000 "$(grep -c 'not marked cleared in Privacy,' first
 
 # Both sides of every break are signed. Then one document is rescanned, which ends its own two
 # sign-offs and one in each neighbor.
-{ echo document,stamp,reason,by; grep ,insert_at_break, first/signoffs.csv | cut -d, -f1-3 | sed 's/$/,Ann/'; } \
-  > signed.csv
-mv signed.csv first/signoffs.csv
+sign first insert_at_break
 echo 'ABC0000010,again.tif,1,1' >> case/rescans.csv
 expect "second round" "199,994 signed off, 4 lapsed" \
   "$("$PROGRAM" case second --reviewed first | sed 's/.* review, //')"

@@ -1,11 +1,8 @@
 #!/bin/sh
 # The exit code says whether the export was written, even if its summary can't be printed.
-set -eu
+. "$(dirname "$0")/common.sh"
 
-mkdir case
-for list in pages inserts rescans breaks attachments precedence markings blackouts; do
-  echo stamp,image,width,height,first,last,field,marking,means,x,y,label > "case/$list.csv"
-done
+new_case
 
 # Takes the name of the export, and prints the summary wherever the caller has sent it.
 expect_export() {
