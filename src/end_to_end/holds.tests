@@ -2,7 +2,7 @@
 import csv
 import server/scenarios { CommandResult, run_command, write_file }
 import /src/main { with_case }
-import ./machine { exported, sign_all, write_case }
+import ./machine { documents_with, exported, four_levels, review_rows, sign_all, write_case }
 
 test "a break on an insert can't part a page from a confidential one unheld" with scenarios {
   with_case(() => {
@@ -87,5 +87,42 @@ test "clearances in different fields don't add up, even once their holds are sig
       "D1|D2|D1|D2|||2|N|cleared|N||No PII",
       "E1|E2|E1|E2|||2|N|uncleared|N|Privileged|",
     ]
+  })
+}
+
+test "a page is held if a box runs off it, or if it has boxes and ever had another size"
+    with scenarios {
+  pages = "A1 A2 A3 A4 A5 A6"
+  with_case(() => {
+    write_case(
+      pages,
+      breaks: pages,
+      rescans: "A3,A3-wide.tif,300,200 A3,A3-back.tif,100,200 A4,A4-new.tif,100,200 A5",
+      blackouts: "A1,80,170,20,30, A2,81,170,20,30, A3,1,1,5,5,Name A4,1,1,5,5,Name A6,0,171,20,30,",
+      precedence: four_levels,
+    )
+
+    expect run_command("case out")
+      == CommandResult { stdout: "6 pages, 6 documents, 6 families, 0 gaps, 3 held for review\n" }
+    expect review_rows() == ["A2,A2,box_off_page", "A3,A3,resized", "A6,A6,box_off_page"]
+  })
+}
+
+test "a partly cleared document isn't held if it's overruled or confidential" with scenarios {
+  with_case(() => {
+    write_case(
+      "MÜLLER1 MÜLLER2 MÜLLER3 MÜLLER4 MÜLLER5 MÜLLER6",
+      breaks: "MÜLLER1 MÜLLER3 MÜLLER5",
+      inserts: "mu\u{308}ller5.1,new.tif,100,200",
+      markings: "MÜLLER1 MÜLLER3 MÜLLER5 MÜLLER6 MÜLLER2,Access,Privileged MÜLLER4,Access,Unsure "
+        + "MÜLLER05.001,Access,Conf",
+      precedence: four_levels,
+    )
+
+    expect run_command("case out")
+      == CommandResult { stdout: "7 pages, 3 documents, 3 families, 0 gaps, 1 held for review\n" }
+    expect review_rows() == ["MÜLLER3,MÜLLER4,partly_cleared"]
+    expect documents_with("|N|uncleared|") == "MÜLLER1"
+    expect documents_with("|N|confidential|") == "MÜLLER5"
   })
 }

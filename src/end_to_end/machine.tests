@@ -22,6 +22,10 @@ fn ListFile.lines(self, rows: Str) -> Text {
     .join("")
 }
 
+// A precedence that has a marking on each side of its clearance.
+pub const four_levels =
+  "Access,Privileged,other Access,Open,cleared Access,Conf,confidential Access,Unsure,other"
+
 // Replaces all eight lists. Each takes its rows with spaces between them. Without `markings`, every
 // page is cleared.
 pub fn write_case(

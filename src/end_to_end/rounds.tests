@@ -4,8 +4,8 @@ import server/scenarios {
 }
 import /src/main { with_case }
 import ./machine {
-  add_rows, damage, documents_with, export_names, exported, sheet_rows, sign_all, write_case,
-  write_list,
+  add_rows, damage, documents_with, export_names, exported, four_levels, review_rows, sheet_rows,
+  sign_all, write_case, write_list,
 }
 
 const round_pages = "A1 A3 A4 A5 A6 A7 A8 A9 A10 A11 B1 B3 C1 C3"
@@ -73,6 +73,23 @@ const older_memory = `{"families":[{"documents":[{"pages":[`
   + `{"stamp":"A2","look":{"image":"old.tif","width":2550,"height":3300,"boxes":[]}},`
   + `{"stamp":"A4","look":{"image":"old.tif","width":2550,"height":3300,"boxes":[]}}],`
   + `"offers":[{"stamp":"A1.1","reason":"insert_at_break"},{"stamp":"A3","reason":"gap"}]}]}]}`
+
+// Another memory of that age, with both kinds of doubtful break and a missing page.
+const older_pairs = `{"families":[{"documents":[{"pages":[`
+  + `{"stamp":"A1","look":{"image":"A1.tif","width":100,"height":200,"boxes":[]}},`
+  + `{"stamp":"A1.1","look":{"image":"A1.1.tif","width":100,"height":200,"boxes":[]}}],`
+  + `"offers":[{"stamp":"A1.1","reason":"insert_at_break"}]}]},{"documents":[{"pages":[`
+  + `{"stamp":"A2","look":{"image":"A2.tif","width":100,"height":200,"boxes":[]}}],`
+  + `"offers":[{"stamp":"A1.1","reason":"insert_at_break"}]}]},{"documents":[{"pages":[`
+  + `{"stamp":"B1","look":{"image":"B1.tif","width":100,"height":200,"boxes":[]}}],`
+  + `"offers":[{"stamp":"B1.1","reason":"split_by_insert"}]}]},{"documents":[{"pages":[`
+  + `{"stamp":"B1.1","look":{"image":"B1.1.tif","width":100,"height":200,"boxes":[]}},`
+  + `{"stamp":"B2","look":{"image":"B2.tif","width":100,"height":200,"boxes":[]}}],`
+  + `"offers":[{"stamp":"B1.1","reason":"split_by_insert"}]}]},{"documents":[{"pages":[`
+  + `{"stamp":"C1","look":{"image":"C1.tif","width":100,"height":200,"boxes":[]}},`
+  + `{"stamp":"C3","look":{"image":"C3.tif","width":100,"height":200,"boxes":[]}}],`
+  + `"offers":[{"stamp":"C2","reason":"gap"},{"stamp":"C2","reason":"unknown_page",`
+  + `"missing":{"markings":[["Access","Open"]],"boxes":[],"is_confidential":false}}]}]}]}`
 
 test "signed holds are lifted, and the earlier export is left as it was" with scenarios {
   with_first_round(() => {
@@ -186,6 +203,80 @@ test "a sign-off at a doubtful break lapses if the other side changes" with scen
     expect sheet_rows().filter(row => row.ends_with(",Ann,,"))
       == ["B1,B1.001,split_by_insert,Ann,,", "D3,D2.001,insert_at_break,Ann,,"]
     expect documents_with("|N|cleared|") == "D3"
+  })
+}
+
+test "sign-offs for ranges and a split count, whatever becomes of an insert between its halves"
+    with scenarios {
+  pages = "A1 A2 A3 A4 A5 B1 B4 C1 C2"
+  with_case(() => {
+    write_case(
+      pages,
+      breaks: "A1 A2 A3 A4 A5 B1 B4 C1 C1.1 C1.2",
+      inserts: "C1.1 C1.2",
+      attachments: "A1,A3 A3,A4 B2,B3",
+      markings: "{pages} C1.2",
+      precedence: four_levels,
+    )
+
+    expect run_command("case first")
+      == CommandResult { stdout: "11 pages, 10 documents, 7 families, 1 gap, 8 held for review\n" }
+    write_file(
+      "first/signoffs.csv",
+      """
+        document,stamp,reason,by,note
+        A3,A3,ranges_overlap,Ann,
+        B1,B2,range_misfit,Ann,
+        C1,C1.2,split_by_insert,Bo,
+        C1.2,C1.2,split_by_insert,Bo,
+        """,
+    )
+
+    add_rows(:rescans, "C1.1,again.tif,200,400")
+    add_rows(:markings, "C1.1,Access,Conf")
+    expect run_command("case out --reviewed first") == CommandResult {
+      stdout: "11 pages, 10 documents, 7 families, 1 gap, 1 held for review, 4 signed off, 0 lapsed\n",
+    }
+
+    expect review_rows() == ["B4,B2,range_misfit"]
+
+    inside = run_command("case out/next --reviewed out")
+    expect inside.exit_code == 3 and inside.stderr.contains("earlier")
+    expect read_file("out/next/documents.dat") is none
+  })
+}
+
+test "an older export's sign-offs lapse on both sides of either kind of doubtful break"
+    with scenarios {
+  with_case(() => {
+    write_case(
+      "A1 A2 B1 B2 C1 C3",
+      breaks: "A1 A2 B1 B1.1 C1",
+      inserts: "A1.1 B1.1",
+      markings: "A1 A1.1 A2 B1 B1.1 B2 C1 C2 C3",
+      precedence: four_levels,
+    )
+
+    write_file("older/remembered.json", older_pairs)
+    write_file(
+      "older/signoffs.csv",
+      """
+        document,stamp,reason,by,note
+        A1,A1.1,insert_at_break,Ann,
+        A2,A1.1,insert_at_break,Ann,
+        B1,B1.1,split_by_insert,Ann,
+        B1.1,B1.1,split_by_insert,Ann,
+        C1,C2,gap,Ann,
+        C1,C2,unknown_page,Ann,
+        """,
+    )
+
+    expect run_command("case out --reviewed older") == CommandResult {
+      stdout: "8 pages, 5 documents, 5 families, 1 gap, 4 held for review, 2 signed off, 4 lapsed\n",
+    }
+
+    expect sheet_rows().filter(row => row.ends_with(",Ann,,"))
+      == ["C1,C2,gap,Ann,,", "C1,C2,unknown_page,Ann,,"]
   })
 }
 

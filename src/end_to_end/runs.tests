@@ -1,7 +1,7 @@
 // Rows of markings.csv that mark a run of pages.
 import server/scenarios { CommandResult, read_file, run_command, write_file }
 import /src/main { with_case }
-import ./machine { add_rows, documents_with, export_names, review_rows, write_case }
+import ./machine { add_rows, documents_with, export_names, four_levels, review_rows, write_case }
 
 test "a row with a last stamp marks a run of pages" with scenarios {
   with_case(() => {
@@ -140,5 +140,18 @@ test "a run under another header is refused, and isn't cut short" with scenarios
     }
 
     expect read_file("out/documents.dat") is none
+  })
+}
+
+test "a run under another header is refused before a later row's mistake" with scenarios {
+  with_case(() => {
+    write_case("A1 A2 A3", breaks: "A1", precedence: four_levels)
+    write_file(
+      "case/markings.csv",
+      "stamp,field,marking,end\nA1,Access,Conf,A2\ncover,Access,Open,\n",
+    )
+    outcome = run_command("case out")
+    expect outcome.exit_code == 1
+    expect outcome.stderr.contains("no column last, but A2 could end a run from A1, on line 2.")
   })
 }
