@@ -182,7 +182,7 @@ text or the rows that are handed over to be saved. **So every rule below is abou
 program read them, and that reading is only tested.** The rules cover the cases that aren't refused,
 and don't say which cases those are.
 
-**The lists** (src/lists.stet)
+**The lists** (src/rows.stet and src/reading.stet)
 - No row that the CSV reader finds in the eight lists is skipped.
 - A list with a line break in a cell is never accepted, so no row is hidden inside another's cell.
 - Each row of markings.csv becomes a marking, with the meaning and the rank that precedence.csv gives it.

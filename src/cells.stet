@@ -1,9 +1,7 @@
 // The cells of each list that has stamps, and how they become a row. A stamp is read in this second
 // step, since what it means depends on the case's prefixes.
 import csv
-import ./lists {
-  Blackout, ImagePath, Label, Length, MarkRow, Offset, Range, Refusal, Scan, runs_forward,
-}
+import ./lists { Blackout, ImagePath, Label, Length, Offset, Range, Refusal, Scan, runs_forward }
 import ./stamps { Prefixes, Spelling, Stamp }
 import ./unseen { trim_unseen }
 
@@ -37,6 +35,9 @@ pub fn RangeCells.row(take self, prefixes: Prefixes) -> Range {
 
   Range { first, last }
 }
+
+// A row of markings.csv, before its marking is looked up in the precedence.
+pub data MarkRow { stamp: Stamp, field: Label, marking: Label, last: Stamp? = none }
 
 pub type MarkCells { stamp: Spelling, field: Label, marking: Label, last: Spelling? }
 

@@ -1,7 +1,8 @@
 import unicode
 import ./documents { remodel }
 import ./helpers { scan, stamp }
-import ./lists { read_case }
+import ./lists { Case, Range }
+import ./reading { read_case }
 
 type Spot = stamp | image | field | marking
 
@@ -63,11 +64,11 @@ fn export_with(
 ) -> List<Text> {
   names = List.filled_by(10, number => "VOL1{joint}00{number}")
   pages = List.filled_by(9, at => at + 1).filter(number => number == 5 or not lost.has(number))
-  case = lists.Case {
+  case = Case {
     originals: pages.map(number => scan(names[number])),
     breaks: breaks.map(number => stamp(names[number])),
     ranges: ranges.map(((a, b)) => {
-      lists.Range { first: stamp(names[min(a, b)]), last: stamp(names[max(a, b)]) }
+      Range { first: stamp(names[min(a, b)]), last: stamp(names[max(a, b)]) }
     }),
   }
 
@@ -98,7 +99,7 @@ test "no two of the load file's columns can be taken for each other" (fields: Li
   })
 
   if fields.has(:fixed) or Set.of(fields.filter(field => field != :other)).size > 1 {
-    expect files(remodel(lists.Case {}), precedence) fails Refusal { .. }
+    expect files(remodel(Case {}), precedence) fails Refusal { .. }
   } else {
     expect field_names(precedence) == Set.of(fields).keys().map(field => copy field.text)
   }

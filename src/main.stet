@@ -8,7 +8,8 @@ import io
 import system
 import ./documents { remodel }
 import ./export
-import ./lists { Refusal, read_case }
+import ./lists { Refusal }
+import ./reading { read_case }
 import ./signoffs { Damaged, Earlier, read_earlier }
 
 // Remodels a case of stamped pages as documents in families, and writes their load files.
@@ -25,7 +26,7 @@ Options is cli.Cli {
 data NotSaved { reason: Text }
 
 // Whatever is saved is the export of a case that was read and remodeled, with nothing changed on
-// the way. This joins the claims of lists.stet, documents.stet and export.stet.
+// the way. This joins the claims of reading.stet, documents.stet and export.stet.
 claim before save(_, saved) {
   any read_case(_, _) returned case {
     any remodel(given, _) returned remodeled {

@@ -4,7 +4,8 @@ import csv
 import sim
 import ./documents { remodel }
 import ./export { files, summary }
-import ./lists { read_case }
+import ./lists { Meaning }
+import ./reading { read_case }
 import ./signoffs { Earlier, read_earlier }
 import ./stamps { Prefixes }
 
@@ -39,7 +40,7 @@ fn slot_of(name: Text) -> Int {
 }
 
 // Strongest first, so Open is ranked over Secret.
-table Tag    | field: Str | meaning: lists.Meaning {
+table Tag    | field: Str | meaning: Meaning {
   privileged | "Access"   | :other
   open       | "Access"   | :cleared
   secret     | "Access"   | :confidential

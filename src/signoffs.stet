@@ -2,9 +2,10 @@
 import csv
 import json
 import ./holds { HoldKey, Name, Signature }
-import ./lists { Refusal, read_list }
+import ./lists { Refusal }
 import ./memory { Memory, Offered, memory_name }
 import ./review { Reason }
+import ./rows { read_list }
 import ./stamps { Prefixes, Spelling }
 
 pub data Earlier {
