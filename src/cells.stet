@@ -1,7 +1,9 @@
 // The cells of each list that has stamps, and how they become a row. A stamp is read in this second
 // step, since what it means depends on the case's prefixes.
 import csv
-import ./lists { Blackout, ImagePath, Label, Length, Offset, Range, Refusal, Scan, runs_forward }
+import ./lists {
+  Blackout, ImagePath, Label, Length, Offset, Range, Refusal, Scan, is_run, runs_forward,
+}
 import ./stamps { Prefixes, Spelling, Stamp }
 import ./unseen { trim_unseen }
 
@@ -43,6 +45,8 @@ pub type MarkCells { stamp: Spelling, field: Label, marking: Label, last: Spelli
 
 pub MarkCells is csv.Csv
 
+const mark_columns: List<Text> = csv.column_names<MarkCells>()
+
 pub fn MarkCells.row(take self, prefixes: Prefixes) -> MarkRow {
   stamp = stamp_in("stamp", @stamp, prefixes)
   last = run_end(stamp, @last, prefixes)
@@ -52,11 +56,12 @@ pub fn MarkCells.row(take self, prefixes: Prefixes) -> MarkRow {
 // Returns none if the row marks just one page, which is then only named once.
 fn run_end(first: Stamp, take cell: Spelling?, prefixes: Prefixes) -> Stamp? {
   last = stamp_in("last", try cell, prefixes)
-  if not runs_forward(first, last) {
+  if last.place == first.place { return none }
+  if not is_run(first, last) {
     fail Refusal { message: "a run has to go forward within one prefix" }
   }
 
-  if last.place == first.place { none } else { last }
+  last
 }
 
 // With no column `last`, a run's end may be under another name. Ignoring it would leave the run's
@@ -64,10 +69,10 @@ fn run_end(first: Stamp, take cell: Spelling?, prefixes: Prefixes) -> Stamp? {
 pub fn refuse_ignored_run(first: Stamp, reader: csv.Reader, prefixes: Prefixes) {
   if reader.names.has("last") { return }
   for at, cell in reader.row {
-    if reader.names[at] is "stamp" | "field" | "marking" { continue }
+    if mark_columns.has(reader.names[at]) { continue }
     spelling = Spelling.read(trim_unseen(cell)) else continue
     last = Stamp.read(spelling, prefixes) else continue
-    if runs_forward(first, last) and last.place != first.place {
+    if is_run(first, last) {
       fail Refusal {
         message: "the header has no column last, but {last} could end a run from {first}, "
           + "on line {reader.line}. If it does, name its column last. "

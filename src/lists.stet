@@ -29,7 +29,11 @@ pub data Marking { field: Label, name: Label, meaning: Meaning, rank: Size }
 
 // A marking that a reviewer put on a page, or on the run of pages from `stamp` to a later `last`.
 pub data Mark { stamp: Stamp, marking: Marking, last: Stamp? = none }
-  where last is not some(end) or (runs_forward(stamp, end) and stamp.place != end.place)
+  where last is not some(end) or is_run(stamp, end)
+
+pub fn is_run(first: Stamp, last: Stamp) -> Bool {
+  runs_forward(first, last) and first.place != last.place
+}
 
 pub type Offset = Int where it >= 0
 

@@ -5,8 +5,8 @@ import ./cells {
 }
 import ./lists { Blackout, Case, Label, Mark, Marking, Meaning, Range, Refusal, Scan }
 import ./prefixes { read_prefixes, refuse_wrong_prefixes }
-import ./rows { read_list }
-import ./stamps { Stamp }
+import ./rows { decode_row, read_list, read_rows }
+import ./stamps { Prefixes, Stamp }
 
 // `means` has no default, since a confidential marking mustn't pass for another by being left
 // blank.
@@ -55,7 +55,7 @@ pub fn read_case<E>(read_file: fn(Str) -> Text fails E, has_file: fn(Str) -> Boo
   }
 
   claim if succeeds {
-    any read_list<MarkCells, MarkRow>(name, _) returned rows {
+    any read_rows<MarkCells, MarkRow>(name, _) returned rows {
       name == "markings.csv" and are_marks(result.marks, rows, result.precedence)
     }
   }
@@ -98,16 +98,7 @@ pub fn read_case<E>(read_file: fn(Str) -> Text fails E, has_file: fn(Str) -> Boo
     breaks: read_list("breaks.csv", read_file, (take each: BreakCells) => each.row(prefixes)),
     ranges: read_list("attachments.csv", read_file, (take each: RangeCells) => each.row(prefixes)),
     precedence: precedence.values(),
-    marks: looked_up(
-      read_list(
-        "markings.csv",
-        read_file,
-        (take each: MarkCells) => each.row(prefixes),
-        csv.RecordOptions { allow_missing: ["last"], trim_cells: true },
-        (row, reader) => refuse_ignored_run(row.stamp, reader, prefixes),
-      ),
-      precedence,
-    ),
+    marks: looked_up(read_marks(read_file, prefixes), precedence),
     blackouts: read_list(
       "blackouts.csv",
       read_file,
@@ -115,6 +106,16 @@ pub fn read_case<E>(read_file: fn(Str) -> Text fails E, has_file: fn(Str) -> Boo
     ),
     prefixes,
   }
+}
+
+// This is the only list whose ignored cells matter, since one of them could be a run's end.
+fn read_marks<E>(read_file: fn(Str) -> Text fails E, prefixes: Prefixes) -> List<MarkRow> {
+  options = csv.RecordOptions { allow_missing: ["last"], trim_cells: true }
+  read_rows<MarkCells, MarkRow, E>("markings.csv", read_file, options, reader => {
+    row = decode_row(reader, (take each: MarkCells) => each.row(prefixes), options)
+    refuse_ignored_run(row.stamp, reader, prefixes)
+    row
+  })
 }
 
 // Returns the markings by field and name, strongest first.

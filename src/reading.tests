@@ -1,7 +1,6 @@
 import sim
 import unicode
 import ./helpers { stamp }
-import ./stamps { Prefixes }
 
 fn read_ranges(text: Str) -> List<Range> {
   read_list("attachments.csv", _ => copy text, (take each: RangeCells) => each.row(Prefixes([])))

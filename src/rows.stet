@@ -3,12 +3,26 @@ import csv
 import ./lists { Refusal }
 import ./unseen { trim_unseen }
 
+// Reads a list whose cells are the fields of C, and ignores any other column.
 pub fn read_list<C: csv.Csv + Owned, T: Owned, E>(
   name: Str,
   read_file: fn(Str) -> Text fails E,
   to_row: fn(take C) -> T fails Refusal,
   options: csv.RecordOptions = csv.RecordOptions { trim_cells: true },
-  check_ignored: fn(T, csv.Reader) fails Refusal = allow_any,
+) -> List<T> {
+  claim if succeeds {
+    any read_rows<C, T>(list, _) returned rows { list == name and rows == result }
+  }
+
+  read_rows<C, T, E>(name, read_file, options, reader => decode_row(reader, to_row, options))
+}
+
+// Reads a list that has the columns of C. `read_row` gets the reader at each row in turn.
+pub fn read_rows<C: csv.Csv, T: Owned, E>(
+  name: Str,
+  read_file: fn(Str) -> Text fails E,
+  options: csv.RecordOptions,
+  read_row: fn(csv.Reader) -> T fails Refusal | csv.RecordError,
 ) -> List<T> {
   // The list is all that was parsed, and a file that can't be parsed never passes for an empty one.
   claim if succeeds {
@@ -16,23 +30,27 @@ pub fn read_list<C: csv.Csv + Owned, T: Owned, E>(
   }
 
   text = read_file(name)
-  parse_rows<C, T>(text, to_row, options, check_ignored) catch e {
-    fail Refusal { message: "{name}: {e}" }
-  }
+  parse_rows<C, T>(text, options, read_row) catch e { fail Refusal { message: "{name}: {e}" } }
 }
 
-// Most lists may have anything in the columns that they ignore.
-pub fn allow_any<T>(_row: T, _reader: csv.Reader) {}
+// Makes a row from the reader's present cells. A refusal gets the number of their line.
+pub fn decode_row<C: csv.Csv + Owned, T: Owned>(
+  reader: csv.Reader,
+  to_row: fn(take C) -> T fails Refusal,
+  options: csv.RecordOptions,
+) -> T {
+  cells = reader.decode<C>(options)
+  to_row(cells) catch e { fail Refusal { message: "{e}, on line {reader.line}" } }
+}
 
 spec fn is_one_line(cells: [Text]) -> Bool {
   every cell in cells { not cell.has('\n') and not cell.has('\r') }
 }
 
-fn parse_rows<C: csv.Csv + Owned, T: Owned>(
+fn parse_rows<C: csv.Csv, T: Owned>(
   text: Str,
-  to_row: fn(take C) -> T fails Refusal,
   options: csv.RecordOptions,
-  check_ignored: fn(T, csv.Reader) fails Refusal,
+  read_row: fn(csv.Reader) -> T fails Refusal | csv.RecordError,
 ) -> List<T> {
   // No row is skipped: there's a record for each one that the reader finds, to the end of the text.
   claim if succeeds {
@@ -56,10 +74,7 @@ fn parse_rows<C: csv.Csv + Owned, T: Owned>(
   while has_next_row(edit reader) {
     invariant rows.size == has_next_row.calls.size
 
-    decoded = reader.decode<C>(options)
-    row = to_row(decoded) catch e { fail Refusal { message: "{e}, on line {reader.line}" } }
-    check_ignored(row, reader)
-    rows.push(row)
+    rows.push(read_row(reader))
   }
 
   rows
