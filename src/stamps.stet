@@ -1,6 +1,7 @@
 // The stamps that number a case's pages, such as ABC000012, or ABC000012.001 for a page that was
 // slotted in after it.
 import unicode
+import ./unseen { is_barred_from_stamps }
 
 // Where a stamp falls in stamped order. Two stamps name the same page if their places are equal,
 // so letter case and leading zeros don't matter. A stamp with no suffix has the suffix 0.
@@ -142,12 +143,7 @@ pub fn fits_load_file(character: Char) -> Bool {
 
 // An Opticon file has no way to quote a comma, and semicolons separate a parent's attachments.
 fn fits_stamp(character: Char) -> Bool {
-  fits_load_file(character) and character is not ',' | ';' and not is_hidden(character)
-}
-
-// Such a character would give a page a prefix of its own, and nobody could see why.
-fn is_hidden(character: Char) -> Bool {
-  unicode.is_default_ignorable(character) or (character.is_space() and character != ' ')
+  fits_load_file(character) and character is not ',' | ';' and not is_barred_from_stamps(character)
 }
 
 // Returns one spelling for a prefix, whatever its case and however its accents were typed.

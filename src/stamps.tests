@@ -65,6 +65,11 @@ test "no character that can't be seen makes a stamp name another page" {
   }
 }
 
+test "a stamp may have a format character that isn't default ignorable" {
+  prefix = each("A\u{600}", "A\u{fff9}")
+  expect place_of("{prefix}12") == Place { prefix, number: 12, suffix: 0 }
+}
+
 test "stamps are ordered by their numbers, and not by their spelling" {
   expect is_before("A9", "A10")
   expect is_before("A9", "A9.1")

@@ -1,4 +1,6 @@
-// Characters that whoever edits a list can't see, and so can't have meant.
+// Characters that whoever edits a list can't see, and so can't have meant. They're dropped from a
+// column's name or a signer's, but a stamp that has one is refused, so there are two tests for
+// them.
 import unicode
 
 // Returns the text without the invisible characters, or spaces of any kind, at its ends.
@@ -15,6 +17,16 @@ pub fn without_invisible(text: Str) -> Text {
   seen
 }
 
+// What's invisible is only ever dropped, so this can take in every control and format character.
+// It leaves out spaces, which matter between words.
 fn is_invisible(character: Char) -> Bool {
   unicode.is_default_ignorable(character) or unicode.category(character) is :control | :format
+}
+
+// Such a character would give a page a prefix of its own, and nobody could see why. Unlike
+// is_invisible, this counts the spaces that pass for a plain one. It lets through the format
+// characters that may be drawn, such as the Arabic number sign, and leaves control characters to
+// fits_load_file. Barring more would stop an export that remembers such a stamp from opening.
+pub fn is_barred_from_stamps(character: Char) -> Bool {
+  unicode.is_default_ignorable(character) or (character.is_space() and character != ' ')
 }
