@@ -19,11 +19,12 @@ import ./markings {
 }
 import ./missing { MissingPages, describes, is_marked_confidential, missing_pages }
 import ./pages { Page, are_current, current_pages, has_its_rows }
-import ./ranges { range_findings, shares_dispute, unsettled_findings }
+import ./ranges { range_findings }
 import ./review { Concern, Finding, Reason, has_reason, is_found }
 import ./signoffs { Earlier }
 import ./stamps { Stamp }
 import ./strays { cover, has_stray, named_stamps, stray_findings }
+import ./unsettled { has_open_range_finding, is_unsettled_in, unsettled_findings }
 
 pub type Document {
   pub readonly pages: List<Page>,
@@ -318,20 +319,11 @@ pub fn remodel(case: Case, earlier: Earlier = Earlier {}) -> Remodeled {
 
   unchanged = unchanged_holds(earlier.memory, cut, families, missing, case)
   signoffs = Signoffs { signatures: earlier.signatures, unchanged, missing }
-  open = disputed(cut, findings, signoffs)
-  unsettled = unsettled_findings(cut, families, open)
+  unsettled = unsettled_findings(cut, families, findings, signoffs)
 
-  spec (boundary_and_strays, added) = (findings, unsettled)
-  documents = finish(cut, findings + unsettled, signoffs)
-  proof families_are_unsettled(documents, boundary_and_strays, added, open, families, signoffs)
-  proof holds_follow_sheet(
-    documents,
-    boundary_and_strays + added,
-    signoffs,
-    earlier,
-    families,
-    case,
-  )
+  documents = finish(cut, findings, unsettled, signoffs)
+  proof families_are_unsettled(documents, findings, unsettled, families, signoffs)
+  proof holds_follow_sheet(documents, findings + unsettled, signoffs, earlier, families, case)
   proof pages_have_their_rows(documents, case)
   proof rows_are_kept(documents, reported, case)
   proof runs_do_no_harm(documents, case)
@@ -389,56 +381,53 @@ spec fn follow_findings(documents: [Document], findings: [Finding], signoffs: Si
     }
 }
 
-spec fn has_open_fault(findings: [Finding], at: Int, cut: [Draft], signoffs: Signoffs) -> Bool {
-  0 <= at < cut.size and any finding in findings {
-    finding.document == at
-      and finding.concern.reason is :range_misfit | :ranges_overlap
-      and not signoffs.lifts(HoldKey(cut[at].first().place(), finding.concern))
-  }
-}
-
-// Returns the positions of the documents that have an open range hold.
-fn disputed(cut: [Draft], findings: [Finding], signoffs: Signoffs) -> Set<Size> {
-  claim every at in 0..cut.size {
-    result.has(at) == has_open_fault(findings, at, cut, signoffs)
-  }
-
-  open = findings.filter(finding => {
-    finding.concern.reason is :range_misfit | :ranges_overlap
-      and not signoffs.lifts(HoldKey(cut[finding.document].first().place(), finding.concern))
-  })
-
-  Set.of(open.map(finding => finding.document))
-}
-
-fn finish(take drafts: List<Draft>, findings: [Finding], signoffs: Signoffs) -> List<Document> {
+fn finish(
+  take drafts: List<Draft>,
+  findings: [Finding],
+  unsettled: [Finding],
+  signoffs: Signoffs,
+) -> List<Document> {
   claim drafts_of(result) == old drafts
   claim result.flat_map(document => document.pages) == (old drafts).flat_map(draft => draft.pages)
-  claim follow_findings(result, findings, signoffs)
+  claim follow_findings(result, findings + unsettled, signoffs)
   claim every at, document in result {
     every reason: Reason {
       has_hold(document.holds, reason)
-        == (is_found(findings, at, reason) or has_own_cause(document.pages, reason))
+        == (is_found(findings + unsettled, at, reason) or has_own_cause(document.pages, reason))
     }
   }
 
   var concerns = List.filled(drafts.size, List<Concern>())
-  for done, finding in findings {
-    invariant every earlier in findings[..done] {
-      earlier.document < concerns.size and concerns[earlier.document].has(earlier.concern)
-    }
+  file_by_document(edit concerns, findings)
+  file_by_document(edit concerns, unsettled)
+  var documents = List<Document>()
+  for at, draft in take drafts { documents.push(Document(draft, concerns[at], signoffs)) }
 
+  documents
+}
+
+// Adds each finding's concern to the list at its document's position.
+fn file_by_document(edit concerns: [List<Concern>], findings: [Finding]) {
+  claim every finding in findings { finding.document < concerns.size }
+  claim every at, list in concerns {
+    every concern: Concern {
+      list.has(concern)
+        == ((old concerns)[at].has(concern)
+          or any finding in findings { finding.document == at and finding.concern == concern })
+    }
+  }
+
+  for done, finding in findings {
+    invariant every earlier in findings[..done] { earlier.document < concerns.size }
     invariant every at, list in concerns {
-      every concern in list {
-        any earlier in findings { earlier.document == at and earlier.concern == concern }
+      every concern: Concern {
+        list.has(concern)
+          == ((old concerns)[at].has(concern) or any earlier in findings[..done] {
+            earlier.document == at and earlier.concern == concern
+          })
       }
     }
 
     concerns[finding.document].push(finding.concern)
   }
-
-  var documents = List<Document>()
-  for at, draft in take drafts { documents.push(Document(draft, concerns[at], signoffs)) }
-
-  documents
 }

@@ -293,7 +293,7 @@ fn World.is_open_to_clear(self, document: [Int]) -> Bool {
   not tags.has(:secret) and not (tags.has(:open) and tags.has(:privileged))
 }
 
-fn World.is_disputed(self, document: [Int]) -> Bool {
+fn World.has_open_range_hold(self, document: [Int]) -> Bool {
   @range_concerns(document).any(((slot, reason)) => not @signed.has((document[0], slot, reason)))
 }
 
@@ -301,8 +301,8 @@ fn World.is_disputed(self, document: [Int]) -> Bool {
 fn World.concerns(self, document: [Int]) -> List<(Int, Str)> {
   first = document[0]
   var concerns = @range_concerns(document)
-  disputed = @family_of(first).first_where(page => @is_disputed(@document_of(page)))
-  if not @is_disputed(document) and disputed is some(page) {
+  cause = @family_of(first).first_where(page => @has_open_range_hold(@document_of(page)))
+  if not @has_open_range_hold(document) and cause is some(page) {
     concerns.push((page, "unsettled_family"))
   }
 

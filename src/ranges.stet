@@ -207,49 +207,6 @@ fn overlap_findings(drafts: [Draft], ranges: [Range]) -> List<Finding> {
   findings
 }
 
-// True if this document isn't disputed, but another in its family is.
-pub spec fn shares_dispute(family: Span, at: Int, disputed: Set<Size>, count: Int) -> Bool {
-  0 <= at < count
-    and family.start <= at < family.end
-    and not disputed.has(at)
-    and any other in family.start..family.end { other < count and disputed.has(other) }
-}
-
-// Holds the rest of each family that has a disputed document, which is one with an open range hold.
-pub fn unsettled_findings(drafts: [Draft], families: [Span], disputed: Set<Size>) -> List<Finding> {
-  claim every finding in result { finding.concern.reason == :unsettled_family }
-  claim every at in 0..drafts.size {
-    is_found(result, at, :unsettled_family)
-      == any family in families { shares_dispute(family, at, disputed, drafts.size) }
-  }
-
-  var findings = List<Finding>()
-  for family in families { findings.append(hold_family(drafts, family, disputed)) }
-
-  findings
-}
-
-// Holds the rest of a family, if any of its documents is disputed.
-fn hold_family(drafts: [Draft], family: Span, disputed: Set<Size>) -> List<Finding> {
-  claim every finding in result { finding.concern.reason == :unsettled_family }
-  claim every at in 0..drafts.size {
-    is_found(result, at, :unsettled_family) == shares_dispute(family, at, disputed, drafts.size)
-  }
-
-  members = List.filled_by(family.end - family.start, offset => family.start + offset)
-  prove every at in family.start..family.end { members[at - family.start] == at }
-  cause = members.first_where(document => disputed.has(document)) else return []
-  concern = Concern {
-    stamp: drafts[cause].first().stamp(),
-    reason: :unsettled_family,
-    message: "in one family with this document, whose attachment range needs another look",
-  }
-
-  members
-    .filter(document => not disputed.has(document))
-    .map(document => Finding { document, concern })
-}
-
 // Returns the stamp as its page spells it, if there's such a page.
 fn respelled(drafts: [Draft], stamp: Stamp) -> Stamp {
   find_page(drafts, stamp.place)?.stamp() else stamp

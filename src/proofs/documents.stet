@@ -138,32 +138,32 @@ proof fn confidential_strays_stay_open(
   }
 }
 
-// The disputed documents are just those that end up with an open range hold.
+// The findings that unsettle a family are just those that end up as open range holds.
 proof fn families_are_unsettled(
   documents: [Document],
   findings: [Finding],
-  added: [Finding],
-  open: Set<Size>,
+  unsettled: [Finding],
   families: [Span],
   signoffs: Signoffs,
 ) {
-  require follow_findings(documents, findings + added, signoffs)
-  require every finding in added { finding.concern.reason == :unsettled_family }
-  require every at in 0..documents.size {
-    open.has(at) == has_open_fault(findings, at, drafts_of(documents), signoffs)
-  }
-
+  require follow_findings(documents, findings + unsettled, signoffs)
+  require every finding in unsettled { finding.concern.reason == :unsettled_family }
   claim every at in 0..documents.size {
-    is_unsettled(documents, at, families)
-      == any family in families { shares_dispute(family, at, open, documents.size) }
+    is_unsettled(documents, at, families) == any family in families {
+      is_unsettled_in(family, at, findings, drafts_of(documents), signoffs)
+    }
   }
 
   prove every at, document in documents {
-    if open.has(at) { has_open_range_hold(document) }
+    if has_open_range_finding(findings, at, drafts_of(documents), signoffs) {
+      has_open_range_hold(document)
+    }
   }
 
   prove every at, document in documents {
-    if has_open_range_hold(document) { open.has(at) }
+    if has_open_range_hold(document) {
+      has_open_range_finding(findings, at, drafts_of(documents), signoffs)
+    }
   }
 }
 
