@@ -6,10 +6,15 @@ import ./stamps { Place, Stamp }
 
 // The stamps that the case's breaks, markings and boxes name. A run names its two ends.
 pub spec fn named_stamps(case: Case) -> [Stamp] {
+  claim every mark in case.marks {
+    result.has(mark.stamp) and result.has(mark.last else mark.stamp)
+  }
+
+  claim every box in case.blackouts { result.has(box.stamp) }
+
   case.breaks
-    + case.marks.map(mark => mark.stamp)
+    + case.marks.flat_map(mark => [mark.stamp, mark.last else mark.stamp])
     + case.blackouts.map(box => box.stamp)
-    + case.marks.map(mark => mark.last else mark.stamp)
 }
 
 // True if one of the stamps has no page, and could have been meant for this document.
@@ -56,52 +61,52 @@ pub fn stray_findings(drafts: [Draft], case: Case) -> List<Finding> {
   proved require are_in_order(drafts)
   claim if succeeds { cover(result, drafts, named_stamps(case)) }
 
+  mentions = mentions_in(case)
   var findings = List<Finding>()
-  for done, stamp in case.breaks {
-    invariant cover(findings, drafts, case.breaks[..done])
+  for done, mention in mentions {
+    invariant cover(findings, drafts, mentions[..done].map(each => each.stamp))
 
-    findings.append(unknown_page_findings(drafts, stamp, "breaks.csv", "a break"))
-  }
-
-  for done, mark in case.marks {
-    invariant cover(findings, drafts, named_stamps(case)[..case.breaks.size + done])
-
-    findings.append(unknown_page_findings(drafts, mark.stamp, "markings.csv", named(mark.marking)))
-  }
-
-  for done, box in case.blackouts {
-    invariant cover(
-      findings,
-      drafts,
-      named_stamps(case)[..case.breaks.size + case.marks.size + done],
-    )
-
-    findings.append(unknown_page_findings(drafts, box.stamp, "blackouts.csv", "a blackout box"))
-  }
-
-  for done, mark in case.marks {
-    invariant cover(
-      findings,
-      drafts,
-      named_stamps(case)[..case.breaks.size + case.marks.size + case.blackouts.size + done],
-    )
-
-    last = mark.last else continue
-    findings.append(unknown_page_findings(drafts, last, "markings.csv", named(mark.marking)))
+    findings.append(unknown_page_findings(drafts, mention))
   }
 
   findings
 }
 
-fn named(marking: Marking) -> Text { "{marking.field} \"{marking.name}\"" }
+// A stamp that a row names, and what the row puts on that page.
+data Mention { stamp: read Stamp, subject: Subject }
 
-// Checks a row of a list, which puts `what` on the page with this stamp. If there's no such page,
-// every document that the row could have been meant for is held.
-fn unknown_page_findings(drafts: [Draft], stamp: Stamp, list: Str, what: Str) -> List<Finding> {
+type Subject = start | marking(read Marking) | box
+
+// Returns them list by list, which is the order that a case's mistakes are refused in.
+fn mentions_in(case: Case) -> List<Mention> {
+  claim every mention in result { named_stamps(case).has(mention.stamp) }
+  claim every stamp in named_stamps(case) {
+    any mention in result { mention.stamp == stamp }
+  }
+
+  var mentions = case.breaks.map(stamp => Mention { stamp, subject: :start })
+  for mark in case.marks {
+    subject = Subject.marking(mark.marking)
+    mentions.push(Mention { stamp: mark.stamp, subject })
+    if mark.last is some(last) { mentions.push(Mention { stamp: last, subject }) }
+  }
+
+  mentions + case.blackouts.map(box => Mention { stamp: box.stamp, subject: :box })
+}
+
+// If there's no such page, every document that the row could have been meant for is held.
+fn unknown_page_findings(drafts: [Draft], mention: Mention) -> List<Finding> {
   proved require are_in_order(drafts)
-  claim if succeeds { cover(result, drafts, [stamp]) }
+  claim if succeeds { cover(result, drafts, [mention.stamp]) }
 
+  stamp = mention.stamp
   if find_page(drafts, stamp.place) is not none { return [] }
+  (list, what): (Str, Text) = match mention.subject {
+    :start => ("breaks.csv", "a break")
+    :marking(marking) => ("markings.csv", "{marking.field} \"{marking.name}\"")
+    :box => ("blackouts.csv", "a blackout box")
+  }
+
   concern = Concern {
     stamp,
     reason: :unknown_page,

@@ -44,16 +44,6 @@ proof fn rows_are_kept(documents: [Document], strays: [Finding], case: Case) {
 
   drafts = drafts_of(documents)
 
-  prove every at, mark in case.marks { named_stamps(case)[case.breaks.size + at] == mark.stamp }
-  prove every at, box in case.blackouts {
-    named_stamps(case)[case.breaks.size + case.marks.size + at] == box.stamp
-  }
-
-  prove every at, mark in case.marks {
-    named_stamps(case)[case.breaks.size + case.marks.size + case.blackouts.size + at]
-      == (mark.last else mark.stamp)
-  }
-
   prove every stamp in named_stamps(case) {
     has_page(drafts, stamp.place) or is_up_for_review(documents, stamp)
   }
@@ -127,14 +117,12 @@ proof fn confidential_strays_stay_open(
   }
 
   require every hold in documents[at].holds { hold.can_be_signed == may_be_signed(hold, case) }
-  claim every row, mark in case.marks {
+  claim every mark in case.marks {
     if mark.marking.meaning == :confidential
         and not has_page(drafts_of(documents), mark.stamp.place)
         and is_around(drafts_of(documents), at, mark.stamp.place) {
       documents[at].is_held()
     }
-  } by {
-    prove named_stamps(case)[case.breaks.size + row] == mark.stamp
   }
 }
 
