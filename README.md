@@ -187,14 +187,14 @@ and don't say which cases those are.
 - A list with a line break in a cell is never accepted, so no row is hidden inside another's cell.
 - Each row of markings.csv becomes a marking, with the meaning and the rank that precedence.csv gives it.
 
-**Documents and families** (src/documents.stet)
+**Documents and families** (src/remodeling.stet)
 - Every original and inserted page is in exactly one document, in stamped order.
 - A document starts at each break and each new prefix, and nowhere else.
 - Every document is in exactly one family. Two neighbors share a family exactly when an attachment
   range runs across the break between them.
 - Each page has exactly the rescans and boxes that the lists give it. No rescan is left without a page.
 
-**Markings and status** (src/documents.stet and src/runs.stet)
+**Markings and status** (src/documents.stet, src/remodeling.stet and src/runs.stet)
 - Each page has exactly the markings whose rows reach it. A run marks no page outside it, and a
   clearance never reaches an inserted page that its row doesn't name.
 - A document is confidential exactly when one of its pages is marked so.
@@ -205,7 +205,7 @@ and don't say which cases those are.
 - Whatever is signed, a document never shows a clearance in a field where one of its pages has none.
 - Each field takes its strongest marking, but a clearance only counts in a cleared document.
 
-**Holds and sign-offs** (src/documents.stet, src/causes.stet and src/lapses.stet)
+**Holds and sign-offs** (src/remodeling.stet, src/causes.stet and src/lapses.stet)
 - A document has at least one hold, open or signed, for each reason in [the table](#the-export) that
   applies to it, and none for any other reason.
 - Each page with boxes that was inserted, or rescanned at another size, has a hold of its own. So does

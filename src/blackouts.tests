@@ -1,6 +1,6 @@
-import ./documents { remodel }
 import ./helpers { box_on, holds, scan, scans, stamps }
 import ./lists { Case }
+import ./remodeling { remodel }
 
 // Has the documents A1 and A2, whose pages are 100 by 200.
 fn case_with(blackouts: [Blackout], rescans: [Scan] = []) -> Case {

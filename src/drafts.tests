@@ -1,6 +1,6 @@
-import ./documents { remodel }
 import ./helpers { holds, outline, scan, scans, stamp, stamps }
 import ./lists { Case }
+import ./remodeling { remodel }
 
 fn case_of(pages: Str, breaks: Str, inserts: Str = "") -> Case {
   Case { originals: scans(pages), breaks: stamps(breaks), inserts: scans(inserts) }

@@ -2,12 +2,13 @@
 import csv
 import json
 import unicode
-import ./documents { Document, Remodeled }
+import ./documents { Document }
 import ./families { is_partition }
 import ./layout
 import ./lists { Marking, Refusal }
 import ./memory { memory_name }
 import ./remembering { remember }
+import ./remodeling { Remodeled }
 
 pub data File { name: Str, text: Text }
 

@@ -1,8 +1,8 @@
 import unicode
-import ./documents { remodel }
 import ./helpers { scan, stamp }
 import ./lists { Case, Range }
 import ./reading { read_case }
+import ./remodeling { remodel }
 
 type Spot = stamp | image | field | marking
 

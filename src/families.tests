@@ -1,6 +1,6 @@
-import ./documents { remodel }
 import ./helpers { holds, scans, signed, stamp, stamps }
 import ./lists { Case, Refusal }
+import ./remodeling { remodel }
 
 // Has the documents A1-2, A3, A4-5, A6 and A9. Takes ranges such as "A1-A3 A4-A6".
 fn case_with(ranges: Str) -> Case {

@@ -1,6 +1,6 @@
-import ./documents { remodel }
 import ./helpers { holds, scan, scans, stamp, stamps }
 import ./lists { Case, Range }
+import ./remodeling { remodel }
 
 fn gaps_in(pages: Str) -> List<Text> {
   remodel(Case { originals: scans(pages) }).gaps.map(gap => "{gap.first} {gap.last} {gap.count()}")

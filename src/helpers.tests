@@ -1,9 +1,9 @@
 // Builds cases for tests from a few words each.
 import json
-import ./documents { remodel }
 import ./lists { Blackout, Case, Mark, Marking, Scan }
 import ./memory { memory_name }
 import ./remembering { remember }
+import ./remodeling { remodel }
 import ./signoffs { Earlier, read_earlier }
 import ./stamps { Prefix, Prefixes, Spelling, Stamp }
 

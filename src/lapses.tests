@@ -1,6 +1,6 @@
-import ./documents { remodel }
 import ./helpers { box_on, holds, hot, scan, scans, secret, signed, stamp, stamps }
 import ./lists { Mark, Range }
+import ./remodeling { remodel }
 import ./signoffs { Earlier }
 
 // A1 to A3 is the parent of A4 to A5, and has lost a page that has a marking and a box.

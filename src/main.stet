@@ -6,10 +6,10 @@ import cli
 import file_trees
 import io
 import system
-import ./documents { remodel }
 import ./export
 import ./lists { Refusal }
 import ./reading { read_case }
+import ./remodeling { remodel }
 import ./signoffs { Damaged, Earlier, read_earlier }
 
 // Remodels a case of stamped pages as documents in families, and writes their load files.
@@ -26,7 +26,7 @@ Options is cli.Cli {
 data NotSaved { reason: Text }
 
 // Whatever is saved is the export of a case that was read and remodeled, with nothing changed on
-// the way. This joins the claims of reading.stet, documents.stet and export.stet.
+// the way. This joins the claims of reading.stet, remodeling.stet and export.stet.
 claim before save(_, saved) {
   any read_case(_, _) returned case {
     any remodel(given, _) returned remodeled {

@@ -1,6 +1,6 @@
-import ./documents { remodel }
 import ./helpers { holds, scans, stamp, stamps }
 import ./lists { Case, Mark }
+import ./remodeling { remodel }
 
 // Open is ranked over Secret on purpose, and Released is a clearance in a field of its own.
 const precedence: List<Marking> = [

@@ -2,10 +2,10 @@
 // model works on numbered slots, and shares no code with the program.
 import csv
 import sim
-import ./documents { remodel }
 import ./export { files, summary }
 import ./lists { Meaning }
 import ./reading { read_case }
+import ./remodeling { remodel }
 import ./signoffs { Earlier, read_earlier }
 import ./stamps { Prefixes }
 

@@ -1,8 +1,9 @@
 // Builds what an export remembers, from the documents that it has.
-import ./documents { Document, Remodeled }
+import ./documents { Document }
 import ./looks { Look }
 import ./memory { Memory, Offer, SeenDocument, SeenFamily, SeenPage }
 import ./missing { MissingPages }
+import ./remodeling { Remodeled }
 
 pub fn remember(remodeled: Remodeled) -> Memory {
   var families = List<SeenFamily>()

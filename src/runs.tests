@@ -1,7 +1,7 @@
-import ./documents { remodel }
 import ./helpers { holds, hot, open, run, scans, secret, signed, stamps }
 import ./lists { Case }
 import ./pages { current_pages }
+import ./remodeling { remodel }
 
 // A9.1 has a suffix but wasn't inserted, and A11 was inserted but has none.
 fn pages_with(marking: Marking, marks: List<Mark>) -> Text {

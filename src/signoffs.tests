@@ -1,9 +1,9 @@
 import sim
-import ./documents { remodel }
 import ./export { files }
 import ./helpers { scan, scans, stamps }
 import ./lists { Case }
 import ./remembering { remember }
+import ./remodeling { remodel }
 
 // Reads this sheet, from an export that offers A1,A1,no_break and A1,A2,gap. Shows each signature.
 fn read_sheet(sheet: Str) -> List<Text> {

@@ -31,27 +31,33 @@ pub spec fn is_reported(findings: [Finding], stamp: Stamp) -> Bool {
   }
 }
 
-// True if a finding holds this document over this place.
+// True if a finding holds this document because this place has no page.
 pub spec fn is_held_over(findings: [Finding], at: Int, place: Place) -> Bool {
   any finding in findings {
-    finding.document == at and finding.concern.stamp.place == place
+    finding.document == at
+      and finding.concern.reason == :unknown_page
+      and finding.concern.stamp.place == place
   }
 }
 
-// True if the findings report each stamp that has no page, hold the documents around it, and do no
-// more.
-pub spec fn cover(findings: [Finding], drafts: [Draft], stamps: [Stamp]) -> Bool {
+// True if the findings report each stamp that has no page, and hold the documents around it.
+pub spec fn report_strays(findings: [Finding], drafts: [Draft], stamps: [Stamp]) -> Bool {
   (every stamp in stamps {
     has_page(drafts, stamp.place) or is_reported(findings, stamp)
   })
-    and (every finding in findings { finding.concern.reason == :unknown_page })
-    and (every stamp in stamps {
+    and every stamp in stamps {
       every at in 0..drafts.size {
         if not has_page(drafts, stamp.place) and is_around(drafts, at, stamp.place) {
           is_held_over(findings, at, stamp.place)
         }
       }
-    })
+    }
+}
+
+// True if the findings report those stamps, and do no more.
+spec fn cover(findings: [Finding], drafts: [Draft], stamps: [Stamp]) -> Bool {
+  report_strays(findings, drafts, stamps)
+    and (every finding in findings { finding.concern.reason == :unknown_page })
     and every at in 0..drafts.size {
       is_found(findings, at, :unknown_page) == has_stray(drafts, at, stamps)
     }

@@ -1,5 +1,20 @@
 // The lemmas behind remodel's claims.
-part of documents
+part of remodeling
+
+// True if the documents have every finding, and each hold that isn't over their own pages has one.
+spec fn follow_findings(documents: [Document], findings: [Finding], signoffs: Signoffs) -> Bool {
+  (every finding in findings {
+    finding.document < documents.size and keeps(documents[finding.document], finding.concern)
+  })
+    and every at, document in documents {
+      every hold in document.holds {
+        stands_by(hold, document.pages[0].place(), signoffs)
+          and (has_own_cause(document.pages, hold.reason) or any finding in findings {
+            finding.document == at and is_hold_of(hold, finding.concern)
+          })
+      }
+    }
+}
 
 // What's known of the pages as one list holds in each document. By itself, this is quick to prove.
 proof fn pages_have_their_rows(documents: [Document], case: Case) {
@@ -21,10 +36,10 @@ proof fn runs_do_no_harm(documents: [Document], case: Case) {
 }
 
 // A row either names a page, which then has it, or is among the strays that hold a document.
-proof fn rows_are_kept(documents: [Document], strays: [Finding], case: Case) {
+proof fn rows_are_kept(documents: [Document], findings: [Finding], case: Case) {
   require are_in_order(drafts_of(documents))
-  require cover(strays, drafts_of(documents), named_stamps(case))
-  require every finding in strays {
+  require report_strays(findings, drafts_of(documents), named_stamps(case))
+  require every finding in findings {
     finding.document < documents.size and keeps(documents[finding.document], finding.concern)
   }
 
@@ -38,7 +53,7 @@ proof fn rows_are_kept(documents: [Document], strays: [Finding], case: Case) {
 
   claim keeps_every_row(documents, case)
   claim every at, document in documents { heeds_confidential_marks(document, case) } by {
-    confidential_strays_stay_open(documents, at, strays, case)
+    confidential_strays_stay_open(documents, at, findings, case)
     confidential_marks_are_heeded(documents, at, case)
   }
 
@@ -108,11 +123,12 @@ proof fn confidential_marks_are_heeded(documents: [Document], at: Int, case: Cas
 proof fn confidential_strays_stay_open(
   documents: [Document],
   at: Int,
-  strays: [Finding],
+  findings: [Finding],
   case: Case,
 ) {
-  require 0 <= at < documents.size and cover(strays, drafts_of(documents), named_stamps(case))
-  require every finding in strays {
+  require 0 <= at < documents.size
+    and report_strays(findings, drafts_of(documents), named_stamps(case))
+  require every finding in findings {
     finding.document < documents.size and keeps(documents[finding.document], finding.concern)
   }
 
