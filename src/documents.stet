@@ -22,12 +22,8 @@ pub type Document {
   // A document is confidential exactly when one of its pages is.
   claim (@status == :confidential)
     == any page in @pages { has_meaning(page.markings, :confidential) }
-  // A held document isn't cleared, and nor is one with a page that nobody cleared.
-  claim if @status == :cleared {
-    @concerns.is_empty() and every page in @pages { has_meaning(page.markings, :cleared) }
-  }
-  // Any other document whose pages are all marked cleared, in the same fields, is cleared, unless
-  // that's overruled.
+  // Any other document is cleared exactly when it isn't held, its pages are all marked cleared in
+  // the same fields, and nothing overrules that.
   claim (@status == :cleared)
     == (@status != :confidential
       and @concerns.is_empty()

@@ -1,4 +1,5 @@
-// A hold is a document, a stamp and a reason. It's what a reviewer signs off.
+// A hold is a document, a stamp and a reason. It's what a reviewer signs off. review.stet says how
+// it relates to a Concern, a Finding and an Offer.
 import unicode
 import ./missing { MissingPages }
 import ./review { Concern, Reason }

@@ -1,4 +1,12 @@
-// Why a document needs another look.
+// Why a document needs another look. One doubt passes through four types:
+// - A Concern is a stamp, a reason and a message. While it's open, it's a row of review.csv.
+// - A Finding is a Concern and the position of its document. A check that looks across the case
+//   returns these, and `remodel` hands each concern to its document.
+// - A Hold, in holds.stet, is all of a document's concerns with one stamp and one reason. If it can
+//   be signed, it's a row of signoffs.csv, and lifting it closes all of those concerns.
+// - An Offer, in memory.stet, is what remembered.json keeps of such a Hold. The next round only
+//   accepts a sign-off for a hold that was offered.
+// A HoldKey names the same hold in the sheet, in the memory and in the case as it is now.
 import ./stamps { Stamp }
 
 pub type Reason =
