@@ -5,8 +5,8 @@ import ./drafts { Draft }
 import ./holds { Hold, HoldKey, Signoffs, gather, has_hold, is_hold_of, is_signed, stands_by }
 import ./lists { Marking }
 import ./markings {
-  Status, are_strongest, has_clearance_in, has_meaning, is_overruled, lacks_clearance, lift,
-  marking_concerns, markings_on, status_of,
+  Status, Verdict, are_strongest, has_clearance_in, has_meaning, is_overruled, is_verdict_on,
+  lacks_clearance, lift, marking_concerns, markings_on, verdict_on,
 }
 import ./pages { Page }
 import ./review { Concern, Reason, has_reason }
@@ -90,15 +90,17 @@ pub fn Document.new(take draft: Draft, found: [Concern], signoffs: Signoffs) -> 
 
   pages = take draft.pages
   first = pages[0].place()
-  var concerns = review.in_order(found + own_concerns(pages))
+  verdict = verdict_on(pages)
+  var concerns = review.in_order(found + own_concerns(pages, verdict))
   holds = gather(first, concerns, signoffs)
   concerns.retain(concern => not signoffs.lifts(HoldKey(first, concern)))
-  status = status_of(pages, is_held: not concerns.is_empty())
+  status = verdict.status(is_held: not concerns.is_empty())
   markings = lift(pages, status)
   Document { pages, concerns, holds, status, markings }
 }
 
-fn own_concerns(pages: [Page]) -> List<Concern> {
+fn own_concerns(pages: [Page], verdict: Verdict) -> List<Concern> {
+  proved require is_verdict_on(verdict, pages)
   claim every reason: Reason { has_reason(result, reason) == has_own_cause(pages, reason) } by {
     cases reason
   }
@@ -111,5 +113,5 @@ fn own_concerns(pages: [Page]) -> List<Concern> {
     }
   }
 
-  marking_concerns(pages) + pages.flat_map(page => blackout_concerns(page))
+  marking_concerns(pages, verdict) + pages.flat_map(page => blackout_concerns(page))
 }

@@ -5,6 +5,14 @@ import ./review { Concern, has_reason }
 
 pub type Status = confidential | cleared | uncleared
 
+// What a document's markings come to, whether or not it's held.
+pub type Verdict =
+  | confidential
+  | no_clearance
+  | overruled
+  | partly_cleared(fields: List<Label>)  // Some page has a clearance in each of these.
+  | wholly_cleared
+
 pub spec fn has_meaning(markings: [Marking], meaning: Meaning) -> Bool {
   any marking in markings { marking.meaning == meaning }
 }
@@ -46,6 +54,84 @@ pub spec fn are_strongest(winners: [Marking], markings: [Marking]) -> Bool {
     }
 }
 
+pub spec fn is_disputed(page: Page) -> Bool {
+  has_meaning(page.markings, :cleared) and has_meaning(page.markings, :confidential)
+}
+
+// True if only some pages have a clearance in a field, and no other marking settles the document.
+pub spec fn is_cleared_in_part(pages: [Page]) -> Bool {
+  (any page in pages { lacks_clearance(page, pages) })
+    and not (any page in pages { has_meaning(page.markings, :confidential) })
+    and not is_overruled(markings_on(pages))
+}
+
+pub spec fn is_verdict_on(verdict: Verdict, pages: [Page]) -> Bool {
+  (verdict is :confidential) == (any page in pages { has_meaning(page.markings, :confidential) })
+    and (verdict is :wholly_cleared)
+      == (verdict is not :confidential
+        and (every page in pages {
+          has_meaning(page.markings, :cleared) and not lacks_clearance(page, pages)
+        })
+        and not is_overruled(markings_on(pages)))
+    and (verdict is :partly_cleared(_)) == is_cleared_in_part(pages)
+    and if verdict is :partly_cleared(fields) {
+      every field: Label {
+        fields.has(field) == has_clearance_in(markings_on(pages), field)
+      }
+    }
+}
+
+// No precedence can put a clearance over a confidential page, so that's decided first.
+pub fn verdict_on(pages: [Page]) -> Verdict {
+  proved require pages.size > 0
+  claim is_verdict_on(result, pages)
+
+  if pages.any(page => is_marked(page, :confidential)) { return :confidential }
+  fields = cleared_fields(pages)
+  if fields.is_empty() { return :no_clearance }
+  if is_clearance_overruled(pages) { return :overruled }
+  if pages.all(page => is_cleared_in_all(page, fields)) {
+    :wholly_cleared
+  } else {
+    :partly_cleared(fields)
+  }
+}
+
+pub fn Verdict.status(self, is_held: Bool) -> Status {
+  match self {
+    :confidential => :confidential
+    :wholly_cleared => if is_held { :uncleared } else { :cleared }
+    :no_clearance | :overruled | :partly_cleared(_) => :uncleared
+  }
+}
+
+pub fn marking_concerns(pages: [Page], verdict: Verdict) -> List<Concern> {
+  proved require is_verdict_on(verdict, pages)
+  claim has_reason(result, :disputed_page) == any page in pages { is_disputed(page) }
+  claim has_reason(result, :partly_cleared) == is_cleared_in_part(pages)
+  claim every concern in result { concern.reason is :disputed_page | :partly_cleared }
+
+  var concerns = List<Concern>()
+  for done, page in pages {
+    invariant has_reason(concerns, :partly_cleared)
+      == (verdict is :partly_cleared(_)
+        and any earlier in pages[..done] { lacks_clearance(earlier, pages) })
+
+    if is_marked(page, :cleared) and is_marked(page, :confidential) {
+      message = "marked both confidential and cleared, and exported as confidential"
+      concerns.push(Concern { stamp: page.stamp(), reason: :disputed_page, message })
+    }
+
+    if verdict is :partly_cleared(fields) and not is_cleared_in_all(page, fields) {
+      lacking = fields.filter(field => not is_cleared_in(page, field)).sorted().join(" or ")
+      message = "not marked cleared in {lacking}, though other pages of the document are"
+      concerns.push(Concern { stamp: page.stamp(), reason: :partly_cleared, message })
+    }
+  }
+
+  concerns
+}
+
 pub fn is_marked(page: Page, meaning: Meaning) -> Bool {
   page.markings.any(marking => marking.meaning == meaning)
 }
@@ -77,23 +163,8 @@ fn is_cleared_in(page: Page, field: Label) -> Bool {
   page.markings.any(marking => marking.meaning == :cleared and marking.field == field)
 }
 
-// No precedence can put a clearance over a confidential page, so that's decided first.
-pub fn status_of(pages: [Page], is_held: Bool) -> Status {
-  claim (result == :confidential) == any page in pages { has_meaning(page.markings, :confidential) }
-  claim (result == :cleared)
-    == (result != :confidential
-      and not is_held
-      and (every page in pages {
-        has_meaning(page.markings, :cleared) and not lacks_clearance(page, pages)
-      })
-      and not is_overruled(markings_on(pages)))
-
-  if pages.any(page => is_marked(page, :confidential)) { return :confidential }
-  fields = cleared_fields(pages)
-  is_cleared = pages.all(page => is_marked(page, :cleared))
-    and pages.all(page => fields.all(field => is_cleared_in(page, field)))
-    and not is_clearance_outranked(pages)
-  if is_cleared and not is_held { :cleared } else { :uncleared }
+fn is_cleared_in_all(page: Page, fields: [Label]) -> Bool {
+  fields.all(field => is_cleared_in(page, field))
 }
 
 // Returns the document's marking for each field that it has one in. A clearance only counts if the
@@ -121,7 +192,7 @@ fn strongest(markings: [Marking]) -> List<Marking> {
 }
 
 // True if a field that has a clearance is won by something else, such as Privileged.
-fn is_clearance_outranked(pages: [Page]) -> Bool {
+fn is_clearance_overruled(pages: [Page]) -> Bool {
   claim result == is_overruled(markings_on(pages))
 
   markings = pages.flat_map(page => page.markings)
@@ -130,45 +201,4 @@ fn is_clearance_outranked(pages: [Page]) -> Bool {
       other.field == clearance.field and other.meaning != :cleared and other.rank <= clearance.rank
     })
   })
-}
-
-pub spec fn is_disputed(page: Page) -> Bool {
-  has_meaning(page.markings, :cleared) and has_meaning(page.markings, :confidential)
-}
-
-// True if only some pages have a clearance in a field, and no other marking settles the document.
-pub spec fn is_cleared_in_part(pages: [Page]) -> Bool {
-  (any page in pages { lacks_clearance(page, pages) })
-    and not (any page in pages { has_meaning(page.markings, :confidential) })
-    and not is_overruled(markings_on(pages))
-}
-
-pub fn marking_concerns(pages: [Page]) -> List<Concern> {
-  claim has_reason(result, :disputed_page) == any page in pages { is_disputed(page) }
-  claim has_reason(result, :partly_cleared) == is_cleared_in_part(pages)
-  claim every concern in result { concern.reason is :disputed_page | :partly_cleared }
-
-  var concerns = List<Concern>()
-  fields = cleared_fields(pages)
-  is_partly_cleared = not fields.is_empty()
-    and not pages.any(page => is_marked(page, :confidential))
-    and not is_clearance_outranked(pages)
-
-  for done, page in pages {
-    invariant has_reason(concerns, :partly_cleared)
-      == (is_partly_cleared and any earlier in pages[..done] { lacks_clearance(earlier, pages) })
-
-    if is_marked(page, :cleared) and is_marked(page, :confidential) {
-      message = "marked both confidential and cleared, and exported as confidential"
-      concerns.push(Concern { stamp: page.stamp(), reason: :disputed_page, message })
-    }
-
-    if is_partly_cleared and not fields.all(field => is_cleared_in(page, field)) {
-      lacking = fields.filter(field => not is_cleared_in(page, field)).sorted().join(" or ")
-      message = "not marked cleared in {lacking}, though other pages of the document are"
-      concerns.push(Concern { stamp: page.stamp(), reason: :partly_cleared, message })
-    }
-  }
-
-  concerns
 }

@@ -28,26 +28,26 @@ fn case_with(marks: Str) -> Case {
   }
 }
 
-fn verdict(case: Case) -> Text {
+fn outcome(case: Case) -> Text {
   document = remodel(case).documents[0]
   "{document.status.name}: {document.markings.map(marking => marking.name).sorted().join(" ")}"
 }
 
 test "each field takes the strongest marking on any page" {
   case = case_with("A1=Secret A1=Cold A2=Hot A2=TopSecret A2=Cold")
-  expect verdict(case) == "confidential: Hot TopSecret"
+  expect outcome(case) == "confidential: Hot TopSecret"
   expect holds(case).is_empty()
 }
 
 test "a document that nobody marked is neither cleared nor held" {
-  expect verdict(case_with("")) == "uncleared: "
+  expect outcome(case_with("")) == "uncleared: "
   expect holds(case_with("")).is_empty()
 }
 
 test "a document is cleared if every page is, in the same fields" {
   marks = "A1=Open A2=Released A2=Unsure"
-  expect verdict(case_with("{marks} A1=Released A2=Open")) == "cleared: Open Released"
-  expect verdict(case_with(marks)) == "uncleared: Unsure"
+  expect outcome(case_with("{marks} A1=Released A2=Open")) == "cleared: Open Released"
+  expect outcome(case_with(marks)) == "uncleared: Unsure"
   expect holds(case_with(marks)) == ["A1: partly_cleared A1", "A1: partly_cleared A2"]
 }
 
@@ -59,25 +59,25 @@ test "a page's hold names each field that it lacks, whatever order the rows are 
 
 test "one confidential page removes every clearance, whatever the precedence says" {
   case = case_with("A1=Open A1=Released A2=Secret")
-  expect verdict(case) == "confidential: Secret"
+  expect outcome(case) == "confidential: Secret"
   expect holds(case).is_empty()
 }
 
 test "a page that's marked both ways is confidential, and held" {
   case = case_with("A1=Open A2=Open A2=Secret")
-  expect verdict(case) == "confidential: Secret"
+  expect outcome(case) == "confidential: Secret"
   expect holds(case) == ["A1: disputed_page A2"]
 }
 
 test "a document that's only partly cleared is held" {
   case = case_with("A1=Open A2=Unsure")
-  expect verdict(case) == "uncleared: Unsure"
+  expect outcome(case) == "uncleared: Unsure"
   expect holds(case) == ["A1: partly_cleared A2"]
 }
 
 test "a stronger marking in its field settles a clearance" {
   case = case_with("A1=Open A2=Privileged {each("", "A2=Open", "A2=Released")}")
-  expect verdict(case) == "uncleared: Privileged"
+  expect outcome(case) == "uncleared: Privileged"
   expect holds(case).is_empty()
 }
 
@@ -85,21 +85,21 @@ test "a field's strongest clearance is the one that has to be overruled" {
   weak = Marking { field: "Access", name: "Glanced", meaning: :cleared, rank: 8 }
   var case = case_with("A1=Released A2=Released A2=Unsure")
   case.marks.push(Mark { stamp: stamp("A2"), marking: weak })
-  expect verdict(case) == "uncleared: Unsure"
+  expect outcome(case) == "uncleared: Unsure"
 
   case.marks.append(case_with("A1=Open").marks)
-  expect verdict(case) == "cleared: Open Released"
+  expect outcome(case) == "cleared: Open Released"
 }
 
 test "a rescan keeps its page's markings, and an insert borrows none" {
-  expect verdict(Case { ..case_with("A2=Secret"), rescans: scans("A2") }) == "confidential: Secret"
+  expect outcome(Case { ..case_with("A2=Secret"), rescans: scans("A2") }) == "confidential: Secret"
   case = Case { ..case_with("A1=Open A2=Open"), inserts: scans("A1.1") }
-  expect verdict(case) == "uncleared: "
+  expect outcome(case) == "uncleared: "
   expect holds(case) == ["A1: partly_cleared A1.1"]
 }
 
 test "a marking on a missing page holds the document, which then isn't cleared" {
   case = case_with("A1=Open A2=Open {each("A0", "A1.5", "A3")}=Secret")
-  expect verdict(case) == "uncleared: "
+  expect outcome(case) == "uncleared: "
   expect holds(case) == ["A1: unknown_page {case.marks[2].stamp}"]
 }
