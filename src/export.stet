@@ -34,26 +34,27 @@ pub fn files(remodeled: Remodeled, precedence: [Marking]) -> List<File> {
   // Putting these rows into CSV is only tested.
   claim if succeeds {
     result[2].name == "blackouts.csv"
-      and result[2].text == blackout_file(blackout_rows(remodeled.documents))
+      and result[2].text == csv_file(:blackouts, blackout_rows(remodeled.documents))
   }
 
   claim if succeeds {
     result[4].name == "review.csv"
-      and result[4].text == review_list(review_rows(remodeled.documents))
+      and result[4].text == csv_file(:review, review_rows(remodeled.documents))
   }
 
   claim if succeeds {
-    result[5].name == "signoffs.csv" and result[5].text == sheet(sheet_rows(remodeled.documents))
+    result[5].name == "signoffs.csv"
+      and result[5].text == csv_file(:signoffs, sheet_rows(remodeled.documents))
   }
 
   documents = remodeled.documents
   [
     File { name: "documents.dat", text: document_file(remodeled, field_names(precedence)) },
     File { name: "images.opt", text: image_file(documents) },
-    File { name: "blackouts.csv", text: blackout_file(blackout_rows(documents)) },
-    File { name: "gaps.csv", text: gap_list(remodeled) },
-    File { name: "review.csv", text: review_list(review_rows(documents)) },
-    File { name: "signoffs.csv", text: sheet(sheet_rows(documents)) },
+    File { name: "blackouts.csv", text: csv_file(:blackouts, blackout_rows(documents)) },
+    File { name: "gaps.csv", text: csv_file(:gaps, gap_rows(remodeled)) },
+    File { name: "review.csv", text: csv_file(:review, review_rows(documents)) },
+    File { name: "signoffs.csv", text: csv_file(:signoffs, sheet_rows(documents)) },
     File { name: memory_name, text: json.encode(remember(remodeled)) },
   ]
 }
@@ -236,6 +237,26 @@ fn image_file(documents: [Document]) -> Text {
   text
 }
 
+// In a file for people, a cell that a spreadsheet could run as a formula is escaped.
+table CsvFile | is_for_people: Bool | header: Str {
+  blackouts   | false               | "document,page,stamp,x,y,width,height,label,held"
+  gaps        | true                | "first,last,count,inside_document"
+  review      | true                | "document,stamp,reason,detail"
+  signoffs    | true                | "document,stamp,reason,detail,by,note,lapsed"
+}
+
+fn csv_file(file: CsvFile, rows: [List<Text>]) -> Text {
+  var writer = if file.is_for_people {
+    csv.Writer.for_people(',')
+  } else {
+    csv.Writer.for_programs(',')
+  }
+
+  writer.write_row(file.header.split(',').map(title => copy title))
+  for row in rows { writer.write_row(row) }
+  writer.take_text()
+}
+
 // Each row repeats whether its document is held, for a loader that reads this file alone.
 fn blackout_rows(documents: [Document]) -> List<List<Text>> {
   claim layout.as_bytes(result) == documents.flat_map(document => {
@@ -270,22 +291,13 @@ fn blackout_rows(documents: [Document]) -> List<List<Text>> {
   rows
 }
 
-fn blackout_file(rows: [List<Text>]) -> Text {
-  var writer = csv.Writer.for_programs(',')
-  writer.write_row(["document", "page", "stamp", "x", "y", "width", "height", "label", "held"])
-  for row in rows { writer.write_row(row) }
-  writer.take_text()
-}
-
-fn gap_list(remodeled: Remodeled) -> Text {
-  var writer = csv.Writer.for_people(',')
-  writer.write_row(["first", "last", "count", "inside_document"])
-  for gap in remodeled.gaps {
-    document = gap.inside.map(position => remodeled.documents[position].first_stamp().text) else ""
-    writer.write_row([gap.first.text, gap.last.text, "{gap.count()}", document])
-  }
-
-  writer.take_text()
+fn gap_rows(remodeled: Remodeled) -> List<List<Text>> {
+  remodeled.gaps.map(gap => [
+    gap.first.text,
+    gap.last.text,
+    "{gap.count()}",
+    gap.inside.map(position => remodeled.documents[position].first_stamp().text) else "",
+  ])
 }
 
 fn review_rows(documents: [Document]) -> List<List<Text>> {
@@ -299,13 +311,6 @@ fn review_rows(documents: [Document]) -> List<List<Text>> {
     concern.reason.name,
     concern.message,
   ]))
-}
-
-fn review_list(rows: [List<Text>]) -> Text {
-  var writer = csv.Writer.for_people(',')
-  writer.write_row(["document", "stamp", "reason", "detail"])
-  for row in rows { writer.write_row(row) }
-  writer.take_text()
 }
 
 fn sheet_rows(documents: [Document]) -> List<List<Text>> {
@@ -324,11 +329,4 @@ fn sheet_rows(documents: [Document]) -> List<List<Text>> {
     if hold.standing is :signed(signature) { signature.note } else { "" },
     if hold.standing is :lapsed(name) { name } else { "" },
   ]))
-}
-
-fn sheet(rows: [List<Text>]) -> Text {
-  var writer = csv.Writer.for_people(',')
-  writer.write_row(["document", "stamp", "reason", "detail", "by", "note", "lapsed"])
-  for row in rows { writer.write_row(row) }
-  writer.take_text()
 }
