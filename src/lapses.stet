@@ -22,7 +22,8 @@ pub fn unchanged_holds(
   proved require every place, page in missing { describes(page, place, case) }
   claim are_as_seen(result, memory, drafts, families, case)
 
-  offered = memory.offered(case.prefixes)
+  // Only the other side of a pair is looked up by its hold.
+  offered = memory.offered(case.prefixes, reason => reason is :insert_at_break | :split_by_insert)
   var keys = Set<HoldKey>()
   for family in memory.families {
     invariant are_as_seen(keys, memory, drafts, families, case)

@@ -50,14 +50,17 @@ pub spec fn were_offered(offered: Offered, memory: Memory, prefixes: Prefixes) -
   }
 }
 
-pub fn Memory.offered(self, prefixes: Prefixes) -> Offered {
+// Returns the holds that have the wanted reasons.
+pub fn Memory.offered(self, prefixes: Prefixes, is_wanted: fn(Reason) -> Bool) -> Offered {
   claim were_offered(result, self, prefixes)
 
   var offered = Map<HoldKey, read SeenDocument>()
   for family in @families {
     for document in family.documents {
+      if not document.offers.any(offer => is_wanted(offer.reason)) { continue }
       first = document.pages[0].stamp.place(prefixes) else continue
       for offer in document.offers {
+        if not is_wanted(offer.reason) { continue }
         key = offer.key(first) else continue
         offered[key] = document
       }

@@ -24,7 +24,7 @@ SheetCells is csv.Csv
 pub fn read_earlier<E>(read_file: fn(Str) -> Text fails E, prefixes: Prefixes) -> Earlier {
   text = read_file(memory_name)
   memory = json.decode<Memory>(text) catch e { fail Damaged { message: "{memory_name}: {e}" } }
-  offered = memory.offered(prefixes)
+  offered = memory.offered(prefixes, _ => true)
   rows = read_list(
     "signoffs.csv",
     read_file,
