@@ -52,7 +52,7 @@ pub fn files(remodeled: Remodeled, precedence: [Marking]) -> List<File> {
     File { name: "documents.dat", text: document_file(remodeled, field_names(precedence)) },
     File { name: "images.opt", text: image_file(documents) },
     File { name: "blackouts.csv", text: csv_file(:blackouts, blackout_rows(documents)) },
-    File { name: "gaps.csv", text: csv_file(:gaps, gap_rows(remodeled)) },
+    File { name: "gaps.csv", text: gap_file(remodeled) },
     File { name: "review.csv", text: csv_file(:review, review_rows(documents)) },
     File { name: "signoffs.csv", text: csv_file(:signoffs, sheet_rows(documents)) },
     File { name: memory_name, text: json.encode(remember(remodeled)) },
@@ -245,15 +245,32 @@ table CsvFile | is_for_people: Bool | header: Str {
   signoffs    | true                | "document,stamp,reason,detail,by,note,lapsed"
 }
 
-fn csv_file(file: CsvFile, rows: [List<Text>]) -> Text {
-  var writer = if file.is_for_people {
+// Returns a writer that has written the header.
+fn CsvFile.writer(self) -> csv.Writer {
+  var writer = if @is_for_people {
     csv.Writer.for_people(',')
   } else {
     csv.Writer.for_programs(',')
   }
 
-  writer.write_row(file.header.split(',').map(title => copy title))
+  writer.write_row(@header.split(',').map(title => copy title))
+  writer
+}
+
+fn csv_file(file: CsvFile, rows: [List<Text>]) -> Text {
+  var writer = file.writer()
   for row in rows { writer.write_row(row) }
+  writer.take_text()
+}
+
+// No claim needs these rows as a list, and making one is slower.
+fn gap_file(remodeled: Remodeled) -> Text {
+  var writer = CsvFile.gaps.writer()
+  for gap in remodeled.gaps {
+    document = gap.inside.map(position => remodeled.documents[position].first_stamp().text) else ""
+    writer.write_row([gap.first.text, gap.last.text, "{gap.count()}", document])
+  }
+
   writer.take_text()
 }
 
@@ -289,15 +306,6 @@ fn blackout_rows(documents: [Document]) -> List<List<Text>> {
   }
 
   rows
-}
-
-fn gap_rows(remodeled: Remodeled) -> List<List<Text>> {
-  remodeled.gaps.map(gap => [
-    gap.first.text,
-    gap.last.text,
-    "{gap.count()}",
-    gap.inside.map(position => remodeled.documents[position].first_stamp().text) else "",
-  ])
 }
 
 fn review_rows(documents: [Document]) -> List<List<Text>> {
