@@ -1,20 +1,143 @@
 # families
 
-Remodels page-level legal review data as documents with attachments. It reads a case's lists of
-stamped pages, breaks, attachment ranges and markings, and writes load files, the numbering gaps and
-a list of the documents that need another look.
+`families` helps a legal review team move a case to a new review platform. The old platform kept single
+scanned pages, but the new one keeps whole documents. This command puts the pages together, carries the
+reviewers' work over to the documents, and lists the documents that a person should look at again.
 
-    stet build
-    tmp/main example tmp/export
+It reads a **case**, which is a folder of CSV lists:
+- Each page has a **stamp**, such as `ABC0012`, which names it and puts it in order. Some pages have been
+  scanned again, and some were inserted later.
+- A **break** says that a page starts a document.
+- An attachment range says that several documents make a **family**, such as a letter and its enclosures.
+- A **marking** is a reviewer's decision about a page, such as that it's confidential, or that it's
+  **cleared** for release. Where markings disagree, a list called the **precedence** says which wins.
+- A **blackout box** hides part of a page.
 
-That prints `9 pages, 5 documents, 3 families, 1 gap, 3 held for review`. The first operand is the
-case's folder, and the second is a folder to create, which mustn't exist yet.
+It writes an **export**, which is a new folder. That has the **load files**, which are the tables of
+documents and images that the new platform imports. It also lists the **gaps**, which are the numbers that
+the stamps skip, and the **holds**. A hold is a doubt about a document, such as a missing page. A held
+document is still exported, but can't be cleared until the doubt is mended or a reviewer **signs it off**.
+
+## Running it
+Run these commands from the top of the project. They export a copy of the small case in
+[example/](example). The first operand is the case, and the second is the folder to create. That mustn't
+exist yet, so remove tmp/try before you go through this a second time.
+
+```sh
+stet build
+mkdir tmp/try
+cp -R example tmp/try/case
+tmp/main tmp/try/case tmp/try/first
+```
+```text
+9 pages, 5 documents, 3 families, 1 gap, 3 held for review
+```
+
+The load files are documents.dat and images.opt, in tmp/try/first. Beside them, review.csv says why each
+document is held:
+
+```sh
+cat tmp/try/first/review.csv
+```
+```text
+document,stamp,reason,detail
+ABC0005,ABC0005,resized,"has blackout boxes, and was rescanned from 2550x3300 to 1700x2200"
+ABC0009,ABC0010,unsettled_family,"in one family with this document, whose attachment range needs another look"
+ABC0010,ABC0010,range_misfit,the attachment range ABC0009 to ABC0010 doesn't end where a document does
+```
+
+Reviewers sign off a hold by putting their name under `by` in the export's signoffs.csv, usually in a
+spreadsheet. The first command here fills in that sheet for Ann and Bo. The second exports the case again
+with their sign-offs, and leaves the first export as it is.
+
+```sh
+cat > tmp/try/first/signoffs.csv <<END
+document,stamp,reason,by,note
+ABC0005,ABC0005,resized,Ann,The box still covers it
+ABC0010,ABC0010,range_misfit,Bo,
+END
+tmp/main tmp/try/case tmp/try/second --reviewed tmp/try/first
+```
+```text
+9 pages, 5 documents, 3 families, 1 gap, 0 held for review, 2 signed off, 0 lapsed
+```
+
+ABC0005 is now cleared. ABC0009 isn't held either, since it was only held for Bo's doubt about its family.
+The new sheet keeps the names and the note.
+
+A sign-off **lapses** if the document changes. Here ABC0005 is scanned once more, and the next round starts
+from the latest export:
+
+```sh
+echo ABC0005,again.tif,1700,2200 >> tmp/try/case/rescans.csv
+tmp/main tmp/try/case tmp/try/third --reviewed tmp/try/second
+```
+```text
+9 pages, 5 documents, 3 families, 1 gap, 1 held for review, 1 signed off, 1 lapsed
+```
+
+Ann hasn't seen the new image, so her hold is open again, and her name has moved to the column `lapsed`.
+Someone can sign it afresh in tmp/try/third.
+
+## What's proved, and what's only tested
+Stet's compiler proves these rules for every case that the program accepts:
+- Every original and inserted page is in exactly one document, in stamped order.
+- Every document is in exactly one family, and documents that an attachment range ties are never parted.
+- A document with a page that's marked confidential is never cleared, whatever the precedence says and
+  whatever is signed.
+- A page with blackout boxes always gets a hold if it was scanned again at another size, and a document
+  is never cleared while it has an open hold.
+- A hold is only lifted by a sign-off that names it, and only if the document's pages, images and boxes
+  are as the earlier export remembers them.
+- The load files list just those documents and pages.
+
+The proofs are about the lists as the program read them. Reading the files and their stamps is only
+tested. So are which cases are refused, the list of gaps, writing the CSV files, what an export remembers
+for the next round, and that the export is saved whole or not at all. The reference has
+[the full account](#the-proofs-and-tests-in-full).
+
+## Limits
+**A document can be cleared when you might not expect it,** with no warning:
+- Any `by` with a letter or a digit signs a hold, even `not ok` or `Rejected by Ann`, unless it's just
+  `no`, `n/a` or `rejected`. To turn a hold down, leave `by` empty.
+- A sheet that's copied from another export is believed, though its signers saw other documents.
+- Images are never opened, so one that's overwritten keeps its sign-offs. Give each rescan a new path.
+  And if two pages share a path, one can be cleared while the other is confidential.
+- A marking such as Privileged doesn't stop a clearance if it means `other` and is in a different field,
+  or if its page is missing and the holds are signed. Fields whose names differ only by an invisible
+  character are different fields.
+- If the page that's marked confidential is missing, the documents around it are held, but their family
+  isn't flagged as confidential.
+- An insert with a mistyped prefix, such as ABC-0001.001 for ABC0001.001, is held as a document of
+  its own, but the one that it belongs in isn't held.
+- An insert just before a break holds neither side if its document is all inserts. If its document was
+  already confidential, marking the insert so doesn't end the other side's sign-off.
+- A lost page holds nothing if it's between two families and no row names it, as in the middle of a run.
+  It's only in gaps.csv. A lost A1.002 between A1.001 and A1.003 isn't even there, if there's a page A1.
+- A markings.csv that's cut short may still be read, as when a run's last stamp A12 becomes A1.
+- If [prefixes.csv](#when-a-case-needs-prefixescsv) is forgotten or misnamed, a volume's gaps can be
+  hidden, and a run can cross volumes. Listing `VOL` beside `VOL1.` lets a forgotten `VOL10.` through.
+
+**Other surprises:**
+- A row of empty cells, as a spreadsheet can leave, refuses the case.
+- If stamps are bare numbers, a larger number in an ignored column refuses markings.csv, until you add an
+  empty column `last`.
+- If `--reviewed` is given twice, the second counts.
+- Prefixes are ordered as text, so `VOL10.` comes between `VOL1.` and `VOL2.`.
+- If a signed missing page turns confidential, the summary counts a lapse, but the signer's name is in no
+  file of the new export.
+
+**The whole case is kept in memory.** A million pages take about 7 seconds and 1.3 GB. If each is a
+document with a hold, it's about 18 seconds and 3.7 GB. Each further marking that covers them all adds
+about 0.2 GB, even if it's a single run, so 20 fields can take 6 GB.
+
+# Reference
+
+    tmp/main CASE OUT [--reviewed EARLIER]
 
 The exit code is 0 if the export was written, even with held documents, 1 if the lists were refused,
 2 if a list or an earlier export can't be read or the command line is wrong, and 3 if the export
-couldn't be written. A million pages take about 7 seconds and 1.3 GB of memory. If each is a document
-with a hold, it's about 18 seconds and 3.7 GB. Each further marking that covers them all adds about
-0.2 GB, even if it's a single run.
+couldn't be written.
 
 ## The case
 The folder has these eight CSV files, in UTF-8, as [example/](example) does. Each needs its header,
@@ -34,7 +157,7 @@ since two stray quotes could then hide the rows between them.
 | blackouts.csv | stamp, x, y, width, height, label | a box in pixels from the top left. The label may be empty |
 
 A stamp is a prefix, a number and perhaps a suffix, as in `ABC0012` or `ABC0012.001`, and stamps are
-ordered by those three. Letter case and leading zeros don't matter. The images are never opened.
+ordered by those three. Letter case and leading zeros don't matter.
 
 ### Marking a run of pages
 markings.csv may have a column `last`. A row that fills it in marks every page from `stamp` to `last`,
@@ -123,30 +246,11 @@ it was inserted and has a suffix:
 | box_off_page | A blackout box runs off its page. |
 
 ## Signing off holds
-A hold is a document, a stamp and a reason. Here is a whole round, starting from the export above.
-
-1. A reviewer checks the holds in tmp/export/signoffs.csv, and edits that file where it is. They put
-   their name under `by` for each one that they accept, perhaps with a note:
-
-       document,stamp,reason,detail,by,note,lapsed
-       ABC0005,ABC0005,resized,"has blackout boxes, and …",Ann,The box still covers it,
-       ABC0010,ABC0010,range_misfit,the attachment range …,Bo,,
-
-2. Export the case as it is now, with those sign-offs. The earlier export is never changed.
-
-       tmp/main example tmp/second --reviewed tmp/export
-
-   That prints `9 pages, 5 documents, 3 families, 1 gap, 0 held for review, 2 signed off, 0 lapsed`.
-   Both holds have left review.csv, and so has the `unsettled_family` that the second one caused.
-   ABC0005 is now cleared. The new sheet keeps the names and the note.
-
-3. Say that ABC0005 is rescanned again, and gets a new row in rescans.csv. The next round starts from
-   the latest export:
-
-       tmp/main example tmp/third --reviewed tmp/second
-
-   The summary now ends `1 held for review, 1 signed off, 1 lapsed`. Ann hasn't seen the new image, so
-   her hold is open again, and her name has moved to `lapsed`. Someone can sign it afresh in tmp/third.
+A hold is a document, a stamp and a reason. A reviewer edits an export's signoffs.csv where it is, and puts
+their name under `by` for each hold that they accept, perhaps with a `note`. `--reviewed` then names that
+export, which is never changed. Signed holds leave review.csv, and so does any `unsettled_family` that
+only they caused. The new sheet keeps the names and notes, and has the name under `lapsed` if a sign-off
+no longer counts.
 
 The sheet is read like any list, and needs only `document`, `stamp`, `reason` and `by`. Rows may be
 sorted or deleted. A row with an empty `by` is skipped, and if a hold is signed twice, the first counts.
@@ -154,8 +258,7 @@ A signed row that the earlier export never offered is refused. Two kinds of hold
 `unsettled_family`, and `unknown_page` where the missing page is marked confidential.
 
 A `by` counts as empty if it has no letter or digit, in any script, or is just `no`, `n/a` or `rejected`,
-in any letter case. **Any other text signs the hold,** even `not ok`, `pending` or `Rejected by Ann`. So
-to turn a hold down, leave `by` empty.
+in any letter case. Any other text signs the hold.
 
 A sign-off counts if its hold can still be signed, and these are as they were in the earlier export:
 - the pages of the document's family, and how they're divided into documents
@@ -172,11 +275,7 @@ It changes no marking, box, boundary or gap.
 An older export's remembered.json doesn't say which documents were confidential. Its sign-offs for
 `insert_at_break` and `split_by_insert` always lapse, and the rest count as usual.
 
-**There are two things that we can't notice.** One is an image that's overwritten under its old path,
-since images are never opened. So give each rescan a new path. The other is a sheet that's copied from
-another export, whose names would be taken to have seen the documents as they are in this one.
-
-## What's proved, and what's only tested
+## The proofs and tests in full
 The proofs start once each row's cells have been read as stamps, names and numbers. They end at the
 text or the rows that are handed over to be saved. **So every rule below is about the lists as the
 program read them, and that reading is only tested.** The rules cover the cases that aren't refused,
@@ -258,3 +357,4 @@ more rounds, with random sign-offs and changes. Other cases are exported with `V
 compared with the same case stamped `VOL1-`. test/large.sh runs a million pages through the built
 program, with and without `--reviewed`, and with a run for each document, one for them all, or
 200,000 that overlap. test/large_doubts.sh runs a million in which every break and clearance is in doubt.
+test/readme.sh runs [the example](#running-it) as it's shown here.
