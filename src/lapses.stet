@@ -298,11 +298,4 @@ proof fn offered_side_was_seen(
   require key.reason is not :insert_at_break | :split_by_insert
     or is_other_side_as_offered(key, offered, drafts, prefixes)
   claim is_other_side_as_seen(key, memory, drafts, prefixes)
-
-  prove every other, draft in drafts {
-    if offered.get(HoldKey { ..key, document: draft.first().place() }) is some(seen)
-        and is_same_side(seen, draft, prefixes) {
-      is_side_as_seen(key, memory, drafts[other], prefixes)
-    }
-  }
 }

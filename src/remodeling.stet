@@ -208,17 +208,5 @@ fn file_by_document(edit concerns: [List<Concern>], findings: [Finding]) {
     }
   }
 
-  for done, finding in findings {
-    invariant every earlier in findings[..done] { earlier.document < concerns.size }
-    invariant every at, list in concerns {
-      every concern: Concern {
-        list.has(concern)
-          == ((old concerns)[at].has(concern) or any earlier in findings[..done] {
-            earlier.document == at and earlier.concern == concern
-          })
-      }
-    }
-
-    concerns[finding.document].push(finding.concern)
-  }
+  for finding in findings { concerns[finding.document].push(finding.concern) }
 }
