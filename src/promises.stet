@@ -27,7 +27,7 @@ pub spec fn is_up_for_review(documents: [Document], stamp: Stamp) -> Bool {
   }
 }
 
-spec fn keeps_marking(documents: [Document], stamp: Stamp, marking: Marking) -> Bool {
+pub spec fn keeps_marking(documents: [Document], stamp: Stamp, marking: Marking) -> Bool {
   is_up_for_review(documents, stamp) or any document in documents {
     any page in document.pages { page.place() == stamp.place and page.markings.has(marking) }
   }

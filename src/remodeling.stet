@@ -15,7 +15,7 @@ import ./missing { MissingPages, describes, missing_pages }
 import ./pages { are_current, current_pages, has_its_rows }
 import ./promises {
   clears_only_named_inserts, drafts_of, follows_sheet, heeds_confidential_marks,
-  is_marked_within_runs, is_up_for_review, keeps_every_row, may_be_signed,
+  is_marked_within_runs, is_up_for_review, keeps_every_row, keeps_marking, may_be_signed,
 }
 import ./ranges { range_findings }
 import ./review { Concern, Finding, Reason, is_found }
@@ -191,6 +191,19 @@ fn finish(
   var concerns = List.filled(drafts.size, List<Concern>())
   file_by_document(edit concerns, findings)
   file_by_document(edit concerns, unsettled)
+
+  // Each document's list has the concerns of its own findings, and no others.
+  prove every finding in findings + unsettled {
+    finding.document < concerns.size and concerns[finding.document].has(finding.concern)
+  }
+
+  // Saying the second half apart keeps the proof quick.
+  prove every at, list in concerns {
+    every concern in list {
+      any finding in findings + unsettled { finding.document == at and finding.concern == concern }
+    }
+  }
+
   var documents = List<Document>()
   for at, draft in take drafts { documents.push(Document(draft, concerns[at], signoffs)) }
 

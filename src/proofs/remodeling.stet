@@ -72,6 +72,14 @@ proof fn rows_are_kept(documents: [Document], findings: [Finding], case: Case) {
       }
     }
   }
+
+  // Taking each end of a marking's row by itself keeps the proof quick.
+  prove every mark in case.marks { keeps_marking(documents, mark.stamp, mark.marking) }
+
+  // This is the other end.
+  prove every mark in case.marks {
+    keeps_marking(documents, mark.last else mark.stamp, mark.marking)
+  }
 }
 
 // A marking within a document is on one of its own pages, or else is a stray that holds it.
