@@ -1,6 +1,5 @@
-// Characters that whoever edits a list can't see, and so can't have meant. They're dropped from a
-// column's name or a signer's, but a stamp that has one is refused, so there are two tests for
-// them.
+// Characters that whoever edits a list can't see, and so can't have meant. They're ignored in the
+// name of a column or a signer, but refused in a stamp, so each use has a set of its own.
 import unicode
 
 // Returns the text without the invisible characters, or spaces of any kind, at its ends.
@@ -17,7 +16,7 @@ pub fn without_invisible(text: Str) -> Text {
   seen
 }
 
-// What's invisible is only ever dropped, so this can take in every control and format character.
+// What's invisible is only ever ignored, so this can take in every control and format character.
 // It leaves out spaces, which matter between words.
 fn is_invisible(character: Char) -> Bool {
   unicode.is_default_ignorable(character) or unicode.category(character) is :control | :format
